@@ -1,0 +1,54 @@
+// API keys, which an admin issues to auditors, the brand and factories.
+import codec
+import error
+import json { Json }
+import server/auth
+import server/config
+import server/http { Request, Response, Staff }
+import server/verbs { Verbs }
+import ./state { admin_role, database, ApiKey, Id, Name, Party }
+
+pub fn add_routes(edit router: http.Router<Text>) { router.write("POST /keys", issue) }
+
+pub fn sign_in(admins: config.Tokens, request: http.SignInRequest) -> auth.SignIn<Text> {
+  if auth.verify_token(request.bearer(), admins) is some(admin) {
+    return auth.by_proof(admin, admin_role)
+  }
+
+  auth.by_hash(request.bearer(), hash => {
+    (id, _) = database.state().keys.find(it => it.hash, codec.hex(hash)) else return :unknown
+    :found(id, 0)
+  })
+}
+
+type Role = auditor | brand | factory
+
+data NewKey is Json { label: Name, role: Role, factory: Id? }
+data KeyView is Json { id: Text, label: Text, role: Role, factory: Text? = none }
+
+fn NewKey.party(self) -> Party {
+  match (@role, @factory) {
+    (:auditor, none) => :auditor
+    (:brand, none) => :brand
+    (:factory, some(factory)) => :factory(factory)
+    else => fail error.bad_request("A factory's key has to name its factory, and no other key may.")
+  }
+}
+
+fn view(id: Str, key: ApiKey) -> KeyView {
+  match key.party {
+    :auditor => KeyView { id, label: key.label, role: :auditor }
+    :brand => KeyView { id, label: key.label, role: :brand }
+    :factory(factory) => KeyView { id, label: key.label, role: :factory, factory }
+  }
+}
+
+fn issue(admin: Staff<Text>, request: Request, new: NewKey) -> Response {
+  database.write(request, admin, (state, tx) => {
+    party = new.party()
+    (id, token) = (tx.new_id(), auth.new_token())
+    key = ApiKey { hash: codec.hex(token.hash), label: new.label, party }
+    state.keys.insert(id, key)
+    http.json_of(201, view(id, key)).with_token("token", token)
+  })
+}

@@ -1,0 +1,39 @@
+// These tests break each rule in `State.rules` on purpose. The routes never do, so nothing else
+// would notice if a rule were weakened or removed.
+
+// Each key's id is the name of its party.
+fn sample_state() -> State {
+  var state = State {}
+  parties: List<(Text, Party)> = [
+    ("auditor", :auditor),
+    ("brand", :brand),
+    ("delta", :factory("delta")),
+    ("lotus", :factory("lotus")),
+  ]
+
+  for (id, party) in parties {
+    state.keys.insert(id, ApiKey { hash: id, label: "a key", party })
+  }
+
+  state
+}
+
+// Returns the users whom the rules let make this edit to the sample.
+fn allowed_users(make_edit: fn(edit State)) -> List<Text> {
+  before = sample_state()
+  var after = copy before
+  make_edit(edit after)
+  users: List<Text> = ["", "admin", "auditor", "brand", "delta", "lotus"]
+  users.filter(user => {
+    role = if user == "admin" { admin_role } else { 0 }
+    var tx = saved_state.fake_tx(user, Moment.epoch(), role: role)
+    saved_state.run_rules(before, after, edit tx)
+    tx.broken_rule is none
+  })
+}
+
+test "only an admin issues or revokes a key" {
+  key = ApiKey { hash: "new", label: "a key", party: :auditor }
+  expect allowed_users(state => state.keys.insert("new", key)) == ["admin"]
+  expect allowed_users(state => state.keys.remove("brand")) == ["admin"]
+}
