@@ -1,0 +1,134 @@
+// Finds the periods that hold more work than a factory's days can take.
+import ./schedule { Booking, Capacity, Job, Schedule }
+
+// The days from `first` through `last`.
+pub data Period { first: Size, last: Size } where first <= last
+
+pub fn Period.holds(self, job: Job) -> Bool { @first <= job.first and job.last <= @last }
+
+// `required` is the work that can only be done in the period, and `available` is its capacity.
+pub data Overload { period: Period, required: Int, available: Int }
+
+spec fn required_in(period: Period, jobs: [Job]) -> Int {
+  jobs.sum(job => if period.first <= job.first and job.last <= period.last { job.work } else { 0 })
+}
+
+spec fn available_in(period: Period, days: [Capacity]) -> Int {
+  days[period.first..period.last + 1].sum(day => if day is :reported(work) { work } else { 0 })
+}
+
+pub spec fn is_true(overload: Overload, jobs: [Job], days: [Capacity]) -> Bool {
+  period = overload.period
+  period.last < days.size
+    and not days[period.first..period.last + 1].has(:unreported)
+    and overload.required == required_in(period, jobs)
+    and overload.available == available_in(period, days)
+    and overload.required > overload.available
+}
+
+// Returns the overloaded periods in order. Their shortfalls add up to the work that doesn't fit.
+pub fn find(jobs: [Job], days: [Capacity]) -> List<Overload> {
+  require every job in jobs { job.last < days.size }
+  claim every overload in result { is_true(overload, jobs, days) }
+
+  // No day is in two periods, so no shortfall is counted twice.
+  claim every i in 1..result.size { result[i - 1].period.last < result[i].period.first }
+
+  // No work goes unplaced without being reported.
+  claim every i in 0..jobs.size {
+    schedule.fit(jobs, days).unplaced[i] == 0
+      or any overload in result { overload.period.holds(jobs[i]) }
+  }
+
+  fitted = schedule.fit(jobs, days)
+  crowded_periods(demands_by_day(jobs, fitted, days.size)).map(period => {
+    measure(period, jobs, days) else panic("a crowded period is full, with work left over")
+  })
+}
+
+// Works from the inputs alone, so that a fault in the schedule can't accuse a factory.
+fn measure(period: Period, jobs: [Job], days: [Capacity]) -> Overload? {
+  claim if result is some(overload) { overload.period == period and is_true(overload, jobs, days) }
+
+  its_days = days[period.first..period.last + 1]
+  if its_days.has(:unreported) { return none }
+
+  required = jobs.sum(job => if period.holds(job) { job.work } else { 0 })
+  available = its_days.sum(day => if day is :reported(work) { work } else { 0 })
+  if required > available { Overload { period, required, available } } else { none }
+}
+
+// The jobs that competed for a day: those that were booked on it, and those that left on it
+// unfinished. `since` is the first day that any of them could have used.
+data Demand { since: Size, has_unfinished_job: Bool }
+
+fn demands_by_day(jobs: [Job], fitted: Schedule, day_count: Size) -> List<Demand> {
+  claim result.size == day_count
+  claim every i in 0..jobs.size { fitted.unplaced[i] == 0 or is_noted(jobs[i], result) }
+
+  var demands = List.filled_by(day_count, day => Demand { since: day, has_unfinished_job: false })
+  for booking in fitted.bookings {
+    edit demand = demands[booking.day]
+    demand.since = min(demand.since, jobs[booking.job].first)
+  }
+
+  for at, job in jobs {
+    invariant every i in 0..at { fitted.unplaced[i] == 0 or is_noted(jobs[i], demands) }
+
+    if fitted.unplaced[at] > 0 {
+      since = min(demands[job.last].since, job.first)
+      demands[job.last] = Demand { since, has_unfinished_job: true }
+    }
+  }
+
+  demands
+}
+
+spec fn is_noted(job: Job, demands: [Demand]) -> Bool {
+  job.last < demands.size
+    and demands[job.last].has_unfinished_job
+    and demands[job.last].since <= job.first
+}
+
+// A period ends where a job left unfinished. It reaches back over that job's days, the days of the
+// jobs that took those, and so on, until none of its work could have been done any earlier.
+fn crowded_periods(demands: [Demand]) -> List<Period> {
+  claim every i in 1..result.size { result[i - 1].last < result[i].first }
+  claim every day in 0..demands.size { is_covered(day, demands[day], result) }
+
+  var periods = List<Period>(), end = demands.size
+  while end > 0 {
+    invariant every period in periods { end <= period.first }
+    invariant every i in 1..periods.size { periods[i].last < periods[i - 1].first }
+    invariant every day in end..demands.size { is_covered(day, demands[day], periods) }
+
+    last = end - 1
+    if demands[last].has_unfinished_job {
+      end = start_of_period(demands, last)
+      periods.push(Period { first: end, last })
+    } else {
+      end = last
+    }
+  }
+
+  periods.reversed()
+}
+
+spec fn is_covered(day: Int, demand: Demand, periods: [Period]) -> Bool {
+  not demand.has_unfinished_job
+    or any period in periods { period.first <= demand.since and day <= period.last }
+}
+
+fn start_of_period(demands: [Demand], last: Size) -> Size {
+  claim result <= last and every day in result..=last { result <= demands[day].since }
+
+  var first = last
+  for day in reverse 0..last + 1 {
+    invariant first <= last and every seen in day..=last { first <= demands[seen].since }
+
+    if day < first { break }
+    first = min(first, demands[day].since)
+  }
+
+  first
+}
