@@ -132,3 +132,42 @@ fn start_of_period(demands: [Demand], last: Size) -> Size {
 
   first
 }
+
+// A factory that could have done the work is never accused: if any bookings at all finish every
+// job on time and within capacity, then `find` reports nothing.
+pub proof fn no_false_accusation(jobs: [Job], days: [Capacity], bookings: [Booking]) {
+  require every job in jobs { job.last < days.size }
+  require schedule.is_within_capacity(bookings, days), schedule.is_on_time(bookings, jobs)
+  require every job in 0..jobs.size { schedule.booked_for(bookings, job) == jobs[job].work }
+  claim find(jobs, days).is_empty()
+
+  if find(jobs, days).first() is some(overload) {
+    required_is_booked(overload.period, jobs, bookings, jobs.size)
+    booked_is_available(overload.period.first, overload.period.last + 1, days, bookings)
+  }
+}
+
+// Of the first `count` jobs, all the work that a period requires is booked inside it.
+proof fn required_is_booked(period: Period, jobs: [Job], bookings: [Booking], count: Int) {
+  require 0 <= count <= jobs.size, schedule.is_on_time(bookings, jobs)
+  require every job in 0..jobs.size { schedule.booked_for(bookings, job) == jobs[job].work }
+  claim required_in(period, jobs[..count]) <= bookings.sum(booking => {
+    if booking.job < count and period.first <= booking.day <= period.last {
+      booking.work
+    } else {
+      0
+    }
+  })
+
+  if count > 0 { required_is_booked(period, jobs, bookings, count - 1) }
+}
+
+// What's booked on a run of reported days is within their total capacity.
+proof fn booked_is_available(first: Int, end: Int, days: [Capacity], bookings: [Booking]) {
+  require 0 <= first <= end <= days.size, not days[first..end].has(:unreported)
+  require schedule.is_within_capacity(bookings, days)
+  claim bookings.sum(booking => if first <= booking.day < end { booking.work } else { 0 })
+    <= days[first..end].sum(day => if day is :reported(work) { work } else { 0 })
+
+  if first < end { booked_is_available(first, end - 1, days, bookings) }
+}
