@@ -1,0 +1,74 @@
+// Traces an order's shipped garments to the fabric that they were made from.
+import time { Date }
+
+pub type Garments = Int where 1 <= it <= 10_000_000
+
+// A shipment of garments, or a delivery of enough fabric for that many.
+pub data Batch { date: Date, garments: Garments }
+
+// The garments of one shipment that were made from one delivery. Both are indexes.
+pub data Lot { delivery: Size, shipment: Size, garments: Garments }
+
+// `untraced` has the garments of each shipment for which no fabric had arrived.
+pub data Tracing { lots: List<Lot>, untraced: List<Size> }
+
+// Gives the earliest fabric to the earliest shipments. No other pairing requires less work of any
+// period, so a flag never depends on a guess about which roll was cut first.
+pub fn trace_garments(deliveries: [Batch], shipments: [Batch]) -> Tracing {
+  require is_in_date_order(deliveries), is_in_date_order(shipments)
+  claim arrived_in_time(result.lots, deliveries, shipments)
+
+  // No fabric is cut twice.
+  claim every i in 0..deliveries.size { cut_from(result.lots, i) <= deliveries[i].garments }
+
+  // Each garment is counted once.
+  claim result.untraced.size == shipments.size
+  claim every i in 0..shipments.size {
+    sewn_for(result.lots, i) + result.untraced[i] == shipments[i].garments
+  }
+
+  var lots = List<Lot>(), delivery = 0, shipment = 0
+  var uncut = deliveries.map(batch => Size(batch.garments))
+  var untraced = shipments.map(batch => Size(batch.garments))
+  while delivery < deliveries.size and shipment < shipments.size {
+    invariant arrived_in_time(lots, deliveries, shipments)
+    invariant every i in 0..deliveries.size {
+      cut_from(lots, i) + uncut[i] == deliveries[i].garments
+    }
+
+    invariant every i in 0..shipments.size {
+      sewn_for(lots, i) + untraced[i] == shipments[i].garments
+    }
+
+    if uncut[delivery] == 0 {
+      delivery += 1
+    } else if untraced[shipment] == 0 or shipments[shipment].date < deliveries[delivery].date {
+      shipment += 1
+    } else {
+      garments = min(uncut[delivery], untraced[shipment])
+      lots.push(Lot { delivery, shipment, garments })
+      uncut[delivery] -= garments
+      untraced[shipment] -= garments
+    }
+  }
+
+  Tracing { lots, untraced }
+}
+
+fn is_in_date_order(batches: [Batch]) -> Bool { batches.map(batch => batch.date).is_sorted() }
+
+spec fn arrived_in_time(lots: [Lot], deliveries: [Batch], shipments: [Batch]) -> Bool {
+  every lot in lots {
+    lot.delivery < deliveries.size
+      and lot.shipment < shipments.size
+      and deliveries[lot.delivery].date <= shipments[lot.shipment].date
+  }
+}
+
+spec fn cut_from(lots: [Lot], delivery: Int) -> Int {
+  lots.sum(lot => if lot.delivery == delivery { lot.garments } else { 0 })
+}
+
+spec fn sewn_for(lots: [Lot], shipment: Int) -> Int {
+  lots.sum(lot => if lot.shipment == shipment { lot.garments } else { 0 })
+}
