@@ -1,0 +1,29 @@
+// Turns a day's declared staffing into the most sewing that it could have done.
+
+// Three places are enough for hours times a percentage, so nothing is ever rounded.
+pub type Minutes = Decimal(3)
+
+pub type Workers = Int where 0 <= it <= 100_000
+pub type Hours = Decimal(2)
+pub type HoursInDay = Hours where 0 <= it <= 24
+
+// Sewing workers who each worked this long, overtime included.
+pub data Shift { workers: Workers, hours: HoursInDay }
+
+// The standard minutes of sewing that a worker does in 100 minutes on the clock.
+pub type Efficiency = Int where 1 <= it <= 300
+
+pub fn available_minutes(shifts: [Shift], efficiency: Efficiency) -> Minutes {
+  // minutes = hours * 60 * efficiency / 100, in thousandths of a minute and hundredths of an hour.
+  claim result.units * 100 * 100
+    == shifts.sum(shift => shift.workers * shift.hours.units) * 60 * efficiency * 1000
+
+  // A hundredth of an hour at 1% is six thousandths of a minute.
+  Minutes.units(shifts.sum(shift => shift.workers * shift.hours.units) * efficiency * 6)
+}
+
+expect available_minutes([], 100) == 0
+expect available_minutes([Shift { workers: 1, hours: 0.01 }], 1) == 0.006
+
+expect available_minutes([Shift { workers: 10, hours: 8 }, Shift { workers: 4, hours: 2.5 }], 85)
+  == 4590

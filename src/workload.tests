@@ -1,0 +1,28 @@
+import ./samples { january, order, records }
+
+test "the calendar spans every record, and tells closed days from unreported ones" {
+  laid_out = records([(5, 0), (3, 2)], [order("A", 1, [(2, 1)], [(6, 1)])]).workload()
+  expect laid_out.dates == january(2).through(january(6))
+  expect laid_out.days == [:unreported, :reported(120_000), :unreported, :reported(0), :unreported]
+}
+
+test "each part of a shipment runs from its own fabric's arrival, however the records are sorted" {
+  laid_out = records([], [order("A", 1.5, [(4, 10), (2, 6)], [(9, 12), (5, 8)])]).workload()
+  expect laid_out.jobs == [
+    Job { first: 0, last: 3, work: 9000 },
+    Job { first: 2, last: 3, work: 3000 },
+    Job { first: 2, last: 7, work: 12_000 },
+  ]
+
+  expect laid_out.parts.map(part => "{part.garments} of {part.shipment}")
+    == ["6 of S2", "2 of S2", "8 of S1"]
+  expect laid_out.untraced
+    == [Part { order: "A", shipment: "S1", departed: january(9), garments: 4 }]
+}
+
+test "one order's fabric doesn't explain another's garments" {
+  laid_out = records([], [order("A", 1, [(1, 5)], []), order("B", 1, [], [(2, 5)])]).workload()
+  expect laid_out.jobs == [] and laid_out.untraced.size == 1
+}
+
+expect records([], []).workload() == Workload { dates: [], days: [] }
