@@ -1,0 +1,97 @@
+import random
+import ./samples { january, order, records }
+
+fn span(from: Int, to: Int) -> Span { Span { from: january(from), to: january(to) } }
+
+// Each day has 600 minutes. A and B each fit alone, and C can wait.
+fn overbooked(reported_days: [Int]) -> Records {
+  records(reported_days.map(day => (day, 10)), [
+    order("A", 10, [(1, 40), (1, 60)], [(2, 100)]),
+    order("B", 20, [(2, 50)], [(2, 10), (3, 40)]),
+    order("C", 5, [(1, 100)], [(4, 100)]),
+  ])
+}
+
+test "a flag names the period, the orders involved and the shortfall" {
+  expect examine(overbooked([1, 2, 3, 4]), span(1, 4)).flags == [
+    Flag {
+      from: january(1),
+      to: january(3),
+      required_minutes: 2000,
+      available_minutes: 1800,
+      shortfall_minutes: 200,
+      orders: [
+        InvolvedOrder { order: "A", shipments: ["S1"], garments: 100, required_minutes: 1000 },
+        InvolvedOrder { order: "B", shipments: ["S1", "S2"], garments: 50, required_minutes: 1000 },
+      ],
+    },
+  ]
+}
+
+test "capacity is counted at the most generous allowed efficiency" {
+  factory = overbooked([1, 2, 3, 4])
+  expect examine(Records { ..factory, max_efficiency: 111 }, span(1, 4)).shortfall_minutes == 2
+  expect examine(Records { ..factory, max_efficiency: 112 }, span(1, 4)).flags == []
+}
+
+test "an unreported day is listed, and isn't treated as closed" {
+  found = examine(overbooked([1, 3, 4]), span(1, 5))
+  expect found.flags == [] and found.missing_evidence.unreported_days == [january(2), january(5)]
+}
+
+test "a span shows the whole of each flag that it touches" {
+  factory = overbooked([1, 2, 3, 4])
+  day = each(1, 2, 3)
+  expect examine(factory, span(day, day)).flags == examine(factory, span(1, 4)).flags
+  expect examine(factory, span(4, 9)).flags == []
+}
+
+test "garments without fabric are missing evidence on the day that they left" {
+  factory = records([(2, 0)], [order("A", 10, [], [(2, 7)])])
+  found = examine(factory, span(2, 2))
+  expect found.flags == []
+  expect found.missing_evidence.shipped_without_fabric
+    == [Part { order: "A", shipment: "S1", departed: january(2), garments: 7 }]
+  expect examine(factory, span(3, 4)).missing_evidence.shipped_without_fabric == []
+}
+
+// Plays out twelve days in a factory that has no minute to spare. Each garment takes an hour.
+fn honest_factory(edit rng: random.Rng) -> Records {
+  var workers = List.filled(12, 0), factory_orders = List<workload.OrderRecords>()
+  for id in ["A", "B", "C"] {
+    var deliveries = List<(Int, Int)>(), shipments = List<(Int, Int)>(), uncut = 0, finished = 0
+    for day in 1..=12 {
+      if rng.below(3) == 0 {
+        garments = 1 + rng.below(9)
+        deliveries.push((day, garments))
+        uncut += garments
+      }
+
+      sewn = rng.below(uncut + 1)
+      uncut -= sewn
+      finished += sewn
+      workers[day - 1] += sewn
+      if finished > 0 and rng.below(2) == 0 {
+        garments = 1 + rng.below(finished)
+        shipments.push((day, garments))
+        finished -= garments
+      }
+    }
+
+    rng.shuffle(edit deliveries)
+    rng.shuffle(edit shipments)
+    factory_orders.push(order(id, 60, deliveries, shipments))
+  }
+
+  records(List.filled_by(12, at => (at + 1, workers[at])), factory_orders)
+}
+
+test "an honest factory is never flagged, whichever of its reports are lost" (seed: u64) {
+  var rng = random.new(seed)
+  var factory = honest_factory(edit rng)
+  for _ in 0..4 {
+    found = examine(factory, span(1, 12))
+    expect found.flags == [] and found.missing_evidence.shipped_without_fabric == []
+    _ = factory.staffing.swap_remove(january(1 + rng.below(12)))
+  }
+}
