@@ -46,6 +46,10 @@ fn view(id: Str, key: ApiKey) -> KeyView {
 fn issue(admin: Staff<Text>, request: Request, new: NewKey) -> Response {
   database.write(request, admin, (state, tx) => {
     party = new.party()
+    if party is :factory(factory) and not state.factories.has(factory) {
+      fail error.bad_request("An auditor has to add the factory first.", code: "unknown_factory")
+    }
+
     (id, token) = (tx.new_id(), auth.new_token())
     key = ApiKey { hash: codec.hex(token.hash), label: new.label, party }
     state.keys.insert(id, key)

@@ -6,16 +6,23 @@ import settings
 import system
 import server/config
 import server/http
+import server/private_rows
 import server/saved_state
+import ./access
+import ./factories
 import ./keys
 import ./state { admin_role, database }
 
+// A factory's rows can be read only by a caller whom src/access.stet has admitted.
+claim never uses private_rows.read_as except [access.viewer_for]
+
 fn add_routes(edit router: http.Router<Text>) {
   keys.add_routes(edit router)
+  factories.add_routes(edit router)
   router.health("/healthz", () => true)
 }
 
-fn main() {
+pub fn main() {
   system.private_file_modes()  // so that this machine's other users can't read what it saves
   host = settings.host("HOST") else "127.0.0.1"
   port = settings.port("PORT") else 8080

@@ -1,9 +1,7 @@
 import server/scenarios { anonymous, kill, start }
-import ./scenes { admin, holder_of, server_settings }
+import ./scenes { admin, holder_of, issue_factory_key, with_server }
 
 with scenarios
-
-fn with_server(scene: fn()) { scenarios.run(main, settings: server_settings, scene) }
 
 test "only an admin issues keys, and a key outlasts a crash" {
   with_server(() => {
@@ -21,6 +19,7 @@ test "only an admin issues keys, and a key outlasts a crash" {
 test "a factory's key names its factory, and no other key does" {
   with_server(() => {
     expect admin().post("/keys", `{"label":"a","role":"factory"}`).status() == 400
+    expect issue_factory_key("delta").text_at("error") == "unknown_factory"
     expect admin().post("/keys", `{"label":"a","role":"auditor","factory":"delta"}`).status() == 400
   })
 }

@@ -1,7 +1,9 @@
 // The stored data, and the rules that every change to it has to pass.
 import error
+import server/private_rows { Private }
 import server/saved_state { Tx }
 import server/store
+import ./capacity { Efficiency }
 
 const id_characters = ascii_set("ABCDEFGHIJKLMNOPQRSTUVWXYZabcdefghijklmnopqrstuvwxyz0123456789-_")
 
@@ -28,11 +30,19 @@ pub KeyIndexes is store.Indexes<Text, ApiKey> {
 // The role of those in ADMIN_TOKENS. Everyone else signs in with a key, as that key's id.
 pub const admin_role = 1
 
-pub type State { pub keys: store.Table<Text, ApiKey, store.InMemory, KeyIndexes> = store.Table() }
+pub data Factory { name: Name, max_efficiency: Efficiency }
+
+// A Private row's owner is the factory that it's about, whose id begins the row's key.
+pub type State {
+  pub keys: store.Table<Text, ApiKey, store.InMemory, KeyIndexes> = store.Table(),
+  pub factories: store.Table<Text, Private<Factory>> = store.Table(),
+}
 
 pub State is store.Tables
 
 pub const database = saved_state.Database<State>.new()
+
+pub fn State.party_of(self, key_id: Str) -> Party? { @keys.get(key_id)?.party }
 
 pub State is saved_state.Stored {
   // A key may be revoked while a request that used it is still running.
@@ -43,9 +53,14 @@ pub State is saved_state.Stored {
   }
 
   fn rules(before: State, after: State, edit tx: Tx) {
-    State { keys } = after  // A new table won't compile until it's listed here.
+    // A new table won't compile until it's listed here.
+    State { keys, factories } = after
+    author = before.party_of(tx.user_id)
 
     by_admin = keys.all_changes(before.keys, (_, _, _) => tx.role == admin_role)
     tx.guard_rule("only an admin issues or revokes a key", by_admin)
+
+    by_auditor = factories.all_changes(before.factories, (_, _, _) => author is some(:auditor))
+    tx.guard_rule("only an auditor sets a factory's efficiency", by_auditor)
   }
 }

@@ -37,3 +37,8 @@ test "only an admin issues or revokes a key" {
   expect allowed_users(state => state.keys.insert("new", key)) == ["admin"]
   expect allowed_users(state => state.keys.remove("brand")) == ["admin"]
 }
+
+test "only an auditor sets a factory's efficiency" {
+  row = Private("delta", Factory { name: "Delta", max_efficiency: 300 })
+  expect allowed_users(state => state.factories.put("delta", row)) == ["auditor"]
+}
