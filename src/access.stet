@@ -5,12 +5,14 @@ import server/http { SignedIn }
 import server/private_rows { Private, Reader }
 import ./state { Party, State }
 
-pub type Action = set_up_factory | read_factory
+pub type Action = set_up_factory | read_factory | report_staffing | read_staffing
 
 table may(party: Party, action: Action) -> Bool {
-  :auditor           | :set_up_factory => true
-  :auditor or :brand | :read_factory   => true
-  _                  | _               => false
+  :auditor                | :set_up_factory  => true
+  :auditor or :brand      | :read_factory    => true
+  :factory(_)             | :report_staffing => true
+  :auditor or :factory(_) | :read_staffing   => true
+  _                       | _                => false
 }
 
 // Fails unless the caller's role allows the action. An admin has no key, and so has no role here.

@@ -11,6 +11,7 @@ import server/saved_state
 import ./access
 import ./factories
 import ./keys
+import ./staffing
 import ./state { admin_role, database }
 
 // A factory's rows can be read only by a caller whom src/access.stet has admitted.
@@ -19,6 +20,7 @@ claim never uses private_rows.read_as except [access.viewer_for]
 fn add_routes(edit router: http.Router<Text>) {
   keys.add_routes(edit router)
   factories.add_routes(edit router)
+  staffing.add_routes(edit router)
   router.health("/healthz", () => true)
 }
 

@@ -41,3 +41,8 @@ pub fn set_up(factory: Str) -> Parties {
     factory: holder_of(issue_factory_key(factory)),
   }
 }
+
+// A report of this many people working for eight hours, which is 480 minutes each.
+pub fn one_shift(workers: Int) -> Text {
+  `{"shifts":[{"workers":WORKERS,"hours":8}]}`.replace("WORKERS", "{workers}")
+}

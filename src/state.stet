@@ -1,9 +1,10 @@
 // The stored data, and the rules that every change to it has to pass.
 import error
+import time { Date }
 import server/private_rows { Private }
 import server/saved_state { Tx }
 import server/store
-import ./capacity { Efficiency }
+import ./capacity { Efficiency, Shift }
 
 const id_characters = ascii_set("ABCDEFGHIJKLMNOPQRSTUVWXYZabcdefghijklmnopqrstuvwxyz0123456789-_")
 
@@ -32,13 +33,22 @@ pub const admin_role = 1
 
 pub data Factory { name: Name, max_efficiency: Efficiency }
 
+pub type Shifts = List<Shift> where it.size <= 50, "can't have more than 50 shifts"
+pub data Report { shifts: Shifts, received_at: Moment }
+
 // A Private row's owner is the factory that it's about, whose id begins the row's key.
 pub type State {
   pub keys: store.Table<Text, ApiKey, store.InMemory, KeyIndexes> = store.Table(),
   pub factories: store.Table<Text, Private<Factory>> = store.Table(),
+
+  // By factory, date and version. A day's versions count up from 1.
+  pub reports: store.Table<(Text, Date, Int), Private<Report>> = store.Table(),
 }
 
 pub State is store.Tables
+
+// The most rows that one factory may have in each table.
+const quota = 50_000
 
 pub const database = saved_state.Database<State>.new()
 
@@ -54,7 +64,7 @@ pub State is saved_state.Stored {
 
   fn rules(before: State, after: State, edit tx: Tx) {
     // A new table won't compile until it's listed here.
-    State { keys, factories } = after
+    State { keys, factories, reports } = after
     author = before.party_of(tx.user_id)
 
     by_admin = keys.all_changes(before.keys, (_, _, _) => tx.role == admin_role)
@@ -62,5 +72,22 @@ pub State is saved_state.Stored {
 
     by_auditor = factories.all_changes(before.factories, (_, _, _) => author is some(:auditor))
     tx.guard_rule("only an auditor sets a factory's efficiency", by_auditor)
+
+    by_factory = reports.all_changes(before.reports, ((factory, _, _), _, _) => {
+      author is some(:factory(own)) and own == factory
+    })
+
+    tx.guard_rule("only a factory declares its hours", by_factory)
+
+    only_added = reports.all_old_rows(before.reports, _ => false)
+    tx.guard_rule("a staffing report is never changed or removed", only_added)
+
+    within_quota =
+      reports.all_changes(before.reports, (key, _, _) => reports.count_under(key.0) <= quota)
+    tx.guard_rule(
+      "a factory's records are within its quota",
+      within_quota,
+      message: "This factory has too many records of that kind.",
+    )
   }
 }

@@ -15,7 +15,15 @@ fn sample_state() -> State {
     state.keys.insert(id, ApiKey { hash: id, label: "a key", party })
   }
 
+  add_report(edit state, 1)
   state
+}
+
+const day = Date { year: 2027, month: 1, day: 4 }
+
+fn add_report(edit state: State, version: Int, shifts: Shifts = []) {
+  report = Report { shifts, received_at: Moment.epoch() }
+  state.reports.put(("delta", day, version), Private("delta", report))
 }
 
 // Returns the users whom the rules let make this edit to the sample.
@@ -41,4 +49,18 @@ test "only an admin issues or revokes a key" {
 test "only an auditor sets a factory's efficiency" {
   row = Private("delta", Factory { name: "Delta", max_efficiency: 300 })
   expect allowed_users(state => state.factories.put("delta", row)) == ["auditor"]
+}
+
+test "only a factory declares its hours" {
+  expect allowed_users(state => add_report(edit state, 2)) == ["delta"]
+}
+
+test "a staffing report is never changed or removed" {
+  expect allowed_users(state => add_report(edit state, 1, [Shift { workers: 1, hours: 8 }])) == []
+  expect allowed_users(state => state.reports.remove(("delta", day, 1))) == []
+}
+
+test "a factory has at most 50,000 reports" {
+  expect allowed_users(state => for n in 2..=50_000 { add_report(edit state, n) }) == ["delta"]
+  expect allowed_users(state => for n in 2..=50_001 { add_report(edit state, n) }) == []
 }

@@ -1,0 +1,55 @@
+// The staffing and hours that a factory declares for each day.
+import json { Json }
+import time { Date }
+import server/http { Request, Response, SignedIn }
+import server/private_rows { Private }
+import server/verbs { Verbs }
+import ./access
+import ./dates { RecordDate }
+import ./paging { Page, Wanted }
+import ./state { database, Id, Report, Shifts }
+
+pub fn add_routes(edit router: http.Router<Text>) {
+  router.write("PUT /factories/:factory/staffing/:date", save)
+  router.read("GET /factories/:factory/staffing", list)
+}
+
+data NewReport is Json { shifts: Shifts }
+data ReportView is Json { date: Date, version: Int, shifts: Shifts, received_at: Moment }
+
+fn view(date: Date, version: Int, report: Report) -> ReportView {
+  ReportView { date, version, shifts: report.shifts, received_at: report.received_at }
+}
+
+// A correction is saved as the day's next version. Repeating the latest one saves nothing.
+fn save(
+  caller: SignedIn<Text>,
+  request: Request,
+  factory: Id,
+  date: RecordDate,
+  new: NewReport,
+) -> Response {
+  database.write(request, caller, (state, tx) => {
+    viewer = access.viewer_for(state, caller, factory, :report_staffing)
+    dates.check_has_begun(date, tx.now)
+    version = state.reports.count_under((factory, date))
+    if state.reports.get((factory, date, version)) is some(stored) {
+      latest = viewer.open(stored)
+      if latest.shifts == new.shifts { return http.json_of(200, view(date, version, latest)) }
+    }
+
+    report = Report { shifts: new.shifts, received_at: tx.now }
+    state.reports.insert((factory, date, version + 1), Private(factory, report))
+    http.json_of(200, view(date, version + 1, report))
+  })
+}
+
+fn list(caller: SignedIn<Text>, request: Request, factory: Id, wanted: Wanted) -> Page<ReportView> {
+  database.read(request, state => {
+    viewer = access.viewer_for(state, caller, factory, :read_staffing)
+    rows = state.reports.all().under(factory)
+    Page(rows.page(wanted.cursor, wanted.limit, ((_, date, version), stored) => {
+      view(date, version, viewer.open(stored))
+    }))
+  })
+}

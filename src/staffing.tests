@@ -1,0 +1,76 @@
+import tasks
+import server/scenarios { wait }
+import ./scenes { one_shift, set_up, with_server }
+
+with scenarios
+
+const reports = "/factories/delta/staffing"
+
+test "a correction keeps what was declared before, and a repeat isn't a correction" {
+  with_server(() => {
+    delta = set_up("delta")
+    versions = [10, 10, 12, 10].map(workers => {
+      delta.factory.put("{reports}/2027-02-01", one_shift(workers)).int_at("version")
+    })
+
+    expect versions == [1, 1, 2, 3]
+    saved = delta.auditor.get(reports)
+    expect [0, 1, 2].map(at => saved.int_at("items.{at}.shifts.0.workers")) == [10, 12, 10]
+  })
+}
+
+test "corrections that are sent at the same time are all kept" {
+  with_server(() => {
+    delta = set_up("delta")
+    versions = simulate(only: [], () => tasks.map_index(3, workers => {
+      delta.factory.put("{reports}/2027-02-01", one_shift(workers)).int_at("version")
+    }))
+
+    expect versions.sorted() == [1, 2, 3]
+  })
+}
+
+test "nobody else declares a factory's hours, and another factory can't read them" {
+  with_server(() => {
+    (delta, lotus) = (set_up("delta"), set_up("lotus"))
+    statuses = [delta.auditor, delta.brand, lotus.factory].map(client => {
+      client.put("{reports}/2027-02-01", one_shift(1)).status()
+    })
+
+    expect statuses == [403, 403, 404]
+    expect lotus.factory.get(reports).status() == 404
+    expect delta.factory.get(reports).body == `{"items":[]}`
+  })
+}
+
+test "impossible staffing is refused, and leaving out the shifts doesn't declare a day closed" {
+  with_server(() => {
+    delta = set_up("delta")
+    bodies = [
+      `{}`,
+      `{"shifts":null}`,
+      `{"shifts":[{"workers":-1,"hours":8}]}`,
+      `{"shifts":[{"workers":1,"hours":24.01}]}`,
+      `{"shifts":[{"workers":1,"hours":7.333}]}`,
+    ]
+
+    for body in bodies {
+      expect delta.factory.put("{reports}/2027-02-01", body).status() == 400
+    }
+
+    for date in ["2027-02-30", "0227-02-01"] {
+      expect delta.factory.put("{reports}/{date}", one_shift(1)).status() == 404
+    }
+
+    expect delta.factory.put("{reports}/2027-02-01", `{"shifts":[]}`).int_at("version") == 1
+  })
+}
+
+test "a day can be reported once it has begun anywhere" {
+  with_server(() => {
+    delta = set_up("delta")
+    expect delta.factory.put("{reports}/2027-03-02", one_shift(1)).text_at("error") == "future_date"
+    wait(1h)
+    expect delta.factory.put("{reports}/2027-03-02", one_shift(1)).status() == 200
+  })
+}
