@@ -5,13 +5,21 @@ import server/http { SignedIn }
 import server/private_rows { Private, Reader }
 import ./state { Party, State }
 
-pub type Action = set_up_factory | read_factory | report_staffing | read_staffing
+pub type Action =
+  | set_up_factory
+  | read_factory
+  | report_staffing
+  | read_staffing
+  | record_orders
+  | read_orders
 
 table may(party: Party, action: Action) -> Bool {
   :auditor                | :set_up_factory  => true
   :auditor or :brand      | :read_factory    => true
   :factory(_)             | :report_staffing => true
   :auditor or :factory(_) | :read_staffing   => true
+  :brand                  | :record_orders   => true
+  :auditor or :brand      | :read_orders     => true
   _                       | _                => false
 }
 

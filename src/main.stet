@@ -11,6 +11,7 @@ import server/saved_state
 import ./access
 import ./factories
 import ./keys
+import ./orders
 import ./staffing
 import ./state { admin_role, database }
 
@@ -21,6 +22,7 @@ fn add_routes(edit router: http.Router<Text>) {
   keys.add_routes(edit router)
   factories.add_routes(edit router)
   staffing.add_routes(edit router)
+  orders.add_routes(edit router)
   router.health("/healthz", () => true)
 }
 

@@ -46,3 +46,7 @@ pub fn set_up(factory: Str) -> Parties {
 pub fn one_shift(workers: Int) -> Text {
   `{"shifts":[{"workers":WORKERS,"hours":8}]}`.replace("WORKERS", "{workers}")
 }
+
+pub fn batch(date: Str, garments: Int) -> Text {
+  json.object().put("date", date).put("garments", garments).finish()
+}

@@ -1,10 +1,13 @@
 // The stored data, and the rules that every change to it has to pass.
 import error
+import json { Json }
 import time { Date }
 import server/private_rows { Private }
 import server/saved_state { Tx }
 import server/store
 import ./capacity { Efficiency, Shift }
+import ./fabric { Batch }
+import ./workload { GarmentMinutes }
 
 const id_characters = ascii_set("ABCDEFGHIJKLMNOPQRSTUVWXYZabcdefghijklmnopqrstuvwxyz0123456789-_")
 
@@ -36,6 +39,12 @@ pub data Factory { name: Name, max_efficiency: Efficiency }
 pub type Shifts = List<Shift> where it.size <= 50, "can't have more than 50 shifts"
 pub data Report { shifts: Shifts, received_at: Moment }
 
+pub data Order { garment: Name, sewing_minutes: GarmentMinutes }
+
+// These names appear in paths and in stored keys.
+pub type BatchKind = deliveries | shipments
+pub BatchKind is Json
+
 // A Private row's owner is the factory that it's about, whose id begins the row's key.
 pub type State {
   pub keys: store.Table<Text, ApiKey, store.InMemory, KeyIndexes> = store.Table(),
@@ -43,6 +52,12 @@ pub type State {
 
   // By factory, date and version. A day's versions count up from 1.
   pub reports: store.Table<(Text, Date, Int), Private<Report>> = store.Table(),
+
+  // By factory and id.
+  pub orders: store.Table<(Text, Text), Private<Order>> = store.Table(),
+
+  // By factory, order, kind and id.
+  pub batches: store.Table<(Text, Text, Text, Text), Private<Batch>> = store.Table(),
 }
 
 pub State is store.Tables
@@ -64,7 +79,7 @@ pub State is saved_state.Stored {
 
   fn rules(before: State, after: State, edit tx: Tx) {
     // A new table won't compile until it's listed here.
-    State { keys, factories, reports } = after
+    State { keys, factories, reports, orders, batches } = after
     author = before.party_of(tx.user_id)
 
     by_admin = keys.all_changes(before.keys, (_, _, _) => tx.role == admin_role)
@@ -82,8 +97,24 @@ pub State is saved_state.Stored {
     only_added = reports.all_old_rows(before.reports, _ => false)
     tx.guard_rule("a staffing report is never changed or removed", only_added)
 
-    within_quota =
-      reports.all_changes(before.reports, (key, _, _) => reports.count_under(key.0) <= quota)
+    by_brand = orders.all_changes(before.orders, (_, _, _) => author is some(:brand))
+      and batches.all_changes(before.batches, (_, _, _) => author is some(:brand))
+    tx.guard_rule("only the brand records orders, deliveries and shipments", by_brand)
+
+    // An audit finds batches through their orders, so it would miss an orphan.
+    no_orphans = batches.all_changes(before.batches, (key, _, _) => orders.has((key.0, key.1)))
+      and orders.all_changes(
+        before.orders,
+        (key, _, _) => orders.has(key) or batches.count_under(key) == 0,
+      )
+    tx.guard_rule("every delivery and shipment has an order", no_orphans)
+
+    within_quota = reports.all_changes(
+      before.reports,
+      (key, _, _) => reports.count_under(key.0) <= quota,
+    )
+      and orders.all_changes(before.orders, (key, _, _) => orders.count_under(key.0) <= quota)
+      and batches.all_changes(before.batches, (key, _, _) => batches.count_under(key.0) <= quota)
     tx.guard_rule(
       "a factory's records are within its quota",
       within_quota,

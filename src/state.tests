@@ -16,6 +16,7 @@ fn sample_state() -> State {
   }
 
   add_report(edit state, 1)
+  add_order(edit state, "1")
   state
 }
 
@@ -24,6 +25,15 @@ const day = Date { year: 2027, month: 1, day: 4 }
 fn add_report(edit state: State, version: Int, shifts: Shifts = []) {
   report = Report { shifts, received_at: Moment.epoch() }
   state.reports.put(("delta", day, version), Private("delta", report))
+}
+
+fn add_order(edit state: State, id: Str) {
+  state.orders.put(("delta", id), Private("delta", Order { garment: "Shirt", sewing_minutes: 20 }))
+}
+
+fn add_shipment(edit state: State, order: Str, id: Str) {
+  batch = Batch { date: day, garments: 1 }
+  state.batches.put(("delta", order, "shipments", id), Private("delta", batch))
 }
 
 // Returns the users whom the rules let make this edit to the sample.
@@ -63,4 +73,18 @@ test "a staffing report is never changed or removed" {
 test "a factory has at most 50,000 reports" {
   expect allowed_users(state => for n in 2..=50_000 { add_report(edit state, n) }) == ["delta"]
   expect allowed_users(state => for n in 2..=50_001 { add_report(edit state, n) }) == []
+}
+
+test "only the brand records orders, deliveries and shipments" {
+  expect allowed_users(state => add_order(edit state, "2")) == ["brand"]
+  expect allowed_users(state => add_shipment(edit state, "1", "a")) == ["brand"]
+}
+
+test "every delivery and shipment has an order" {
+  expect allowed_users(state => add_shipment(edit state, "2", "a")) == []
+}
+
+test "a factory has at most 50,000 orders, and as many deliveries and shipments" {
+  expect allowed_users(state => for n in 1..=50_001 { add_order(edit state, "{n}") }) == []
+  expect allowed_users(state => for n in 1..=50_001 { add_shipment(edit state, "1", "{n}") }) == []
 }

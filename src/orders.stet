@@ -1,0 +1,126 @@
+// The brand's orders, with their fabric deliveries and shipments. Each is saved under the brand's
+// own id, so sending one again corrects it, and never counts it twice.
+import error
+import json { Json }
+import time { Date }
+import server/http { Request, Response, SignedIn }
+import server/private_rows { Private }
+import server/verbs { Verbs }
+import ./access { Action, Viewer }
+import ./dates { RecordDate }
+import ./fabric { Batch, Garments }
+import ./paging { Page, Wanted }
+import ./state { database, BatchKind, Id, Name, Order, State }
+import ./workload { GarmentMinutes }
+
+pub fn add_routes(edit router: http.Router<Text>) {
+  router.write("PUT /factories/:factory/orders/:order", save)
+  router.read("GET /factories/:factory/orders", list)
+  router.write("PUT /factories/:factory/orders/:order/:kind/:id", save_batch)
+  router.write("DELETE /factories/:factory/orders/:order/:kind/:id", remove_batch)
+  router.read("GET /factories/:factory/orders/:order/:kind", list_batches)
+}
+
+data NewOrder is Json { garment: Name, sewing_minutes: GarmentMinutes }
+data OrderView is Json { id: Text, garment: Text, sewing_minutes: GarmentMinutes }
+
+fn view(id: Str, order: Order) -> OrderView {
+  OrderView { id, garment: order.garment, sewing_minutes: order.sewing_minutes }
+}
+
+fn save(
+  caller: SignedIn<Text>,
+  request: Request,
+  factory: Id,
+  order: Id,
+  new: NewOrder,
+) -> Response {
+  database.write(request, caller, (state, _) => {
+    _ = access.viewer_for(state, caller, factory, :record_orders)
+    row = Order { garment: new.garment, sewing_minutes: new.sewing_minutes }
+    state.orders.put((factory, order), Private(factory, row))
+    http.json_of(200, view(order, row))
+  })
+}
+
+fn list(caller: SignedIn<Text>, request: Request, factory: Id, wanted: Wanted) -> Page<OrderView> {
+  database.read(request, state => {
+    viewer = access.viewer_for(state, caller, factory, :read_orders)
+    rows = state.orders.all().under(factory)
+    Page(rows.page(wanted.cursor, wanted.limit, ((_, id), stored) => view(id, viewer.open(stored))))
+  })
+}
+
+data NewBatch is Json { date: RecordDate, garments: Garments }
+data BatchView is Json { id: Text, date: Date, garments: Garments }
+
+fn batch_view(id: Str, batch: Batch) -> BatchView {
+  BatchView { id, date: batch.date, garments: batch.garments }
+}
+
+fn order_viewer(
+  state: State,
+  caller: SignedIn<Text>,
+  factory: Str,
+  order: Str,
+  action: Action,
+) -> Viewer {
+  viewer = access.viewer_for(state, caller, factory, action)
+  if not state.orders.has((factory, order)) { fail error.not_found("There's no such order.") }
+  viewer
+}
+
+fn save_batch(
+  caller: SignedIn<Text>,
+  request: Request,
+  factory: Id,
+  order: Id,
+  kind: BatchKind,
+  id: Id,
+  new: NewBatch,
+) -> Response {
+  database.write(request, caller, (state, tx) => {
+    _ = order_viewer(state, caller, factory, order, :record_orders)
+    dates.check_has_begun(new.date, tx.now)
+    batch = Batch { date: new.date, garments: new.garments }
+    state.batches.put((factory, order, kind.name, id), Private(factory, batch))
+    http.json_of(200, batch_view(id, batch))
+  })
+}
+
+fn remove_batch(
+  caller: SignedIn<Text>,
+  request: Request,
+  factory: Id,
+  order: Id,
+  kind: BatchKind,
+  id: Id,
+) -> Response {
+  database.write(request, caller, (state, _) => {
+    _ = order_viewer(state, caller, factory, order, :record_orders)
+    if not state.batches.has((factory, order, kind.name, id)) { fail error.not_found() }
+    state.batches.remove((factory, order, kind.name, id))
+    http.empty(204)
+  })
+}
+
+fn list_batches(
+  caller: SignedIn<Text>,
+  request: Request,
+  factory: Id,
+  order: Id,
+  kind: BatchKind,
+  wanted: Wanted,
+) -> Page<BatchView> {
+  database.read(request, state => {
+    viewer = order_viewer(state, caller, factory, order, :read_orders)
+    rows = state.batches.all().under((factory, order, kind.name))
+    Page(
+      rows.page(
+        wanted.cursor,
+        wanted.limit,
+        ((_, _, _, id), stored) => batch_view(id, viewer.open(stored)),
+      )
+    )
+  })
+}
