@@ -12,6 +12,7 @@ pub type Action =
   | read_staffing
   | record_orders
   | read_orders
+  | audit
 
 table may(party: Party, action: Action) -> Bool {
   :auditor                | :set_up_factory  => true
@@ -20,6 +21,7 @@ table may(party: Party, action: Action) -> Bool {
   :auditor or :factory(_) | :read_staffing   => true
   :brand                  | :record_orders   => true
   :auditor or :brand      | :read_orders     => true
+  :auditor                | :audit           => true
   _                       | _                => false
 }
 

@@ -9,6 +9,7 @@ import server/http
 import server/private_rows
 import server/saved_state
 import ./access
+import ./auditing
 import ./factories
 import ./keys
 import ./orders
@@ -23,6 +24,7 @@ fn add_routes(edit router: http.Router<Text>) {
   factories.add_routes(edit router)
   staffing.add_routes(edit router)
   orders.add_routes(edit router)
+  auditing.add_routes(edit router)
   router.health("/healthz", () => true)
 }
 

@@ -52,7 +52,7 @@ pub fn Records.workload(self) -> Workload {
 }
 
 // Every date from the first record through the last.
-fn Records.calendar(self) -> List<Date> {
+pub fn Records.calendar(self) -> List<Date> {
   entries = @orders.flat_map(order => order.deliveries + order.shipments)
   dates = @staffing.keys() + entries.map(entry => entry.batch.date)
   (some(first), some(last)) = (dates.min(), dates.max()) else return []

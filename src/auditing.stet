@@ -1,0 +1,72 @@
+// The auditors' routes. Findings aren't stored, so they always reflect the latest records.
+import error
+import time { Date }
+import server/http { Request, SignedIn }
+import server/verbs { Verbs }
+import ./access { Viewer }
+import ./audit { Audit, Span }
+import ./dates { RecordDate }
+import ./state { database, BatchKind, Id, State }
+import ./workload { Entry, OrderRecords, Records, Staffing }
+
+pub fn add_routes(edit router: http.Router<Text>) {
+  router.read("GET /factories/:factory/audit", show_audit)
+}
+
+data WantedDates is http.Query { from: RecordDate?, to: RecordDate? }
+
+// The default runs through today, so that a factory which has stopped reporting is noticed.
+fn WantedDates.span(self, records: Records, now: Moment) -> Span {
+  if @from is some(from) { dates.check_has_begun(from, now) }
+  if @to is some(to) { dates.check_has_begun(to, now) }
+
+  (calendar, today) = (records.calendar(), time.date(now))
+  to = @to else max(max(today, @from else today), calendar.last() else today)
+  from = @from else min(calendar.first() else to, to)
+  error.check(from <= to, "`from` can't be after `to`.")
+  Span { from, to }
+}
+
+fn show_audit(caller: SignedIn<Text>, request: Request, factory: Id, wanted: WantedDates) -> Audit {
+  now = Clock.now()
+  database.read(request, state => {
+    records = read_records(state, caller, factory)
+    audit.examine(records, wanted.span(records, now))
+  })
+}
+
+fn read_records(state: State, caller: SignedIn<Text>, factory: Str) -> Records {
+  viewer = access.viewer_for(state, caller, factory, :audit)
+
+  // A day's versions come in order, so the latest is the one that's kept.
+  var staffing = Map<Date, Staffing>()
+  for row in state.reports.all().under(factory) {
+    (_, date, version) = row.key()
+    staffing[date] = Staffing { shifts: viewer.open(row.value()).shifts, is_corrected: version > 1 }
+  }
+
+  var orders = List<OrderRecords>()
+  for row in state.orders.all().under(factory) {
+    (_, id) = row.key()
+    orders.push(OrderRecords {
+      id,
+      sewing_minutes: viewer.open(row.value()).sewing_minutes,
+      deliveries: read_entries(state, viewer, factory, id, :deliveries),
+      shipments: read_entries(state, viewer, factory, id, :shipments),
+    })
+  }
+
+  details = viewer.open(error.found(state.factories.get(factory)))
+  Records { max_efficiency: details.max_efficiency, staffing, orders }
+}
+
+fn read_entries(
+  state: State,
+  viewer: Viewer,
+  factory: Str,
+  order: Str,
+  kind: BatchKind,
+) -> List<Entry> {
+  rows = state.batches.all().under((factory, order, kind.name)).to_list()
+  rows.map(((key, stored)) => Entry { id: key.3, batch: viewer.open(stored) })
+}

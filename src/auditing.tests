@@ -1,0 +1,89 @@
+import server/scenarios { kill, start, wait }
+import ./scenes { admin, batch, one_shift, set_up, with_server, Parties }
+
+with scenarios
+
+const factory = "/factories/delta"
+
+// 10,000 minutes of work, and 9,600 declared over February 1 and 2.
+fn set_up_overbooked() -> Parties {
+  delta = set_up("delta")
+  replies = [
+    delta.brand.put("{factory}/orders/PO-1", `{"garment":"Shirt","sewing_minutes":20}`),
+    delta.brand.put("{factory}/orders/PO-1/shipments/S-1", batch("2027-02-02", 500)),
+    delta.brand.put("{factory}/orders/PO-1/deliveries/D-1", batch("2027-02-01", 500)),
+    delta.factory.put("{factory}/staffing/2027-02-01", one_shift(10)),
+    delta.factory.put("{factory}/staffing/2027-02-02", one_shift(10)),
+  ]
+
+  expect replies.all(reply => reply.status() == 200)
+  delta
+}
+
+test "an auditor gets the flags, even after a crash, and nobody else does" {
+  with_server(() => {
+    delta = set_up_overbooked()
+    kill()
+    start([])
+
+    expected = """
+      \{"from":"2027-02-01","to":"2027-02-03","max_efficiency_percent":100,
+      "shortfall_minutes":400.000,
+      "flags":[\{"from":"2027-02-01","to":"2027-02-02",
+      "required_minutes":10000.000,"available_minutes":9600.000,"shortfall_minutes":400.000,
+      "orders":[\{"order":"PO-1","shipments":["S-1"],"garments":500,"required_minutes":10000.000}]}],
+      "missing_evidence":\{"unreported_days":["2027-02-03"],"shipped_without_fabric":[]},
+      "corrected_days":[]}
+      """
+    expect delta.auditor.get("{factory}/audit?to=2027-02-03").body == expected.replace("\n", "")
+    for client in [delta.factory, delta.brand, admin()] {
+      expect client.get("{factory}/audit").status() == 403
+    }
+  })
+}
+
+test "a correction that clears a flag is pointed out" {
+  with_server(() => {
+    delta = set_up_overbooked()
+    expect delta.factory.put("{factory}/staffing/2027-02-02", one_shift(11)).status() == 200
+    found = delta.auditor.get("{factory}/audit")
+    expect found.json_at("flags") == "[]" and found.json_at("corrected_days") == `["2027-02-02"]`
+  })
+}
+
+test "one factory's hours don't count for another" {
+  with_server(() => {
+    (delta, other) = (set_up_overbooked(), set_up("delta2"))
+    expect other.factory.put("/factories/delta2/staffing/2027-02-02", one_shift(99)).status() == 200
+    expect delta.auditor.get("{factory}/audit").int_at("flags.size") == 1
+    expect delta.auditor.get("/factories/delta2/audit").int_at("flags.size") == 0
+  })
+}
+
+test "a factory that has stopped reporting has missing days through today" {
+  with_server(() => {
+    found = set_up_overbooked().auditor.get("{factory}/audit")
+    expect found.int_at("missing_evidence.unreported_days.size") == 27
+    expect found.text_at("missing_evidence.unreported_days.26") == "2027-03-01"
+  })
+}
+
+test "the default span covers a factory with no records, and one that's ahead of UTC" {
+  with_server(() => {
+    delta = set_up("delta")
+    expect delta.auditor.get("{factory}/audit").text_at("from") == "2027-03-01"
+    wait(1h)
+    expect delta.auditor.get("{factory}/audit?from=2027-03-02").text_at("to") == "2027-03-02"
+    expect delta.factory.put("{factory}/staffing/2027-03-02", one_shift(1)).status() == 200
+    expect delta.auditor.get("{factory}/audit").text_at("to") == "2027-03-02"
+  })
+}
+
+test "a span that's backwards or in the future is refused" {
+  with_server(() => {
+    auditor = set_up("delta").auditor
+    for query in ["from=2027-02-02&to=2027-02-01", "to=9999-12-31", "from=2028-01-01", "to=soon"] {
+      expect auditor.get("{factory}/audit?{query}").status() == 400
+    }
+  })
+}
