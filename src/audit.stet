@@ -3,6 +3,7 @@ import json { Json }
 import time { Date }
 import ./capacity { Efficiency, Minutes }
 import ./overloads { Overload, Period }
+import ./schedule { Capacity }
 import ./workload { Part, Records, Workload }
 
 // The dates that an auditor is asking about.
@@ -40,7 +41,25 @@ pub data InvolvedOrder {
   required_minutes: Minutes,
 }
 
-pub data MissingEvidence { unreported_days: List<Date>, shipped_without_fabric: List<Part> }
+pub data MissingEvidence {
+  unreported_days: List<Date>,
+  unverified_periods: List<UnverifiedPeriod>,
+  shipped_without_fabric: List<Part>,
+}
+
+// A period that can't be judged until its missing reports come in. Of the minutes that it requires,
+// the reported days have room for `reported_minutes`, and flags inside it already account for
+// `flagged_minutes`. The unreported days would have to explain the rest.
+pub data UnverifiedPeriod {
+  from: Date,
+  to: Date,
+  required_minutes: Minutes,
+  reported_minutes: Minutes,
+  flagged_minutes: Minutes,
+  unexplained_minutes: Minutes,
+  unreported_days: List<Date>,
+  orders: List<InvolvedOrder>,
+}
 
 // The whole history is always fitted, so the span picks which findings are shown, and never
 // changes one.
@@ -57,7 +76,9 @@ pub fn examine(records: Records, span: Span) -> Audit {
 
   load = records.workload()
   dates = span.from.through(span.to)
-  flags = find_flags(load).filter(flag => span.overlaps(flag.from, flag.to))
+  all_flags = overloads.find(load.jobs, load.days).map(overload => flag_for(overload, load))
+  flags = all_flags.filter(flag => span.overlaps(flag.from, flag.to))
+  unverified = find_unverified(load, all_flags)
   Audit {
     from: span.from,
     to: span.to,
@@ -66,14 +87,11 @@ pub fn examine(records: Records, span: Span) -> Audit {
     flags,
     missing_evidence: MissingEvidence {
       unreported_days: dates.filter(date => not records.staffing.has(date)),
+      unverified_periods: unverified.filter(period => span.overlaps(period.from, period.to)),
       shipped_without_fabric: load.untraced.filter(part => span.has(part.departed)),
     },
     corrected_days: dates.filter(date => records.staffing.get(date)?.is_corrected == true),
   }
-}
-
-fn find_flags(load: Workload) -> List<Flag> {
-  overloads.find(load.jobs, load.days).map(overload => flag_for(overload, load))
 }
 
 fn flag_for(overload: Overload, load: Workload) -> Flag {
@@ -85,6 +103,35 @@ fn flag_for(overload: Overload, load: Workload) -> Flag {
     shortfall_minutes: Minutes.units(overload.required - overload.available),
     orders: orders_in(overload.period, load),
   }
+}
+
+// Withholding one report is enough to avoid a flag. So this fits the work into the reported days
+// alone, to show an auditor how much depends on the reports that are missing.
+fn find_unverified(load: Workload, flags: [Flag]) -> List<UnverifiedPeriod> {
+  reported_only = load.days.map(day => if day is :unreported { Capacity.reported(0) } else { day })
+  overloads.find(load.jobs, reported_only).filter_map(excess => {
+    Period { first, last } = excess.period
+    var unreported_days = List<Date>()
+    for day in first..=last {
+      if load.days[day] is :unreported { unreported_days.push(load.dates[day]) }
+    }
+
+    if unreported_days.is_empty() { return none }  // It's a flag.
+
+    (from, to) = (load.dates[first], load.dates[last])
+    flags_inside = flags.filter(flag => from <= flag.from and flag.to <= to)
+    flagged_minutes = flags_inside.sum(flag => flag.shortfall_minutes)
+    UnverifiedPeriod {
+      from,
+      to,
+      required_minutes: Minutes.units(excess.required),
+      reported_minutes: Minutes.units(excess.available),
+      flagged_minutes,
+      unexplained_minutes: Minutes.units(excess.required - excess.available) - flagged_minutes,
+      unreported_days,
+      orders: orders_in(excess.period, load),
+    }
+  })
 }
 
 fn orders_in(period: Period, load: Workload) -> List<InvolvedOrder> {

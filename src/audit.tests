@@ -39,6 +39,38 @@ test "an unreported day is listed, and isn't treated as closed" {
   expect found.flags == [] and found.missing_evidence.unreported_days == [january(2), january(5)]
 }
 
+test "withholding a report turns a flag into a question about that day" {
+  flag = examine(overbooked([1, 2, 3, 4]), span(1, 4)).flags[0]
+  expect examine(overbooked([1, 3, 4]), span(1, 4)).missing_evidence.unverified_periods == [
+    UnverifiedPeriod {
+      from: january(1),
+      to: january(3),
+      required_minutes: 2000,
+      reported_minutes: 1200,
+      flagged_minutes: 0,
+      unexplained_minutes: 800,
+      unreported_days: [january(2)],
+      orders: flag.orders,
+    },
+  ]
+
+  expect examine(overbooked([1, 3, 4]), span(4, 4)).missing_evidence.unverified_periods == []
+  expect examine(overbooked([1, 2, 3, 4]), span(1, 4)).missing_evidence.unverified_periods == []
+}
+
+test "a missing report raises no question if the reported days are enough" {
+  factory = records([(1, 1), (3, 1)], [order("A", 60, [(1, 2)], [(3, 2)])])
+  expect examine(factory, span(1, 3)).missing_evidence.unverified_periods == []
+}
+
+test "a flag's shortfall isn't counted again in the unverified period around it" {
+  orders = [order("A", 60, [(1, 3)], [(1, 3)]), order("B", 60, [(1, 5)], [(2, 5)])]
+  found = examine(records([(1, 1)], orders), span(1, 2))
+  period = found.missing_evidence.unverified_periods[0]
+  expect found.shortfall_minutes == 120
+  expect period.flagged_minutes == 120 and period.unexplained_minutes == 300
+}
+
 test "a span shows the whole of each flag that it touches" {
   factory = overbooked([1, 2, 3, 4])
   day = each(1, 2, 3)
@@ -89,9 +121,17 @@ fn honest_factory(edit rng: random.Rng) -> Records {
 test "an honest factory is never flagged, whichever of its reports are lost" (seed: u64) {
   var rng = random.new(seed)
   var factory = honest_factory(edit rng)
+  var lost_hours = 0
   for _ in 0..4 {
     found = examine(factory, span(1, 12))
     expect found.flags == [] and found.missing_evidence.shipped_without_fabric == []
-    _ = factory.staffing.swap_remove(january(1 + rng.below(12)))
+
+    // Nor is it asked to explain more than it really sewed on those days.
+    unexplained = found.missing_evidence.unverified_periods.map(it => it.unexplained_minutes)
+    expect unexplained.all(minutes => minutes > 0)
+    expect unexplained.sum().units <= lost_hours * 60_000
+
+    lost = factory.staffing.swap_remove(january(1 + rng.below(12))) else continue
+    lost_hours += lost.shifts[0].workers
   }
 }

@@ -32,7 +32,8 @@ test "an auditor gets the flags, even after a crash, and nobody else does" {
       "flags":[\{"from":"2027-02-01","to":"2027-02-02",
       "required_minutes":10000.000,"available_minutes":9600.000,"shortfall_minutes":400.000,
       "orders":[\{"order":"PO-1","shipments":["S-1"],"garments":500,"required_minutes":10000.000}]}],
-      "missing_evidence":\{"unreported_days":["2027-02-03"],"shipped_without_fabric":[]},
+      "missing_evidence":\{"unreported_days":["2027-02-03"],
+      "unverified_periods":[],"shipped_without_fabric":[]},
       "corrected_days":[]}
       """
     expect delta.auditor.get("{factory}/audit?to=2027-02-03").body == expected.replace("\n", "")
