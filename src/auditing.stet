@@ -7,10 +7,12 @@ import ./access { Viewer }
 import ./audit { Audit, Span }
 import ./dates { RecordDate }
 import ./state { database, BatchKind, Id, State }
+import ./timetable { Timetable }
 import ./workload { Entry, OrderRecords, Records, Staffing }
 
 pub fn add_routes(edit router: http.Router<Text>) {
   router.read("GET /factories/:factory/audit", show_audit)
+  router.read("GET /factories/:factory/timetable", show_timetable)
 }
 
 data WantedDates is http.Query { from: RecordDate?, to: RecordDate? }
@@ -32,6 +34,19 @@ fn show_audit(caller: SignedIn<Text>, request: Request, factory: Id, wanted: Wan
   database.read(request, state => {
     records = read_records(state, caller, factory)
     audit.examine(records, wanted.span(records, now))
+  })
+}
+
+fn show_timetable(
+  caller: SignedIn<Text>,
+  request: Request,
+  factory: Id,
+  wanted: WantedDates,
+) -> Timetable {
+  now = Clock.now()
+  database.read(request, state => {
+    records = read_records(state, caller, factory)
+    timetable.draw_up(records, wanted.span(records, now))
   })
 }
 

@@ -88,3 +88,15 @@ test "a span that's backwards or in the future is refused" {
     }
   })
 }
+
+test "only an auditor sees how the work was fitted" {
+  with_server(() => {
+    delta = set_up_overbooked()
+    days = delta.auditor.get("{factory}/timetable?from=2027-02-02")
+    expect days.int_at("days.size") == 1
+    expect days.json_at("days.0.work") == `[{"order":"PO-1","shipment":"S-1","minutes":4800.000}]`
+    for client in [delta.factory, delta.brand] {
+      expect client.get("{factory}/timetable").status() == 403
+    }
+  })
+}
