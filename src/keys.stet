@@ -6,9 +6,14 @@ import server/auth
 import server/config
 import server/http { Request, Response, Staff }
 import server/verbs { Verbs }
+import ./paging { Page, Wanted }
 import ./state { admin_role, database, ApiKey, Id, Name, Party }
 
-pub fn add_routes(edit router: http.Router<Text>) { router.write("POST /keys", issue) }
+pub fn add_routes(edit router: http.Router<Text>) {
+  router.write("POST /keys", issue)
+  router.read("GET /keys", list)
+  router.write("DELETE /keys/:id", revoke)
+}
 
 pub fn sign_in(admins: config.Tokens, request: http.SignInRequest) -> auth.SignIn<Text> {
   if auth.verify_token(request.bearer(), admins) is some(admin) {
@@ -54,5 +59,19 @@ fn issue(admin: Staff<Text>, request: Request, new: NewKey) -> Response {
     key = ApiKey { hash: codec.hex(token.hash), label: new.label, party }
     state.keys.insert(id, key)
     http.json_of(201, view(id, key)).with_token("token", token)
+  })
+}
+
+fn list(_: Staff<Text>, request: Request, wanted: Wanted) -> Page<KeyView> {
+  database.read(request, state => {
+    Page(state.keys.all().page(wanted.cursor, wanted.limit, (id, key) => view(id, key)))
+  })
+}
+
+fn revoke(admin: Staff<Text>, request: Request, id: Str) -> Response {
+  database.write(request, admin, (state, _) => {
+    if not state.keys.has(id) { fail error.not_found() }
+    state.keys.remove(id)
+    http.empty(204)
   })
 }
