@@ -1,16 +1,25 @@
 #!/usr/bin/env python3
-"""Tries the built server with real sockets and files.
+"""Tries the built server with real sockets and files, on a factory that has filled its quotas.
 
 It's run in an empty folder, with the program's path in PROGRAM and a free port in PORT.
 """
+import concurrent.futures
 import contextlib
+import datetime
 import http.client
 import json
 import os
 import secrets
 import subprocess
+import time
 
 ADMIN_TOKEN = secrets.token_hex(16)
+FACTORY = "/factories/delta"
+QUOTA = 50_000
+DAYS = 9_000
+MOST_GARMENTS = 10_000_000
+MOST_MINUTES = 10_000
+LARGEST_REPORT = {"shifts": [{"workers": 100_000, "hours": 24}] * 50}
 
 
 @contextlib.contextmanager
@@ -45,15 +54,65 @@ def issue_key(**holder):
     return Client(ADMIN_TOKEN).call("POST", "/keys", {"label": "test", **holder}, 201)["token"]
 
 
+def put_all(token, records, connections=16):
+    def put_share(share):
+        client = Client(token)
+        for path, body in records[share::connections]:
+            client.call("PUT", path, body)
+
+    with concurrent.futures.ThreadPoolExecutor(connections) as pool:
+        list(pool.map(put_share, range(connections)))
+
+
+def date(day):
+    return str(datetime.date(2000, 1, 1) + datetime.timedelta(day))
+
+
+def order(number):
+    return f"{FACTORY}/orders/{number:064}"
+
+
+def fill_factory(brand, factory):
+    """Gives every day a flag of its own, which makes the largest audit."""
+    put_all(factory, [(f"{FACTORY}/staffing/{date(day)}", LARGEST_REPORT) for day in range(DAYS)])
+    coat = {"garment": "Coat", "sewing_minutes": MOST_MINUTES}
+    put_all(brand, [(order(number), coat) for number in range(QUOTA)])
+    batches = [
+        (f"{order(n)}/{kind}/{n:064}", {"date": date(n % DAYS), "garments": MOST_GARMENTS})
+        for n in range(QUOTA // 2)
+        for kind in ["deliveries", "shipments"]
+    ]
+    put_all(brand, batches)
+    Client(brand).call("PUT", order(QUOTA), coat, 409)
+    Client(brand).call("PUT", f"{order(0)}/shipments/extra", {"date": date(0), "garments": 1}, 409)
+
+
+def timed_get(token, path):
+    started = time.monotonic()
+    reply = Client(token).call("GET", path)
+    print(f"{path}: {time.monotonic() - started:.2f} s")
+    return reply
+
+
 def main():
     with running_server():
         auditor = issue_key(role="auditor")
+        Client(auditor).call("PUT", FACTORY, {"name": "Delta", "max_efficiency_percent": 300})
+        fill_factory(issue_key(role="brand"), issue_key(role="factory", factory="delta"))
 
     # The server was killed, so whatever it knows now was really on the disk.
     with running_server() as server:
-        Client(auditor).call("POST", "/keys", {"label": "test", "role": "brand"}, 403)
+        audit = timed_get(auditor, f"{FACTORY}/audit")
+        required = QUOTA // 2 * MOST_GARMENTS * MOST_MINUTES
+        available = DAYS * 50 * 100_000 * 24 * 60 * 3
+        assert len(audit["flags"]) == DAYS
+        assert audit["shortfall_minutes"] == required - available
+        assert len(timed_get(auditor, f"{FACTORY}/timetable")["days"]) == DAYS
+        assert len(timed_get(auditor, f"{FACTORY}/staffing?limit=500")["items"]) == 500
+
         server.terminate()
         assert server.wait(30) == 0
 
 
-main()
+if __name__ == "__main__":
+    main()
