@@ -15,3 +15,18 @@
 5. Days without a staffing report are listed as missing evidence, and never treated as closed.
 6. Only a factory can declare its hours, and what it has declared can't be erased.
 7. A factory never sees another factory's records, and can't change what it's judged against.
+
+## Other rules
+- The whole day of a delivery and the whole day of a shipment count as sewing time. No time is set aside for cutting or packing, and any worker can sew any order.
+- An order is for one kind of garment at one factory, and its fabric serves no other order.
+- Dates are the factory's own. A shift that crosses midnight should be reported as a part on each date.
+- A date before 2000, or one that hasn't begun in any time zone, is refused, in a record or a query.
+- `from` and `to` choose which findings are shown, and never trim or change one. An audit's `shortfall_minutes` adds up the flags that it shows.
+- A timetable runs from a factory's first record through its last. It puts all the waiting work on an unreported day, and leaves out work that doesn't fit.
+- Findings aren't stored. Nor are earlier versions of the brand's records or of a factory's efficiency.
+- Factories and orders can be corrected, but not removed.
+- A key works until it's revoked, even if the admin who issued it has left. An admin's token only manages keys.
+- Nothing is rounded. Hours have up to two decimal places and sewing minutes up to three, and more are refused.
+- An id is 1 to 64 ASCII letters, digits, hyphens or underscores, and case matters. A path with a malformed id or date gets 404. A name or a label has up to 200 characters.
+- An efficiency is 1% to 300%. A report has up to 50 shifts, of up to 100,000 workers and 24 hours. A garment takes up to 10,000 minutes, and a delivery or a shipment is for 1 to 10,000,000 garments.
+- A factory may have 50,000 report versions, 50,000 orders, and 50,000 deliveries and shipments together. One more gets 409.
