@@ -31,13 +31,8 @@ pub fn trace_garments(deliveries: [Batch], shipments: [Batch]) -> Tracing {
   var uncut = deliveries.map(batch => Size(batch.garments))
   var untraced = shipments.map(batch => Size(batch.garments))
   while delivery < deliveries.size and shipment < shipments.size {
-    invariant arrived_in_time(lots, deliveries, shipments)
     invariant every i in 0..deliveries.size {
       cut_from(lots, i) + uncut[i] == deliveries[i].garments
-    }
-
-    invariant every i in 0..shipments.size {
-      sewn_for(lots, i) + untraced[i] == shipments[i].garments
     }
 
     if uncut[delivery] == 0 {

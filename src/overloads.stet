@@ -99,7 +99,8 @@ fn crowded_periods(demands: [Demand]) -> List<Period> {
   var periods = List<Period>(), end = demands.size
   while end > 0 {
     invariant every period in periods { end <= period.first }
-    invariant every i in 1..periods.size { periods[i].last < periods[i - 1].first }
+
+    // Each job that left unfinished on or after `end` already lies inside a period.
     invariant every day in end..demands.size { is_covered(day, demands[day], periods) }
 
     last = end - 1

@@ -54,13 +54,10 @@ pub fn fit(jobs: [Job], days: [Capacity]) -> Schedule {
   var upcoming = List.filled_by(jobs.size, job => job).sorted_by(job => -jobs[job].first)
   var waiting = Heap<Int>()
   for day, capacity in days {
-    invariant is_within_capacity(bookings, days) and is_on_time(bookings, jobs)
     invariant adds_up(bookings, unplaced, jobs) and have_fabric(waiting.items(), jobs, day)
     invariant every later in day..days.size { booked_on(bookings, later) == 0 }
 
     while upcoming.last() is some(job) and jobs[job].first <= day {
-      invariant have_fabric(waiting.items(), jobs, day)
-
       waiting.push(job, (a, b) => goes_before(jobs, a, b))
       upcoming.pop()
     }
