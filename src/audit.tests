@@ -1,5 +1,7 @@
 import random
+import ./fabric { Batch, Garments }
 import ./samples { january, order, records }
+import ./workload { Entry, OrderRecords }
 
 fn span(from: Int, to: Int) -> Span { Span { from: january(from), to: january(to) } }
 
@@ -89,7 +91,7 @@ test "garments without fabric are missing evidence on the day that they left" {
 
 // Plays out twelve days in a factory that has no minute to spare. Each garment takes an hour.
 fn honest_factory(edit rng: random.Rng) -> Records {
-  var workers = List.filled(12, 0), factory_orders = List<workload.OrderRecords>()
+  var workers = List.filled(12, 0), factory_orders = List<OrderRecords>()
   for id in ["A", "B", "C"] {
     var deliveries = List<(Int, Int)>(), shipments = List<(Int, Int)>(), uncut = 0, finished = 0
     for day in 1..=12 {
@@ -134,4 +136,64 @@ test "an honest factory is never flagged, whichever of its reports are lost" (se
     lost = factory.staffing.swap_remove(january(1 + rng.below(12))) else continue
     lost_hours += lost.shifts[0].workers
   }
+}
+
+fn total(entries: [Entry]) -> Int { entries.sum(entry => entry.batch.garments) }
+
+fn listed_for(id: Str, found: Audit) -> Int {
+  found.missing_evidence.shipped_without_fabric.filter(it => it.order == id).sum(it => it.garments)
+}
+
+test "an honest factory is never flagged, whichever delivery notes its finished orders have lost" (
+  seed: u64,
+) {
+  var rng = random.new(seed)
+  var factory = honest_factory(edit rng)
+  for edit its in factory.orders {
+    // A loss only shows in full once the order has shipped all that it had fabric for.
+    garments = Garments.of(total(its.deliveries) - total(its.shipments))
+    if garments is some(rest) {
+      its.shipments.push(Entry { id: "last", batch: Batch { date: january(13), garments: rest } })
+    }
+
+    its.deliveries.retain(_ => rng.below(3) > 0)
+  }
+
+  found = examine(factory, span(1, 13))
+  expect found.flags == []
+  for its in factory.orders {
+    expect listed_for(its.id, found) == total(its.shipments) - total(its.deliveries)
+  }
+}
+
+fn any_batches(edit rng: random.Rng) -> List<(Int, Int)> {
+  List.filled_by(rng.below(6), _ => (2 + rng.below(7), 1 + rng.below(9)))
+}
+
+// The most that shipments have run ahead of deliveries at the end of any day.
+fn furthest_ahead(its: OrderRecords) -> Int {
+  var ahead = 0, furthest = 0
+  for date in january(1).through(january(8)) {
+    ahead += total(its.shipments.filter(entry => entry.batch.date == date))
+    ahead -= total(its.deliveries.filter(entry => entry.batch.date == date))
+    furthest = max(furthest, ahead)
+  }
+
+  furthest
+}
+
+test "missing fabric excuses just what it would have, had it come before every report" (seed: u64) {
+  var rng = random.new(seed)
+  orders = ["A", "B", "C"].map(id => order(id, 60, any_batches(edit rng), any_batches(edit rng)))
+  var factory = records(List.filled_by(7, at => (at + 2, rng.below(4))), orders)
+  found = examine(factory, span(1, 8))
+  for edit its in factory.orders {
+    expect listed_for(its.id, found) == furthest_ahead(its)
+    garments = Garments.of(furthest_ahead(its)) else continue
+    its.deliveries.push(Entry { id: "found", batch: Batch { date: january(1), garments } })
+  }
+
+  with_fabric = examine(factory, span(1, 8))
+  expect with_fabric.missing_evidence.shipped_without_fabric == []
+  expect found.flags == with_fabric.flags
 }

@@ -27,6 +27,29 @@ pub fn trace_garments(deliveries: [Batch], shipments: [Batch]) -> Tracing {
     sewn_for(result.lots, i) + result.untraced[i] == shipments[i].garments
   }
 
+  // As many garments have no fabric as shipments ever ran ahead of deliveries, and no more.
+  claim every day: Date {
+    ahead_on(day, deliveries, shipments) <= result.untraced.sum()
+  }
+
+  claim result.untraced.sum() == 0 or any batch in shipments {
+    ahead_on(batch.date, deliveries, shipments) == result.untraced.sum()
+  }
+
+  // They're the earliest garments.
+  claim every lot in result.lots {
+    every later in lot.shipment + 1..shipments.size { result.untraced[later] == 0 }
+  }
+
+  // A period is never asked for a garment that earlier fabric, recorded or missing, could explain.
+  // It's asked for all the others that had left by its end.
+  claim every from: Date, to: Date {
+    sewn_within(from, to, result.lots, deliveries, shipments) == max(
+      garments_through(shipments, to) - garments_before(deliveries, from) - result.untraced.sum(),
+      0,
+    )
+  }
+
   var lots = List<Lot>(), delivery = 0, shipment = 0
   var uncut = deliveries.map(batch => Size(batch.garments))
   var untraced = shipments.map(batch => Size(batch.garments))
@@ -66,4 +89,33 @@ spec fn cut_from(lots: [Lot], delivery: Int) -> Int {
 
 spec fn sewn_for(lots: [Lot], shipment: Int) -> Int {
   lots.sum(lot => if lot.shipment == shipment { lot.garments } else { 0 })
+}
+
+spec fn garments_through(batches: [Batch], day: Date) -> Int {
+  batches.sum(batch => if batch.date <= day { batch.garments } else { 0 })
+}
+
+spec fn garments_before(batches: [Batch], day: Date) -> Int {
+  batches.sum(batch => if batch.date < day { batch.garments } else { 0 })
+}
+
+spec fn ahead_on(day: Date, deliveries: [Batch], shipments: [Batch]) -> Int {
+  garments_through(shipments, day) - garments_through(deliveries, day)
+}
+
+// The garments whose fabric arrived, and which left, within a period.
+spec fn sewn_within(
+  from: Date,
+  to: Date,
+  lots: [Lot],
+  deliveries: [Batch],
+  shipments: [Batch],
+) -> Int {
+  lots.sum(lot => {
+    is_within = deliveries.get(lot.delivery) is some(fabric)
+      and from <= fabric.date
+      and shipments.get(lot.shipment) is some(shipment)
+      and shipment.date <= to
+    if is_within { lot.garments } else { 0 }
+  })
 }
