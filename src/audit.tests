@@ -89,6 +89,12 @@ test "garments without fabric are missing evidence on the day that they left" {
   expect examine(factory, span(3, 4)).missing_evidence.shipped_without_fabric == []
 }
 
+test "garments without fabric count toward no unverified period" {
+  factory = records([(2, 0), (3, 5)], [order("A", 60, [(1, 5)], [(2, 5), (3, 5)])])
+  missing = examine(factory, span(1, 3)).missing_evidence
+  expect missing.unreported_days == [january(1)] and missing.unverified_periods == []
+}
+
 // Plays out twelve days in a factory that has no minute to spare. Each garment takes an hour.
 fn honest_factory(edit rng: random.Rng) -> Records {
   var workers = List.filled(12, 0), factory_orders = List<OrderRecords>()

@@ -9,11 +9,12 @@ pub data Batch { date: Date, garments: Garments }
 // The garments of one shipment that were made from one delivery. Both are indexes.
 pub data Lot { delivery: Size, shipment: Size, garments: Garments }
 
-// `untraced` has the garments of each shipment for which no fabric had arrived.
+// `untraced` has the garments of each shipment that have no fabric on record.
 pub data Tracing { lots: List<Lot>, untraced: List<Size> }
 
-// Gives the earliest fabric to the earliest shipments. No other pairing requires less work of any
-// period, so a flag never depends on a guess about which roll was cut first.
+// Fabric that's missing from the record may have come first, so it goes to the earliest garments.
+// The rest get the recorded fabric, earliest to earliest. No other pairing requires less work of
+// any period, so a flag never depends on a guess about which roll was cut first.
 pub fn trace_garments(deliveries: [Batch], shipments: [Batch]) -> Tracing {
   require is_in_date_order(deliveries), is_in_date_order(shipments)
   claim arrived_in_time(result.lots, deliveries, shipments)
@@ -52,25 +53,50 @@ pub fn trace_garments(deliveries: [Batch], shipments: [Batch]) -> Tracing {
 
   var lots = List<Lot>(), delivery = 0, shipment = 0
   var uncut = deliveries.map(batch => Size(batch.garments))
-  var untraced = shipments.map(batch => Size(batch.garments))
-  while delivery < deliveries.size and shipment < shipments.size {
-    invariant every i in 0..deliveries.size {
-      cut_from(lots, i) + uncut[i] == deliveries[i].garments
-    }
-
-    if uncut[delivery] == 0 {
-      delivery += 1
-    } else if untraced[shipment] == 0 or shipments[shipment].date < deliveries[delivery].date {
+  untraced = earliest_garments(shipments, furthest_ahead(deliveries, shipments))
+  var unsewn = List.filled_by(shipments.size, at => Size(shipments[at].garments - untraced[at]))
+  while shipment < shipments.size {
+    if unsewn[shipment] == 0 {
       shipment += 1
+    } else if uncut[delivery] == 0 {
+      delivery += 1
     } else {
-      garments = min(uncut[delivery], untraced[shipment])
+      garments = min(uncut[delivery], unsewn[shipment])
       lots.push(Lot { delivery, shipment, garments })
       uncut[delivery] -= garments
-      untraced[shipment] -= garments
+      unsewn[shipment] -= garments
     }
   }
 
   Tracing { lots, untraced }
+}
+
+// The most that shipments have run ahead of deliveries at the end of any day.
+fn furthest_ahead(deliveries: [Batch], shipments: [Batch]) -> Int {
+  var furthest = 0, ahead = 0, arrived = 0
+  for shipment in shipments {
+    while arrived < deliveries.size and deliveries[arrived].date <= shipment.date {
+      ahead -= deliveries[arrived].garments
+      arrived += 1
+    }
+
+    ahead += shipment.garments
+    furthest = max(furthest, ahead)
+  }
+
+  furthest
+}
+
+// How many of each shipment's garments are among the first `count`.
+fn earliest_garments(shipments: [Batch], count: Int) -> List<Size> {
+  var shares = List<Size>(), left = count
+  for shipment in shipments {
+    share = min(left, shipment.garments)
+    shares.push(share)
+    left -= share
+  }
+
+  shares
 }
 
 fn is_in_date_order(batches: [Batch]) -> Bool { batches.map(batch => batch.date).is_sorted() }

@@ -34,8 +34,11 @@ test "no period is given a garment that earlier fabric could explain" (
 
   // The furthest that shipments have ever run ahead of fabric.
   var unexplained = 0
+  for day in 1..=6 {
+    unexplained = max(unexplained, total_through(shipments, day) - total_through(deliveries, day))
+  }
+
   for last in 1..=6 {
-    unexplained = max(unexplained, total_through(shipments, last) - total_through(deliveries, last))
     for first in 1..=last {
       unavoidable =
         total_through(shipments, last) - unexplained - total_through(deliveries, first - 1)

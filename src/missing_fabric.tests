@@ -3,7 +3,8 @@
 import json
 import time { Date }
 import server/scenarios
-import ./audit { Audit }
+import ./audit { Audit, Flag, InvolvedOrder }
+import ./capacity { Minutes }
 import ./scenes { batch, one_shift, set_up, with_server, Parties }
 import ./timetable { Timetable }
 import ./workload { Part }
@@ -47,6 +48,20 @@ fn part(shipment: Str, departed: Int, garments: Int) -> Part {
   Part { order: "PO-1", shipment, departed: january(departed), garments }
 }
 
+// A flag for the 14th and 15th that names this many of one shipment of PO-1.
+fn flag(shipment: Str, garments: Int, required: Minutes, shortfall: Minutes) -> Flag {
+  Flag {
+    from: january(14),
+    to: january(15),
+    required_minutes: required,
+    available_minutes: 8640,
+    shortfall_minutes: shortfall,
+    orders: [
+      InvolvedOrder { order: "PO-1", shipments: [shipment], garments, required_minutes: required },
+    ],
+  }
+}
+
 // The order's first delivery was never posted.
 fn set_up_lost_note() -> Parties {
   set_up_with([
@@ -66,5 +81,75 @@ test "a lost delivery note doesn't get an honest factory flagged" {
     days = json.decode<Timetable>(delta.auditor.get("{factory}/timetable").body).days
     expect days.flat_map(day => day.work.map(it => "{day.date} {it.shipment} {it.minutes}"))
       == ["2026-01-14 S-2 4320.000", "2026-01-15 S-2 4320.000", "2026-01-16 S-2 1360.000"]
+  })
+}
+
+test "once the note is posted, its own date decides" {
+  with_server(() => {
+    delta = set_up_lost_note()
+    record(delta, "PO-1/deliveries/D-1", 4, 500)
+    early = audit_of(delta)
+    expect early.flags == [] and early.missing_evidence.shipped_without_fabric == []
+
+    record(delta, "PO-1/deliveries/D-1", 20, 500)
+    late = audit_of(delta)
+    expect late.missing_evidence.shipped_without_fabric == []
+    expect late.flags == [flag("S-1", 500, required: 10_000, shortfall: 1360)]
+  })
+}
+
+test "a small gap excuses only that many garments" {
+  with_server(() => {
+    found = audit_of(set_up_with([
+      ("PO-1/deliveries/D-2", 14, 500),
+      ("PO-1/shipments/S-1", 15, 500),
+      ("PO-1/shipments/S-2", 30, 30),
+    ]))
+
+    expect found.missing_evidence.shipped_without_fabric == [part("S-1", 15, 30)]
+    expect found.flags == [flag("S-1", 470, required: 9400, shortfall: 760)]
+  })
+}
+
+test "a gap that's larger than the first shipment goes on into the next" {
+  with_server(() => {
+    found = audit_of(set_up_with([
+      ("PO-1/deliveries/D-1", 14, 500),
+      ("PO-1/shipments/S-1", 10, 100),
+      ("PO-1/shipments/S-2", 15, 500),
+      ("PO-1/shipments/S-3", 30, 50),
+    ]))
+
+    expect found.missing_evidence.shipped_without_fabric
+      == [part("S-1", 10, 100), part("S-2", 15, 50)]
+    expect found.flags == [flag("S-2", 450, required: 9000, shortfall: 360)]
+  })
+}
+
+test "a later delivery doesn't close a gap" {
+  with_server(() => {
+    found = audit_of(set_up_with([
+      ("PO-1/deliveries/D-1", 14, 500),
+      ("PO-1/deliveries/D-2", 20, 500),
+      ("PO-1/shipments/S-1", 15, 600),
+      ("PO-1/shipments/S-2", 30, 400),
+    ]))
+
+    expect found.missing_evidence.shipped_without_fabric == [part("S-1", 15, 100)]
+    expect found.flags == [flag("S-1", 500, required: 10_000, shortfall: 1360)]
+  })
+}
+
+test "one order's missing fabric doesn't excuse another" {
+  with_server(() => {
+    found = audit_of(set_up_with([
+      ("PO-1/deliveries/D-1", 14, 500),
+      ("PO-1/shipments/S-1", 15, 500),
+      ("PO-2/shipments/S-1", 15, 500),
+    ]))
+
+    expect found.missing_evidence.shipped_without_fabric
+      == [Part { ..part("S-1", 15, 500), order: "PO-2" }]
+    expect found.flags == [flag("S-1", 500, required: 10_000, shortfall: 1360)]
   })
 }

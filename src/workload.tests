@@ -9,15 +9,15 @@ test "the calendar spans every record, and tells closed days from unreported one
 test "each part of a shipment runs from its own fabric's arrival, however the records are sorted" {
   laid_out = records([], [order("A", 1.5, [(4, 10), (2, 6)], [(9, 12), (5, 8)])]).workload()
   expect laid_out.jobs == [
-    Job { first: 0, last: 3, work: 9000 },
-    Job { first: 2, last: 3, work: 3000 },
-    Job { first: 2, last: 7, work: 12_000 },
+    Job { first: 0, last: 3, work: 6000 },
+    Job { first: 0, last: 7, work: 3000 },
+    Job { first: 2, last: 7, work: 15_000 },
   ]
 
   expect laid_out.parts.map(part => "{part.garments} of {part.shipment}")
-    == ["6 of S2", "2 of S2", "8 of S1"]
+    == ["4 of S2", "2 of S1", "10 of S1"]
   expect laid_out.untraced
-    == [Part { order: "A", shipment: "S1", departed: january(9), garments: 4 }]
+    == [Part { order: "A", shipment: "S2", departed: january(5), garments: 4 }]
 }
 
 test "one order's fabric doesn't explain another's garments" {
