@@ -21,6 +21,7 @@
 ## Other rules
 - The whole day of a delivery and the whole day of a shipment count as sewing time. No time is set aside for cutting or packing, and any worker can sew any order.
 - An order is for one kind of garment at one factory, and its fabric serves no other order.
+- Shipment ids are compared as ASCII text, so on one day `S-10` is earlier than `S-9`, and `B` than `a`.
 - Dates are the factory's own. A shift that crosses midnight should be reported as a part on each date.
 - A date before 2000, or one that hasn't begun in any time zone, is refused, in a record or a query.
 - `from` and `to` choose which findings are shown, and never trim or change one. An audit's `shortfall_minutes` adds up the flags that it shows.

@@ -140,6 +140,20 @@ test "a later delivery doesn't close a gap" {
   })
 }
 
+test "of one day's shipments, the first id goes without fabric, whichever was posted first" {
+  with_server(() => {
+    (second, first) = each(("B", "A"), ("S-9", "S-10"), ("a", "B"), ("S-1", "S"))
+    found = audit_of(set_up_with([
+      ("PO-1/deliveries/D-1", 14, 500),
+      ("PO-1/shipments/{second}", 30, 300),
+      ("PO-1/shipments/{first}", 30, 300),
+    ]))
+
+    expect found.flags == []
+    expect found.missing_evidence.shipped_without_fabric == [part(first, 30, 100)]
+  })
+}
+
 test "one order's missing fabric doesn't excuse another" {
   with_server(() => {
     found = audit_of(set_up_with([

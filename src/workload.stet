@@ -66,7 +66,7 @@ fn Records.capacity_on(self, date: Date) -> Capacity {
 
 fn Workload.add_order(edit self, order: OrderRecords) {
   deliveries = order.deliveries.sorted_by(entry => entry.batch.date).map(entry => entry.batch)
-  shipments = order.shipments.sorted_by(entry => entry.batch.date)
+  shipments = order.shipments.sorted_by(entry => (entry.batch.date, entry.id[..]))
   traced = fabric.trace_garments(deliveries, shipments.map(entry => entry.batch))
   for lot in traced.lots {
     shipment = shipments[lot.shipment]

@@ -20,6 +20,13 @@ test "each part of a shipment runs from its own fabric's arrival, however the re
     == [Part { order: "A", shipment: "S2", departed: january(5), garments: 4 }]
 }
 
+test "a day's shipments go without fabric in the order of their ids, however they're sorted" {
+  var tied = order("A", 1, [(1, 4)], [(2, 3), (2, 3), (2, 3)])
+  if each(false, true) { tied.shipments.reverse() }
+  expect records([], [tied]).workload().untraced.map(part => "{part.garments} of {part.shipment}")
+    == ["3 of S1", "2 of S2"]
+}
+
 test "one order's fabric doesn't explain another's garments" {
   laid_out = records([], [order("A", 1, [(1, 5)], []), order("B", 1, [], [(2, 5)])]).workload()
   expect laid_out.jobs == [] and laid_out.untraced.size == 1
