@@ -79,6 +79,7 @@ pub fn examine(records: Records, span: Span) -> Audit {
   all_flags = overloads.find(load.jobs, load.days).map(overload => flag_for(overload, load))
   flags = all_flags.filter(flag => span.overlaps(flag.from, flag.to))
   unverified = find_unverified(load, all_flags)
+  gaps = load.untraced.filter(gap => span.overlaps(gap.part.departed, gap.through))
   Audit {
     from: span.from,
     to: span.to,
@@ -88,7 +89,7 @@ pub fn examine(records: Records, span: Span) -> Audit {
     missing_evidence: MissingEvidence {
       unreported_days: dates.filter(date => not records.staffing.has(date)),
       unverified_periods: unverified.filter(period => span.overlaps(period.from, period.to)),
-      shipped_without_fabric: load.untraced.filter(part => span.has(part.departed)),
+      shipped_without_fabric: gaps.map(gap => gap.part),
     },
     corrected_days: dates.filter(date => records.staffing.get(date)?.is_corrected == true),
   }

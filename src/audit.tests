@@ -89,6 +89,23 @@ test "garments without fabric are missing evidence on the day that they left" {
   expect examine(factory, span(3, 4)).missing_evidence.shipped_without_fabric == []
 }
 
+test "a gap is shown from its departure through its own order's last shipment" {
+  factory = records(
+    [],
+    [order("A", 10, [(3, 9), (8, 1)], [(6, 1), (2, 1), (3, 10)]), order("B", 10, [], [(9, 1)])],
+  )
+
+  (from, to) = (each(1..=10), each(1..=10))
+  if from > to { return }
+
+  var expected = List<Text>()
+  if from <= 6 and to >= 2 { expected.push("A S2") }
+  if from <= 6 and to >= 3 { expected.push("A S3") }
+  if from <= 9 and to >= 9 { expected.push("B S1") }
+  shown = examine(factory, span(from, to)).missing_evidence.shipped_without_fabric
+  expect shown.map(part => "{part.order} {part.shipment}") == expected
+}
+
 test "garments without fabric count toward no unverified period" {
   factory = records([(2, 0), (3, 5)], [order("A", 60, [(1, 5)], [(2, 5), (3, 5)])])
   missing = examine(factory, span(1, 3)).missing_evidence

@@ -140,6 +140,20 @@ test "a later delivery doesn't close a gap" {
   })
 }
 
+test "an audit of recent weeks still shows the gap" {
+  with_server(() => {
+    delta = set_up_lost_note()
+    for (from, to) in [(20, 25), (30, 30)] {
+      expect audit_of(delta, from, to).missing_evidence.shipped_without_fabric
+        == [part("S-1", 15, 500)]
+    }
+
+    for (from, to) in [(4, 14), (31, 31)] {
+      expect audit_of(delta, from, to).missing_evidence.shipped_without_fabric == []
+    }
+  })
+}
+
 test "of one day's shipments, the first id goes without fabric, whichever was posted first" {
   with_server(() => {
     (second, first) = each(("B", "A"), ("S-9", "S-10"), ("a", "B"), ("S-1", "S"))

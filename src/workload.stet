@@ -28,14 +28,17 @@ pub data Records {
 // Some or all of the garments in a shipment.
 pub data Part { order: Text, shipment: Text, departed: Date, garments: Int }
 
+// Garments with no fabric on record, so nobody can say when their work began. Any of the order's
+// later shipments may be the one that showed the gap, so it lasts through the order's last.
+pub data Gap { part: Part, through: Date }
+
 // `days` has the capacity of each of `dates`, and `jobs` has the work of each of `parts`.
-// `untraced` garments have no fabric on record, so nobody can say when their work began.
 pub data Workload {
   dates: List<Date>,
   days: List<Capacity>,
   parts: List<Part> = [],
   jobs: List<Job> = [],
-  untraced: List<Part> = [],
+  untraced: List<Gap> = [],
 }
 
 pub fn Records.workload(self) -> Workload {
@@ -78,8 +81,12 @@ fn Workload.add_order(edit self, order: OrderRecords) {
     })
   }
 
+  last_shipment = shipments.last() else return
   for at, garments in traced.untraced {
-    if garments > 0 { @untraced.push(order.part_of(shipments[at], garments)) }
+    if garments > 0 {
+      part = order.part_of(shipments[at], garments)
+      @untraced.push(Gap { part, through: last_shipment.batch.date })
+    }
   }
 }
 

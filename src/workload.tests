@@ -16,15 +16,15 @@ test "each part of a shipment runs from its own fabric's arrival, however the re
 
   expect laid_out.parts.map(part => "{part.garments} of {part.shipment}")
     == ["4 of S2", "2 of S1", "10 of S1"]
-  expect laid_out.untraced
-    == [Part { order: "A", shipment: "S2", departed: january(5), garments: 4 }]
+  earliest = Part { order: "A", shipment: "S2", departed: january(5), garments: 4 }
+  expect laid_out.untraced == [Gap { part: earliest, through: january(9) }]
 }
 
 test "a day's shipments go without fabric in the order of their ids, however they're sorted" {
   var tied = order("A", 1, [(1, 4)], [(2, 3), (2, 3), (2, 3)])
   if each(false, true) { tied.shipments.reverse() }
-  expect records([], [tied]).workload().untraced.map(part => "{part.garments} of {part.shipment}")
-    == ["3 of S1", "2 of S2"]
+  gaps = records([], [tied]).workload().untraced
+  expect gaps.map(gap => "{gap.part.garments} of {gap.part.shipment}") == ["3 of S1", "2 of S2"]
 }
 
 test "one order's fabric doesn't explain another's garments" {
