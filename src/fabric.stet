@@ -58,8 +58,6 @@ pub fn trace_garments(deliveries: [Batch], shipments: [Batch]) -> Tracing {
   var unsewn = List.filled_by(shipments.size, at => Size(shipments[at].garments - untraced[at]))
   spec var traced = 0
   while shipment < shipments.size {
-    invariant 0 <= delivery <= deliveries.size and 0 <= shipment <= shipments.size and traced >= 0
-    invariant uncut.size == deliveries.size and unsewn.size == shipments.size
     invariant arrived_in_time(lots, deliveries, shipments)
     invariant every i in 0..deliveries.size {
       cut_from(lots, i) + uncut[i] == deliveries[i].garments
@@ -70,18 +68,13 @@ pub fn trace_garments(deliveries: [Batch], shipments: [Batch]) -> Tracing {
     }
 
     invariant every i in 0..shipment { unsewn[i] == 0 }
-    invariant every i in shipment + 1..shipments.size {
-      unsewn[i] == shipments[i].garments - untraced[i]
-    }
-
-    invariant every i in delivery + 1..deliveries.size { uncut[i] == deliveries[i].garments }
-    invariant traced == total(deliveries[..delivery]) + cut_from(lots, delivery)
-    invariant every i in delivery + 1..deliveries.size + 1 { cut_from(lots, i) == 0 }
-    invariant cut_from(lots, deliveries.size) == 0
-    invariant traced == max(total(shipments[..shipment]) - missing, 0) + sewn_for(lots, shipment)
-    invariant every i in shipment + 1..shipments.size + 1 { sewn_for(lots, i) == 0 }
-    invariant sewn_for(lots, shipments.size) == 0
+    invariant every lot in lots { lot.delivery <= delivery and lot.shipment <= shipment }
     invariant every lot in lots { missing <= total(shipments[..lot.shipment + 1]) }
+
+    // The lots have used the first `traced` of the fabric, for the garments after the first
+    // `missing`.
+    invariant traced == total(deliveries[..delivery]) + cut_from(lots, delivery)
+    invariant traced == max(total(shipments[..shipment]) - missing, 0) + sewn_for(lots, shipment)
     invariant every from: Date, to: Date {
       sewn_within(from, to, lots, deliveries, shipments) == max(
         min(traced, garments_through(shipments, to) - missing) - garments_before(deliveries, from),
@@ -89,42 +82,18 @@ pub fn trace_garments(deliveries: [Batch], shipments: [Batch]) -> Tracing {
       )
     }
 
+    // The fabric never runs out, since `missing` makes up for any lack of it.
+    prove unsewn[shipment] == 0 or delivery < deliveries.size
+
     if unsewn[shipment] == 0 {
       shipment += 1
     } else if uncut[delivery] == 0 {
       delivery += 1
     } else {
       garments = min(uncut[delivery], unsewn[shipment])
-      prove total(deliveries[..delivery]) <= traced
-        and traced + garments <= total(deliveries[..delivery + 1])
-      prove total(shipments[..shipment]) <= missing + traced
-        and missing + traced + garments <= total(shipments[..shipment + 1])
-      prove deliveries[delivery].date <= shipments[shipment].date by {
-        split_at(deliveries, delivery, shipments[shipment].date)
-        split_at(shipments, shipment + 1, shipments[shipment].date)
-      }
-
-      prove every from: Date {
-        if from <= deliveries[delivery].date {
-          garments_before(deliveries, from) <= traced
-        } else {
-          garments_before(deliveries, from) >= traced + garments
-        }
-      } by {
-        split_at(deliveries, delivery, from)
-        split_at(deliveries, delivery + 1, from)
-      }
-
-      prove every to: Date {
-        if shipments[shipment].date <= to {
-          garments_through(shipments, to) >= missing + traced + garments
-        } else {
-          garments_through(shipments, to) <= missing + traced
-        }
-      } by {
-        split_at(shipments, shipment, to)
-        split_at(shipments, shipment + 1, to)
-      }
+      proof place_run(deliveries, delivery, traced, traced + garments)
+      proof place_run(shipments, shipment, missing + traced, missing + traced + garments)
+      prove ahead_on(shipments[shipment].date, deliveries, shipments) <= missing
 
       lots.push(Lot { delivery, shipment, garments })
       uncut[delivery] -= garments
@@ -147,16 +116,13 @@ fn furthest_ahead(deliveries: [Batch], shipments: [Batch]) -> Int {
 
   var furthest = 0, ahead = 0, arrived = 0
   for at, shipment in shipments {
-    invariant 0 <= arrived <= deliveries.size
     invariant ahead == total(shipments[..at]) - total(deliveries[..arrived])
     invariant ahead <= furthest and 0 <= furthest <= total(shipments[..at])
-    invariant arrived == 0 or (at > 0 and deliveries[arrived - 1].date <= shipments[at - 1].date)
     invariant every day: Date { ahead_on(day, deliveries, shipments[..at]) <= furthest }
     invariant furthest == 0
       or any batch in shipments { furthest <= ahead_on(batch.date, deliveries, shipments) }
 
     while arrived < deliveries.size and deliveries[arrived].date <= shipment.date {
-      invariant 0 <= arrived <= deliveries.size
       invariant ahead == total(shipments[..at]) - total(deliveries[..arrived])
       invariant arrived == 0 or deliveries[arrived - 1].date <= shipment.date
 
@@ -183,13 +149,14 @@ fn furthest_ahead(deliveries: [Batch], shipments: [Batch]) -> Int {
 fn earliest_garments(shipments: [Batch], count: Int) -> List<Size> {
   proved require 0 <= count <= total(shipments)
   claim result.size == shipments.size and result.sum() == count
-  claim every i in 0..shipments.size { result[i] == share_of(shipments, i, count) }
+  claim every i in 0..shipments.size {
+    result[i] == min(max(count - total(shipments[..i]), 0), shipments[i].garments)
+  }
 
   var shares = List<Size>(), left = count
   for at, shipment in shipments {
     invariant shares.size == at and shares.sum() + left == count
     invariant left == max(count - total(shipments[..at]), 0)
-    invariant every i in 0..at { shares[i] == share_of(shipments, i, count) }
 
     share = min(left, shipment.garments)
     shares.push(share)
@@ -248,14 +215,6 @@ spec fn sewn_within(
 
 spec fn total(batches: [Batch]) -> Int { batches.sum(batch => batch.garments) }
 
-spec fn share_of(shipments: [Batch], at: Int, count: Int) -> Int {
-  if 0 <= at < shipments.size {
-    min(max(count - total(shipments[..at]), 0), shipments[at].garments)
-  } else {
-    0
-  }
-}
-
 // Dates and positions agree on which batches come first.
 proof fn split_at(batches: [Batch], at: Int, day: Date) {
   require 0 <= at <= batches.size
@@ -274,5 +233,29 @@ proof fn split_at(batches: [Batch], at: Int, day: Date) {
 
   claim if at == batches.size or batches[at].date >= day {
     garments_before(batches, day) <= total(batches[..at])
+  }
+}
+
+// With the batches' garments numbered in order, a run from `start` to `end` that lies in one batch
+// is counted by just the totals that take in that batch's date.
+proof fn place_run(batches: [Batch], at: Int, start: Int, end: Int) {
+  require 0 <= at < batches.size
+    and total(batches[..at]) <= start
+    and end <= total(batches[..at + 1])
+  require every i in 1..batches.size { batches[i - 1].date <= batches[i].date }
+  claim every day: Date {
+    (if batches[at].date <= day {
+      end <= garments_through(batches, day)
+    } else {
+      garments_through(batches, day) <= start
+    })
+      and (if batches[at].date < day {
+        end <= garments_before(batches, day)
+      } else {
+        garments_before(batches, day) <= start
+      })
+  } by {
+    split_at(batches, at, day)
+    split_at(batches, at + 1, day)
   }
 }
