@@ -1,5 +1,5 @@
 #!/usr/bin/env python3
-"""Tries the built server with real sockets and files, on a factory that has filled its quotas.
+"""Tries the built server with real sockets and files, on factories that have filled their quotas.
 
 It's run in an empty folder, with the program's path in PROGRAM and a free port in PORT.
 """
@@ -15,7 +15,9 @@ import time
 
 ADMIN_TOKEN = secrets.token_hex(16)
 FACTORY = "/factories/delta"
+SHORT_OF_FABRIC = "/factories/short"
 QUOTA = 50_000
+FEW_DELIVERIES = 10_000
 DAYS = 9_000
 MOST_GARMENTS = 10_000_000
 MOST_MINUTES = 10_000
@@ -87,6 +89,24 @@ def fill_factory(brand, factory):
     Client(brand).call("PUT", f"{order(0)}/shipments/extra", {"date": date(0), "garments": 1}, 409)
 
 
+def fill_one_order(brand):
+    """Spends a whole quota on one order, with fabric for a quarter of what it ships.
+
+    Returns the date and the id of each shipment.
+    """
+    path = f"{SHORT_OF_FABRIC}/orders/{0:064}"
+    Client(brand).call("PUT", path, {"garment": "Coat", "sewing_minutes": MOST_MINUTES})
+    deliveries = [(date(0), f"{n:064}") for n in range(FEW_DELIVERIES)]
+    shipments = [(date(n % DAYS), f"{n:064}") for n in range(QUOTA - FEW_DELIVERIES)]
+    batches = [
+        (f"{path}/{kind}/{name}", {"date": day, "garments": MOST_GARMENTS})
+        for kind, entries in [("deliveries", deliveries), ("shipments", shipments)]
+        for day, name in entries
+    ]
+    put_all(brand, batches)
+    return shipments
+
+
 def timed_get(token, path):
     started = time.monotonic()
     reply = Client(token).call("GET", path)
@@ -97,8 +117,11 @@ def timed_get(token, path):
 def main():
     with running_server():
         auditor = issue_key(role="auditor")
-        Client(auditor).call("PUT", FACTORY, {"name": "Delta", "max_efficiency_percent": 300})
-        fill_factory(issue_key(role="brand"), issue_key(role="factory", factory="delta"))
+        brand = issue_key(role="brand")
+        for path in [FACTORY, SHORT_OF_FABRIC]:
+            Client(auditor).call("PUT", path, {"name": "Delta", "max_efficiency_percent": 300})
+        fill_factory(brand, issue_key(role="factory", factory="delta"))
+        shipments = sorted(fill_one_order(brand))
 
     # The server was killed, so whatever it knows now was really on the disk.
     with running_server() as server:
@@ -109,6 +132,15 @@ def main():
         assert audit["shortfall_minutes"] == required - available
         assert len(timed_get(auditor, f"{FACTORY}/timetable")["days"]) == DAYS
         assert len(timed_get(auditor, f"{FACTORY}/staffing?limit=500")["items"]) == 500
+
+        # An audit of the order's last day still lists all of its earliest shipments.
+        recent = timed_get(auditor, f"{SHORT_OF_FABRIC}/audit?from={date(DAYS - 1)}")
+        listed = recent["missing_evidence"]["shipped_without_fabric"]
+        assert [(it["departed"], it["shipment"]) for it in listed] == shipments[:-FEW_DELIVERIES]
+        assert all(it["garments"] == MOST_GARMENTS for it in listed)
+        days = timed_get(auditor, f"{SHORT_OF_FABRIC}/timetable")["days"]
+        fitted = {work["shipment"] for day in days for work in day["work"]}
+        assert fitted == {name for _, name in shipments[-FEW_DELIVERIES:]}
 
         server.terminate()
         assert server.wait(30) == 0
