@@ -1,16 +1,13 @@
 # Notes
 
 ## Open questions about the spec
-- **How much could a factory have sewn on a day that it didn't report?** We assume any amount, so a period with such a day is never flagged. A factory could avoid a flag by withholding a report, so the audit also lists, as missing evidence, the periods whose work the reported days don't account for.
-- **What is "the most generous allowed efficiency"?** The spec gives no figure. An auditor sets one for each factory, and it applies to the factory's whole history.
-- **Which delivery is a shipment's fabric?** A delivery says which order it's for and how many garments it makes. An order's earliest shipments get its earliest fabric, which is the reading kindest to the factory.
-- **May a factory correct a report?** Yes, and the latest version counts, even if that clears a flag. Auditors see which days were corrected, and every version.
+None.
 
 ## Rules that must always hold
 1. A worker's minute is never spent on two orders.
 2. No garment is counted as sewn before its fabric arrived, or after it left.
 3. Every flag names a period in which the required minutes exceed the available ones, even at the most generous allowed efficiency. A factory that could have done the work is never flagged.
-4. Work that can't be made to fit is always flagged, and no shortfall is counted twice.
+4. Work that can't be made to fit is always flagged, and no shortfall is counted twice. Garments without fabric have no known start, so they're listed and not fitted.
 5. Days without a staffing report are listed as missing evidence, and never treated as closed.
 6. Only a factory can declare its hours, and what it has declared can't be erased.
 7. A factory never sees another factory's records, and can't change what it's judged against.
@@ -19,6 +16,9 @@
 10. Each shipped garment is counted once, with fabric or without.
 
 ## Other rules
+- An unreported day may hold any amount of work, so a period with such a day is never flagged.
+- An auditor sets each factory's most generous allowed efficiency, and it applies to the factory's whole history.
+- The latest correction of a report counts, even if it clears a flag.
 - The whole day of a delivery and the whole day of a shipment count as sewing time. No time is set aside for cutting or packing, and any worker can sew any order.
 - An order is for one kind of garment at one factory, and its fabric serves no other order.
 - Shipment ids are compared as ASCII text, so on one day `S-10` is earlier than `S-9`, and `B` than `a`.
