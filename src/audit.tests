@@ -1,5 +1,6 @@
 import random
 import ./fabric { Batch, Garments }
+import ./model
 import ./samples { january, order, records }
 import ./workload { Entry, OrderRecords }
 
@@ -219,4 +220,20 @@ test "missing fabric excuses just what it would have, had it come before every r
   with_fabric = examine(factory, span(1, 8))
   expect with_fabric.missing_evidence.shipped_without_fabric == []
   expect found.flags == with_fabric.flags
+}
+
+test "a whole audit matches a plain one that tries every period" (seed: u64) {
+  var rng = random.new(seed)
+  for _ in 0..5 {
+    factory = model.any_factory(edit rng)
+    for dates in [span(1, model.last_day), model.any_span(edit rng)] {
+      found = examine(factory, dates)
+      expect found == model.expected_audit(factory, dates)
+
+      // A factory is never asked to explain nothing.
+      for period in found.missing_evidence.unverified_periods {
+        expect period.unexplained_minutes > 0
+      }
+    }
+  }
 }

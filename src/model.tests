@@ -1,0 +1,179 @@
+// A slow, plain audit, written from README.md. It follows each garment by itself and tries every
+// period, and calls none of the code that it's compared with.
+import random
+import time { Date }
+import ./audit { Audit, Flag, InvolvedOrder, MissingEvidence, Span, UnverifiedPeriod }
+import ./capacity { Minutes, Shift }
+import ./fabric { Batch }
+import ./samples { january }
+import ./workload { Entry, OrderRecords, Part, Records, Staffing }
+
+// Drawn records fall between the first and the last of these days, so a span can lie outside them.
+pub const last_day = 11
+
+fn any_date(edit rng: random.Rng) -> Date { january(2 + rng.below(last_day - 2)) }
+
+pub fn any_span(edit rng: random.Rng) -> Span {
+  (a, b) = (january(1 + rng.below(last_day)), january(1 + rng.below(last_day)))
+  Span { from: min(a, b), to: max(a, b) }
+}
+
+// Deliveries and shipments share their ids, and so do different orders.
+fn any_entries(edit rng: random.Rng) -> List<Entry> {
+  var ids: List<Text> = ["9", "10", "B", "a"]
+  rng.shuffle(edit ids)
+  ids[..rng.below(5)].map(id => {
+    Entry { id, batch: Batch { date: any_date(edit rng), garments: 1 + rng.below(5) } }
+  })
+}
+
+// The sizes are round numbers half of the time, so that work often fits with no minute to spare.
+pub fn any_factory(edit rng: random.Rng) -> Records {
+  is_round = rng.below(2) == 0
+  var staffing = Map<Date, Staffing>()
+  for _ in 0..rng.below(40) {
+    shifts = List.filled_by(rng.below(3), _ => {
+      Shift { workers: rng.below(3), hours: if is_round { 1 } else { 0.75 } }
+    })
+
+    staffing[any_date(edit rng)] = Staffing { shifts, is_corrected: rng.below(5) == 0 }
+  }
+
+  orders = List.filled_by(rng.below(5), at => OrderRecords {
+    id: "PO-{at}",
+    sewing_minutes: if is_round { 60 } else { Minutes.units(1 + rng.below(90_000)) },
+    deliveries: any_entries(edit rng),
+    shipments: any_entries(edit rng),
+  })
+
+  Records { max_efficiency: if is_round { 100 } else { 1 + rng.below(300) }, staffing, orders }
+}
+
+// `arrived` is none if its fabric is missing.
+pub data Garment { order: Text, shipment: Text, arrived: Date?, departed: Date, minutes: Minutes }
+
+fn one_by_one(entries: [Entry]) -> List<(Date, Text)> {
+  entries.flat_map(it => List.filled(it.batch.garments, (it.batch.date, it.id))).sorted()
+}
+
+// The earliest garments go without fabric, and no more of them than it takes for the rest to have
+// theirs in time.
+pub fn garments_of(order: OrderRecords) -> List<Garment> {
+  (fabric, shipped) = (one_by_one(order.deliveries), one_by_one(order.shipments))
+  var missing = max(shipped.size - fabric.size, 0)
+  while any at in missing..shipped.size { fabric[at - missing].0 > shipped[at].0 } { missing += 1 }
+
+  List.filled_by(shipped.size, at => Garment {
+    order: order.id,
+    shipment: shipped[at].1,
+    arrived: if at < missing { none } else { some(fabric[at - missing].0) },
+    departed: shipped[at].0,
+    minutes: order.sewing_minutes,
+  })
+}
+
+pub fn minutes_on(date: Date, records: Records) -> Minutes? {
+  hundredths = (try records.staffing.get(date)).shifts.sum(it => it.workers * it.hours.units)
+  Minutes.units(hundredths * 60 * 1000 * records.max_efficiency / 100 / 100)
+}
+
+// Adds up a period, whether or not it's overloaded.
+fn measure(from: Date, to: Date, garments: [Garment], records: Records) -> Flag {
+  inside = garments.filter(it => it.arrived is some(date) and from <= date and it.departed <= to)
+  required_minutes = inside.sum(it => it.minutes)
+  available_minutes = from.through(to).filter_map(date => minutes_on(date, records)).sum()
+  Flag {
+    from,
+    to,
+    required_minutes,
+    available_minutes,
+    shortfall_minutes: required_minutes - available_minutes,
+    orders: inside.group_by(it => it.order).map((order, its) => InvolvedOrder {
+      order,
+      shipments: Set.of(its.map(it => it.shipment)).keys(),
+      garments: its.size,
+      required_minutes: its.sum(it => it.minutes),
+    }),
+  }
+}
+
+// The greatest shortfall is best, then the fewest days blamed, and then the most periods.
+fn rank(periods: [Flag]) -> (Int, Int, Int) {
+  days = periods.sum(it => it.from.through(it.to).size)
+  (periods.sum(it => it.shortfall_minutes.units), -days, periods.size)
+}
+
+// The best of all the ways to pick periods that share no day.
+fn worst_periods(records: Records, may_include: fn(Date) -> Bool) -> List<Flag> {
+  garments = records.orders.flat_map(order => garments_of(order))
+  var best_through: List<List<Flag>> = [[]]
+  for last in 1..=last_day {
+    var best = best_through[last - 1]
+    for first in reverse 1..last + 1 {
+      if not may_include(january(first)) { break }
+      other = best_through[first - 1] + [measure(january(first), january(last), garments, records)]
+      if rank(other) > rank(best) { best = other }
+    }
+
+    best_through.push(best)
+  }
+
+  best_through[last_day]
+}
+
+fn unreported(from: Date, to: Date, records: Records) -> List<Date> {
+  from.through(to).filter(date => not records.staffing.has(date))
+}
+
+fn unverified(records: Records, flags: [Flag]) -> List<UnverifiedPeriod> {
+  periods = worst_periods(records, _ => true).map(period => {
+    (from, to) = (period.from, period.to)
+    inside = flags.filter(flag => from <= flag.from and flag.to <= to)
+    flagged_minutes = inside.sum(flag => flag.shortfall_minutes)
+    UnverifiedPeriod {
+      from,
+      to,
+      required_minutes: period.required_minutes,
+      reported_minutes: period.available_minutes,
+      flagged_minutes,
+      unexplained_minutes: period.shortfall_minutes - flagged_minutes,
+      unreported_days: unreported(from, to, records),
+      orders: period.orders,
+    }
+  })
+
+  periods.filter(period => not period.unreported_days.is_empty())
+}
+
+fn touches(span: Span, from: Date, to: Date) -> Bool {
+  from.through(to).any(date => span.from <= date <= span.to)
+}
+
+fn without_fabric(order: OrderRecords, span: Span) -> List<Part> {
+  garments = garments_of(order)
+  last = garments.last() else return []
+  shown = garments.filter(it => it.arrived is none and touches(span, it.departed, last.departed))
+  shown.group_by(it => it.shipment).map((shipment, its) => {
+    Part { order: order.id, shipment, departed: its[0].departed, garments: its.size }
+  })
+}
+
+pub fn expected_audit(records: Records, span: Span) -> Audit {
+  all_flags = worst_periods(records, date => records.staffing.has(date))
+  flags = all_flags.filter(flag => touches(span, flag.from, flag.to))
+  corrected = records.staffing.keys().filter(date => records.staffing[date].is_corrected)
+  Audit {
+    from: span.from,
+    to: span.to,
+    max_efficiency_percent: records.max_efficiency,
+    shortfall_minutes: flags.sum(flag => flag.shortfall_minutes),
+    flags,
+    missing_evidence: MissingEvidence {
+      unreported_days: unreported(span.from, span.to, records),
+      unverified_periods: unverified(records, all_flags)
+        .filter(it => touches(span, it.from, it.to)),
+      shipped_without_fabric: records.orders.flat_map(order => without_fabric(order, span)),
+    },
+    corrected_days: corrected.filter(date => touches(span, date, date)).sorted(),
+  }
+}
