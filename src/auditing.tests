@@ -1,4 +1,8 @@
-import server/scenarios { kill, start, wait }
+import json
+import random
+import server/scenarios { Reply, kill, start, wait }
+import ./model
+import ./samples { january }
 import ./scenes { admin, batch, one_shift, set_up, with_server, Parties }
 
 with scenarios
@@ -97,6 +101,79 @@ test "only an auditor sees how the work was fitted" {
     expect days.json_at("days.0.work") == `[{"order":"PO-1","shipment":"S-1","minutes":4800.000}]`
     for client in [delta.factory, delta.brand] {
       expect client.get("{factory}/timetable").status() == 403
+    }
+  })
+}
+
+// Posts the records, and mistakes in them that it then corrects or removes.
+fn post_with_mistakes(id: Str, records: Records, edit rng: random.Rng) -> Parties {
+  (parties, path) = (set_up(id), "/factories/{id}")
+  details = json.object().put("name", id).put("max_efficiency_percent", records.max_efficiency)
+  var replies: List<Reply> = [parties.auditor.put(path, details.finish())]
+  for date, staffing in records.staffing {
+    // As text, version 10 would come before version 9.
+    mistakes = if staffing.is_corrected { [1, 9][rng.below(2)] } else { 0 }
+    for mistake in 0..mistakes {
+      replies.push(parties.factory.put("{path}/staffing/{date}", one_shift(50 + mistake)))
+    }
+
+    shifts = staffing.shifts.map(it => "\{\"workers\":{it.workers},\"hours\":{it.hours}}")
+    report = "\{\"shifts\":[{shifts.join(",")}]}"
+    replies.push(parties.factory.put("{path}/staffing/{date}", report))
+  }
+
+  for order in records.orders {
+    its_path = "{path}/orders/{order.id}"
+    for minutes in [order.sewing_minutes + 1, order.sewing_minutes] {
+      shirt = json.object().put("garment", "Shirt").put("sewing_minutes", minutes)
+      replies.push(parties.brand.put(its_path, shirt.finish()))
+    }
+
+    for (kind, entries) in [("deliveries", order.deliveries), ("shipments", order.shipments)] {
+      mistaken = "{its_path}/{kind}/10"
+      replies.push(parties.brand.put(mistaken, batch("2027-01-05", 99)))
+      if not entries.any(entry => entry.id == "10") {
+        expect parties.brand.delete(mistaken).status() == 204
+      }
+
+      for entry in entries {
+        body = batch("{entry.batch.date}", entry.batch.garments)
+        replies.push(parties.brand.put("{its_path}/{kind}/{entry.id}", body))
+      }
+    }
+  }
+
+  expect replies.all(reply => reply.status() == 200)
+  parties
+}
+
+// The order of one day's deliveries decides how a timetable splits a shipment's minutes into lines.
+fn as_stored(take records: Records) -> Records {
+  var stored = records
+  for edit order in stored.orders { order.deliveries.sort_by(entry => entry.id[..]) }
+
+  stored
+}
+
+test "the server audits each factory's latest records as the plain model does" (seed: u64) {
+  set_time_limit(2m)
+  with_server(() => {
+    var rng = random.new(seed)
+
+    // One id begins with the other, and both factories use the same ids for their orders.
+    factories = [("delta", model.any_factory(edit rng)), ("delta2", model.any_factory(edit rng))]
+    auditors = factories.map(((id, records)) => post_with_mistakes(id, records, edit rng).auditor)
+    for at, (id, records) in factories {
+      for span in [
+        Span { from: january(1), to: january(model.last_day) },
+        model.any_span(edit rng),
+      ] {
+        reply = auditors[at].get("/factories/{id}/audit?from={span.from}&to={span.to}")
+        expect json.decode<Audit>(reply.body) == model.expected_audit(records, span)
+
+        days = auditors[at].get("/factories/{id}/timetable?from={span.from}&to={span.to}")
+        expect json.decode<Timetable>(days.body) == timetable.draw_up(as_stored(records), span)
+      }
     }
   })
 }

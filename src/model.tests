@@ -39,8 +39,9 @@ pub fn any_factory(edit rng: random.Rng) -> Records {
     staffing[any_date(edit rng)] = Staffing { shifts, is_corrected: rng.below(5) == 0 }
   }
 
+  // Each of these ids begins with the one before it.
   orders = List.filled_by(rng.below(5), at => OrderRecords {
-    id: "PO-{at}",
+    id: "PO-1{"0".repeat(at)}",
     sewing_minutes: if is_round { 60 } else { Minutes.units(1 + rng.below(90_000)) },
     deliveries: any_entries(edit rng),
     shipments: any_entries(edit rng),
