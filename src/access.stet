@@ -3,7 +3,8 @@
 import error
 import server/http { SignedIn }
 import server/private_rows { Private, Reader }
-import ./state { Party, State }
+import server/saved_state { Tx }
+import ./state { admin_role, Party, State }
 
 pub type Action =
   | set_up_factory
@@ -25,11 +26,31 @@ table may(party: Party, action: Action) -> Bool {
   _                       | _                => false
 }
 
-// Fails unless the caller's role allows the action. An admin has no key, and so has no role here.
-pub fn permit(state: State, caller: SignedIn<Text>, action: Action) {
-  if not (state.party_of(caller.id) is some(party) and may(party, action)) {
+// Fails unless the key's role allows the action. An admin has no key, and so has no role here.
+fn check_role(state: State, key_id: Str, action: Action) {
+  if not (state.party_of(key_id) is some(party) and may(party, action)) {
     fail error.forbidden("Your role doesn't allow that.")
   }
+}
+
+// Another factory is refused just as one that doesn't exist is.
+fn check_factory(state: State, key_id: Str, factory: Str, action: Action) {
+  check_role(state, key_id, action)
+  is_hidden = state.party_of(key_id) is some(:factory(own)) and own != factory
+  if is_hidden or not state.factories.has(factory) {
+    fail error.not_found("There's no such factory.")
+  }
+}
+
+pub fn permit(state: State, caller: SignedIn<Text>, action: Action) {
+  check_role(state, caller.id, action)
+}
+
+// A change is judged by its `tx`, as `State.rules` judges it, so that those rules can be proved.
+pub fn permit_change(state: State, tx: Tx, action: Action) { check_role(state, tx.user_id, action) }
+
+pub fn permit_key_change(tx: Tx) {
+  if tx.role != admin_role { fail error.forbidden() }
 }
 
 // Lets a handler read the rows of one factory.
@@ -45,12 +66,21 @@ pub fn viewer_for(state: State, caller: SignedIn<Text>, factory: Str, action: Ac
     result.reader.owner == own
   }
 
-  permit(state, caller, action)
-  is_hidden = state.party_of(caller.id) is some(:factory(own)) and own != factory
-  if is_hidden or not state.factories.has(factory) {
-    fail error.not_found("There's no such factory.")
+  check_factory(state, caller.id, factory, action)
+  Viewer { reader: private_rows.read_as(factory) }
+}
+
+// The same, inside a change.
+pub fn writer_for(state: State, tx: Tx, factory: Str, action: Action) -> Viewer {
+  claim if succeeds {
+    state.party_of(tx.user_id) is some(party) and may(party, action)
   }
 
+  claim if succeeds and state.party_of(tx.user_id) is some(:factory(own)) {
+    result.reader.owner == own
+  }
+
+  check_factory(state, tx.user_id, factory, action)
   Viewer { reader: private_rows.read_as(factory) }
 }
 

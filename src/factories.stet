@@ -21,8 +21,8 @@ fn view(id: Str, factory: Factory) -> FactoryView {
 }
 
 fn save(caller: SignedIn<Text>, request: Request, factory: Id, new: NewFactory) -> Response {
-  database.write(request, caller, (state, _) => {
-    access.permit(state, caller, :set_up_factory)
+  database.write(request, caller, (state, tx) => {
+    access.permit_change(state, tx, :set_up_factory)
     row = Factory { name: new.name, max_efficiency: new.max_efficiency_percent }
     state.factories.put(factory, Private(factory, row))
     http.json_of(200, view(factory, row))

@@ -6,6 +6,7 @@ import server/auth
 import server/config
 import server/http { Request, Response, Staff }
 import server/verbs { Verbs }
+import ./access
 import ./paging { Page, Wanted }
 import ./state { admin_role, database, ApiKey, Id, Name, Party }
 
@@ -50,6 +51,7 @@ fn view(id: Str, key: ApiKey) -> KeyView {
 
 fn issue(admin: Staff<Text>, request: Request, new: NewKey) -> Response {
   database.write(request, admin, (state, tx) => {
+    access.permit_key_change(tx)
     party = new.party()
     if party is :factory(factory) and not state.factories.has(factory) {
       fail error.bad_request("An auditor has to add the factory first.", code: "unknown_factory")
@@ -69,7 +71,8 @@ fn list(_: Staff<Text>, request: Request, wanted: Wanted) -> Page<KeyView> {
 }
 
 fn revoke(admin: Staff<Text>, request: Request, id: Str) -> Response {
-  database.write(request, admin, (state, _) => {
+  database.write(request, admin, (state, tx) => {
+    access.permit_key_change(tx)
     if not state.keys.has(id) { fail error.not_found() }
     state.keys.remove(id)
     http.empty(204)

@@ -17,7 +17,7 @@ import ./staffing
 import ./state { admin_role, database }
 
 // A factory's rows can be read only by a caller whom src/access.stet has admitted.
-claim never uses private_rows.read_as except [access.viewer_for]
+claim never uses private_rows.read_as except [access.viewer_for, access.writer_for]
 
 fn add_routes(edit router: http.Router<Text>) {
   keys.add_routes(edit router)

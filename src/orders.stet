@@ -6,7 +6,7 @@ import time { Date }
 import server/http { Request, Response, SignedIn }
 import server/private_rows { Private }
 import server/verbs { Verbs }
-import ./access { Action, Viewer }
+import ./access
 import ./dates { RecordDate }
 import ./fabric { Batch, Garments }
 import ./paging { Page, Wanted }
@@ -35,8 +35,8 @@ fn save(
   order: Id,
   new: NewOrder,
 ) -> Response {
-  database.write(request, caller, (state, _) => {
-    _ = access.viewer_for(state, caller, factory, :record_orders)
+  database.write(request, caller, (state, tx) => {
+    _ = access.writer_for(state, tx, factory, :record_orders)
     row = Order { garment: new.garment, sewing_minutes: new.sewing_minutes }
     state.orders.put((factory, order), Private(factory, row))
     http.json_of(200, view(order, row))
@@ -58,16 +58,8 @@ fn batch_view(id: Str, batch: Batch) -> BatchView {
   BatchView { id, date: batch.date, garments: batch.garments }
 }
 
-fn order_viewer(
-  state: State,
-  caller: SignedIn<Text>,
-  factory: Str,
-  order: Str,
-  action: Action,
-) -> Viewer {
-  viewer = access.viewer_for(state, caller, factory, action)
+fn check_has_order(state: State, factory: Str, order: Str) {
   if not state.orders.has((factory, order)) { fail error.not_found("There's no such order.") }
-  viewer
 }
 
 fn save_batch(
@@ -80,7 +72,8 @@ fn save_batch(
   new: NewBatch,
 ) -> Response {
   database.write(request, caller, (state, tx) => {
-    _ = order_viewer(state, caller, factory, order, :record_orders)
+    _ = access.writer_for(state, tx, factory, :record_orders)
+    check_has_order(state, factory, order)
     dates.check_has_begun(new.date, tx.now)
     batch = Batch { date: new.date, garments: new.garments }
     state.batches.put((factory, order, kind.name, id), Private(factory, batch))
@@ -96,8 +89,9 @@ fn remove_batch(
   kind: BatchKind,
   id: Id,
 ) -> Response {
-  database.write(request, caller, (state, _) => {
-    _ = order_viewer(state, caller, factory, order, :record_orders)
+  database.write(request, caller, (state, tx) => {
+    _ = access.writer_for(state, tx, factory, :record_orders)
+    check_has_order(state, factory, order)
     if not state.batches.has((factory, order, kind.name, id)) { fail error.not_found() }
     state.batches.remove((factory, order, kind.name, id))
     http.empty(204)
@@ -113,7 +107,8 @@ fn list_batches(
   wanted: Wanted,
 ) -> Page<BatchView> {
   database.read(request, state => {
-    viewer = order_viewer(state, caller, factory, order, :read_orders)
+    viewer = access.viewer_for(state, caller, factory, :read_orders)
+    check_has_order(state, factory, order)
     rows = state.batches.all().under((factory, order, kind.name))
     Page(
       rows.page(

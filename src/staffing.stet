@@ -30,7 +30,7 @@ fn save(
   new: NewReport,
 ) -> Response {
   database.write(request, caller, (state, tx) => {
-    viewer = access.viewer_for(state, caller, factory, :report_staffing)
+    viewer = access.writer_for(state, tx, factory, :report_staffing)
     dates.check_has_begun(date, tx.now)
     version = state.reports.count_under((factory, date))
     if state.reports.get((factory, date, version)) is some(stored) {

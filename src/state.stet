@@ -69,6 +69,11 @@ pub const database = saved_state.Database<State>.new()
 
 pub fn State.party_of(self, key_id: Str) -> Party? { @keys.get(key_id)?.party }
 
+// `row` is none if it has been removed.
+fn is_owned_by<T>(row: Private<T>?, factory: Str) -> Bool {
+  if row is some(stored) { stored.owner == factory } else { true }
+}
+
 pub State is saved_state.Stored {
   // A key may be revoked while a request that used it is still running.
   fn check_caller(self, user: saved_state.AppUser, _now: Moment) {
@@ -83,23 +88,29 @@ pub State is saved_state.Stored {
     author = before.party_of(tx.user_id)
 
     by_admin = keys.all_changes(before.keys, (_, _, _) => tx.role == admin_role)
-    tx.guard_rule("only an admin issues or revokes a key", by_admin)
+    kept_by_admin = tx.keeps_rule("only an admin issues or revokes a key", by_admin)
+    proved require kept_by_admin
 
     by_auditor = factories.all_changes(before.factories, (_, _, _) => author is some(:auditor))
-    tx.guard_rule("only an auditor sets a factory's efficiency", by_auditor)
+    kept_by_auditor = tx.keeps_rule("only an auditor sets a factory's efficiency", by_auditor)
+    proved require kept_by_auditor
 
     by_factory = reports.all_changes(before.reports, ((factory, _, _), _, _) => {
       author is some(:factory(own)) and own == factory
     })
 
-    tx.guard_rule("only a factory declares its hours", by_factory)
+    kept_by_factory = tx.keeps_rule("only a factory declares its hours", by_factory)
+    proved require kept_by_factory
 
     only_added = reports.all_old_rows(before.reports, _ => false)
-    tx.guard_rule("a staffing report is never changed or removed", only_added)
+    kept_only_added = tx.keeps_rule("a staffing report is never changed or removed", only_added)
+    proved require kept_only_added
 
     by_brand = orders.all_changes(before.orders, (_, _, _) => author is some(:brand))
       and batches.all_changes(before.batches, (_, _, _) => author is some(:brand))
-    tx.guard_rule("only the brand records orders, deliveries and shipments", by_brand)
+    kept_by_brand =
+      tx.keeps_rule("only the brand records orders, deliveries and shipments", by_brand)
+    proved require kept_by_brand
 
     // An audit finds batches through their orders, so it would miss an orphan.
     no_orphans = batches.all_changes(before.batches, (key, _, _) => orders.has((key.0, key.1)))
@@ -107,7 +118,17 @@ pub State is saved_state.Stored {
         before.orders,
         (key, _, _) => orders.has(key) or batches.count_under(key) == 0,
       )
-    tx.guard_rule("every delivery and shipment has an order", no_orphans)
+    kept_no_orphans = tx.keeps_rule("every delivery and shipment has an order", no_orphans)
+    proved require kept_no_orphans
+
+    // Otherwise one factory could read another's row, and the row's own audit would fail.
+    rightly_owned = factories.all_changes(before.factories, (id, _, row) => is_owned_by(row, id))
+      and reports.all_changes(before.reports, (key, _, row) => is_owned_by(row, key.0))
+      and orders.all_changes(before.orders, (key, _, row) => is_owned_by(row, key.0))
+      and batches.all_changes(before.batches, (key, _, row) => is_owned_by(row, key.0))
+    kept_rightly_owned =
+      tx.keeps_rule("a row belongs to the factory that it's under", rightly_owned)
+    proved require kept_rightly_owned
 
     within_quota = reports.all_changes(
       before.reports,

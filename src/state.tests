@@ -84,6 +84,17 @@ test "every delivery and shipment has an order" {
   expect allowed_users(state => add_shipment(edit state, "2", "a")) == []
 }
 
+test "a row belongs to the factory that it's under" {
+  factory = Private("lotus", Factory { name: "Delta", max_efficiency: 100 })
+  report = Private("lotus", Report { shifts: [], received_at: Moment.epoch() })
+  order = Private("lotus", Order { garment: "Shirt", sewing_minutes: 20 })
+  batch = Private("lotus", Batch { date: day, garments: 1 })
+  expect allowed_users(state => state.factories.put("delta", factory)) == []
+  expect allowed_users(state => state.reports.put(("delta", day, 2), report)) == []
+  expect allowed_users(state => state.orders.put(("delta", "2"), order)) == []
+  expect allowed_users(state => state.batches.put(("delta", "1", "shipments", "a"), batch)) == []
+}
+
 test "a factory has at most 50,000 orders, and as many deliveries and shipments" {
   expect allowed_users(state => for n in 1..=50_001 { add_order(edit state, "{n}") }) == []
   expect allowed_users(state => for n in 1..=50_001 { add_shipment(edit state, "1", "{n}") }) == []
