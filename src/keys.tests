@@ -1,5 +1,6 @@
-import server/scenarios { anonymous, kill, start }
-import ./scenes { admin, holder_of, issue_factory_key, issue_key, with_server }
+import tasks
+import server/scenarios { Reply, TestClient, anonymous, kill, set_disk_fault, start }
+import ./scenes { admin, holder_of, issue_factory_key, issue_key, one_shift, set_up, with_server }
 
 with scenarios
 
@@ -34,5 +35,45 @@ test "a key is listed without its token, and stops working when it's revoked" {
     expect admin().delete("/keys/{id}").status() == 204
     expect ann.get("/factories").status() == 401
     expect admin().delete("/keys/{id}").status() == 404
+  })
+}
+
+// Sends a report with this client, and revokes its key, each after its own delay.
+fn report_and_revoke(client: TestClient, key_id: Str, delays: [Duration]) -> List<Reply> {
+  tasks.map_index(2, step => {
+    _ = tasks.sleep(delays[step])
+    if step == 0 {
+      client.put("/factories/delta/staffing/2027-02-02", one_shift(1))
+    } else {
+      admin().delete("/keys/{key_id}")
+    }
+  })
+}
+
+// Sign-in only sees what has reached the disk, so it lets this write in, and `check_caller` has to
+// stop it.
+test "a write is refused if its key is revoked while it runs" {
+  with_server(() => {
+    (delta, issued) = (set_up("delta"), issue_factory_key("delta"))
+    set_disk_fault(:slow(1s))
+    replies = report_and_revoke(holder_of(issued), issued.text_at("id"), [100ms, 0s])
+    set_disk_fault(:ok)
+
+    expect replies.map(reply => reply.status()) == [401, 204]
+    expect replies[0].text_at("error") == "key_revoked"
+    expect delta.auditor.get("/factories/delta/staffing").body == `{"items":[]}`
+  })
+}
+
+test "sending a body slowly doesn't keep a revoked key working" {
+  with_server(() => {
+    (delta, issued) = (set_up("delta"), issue_factory_key("delta"))
+    slow = holder_of(issued).with_slow_body(10s)
+    expect slow.put("/factories/delta/staffing/2027-02-01", one_shift(1)).status() == 200
+
+    // The server library turns it away as a request that never started.
+    replies = report_and_revoke(slow, issued.text_at("id"), [0s, 5s])
+    expect replies.map(reply => reply.status()) == [503, 204]
+    expect delta.auditor.get("/factories/delta/staffing").int_at("items.size") == 1
   })
 }
