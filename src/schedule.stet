@@ -43,12 +43,57 @@ pub spec fn adds_up(bookings: [Booking], unplaced: [Work], jobs: [Job]) -> Bool 
     and every job in 0..jobs.size { booked_for(bookings, job) + unplaced[job] == jobs[job].work }
 }
 
+// All of a reported day's minutes went to jobs that leave by the deadline.
+pub spec fn is_full(
+  day: Int,
+  deadline: Int,
+  bookings: [Booking],
+  jobs: [Job],
+  days: [Capacity],
+) -> Bool {
+  days.get(day) is some(:reported(capacity))
+    and booked_on(bookings, day) == capacity
+    and every booking in bookings {
+      if booking.day == day {
+        booking.job < jobs.size and jobs[booking.job].last <= deadline
+      }
+    }
+}
+
+// Work only waits for a later day if its earlier ones are full of work that's as urgent.
+pub spec fn is_prompt(bookings: [Booking], jobs: [Job], days: [Capacity]) -> Bool {
+  every booking in bookings {
+    booking.job < jobs.size and every day in jobs[booking.job].first..booking.day {
+      is_full(day, jobs[booking.job].last, bookings, jobs, days)
+    }
+  }
+}
+
+// Each unfinished job found all of its days before `end` full of work that's as urgent.
+pub spec fn had_no_room(
+  end: Int,
+  bookings: [Booking],
+  unplaced: [Work],
+  jobs: [Job],
+  days: [Capacity],
+) -> Bool {
+  unplaced.size == jobs.size and every at in 0..jobs.size {
+    every day in jobs[at].first..end {
+      if unplaced[at] > 0 and day <= jobs[at].last {
+        is_full(day, jobs[at].last, bookings, jobs, days)
+      }
+    }
+  }
+}
+
 // Spends each day on the waiting jobs that leave soonest. Since a job can be split over days and
 // workers, no other order places more work.
 pub fn fit(jobs: [Job], days: [Capacity]) -> Schedule {
   claim is_within_capacity(result.bookings, days)
   claim is_on_time(result.bookings, jobs)
   claim adds_up(result.bookings, result.unplaced, jobs)
+  claim is_prompt(result.bookings, jobs, days)
+  claim had_no_room(days.size, result.bookings, result.unplaced, jobs, days)
 
   var bookings = List<Booking>(), unplaced: List<Work> = jobs.map(job => job.work)
   var upcoming = List.filled_by(jobs.size, job => job).sorted_by(job => -jobs[job].first)
@@ -56,18 +101,39 @@ pub fn fit(jobs: [Job], days: [Capacity]) -> Schedule {
   for day, capacity in days {
     invariant adds_up(bookings, unplaced, jobs) and have_fabric(waiting.items(), jobs, day)
     invariant every later in day..days.size { booked_on(bookings, later) == 0 }
+    invariant every booking in bookings { booking.day < day }
+    invariant is_prompt(bookings, jobs, days)
+    invariant had_no_room(day, bookings, unplaced, jobs, days)
+    invariant are_queued(upcoming, waiting.items(), unplaced, jobs, day)
+    invariant is_latest_first(upcoming, jobs)
+    invariant is_heap(waiting.items(), (a, b) => goes_before(jobs, a, b))
 
     while upcoming.last() is some(job) and jobs[job].first <= day {
+      invariant have_fabric(waiting.items(), jobs, day)
+      invariant are_queued(upcoming, waiting.items(), unplaced, jobs, day)
+      invariant is_latest_first(upcoming, jobs)
+      invariant is_heap(waiting.items(), (a, b) => goes_before(jobs, a, b))
+
       waiting.push(job, (a, b) => goes_before(jobs, a, b))
       upcoming.pop()
     }
 
+    prove every job in upcoming { jobs[job].first > day }
     var spent = 0
     while waiting.peek() is some(job) {
       invariant is_within_capacity(bookings, days) and is_on_time(bookings, jobs)
       invariant adds_up(bookings, unplaced, jobs) and have_fabric(waiting.items(), jobs, day)
       invariant every later in day + 1..days.size { booked_on(bookings, later) == 0 }
       invariant spent == booked_on(bookings, day)
+      invariant every booking in bookings { booking.day <= day }
+      invariant is_prompt(bookings, jobs, days)
+      invariant had_no_room(day, bookings, unplaced, jobs, days)
+      invariant are_queued(upcoming, waiting.items(), unplaced, jobs, day)
+      invariant is_heap(waiting.items(), (a, b) => goes_before(jobs, a, b))
+      invariant went_first(day, bookings, waiting.items(), jobs)
+
+      proof heap_root_is_minimum(waiting.items(), (a, b) => goes_before(jobs, a, b))
+      prove every other in waiting.items() { jobs[job].last <= jobs[other].last }
 
       if day <= jobs[job].last {
         work = match capacity {
@@ -75,13 +141,30 @@ pub fn fit(jobs: [Job], days: [Capacity]) -> Schedule {
           :unreported => unplaced[job]
         }
 
-        if work > 0 { bookings.push(Booking { day, job, work }) }
+        if work > 0 {
+          proof book_today(Booking { day, job, work }, bookings, unplaced, jobs, days)
+          bookings.push(Booking { day, job, work })
+        }
+
         spent += work
         unplaced[job] -= work
-        if unplaced[job] > 0 { break }  // The day is full.
+        prove went_first(day, bookings, waiting.items(), jobs)
+        prove had_no_room(day, bookings, unplaced, jobs, days)
+        if unplaced[job] > 0 {
+          prove every other in waiting.items() {
+            is_full(day, jobs[other].last, bookings, jobs, days)
+          }
+
+          break  // The day is full.
+        }
       }
 
       waiting.pop((a, b) => goes_before(jobs, a, b))
+    }
+
+    prove every other in waiting.items() { is_full(day, jobs[other].last, bookings, jobs, days) }
+    prove every at in 0..jobs.size {
+      if unplaced[at] > 0 and jobs[at].first <= day <= jobs[at].last { waiting.items().has(at) }
     }
   }
 
@@ -92,4 +175,57 @@ fn goes_before(jobs: [Job], a: Int, b: Int) -> Bool { (jobs[a].last, a) < (jobs[
 
 spec fn have_fabric(waiting: [Int], jobs: [Job], day: Int) -> Bool {
   every job in waiting { 0 <= job < jobs.size and jobs[job].first <= day }
+}
+
+spec fn is_latest_first(upcoming: [Int], jobs: [Job]) -> Bool {
+  (every job in upcoming { 0 <= job < jobs.size }) and every j in 0..upcoming.size {
+    every i in 0..j { jobs[upcoming[i]].first >= jobs[upcoming[j]].first }
+  }
+}
+
+// No job is forgotten while it has work and time left.
+spec fn are_queued(
+  upcoming: [Int],
+  waiting: [Int],
+  unplaced: [Work],
+  jobs: [Job],
+  day: Int,
+) -> Bool {
+  unplaced.size == jobs.size and every job in 0..jobs.size {
+    unplaced[job] == 0 or jobs[job].last < day or upcoming.has(job) or waiting.has(job)
+  }
+}
+
+// What has been booked on a day is as urgent as all that's still waiting.
+spec fn went_first(day: Int, bookings: [Booking], waiting: [Int], jobs: [Job]) -> Bool {
+  every booking in bookings {
+    every job in waiting {
+      booking.job < jobs.size
+        and 0 <= job < jobs.size
+        and if booking.day == day { jobs[booking.job].last <= jobs[job].last }
+    }
+  }
+}
+
+// A booking leaves the days before it as they were.
+proof fn book_today(
+  new: Booking,
+  bookings: [Booking],
+  unplaced: [Work],
+  jobs: [Job],
+  days: [Capacity],
+) {
+  require every booking in bookings { booking.day <= new.day }
+  require is_prompt(bookings, jobs, days), had_no_room(new.day, bookings, unplaced, jobs, days)
+  require new.job < jobs.size and unplaced[new.job] > 0 and new.day <= jobs[new.job].last
+  claim is_prompt(bookings + [new], jobs, days)
+  claim had_no_room(new.day, bookings + [new], unplaced, jobs, days)
+
+  prove every day in 0..new.day {
+    every job in jobs {
+      if is_full(day, job.last, bookings, jobs, days) {
+        is_full(day, job.last, bookings + [new], jobs, days)
+      }
+    }
+  }
 }
