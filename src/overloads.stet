@@ -1,4 +1,6 @@
 // Finds the periods that hold more work than a factory's days can take.
+part proofs/overloads
+
 import ./schedule { Booking, Capacity, Job, Schedule }
 
 // The days from `first` through `last`.
@@ -9,11 +11,11 @@ pub fn Period.holds(self, job: Job) -> Bool { @first <= job.first and job.last <
 // `required` is the work that can only be done in the period, and `available` is its capacity.
 pub data Overload { period: Period, required: Int, available: Int }
 
-spec fn required_in(period: Period, jobs: [Job]) -> Int {
+pub spec fn required_in(period: Period, jobs: [Job]) -> Int {
   jobs.sum(job => if period.first <= job.first and job.last <= period.last { job.work } else { 0 })
 }
 
-spec fn available_in(period: Period, days: [Capacity]) -> Int {
+pub spec fn available_in(period: Period, days: [Capacity]) -> Int {
   days[period.first..period.last + 1].sum(day => if day is :reported(work) { work } else { 0 })
 }
 
@@ -24,6 +26,10 @@ pub spec fn is_true(overload: Overload, jobs: [Job], days: [Capacity]) -> Bool {
     and overload.required == required_in(period, jobs)
     and overload.available == available_in(period, days)
     and overload.required > overload.available
+}
+
+pub spec fn total_shortfall(overloads: [Overload]) -> Int {
+  overloads.sum(overload => overload.required - overload.available)
 }
 
 // Returns the overloaded periods in order. Their shortfalls add up to the work that doesn't fit.
@@ -40,8 +46,20 @@ pub fn find(jobs: [Job], days: [Capacity]) -> List<Overload> {
       or any overload in result { overload.period.holds(jobs[i]) }
   }
 
+  // Each shortfall is just the work that's left over in its period.
+  claim every overload in result {
+    overload.required - overload.available
+      == left_in(overload.period, jobs, schedule.fit(jobs, days).unplaced)
+  }
+
   fitted = schedule.fit(jobs, days)
-  crowded_periods(demands_by_day(jobs, fitted, days.size)).map(period => {
+  demands = demands_by_day(jobs, fitted, days.size)
+  periods = crowded_periods(demands)
+  prove every period in periods { is_overloaded(period, jobs, days, fitted.unplaced) } by {
+    crowded_is_overloaded(period, demands, fitted, jobs, days)
+  }
+
+  periods.map(period => {
     measure(period, jobs, days) else panic("a crowded period is full, with work left over")
   })
 }
@@ -49,6 +67,9 @@ pub fn find(jobs: [Job], days: [Capacity]) -> List<Overload> {
 // Works from the inputs alone, so that a fault in the schedule can't accuse a factory.
 fn measure(period: Period, jobs: [Job], days: [Capacity]) -> Overload? {
   claim if result is some(overload) { overload.period == period and is_true(overload, jobs, days) }
+  claim (result is not none)
+    == (not days[period.first..period.last + 1].has(:unreported)
+      and required_in(period, jobs) > available_in(period, days))
 
   its_days = days[period.first..period.last + 1]
   if its_days.has(:unreported) { return none }
@@ -65,15 +86,22 @@ data Demand { since: Size, has_unfinished_job: Bool }
 fn demands_by_day(jobs: [Job], fitted: Schedule, day_count: Size) -> List<Demand> {
   claim result.size == day_count
   claim every i in 0..jobs.size { fitted.unplaced[i] == 0 or is_noted(jobs[i], result) }
+  claim are_bookings_noted(fitted.bookings, jobs, result)
+  claim every day, demand in result { has_cause(day, demand, jobs, fitted) }
 
   var demands = List.filled_by(day_count, day => Demand { since: day, has_unfinished_job: false })
-  for booking in fitted.bookings {
+  for at, booking in fitted.bookings {
+    invariant are_bookings_noted(fitted.bookings[..at], jobs, demands)
+    invariant every day, noted in demands { has_cause(day, noted, jobs, fitted) }
+
     edit demand = demands[booking.day]
     demand.since = min(demand.since, jobs[booking.job].first)
   }
 
   for at, job in jobs {
     invariant every i in 0..at { fitted.unplaced[i] == 0 or is_noted(jobs[i], demands) }
+    invariant are_bookings_noted(fitted.bookings, jobs, demands)
+    invariant every day, noted in demands { has_cause(day, noted, jobs, fitted) }
 
     if fitted.unplaced[at] > 0 {
       since = min(demands[job.last].since, job.first)
@@ -95,10 +123,12 @@ spec fn is_noted(job: Job, demands: [Demand]) -> Bool {
 fn crowded_periods(demands: [Demand]) -> List<Period> {
   claim every i in 1..result.size { result[i - 1].last < result[i].first }
   claim every day in 0..demands.size { is_covered(day, demands[day], result) }
+  claim every period in result { is_crowded(period, demands) }
 
   var periods = List<Period>(), end = demands.size
   while end > 0 {
     invariant every period in periods { end <= period.first }
+    invariant every period in periods { is_crowded(period, demands) }
 
     // Each job that left unfinished on or after `end` already lies inside a period.
     invariant every day in end..demands.size { is_covered(day, demands[day], periods) }
@@ -122,10 +152,13 @@ spec fn is_covered(day: Int, demand: Demand, periods: [Period]) -> Bool {
 
 fn start_of_period(demands: [Demand], last: Size) -> Size {
   claim result <= last and every day in result..=last { result <= demands[day].since }
+  claim every day in result..last { is_reached(day, last, demands) }
 
   var first = last
   for day in reverse 0..last + 1 {
     invariant first <= last and every seen in day..=last { first <= demands[seen].since }
+    invariant every earlier in first..last { is_reached(earlier, last, demands) }
+    invariant first <= day
 
     if day < first { break }
     first = min(first, demands[day].since)
@@ -143,32 +176,15 @@ pub proof fn no_false_accusation(jobs: [Job], days: [Capacity], bookings: [Booki
   claim find(jobs, days).is_empty()
 
   if find(jobs, days).first() is some(overload) {
-    required_is_booked(overload.period, jobs, bookings, jobs.size)
-    booked_is_available(overload.period.first, overload.period.last + 1, days, bookings)
+    excess_is_left(overload.period, jobs, days, bookings, jobs.map(_ => 0))
   }
 }
 
-// Of the first `count` jobs, all the work that a period requires is booked inside it.
-proof fn required_is_booked(period: Period, jobs: [Job], bookings: [Booking], count: Int) {
-  require 0 <= count <= jobs.size, schedule.is_on_time(bookings, jobs)
-  require every job in 0..jobs.size { schedule.booked_for(bookings, job) == jobs[job].work }
-  claim required_in(period, jobs[..count]) <= bookings.sum(booking => {
-    if booking.job < count and period.first <= booking.day <= period.last {
-      booking.work
-    } else {
-      0
-    }
-  })
+// Nothing calls this. It's here to prove that `find` can only panic by overflowing an Int.
+pub fn find_never_panics(jobs: [Job], days: [Capacity]) {
+  require every job in jobs { job.last < days.size }
+  proved require jobs.sum(job => job.work) <= Int.max_value()
+  claim never panics
 
-  if count > 0 { required_is_booked(period, jobs, bookings, count - 1) }
-}
-
-// What's booked on a run of reported days is within their total capacity.
-proof fn booked_is_available(first: Int, end: Int, days: [Capacity], bookings: [Booking]) {
-  require 0 <= first <= end <= days.size, not days[first..end].has(:unreported)
-  require schedule.is_within_capacity(bookings, days)
-  claim bookings.sum(booking => if first <= booking.day < end { booking.work } else { 0 })
-    <= days[first..end].sum(day => if day is :reported(work) { work } else { 0 })
-
-  if first < end { booked_is_available(first, end - 1, days, bookings) }
+  _ = find(jobs, days)
 }

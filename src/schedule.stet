@@ -91,6 +91,7 @@ pub spec fn had_no_room(
 pub fn fit(jobs: [Job], days: [Capacity]) -> Schedule {
   claim is_within_capacity(result.bookings, days)
   claim is_on_time(result.bookings, jobs)
+  claim never panics
   claim adds_up(result.bookings, result.unplaced, jobs)
   claim is_prompt(result.bookings, jobs, days)
   claim had_no_room(days.size, result.bookings, result.unplaced, jobs, days)
