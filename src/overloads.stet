@@ -32,6 +32,24 @@ pub spec fn total_shortfall(overloads: [Overload]) -> Int {
   overloads.sum(overload => overload.required - overload.available)
 }
 
+pub spec fn shortfall_touching(first: Int, last: Int, overloads: [Overload]) -> Int {
+  overloads.sum(it => {
+    if first <= it.period.last and it.period.first <= last { it.required - it.available } else { 0 }
+  })
+}
+
+pub spec fn is_accounted_for(
+  period: Period,
+  found: [Overload],
+  jobs: [Job],
+  days: [Capacity],
+) -> Bool {
+  if period.last < days.size and not days[period.first..period.last + 1].has(:unreported) {
+    required_in(period, jobs) - available_in(period, days)
+      <= shortfall_touching(period.first, period.last, found)
+  }
+}
+
 // Returns the overloaded periods in order. Their shortfalls add up to the work that doesn't fit.
 pub fn find(jobs: [Job], days: [Capacity]) -> List<Overload> {
   require every job in jobs { job.last < days.size }
@@ -46,11 +64,11 @@ pub fn find(jobs: [Job], days: [Capacity]) -> List<Overload> {
       or any overload in result { overload.period.holds(jobs[i]) }
   }
 
-  // Each shortfall is just the work that's left over in its period.
-  claim every overload in result {
-    overload.required - overload.available
-      == left_in(overload.period, jobs, schedule.fit(jobs, days).unplaced)
-  }
+  // The shortfalls add up to the work that's left over.
+  claim total_shortfall(result) == schedule.fit(jobs, days).unplaced.sum()
+
+  // No overload is missed: a period's excess is made up by the overloads that share a day with it.
+  claim every period: Period { is_accounted_for(period, result, jobs, days) }
 
   fitted = schedule.fit(jobs, days)
   demands = demands_by_day(jobs, fitted, days.size)
@@ -59,9 +77,17 @@ pub fn find(jobs: [Job], days: [Capacity]) -> List<Overload> {
     crowded_is_overloaded(period, demands, fitted, jobs, days)
   }
 
-  periods.map(period => {
+  found = periods.map(period => {
     measure(period, jobs, days) else panic("a crowded period is full, with work left over")
   })
+
+  prove are_what_is_left(found, jobs, fitted.unplaced)
+  proof shortfalls_add_up(found, jobs, fitted.unplaced)
+  prove every period: Period { is_accounted_for(period, found, jobs, days) } by {
+    excess_is_found(period, found, fitted, jobs, days)
+  }
+
+  found
 }
 
 // Works from the inputs alone, so that a fault in the schedule can't accuse a factory.
@@ -178,6 +204,24 @@ pub proof fn no_false_accusation(jobs: [Job], days: [Capacity], bookings: [Booki
   if find(jobs, days).first() is some(overload) {
     excess_is_left(overload.period, jobs, days, bookings, jobs.map(_ => 0))
   }
+}
+
+// The shortfall is the least that any schedule could leave.
+pub proof fn no_schedule_leaves_less(jobs: [Job], days: [Capacity], other: Schedule) {
+  require every job in jobs { job.last < days.size }
+  require schedule.is_within_capacity(other.bookings, days),
+    schedule.is_on_time(other.bookings, jobs)
+  require schedule.adds_up(other.bookings, other.unplaced, jobs)
+  claim total_shortfall(find(jobs, days)) <= other.unplaced.sum()
+
+  found = find(jobs, days)
+  prove every it in found {
+    it.required - it.available <= left_in(it.period, jobs, other.unplaced)
+  } by {
+    excess_is_left(it.period, jobs, days, other.bookings, other.unplaced)
+  }
+
+  nothing_is_left_twice(found, jobs, other.unplaced, days.size)
 }
 
 // Nothing calls this. It's here to prove that `find` can only panic by overflowing an Int.

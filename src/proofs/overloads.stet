@@ -227,3 +227,132 @@ proof fn crowded_is_overloaded(
   prove has_cause(period.last, demands[period.last], jobs, fitted)
   prove any at in 0..jobs.size { left_of(at, period, jobs, fitted.unplaced) > 0 }
 }
+
+spec fn are_in_order(found: [Overload]) -> Bool {
+  every i in 1..found.size { found[i - 1].period.last < found[i].period.first }
+}
+
+spec fn is_held(job: Job, found: [Overload]) -> Bool {
+  any overload in found { overload.period.holds(job) }
+}
+
+// The overloads share out all the work that's left over.
+spec fn are_what_is_left(found: [Overload], jobs: [Job], unplaced: [schedule.Work]) -> Bool {
+  unplaced.size == jobs.size
+    and are_in_order(found)
+    and (every it in found {
+      it.required - it.available == left_in(it.period, jobs, unplaced)
+    })
+    and every at in 0..jobs.size { unplaced[at] == 0 or is_held(jobs[at], found) }
+}
+
+// The work that's left over, of the jobs that leave before `end`.
+spec fn left_before(end: Int, jobs: [Job], unplaced: [schedule.Work]) -> Int {
+  range_list(0, jobs.size).sum(at => if jobs.get(at) is some(job) and job.last < end {
+    unplaced.get(at) else 0
+  } else {
+    0
+  })
+}
+
+// Periods that share no day hold no job in common.
+proof fn nothing_is_left_twice(
+  found: [Overload],
+  jobs: [Job],
+  unplaced: [schedule.Work],
+  end: Int,
+) {
+  require unplaced.size == jobs.size, are_in_order(found)
+  require if found.last() is some(last) { last.period.last < end }
+  claim found.sum(it => left_in(it.period, jobs, unplaced)) <= left_before(end, jobs, unplaced)
+  claim left_before(end, jobs, unplaced) <= unplaced.sum()
+  decreases found.size
+
+  prove left_before(end, jobs, unplaced)
+    <= range_list(0, jobs.size).sum(at => unplaced.get(at) else 0)
+
+  if found.last() is some(last) {
+    nothing_is_left_twice(found[..found.size - 1], jobs, unplaced, last.period.first)
+    prove left_before(last.period.first, jobs, unplaced) + left_in(last.period, jobs, unplaced)
+      <= left_before(end, jobs, unplaced)
+  }
+}
+
+// The work that's left over, of the jobs that lie in these days and in one of the overloads.
+spec fn left_and_held(
+  first: Int,
+  last: Int,
+  found: [Overload],
+  jobs: [Job],
+  unplaced: [schedule.Work],
+) -> Int {
+  range_list(0, jobs.size).sum(at => {
+    counts =
+      jobs.get(at) is some(job) and first <= job.first and job.last <= last and is_held(job, found)
+    if counts { unplaced.get(at) else 0 } else { 0 }
+  })
+}
+
+proof fn held_is_touching(
+  first: Int,
+  last: Int,
+  found: [Overload],
+  jobs: [Job],
+  unplaced: [schedule.Work],
+) {
+  require every it in found {
+    it.required - it.available == left_in(it.period, jobs, unplaced)
+  }
+
+  claim left_and_held(first, last, found, jobs, unplaced) <= shortfall_touching(first, last, found)
+  decreases found.size
+
+  if found.last() is some(it) {
+    rest = found[..found.size - 1]
+    held_is_touching(first, last, rest, jobs, unplaced)
+    prove every job in jobs {
+      is_held(job, found) == (is_held(job, rest) or it.period.holds(job))
+    }
+
+    if first <= it.period.last and it.period.first <= last {
+      prove left_and_held(first, last, found, jobs, unplaced)
+        <= left_and_held(first, last, rest, jobs, unplaced) + left_in(it.period, jobs, unplaced)
+    } else {
+      prove left_and_held(first, last, found, jobs, unplaced)
+        <= left_and_held(first, last, rest, jobs, unplaced)
+    }
+  }
+}
+
+proof fn shortfalls_add_up(found: [Overload], jobs: [Job], unplaced: [schedule.Work]) {
+  require are_what_is_left(found, jobs, unplaced)
+  claim total_shortfall(found) == unplaced.sum()
+
+  end = (1 << 56) + 1  // No day is this late.
+  nothing_is_left_twice(found, jobs, unplaced, end)
+  held_is_touching(0, end, found, jobs, unplaced)
+  prove left_and_held(0, end, found, jobs, unplaced)
+    == range_list(0, jobs.size).sum(at => unplaced.get(at) else 0)
+  prove shortfall_touching(0, end, found) == total_shortfall(found)
+}
+
+proof fn excess_is_found(
+  period: Period,
+  found: [Overload],
+  fitted: Schedule,
+  jobs: [Job],
+  days: [Capacity],
+) {
+  require are_what_is_left(found, jobs, fitted.unplaced)
+  require schedule.is_within_capacity(fitted.bookings, days),
+    schedule.is_on_time(fitted.bookings, jobs)
+  require schedule.adds_up(fitted.bookings, fitted.unplaced, jobs)
+  claim is_accounted_for(period, found, jobs, days)
+
+  if period.last < days.size and not days[period.first..period.last + 1].has(:unreported) {
+    excess_is_left(period, jobs, days, fitted.bookings, fitted.unplaced)
+    held_is_touching(period.first, period.last, found, jobs, fitted.unplaced)
+    prove left_in(period, jobs, fitted.unplaced)
+      <= left_and_held(period.first, period.last, found, jobs, fitted.unplaced)
+  }
+}
