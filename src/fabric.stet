@@ -184,11 +184,11 @@ spec fn sewn_for(lots: [Lot], shipment: Int) -> Int {
   lots.sum(lot => if lot.shipment == shipment { lot.garments } else { 0 })
 }
 
-spec fn garments_through(batches: [Batch], day: Date) -> Int {
+pub spec fn garments_through(batches: [Batch], day: Date) -> Int {
   batches.sum(batch => if batch.date <= day { batch.garments } else { 0 })
 }
 
-spec fn garments_before(batches: [Batch], day: Date) -> Int {
+pub spec fn garments_before(batches: [Batch], day: Date) -> Int {
   batches.sum(batch => if batch.date < day { batch.garments } else { 0 })
 }
 
@@ -197,7 +197,7 @@ spec fn ahead_on(day: Date, deliveries: [Batch], shipments: [Batch]) -> Int {
 }
 
 // The garments whose fabric arrived, and which left, within a period.
-spec fn sewn_within(
+pub spec fn sewn_within(
   from: Date,
   to: Date,
   lots: [Lot],

@@ -1,8 +1,11 @@
 // Lays a factory's records out on a calendar, as the jobs and days that a schedule is made from.
+part proofs/workload
+
 import time { Date }
 import ./capacity { Efficiency, Minutes, Shift }
-import ./fabric { Batch }
-import ./schedule { Capacity, Job }
+import ./fabric { Batch, Garments }
+import ./schedule { Capacity, Job, Work }
+import ./terms
 
 pub type GarmentMinutes = Minutes where 0 < it <= 10_000
 
@@ -32,30 +35,117 @@ pub data Part { order: Text, shipment: Text, departed: Date, garments: Int }
 // later shipments may be the one that showed the gap, so it lasts through the order's last.
 pub data Gap { part: Part, through: Date }
 
+// Garments of one shipment whose fabric arrived together, and the work of sewing them.
+pub data Piece {
+  order: Text,
+  shipment: Text,
+  arrived: Date,
+  departed: Date,
+  garments: Garments,
+  work: Work,
+} where arrived <= departed and work > 0
+
+pub fn Piece.lies_within(self, from: Date, to: Date) -> Bool {
+  from <= @arrived and @departed <= to
+}
+
 // `days` has the capacity of each of `dates`, and `jobs` has the work of each of `parts`.
 pub data Workload {
   dates: List<Date>,
   days: List<Capacity>,
-  parts: List<Part> = [],
+  parts: List<Piece> = [],
   jobs: List<Job> = [],
   untraced: List<Gap> = [],
 }
 
+// The calendar has no holes, and each day has just the capacity that was declared for it.
+pub spec fn Workload.has_days_of(self, records: Records) -> Bool {
+  @days.size == @dates.size and every day, date in @dates {
+    time.epoch_day(date) == time.epoch_day(@dates[0]) + day and match @days[day] {
+      :reported(work) => records.staffing.has(date) and work == terms.declared_on(records, date)
+      :unreported => not records.staffing.has(date)
+    }
+  }
+}
+
+// Each job is its part's work, from the day that its fabric arrived through the day that it left.
+pub spec fn Workload.has_jobs_for_parts(self) -> Bool {
+  @jobs.size == @parts.size and every at, job in @jobs {
+    job.last < @dates.size
+      and @dates[job.first] == @parts[at].arrived
+      and @dates[job.last] == @parts[at].departed
+      and job.work == @parts[at].work
+  }
+}
+
+pub spec fn work_within(parts: [Piece], from: Date, to: Date) -> Int {
+  parts.sum(part => if part.lies_within(from, to) { part.work } else { 0 })
+}
+
+pub spec fn garments_within(parts: [Piece], from: Date, to: Date) -> Int {
+  parts.sum(part => if part.lies_within(from, to) { part.garments } else { 0 })
+}
+
+// Each period is asked for just what's due in it.
+pub spec fn are_due(parts: [Piece], orders: [OrderRecords]) -> Bool {
+  every from: Date, to: Date {
+    work_within(parts, from, to) == terms.work_due(orders, from, to)
+      and garments_within(parts, from, to)
+        == orders.sum(order => terms.garments_due(order, from, to))
+  }
+}
+
+pub spec fn parts_of(parts: [Piece], order: Str) -> [Piece] {
+  parts.filter(part => part.order == order)
+}
+
 pub fn Records.workload(self) -> Workload {
-  claim result.days.size == result.dates.size
-  claim every day, date in result.dates {
-    (result.days[day] is :unreported) == (not @staffing.has(date))
+  claim result.has_days_of(self) and result.has_jobs_for_parts()
+  claim are_due(result.parts, @orders)
+  claim every id: Text {
+    are_due(parts_of(result.parts, id), terms.named(@orders, id))
+  }
+
+  claim every part in result.parts {
+    terms.was_shipped(@orders, part.order, part.shipment, part.departed)
   }
 
   dates = @calendar()
-  var workload = Workload { dates, days: dates.map(date => @capacity_on(date)) }
-  for order in @orders { workload.add_order(order) }
+  var parts = List<Piece>(), untraced = List<Gap>()
+  for at, order in @orders {
+    invariant are_due(parts, @orders[..at])
+    invariant every id: Text { are_due(parts_of(parts, id), terms.named(@orders[..at], id)) }
+    invariant every part in parts {
+      terms.was_shipped(@orders, part.order, part.shipment, part.departed)
+    }
 
-  workload
+    invariant every part in parts { dates.has(part.arrived) and dates.has(part.departed) }
+
+    (its_parts, gaps) = order.split_up()
+    proof one_more_order(parts, @orders[..at], its_parts, order)
+    prove @orders[..at + 1] == @orders[..at] + [order]
+    parts.append(its_parts)
+    untraced.append(gaps)
+  }
+
+  jobs = parts.map(part => Job {
+    first: time.days_between(dates[0], part.arrived),
+    last: time.days_between(dates[0], part.departed),
+    work: part.work,
+  })
+
+  Workload { dates, days: dates.map(date => @capacity_on(date)), parts, jobs, untraced }
 }
 
 // Every date from the first record through the last.
 pub fn Records.calendar(self) -> List<Date> {
+  claim every day, date in result { time.epoch_day(date) == time.epoch_day(result[0]) + day }
+  claim every date, _ in @staffing { result.has(date) }
+  claim every order in @orders {
+    (every entry in order.deliveries { result.has(entry.batch.date) })
+      and every entry in order.shipments { result.has(entry.batch.date) }
+  }
+
   entries = @orders.flat_map(order => order.deliveries + order.shipments)
   dates = @staffing.keys() + entries.map(entry => entry.batch.date)
   (some(first), some(last)) = (dates.min(), dates.max()) else return []
@@ -67,31 +157,55 @@ fn Records.capacity_on(self, date: Date) -> Capacity {
   :reported(capacity.available_minutes(staffing.shifts, @max_efficiency).units)
 }
 
-fn Workload.add_order(edit self, order: OrderRecords) {
-  deliveries = order.deliveries.sorted_by(entry => entry.batch.date).map(entry => entry.batch)
-  shipments = order.shipments.sorted_by(entry => (entry.batch.date, entry.id[..]))
-  traced = fabric.trace_garments(deliveries, shipments.map(entry => entry.batch))
-  for lot in traced.lots {
-    shipment = shipments[lot.shipment]
-    @parts.push(order.part_of(shipment, lot.garments))
-    @jobs.push(Job {
-      first: @day_of(deliveries[lot.delivery].date),
-      last: @day_of(shipment.batch.date),
-      work: order.sewing_minutes.units * lot.garments,
+// Splits the order's shipments into the garments that have fabric, and those that don't.
+fn OrderRecords.split_up(self) -> (List<Piece>, List<Gap>) {
+  claim are_due(result.0, [self])
+  claim every part in result.0 { is_from(part, self) }
+
+  deliveries = @deliveries.sorted_by(entry => entry.batch.date).map(entry => entry.batch)
+  shipments = @shipments.sorted_by(entry => (entry.batch.date, entry.id[..]))
+  departures = shipments.map(entry => entry.batch)
+  traced = fabric.trace_garments(deliveries, departures)
+  prove every day: Date {
+    fabric.garments_through(departures, day) == terms.garments_through(@shipments, day)
+      and fabric.garments_through(deliveries, day) == terms.garments_through(@deliveries, day)
+      and fabric.garments_before(deliveries, day) == terms.garments_before(@deliveries, day)
+  }
+
+  prove traced.untraced.sum() == terms.missing_fabric(self)
+  var parts = List<Piece>()
+  for at, lot in traced.lots {
+    invariant every from: Date, to: Date {
+      garments_within(parts, from, to)
+        == fabric.sewn_within(from, to, traced.lots[..at], deliveries, departures)
+    }
+
+    invariant every part in parts { is_from(part, self) }
+
+    parts.push(Piece {
+      order: @id,
+      shipment: shipments[lot.shipment].id,
+      arrived: deliveries[lot.delivery].date,
+      departed: shipments[lot.shipment].batch.date,
+      garments: lot.garments,
+      work: @sewing_minutes.units * lot.garments,
     })
   }
 
-  last_shipment = shipments.last() else return
+  prove every from: Date, to: Date {
+    garments_within(parts, from, to) == terms.garments_due(self, from, to)
+  }
+
+  proof one_order(parts, self)
+
+  var gaps = List<Gap>()
   for at, garments in traced.untraced {
     if garments > 0 {
-      part = order.part_of(shipments[at], garments)
-      @untraced.push(Gap { part, through: last_shipment.batch.date })
+      shipment = shipments[at]
+      part = Part { order: @id, shipment: shipment.id, departed: shipment.batch.date, garments }
+      gaps.push(Gap { part, through: shipments[shipments.size - 1].batch.date })
     }
   }
-}
 
-fn Workload.day_of(self, date: Date) -> Size { time.days_between(@dates[0], date) }
-
-fn OrderRecords.part_of(self, shipment: Entry, garments: Int) -> Part {
-  Part { order: @id, shipment: shipment.id, departed: shipment.batch.date, garments }
+  (parts, gaps)
 }

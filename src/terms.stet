@@ -1,0 +1,60 @@
+// What a factory's records say, in README.md's terms. Only claims use these. They know nothing of
+// tracing, calendars or schedules, so that a mistake in one of those can't hide here too.
+import time { Date }
+import ./workload { Entry, OrderRecords, Records }
+
+pub spec fn garments_through(entries: [Entry], day: Date) -> Int {
+  entries.sum(entry => if entry.batch.date <= day { entry.batch.garments } else { 0 })
+}
+
+pub spec fn garments_before(entries: [Entry], day: Date) -> Int {
+  entries.sum(entry => if entry.batch.date < day { entry.batch.garments } else { 0 })
+}
+
+pub spec fn ahead_on(order: OrderRecords, day: Date) -> Int {
+  garments_through(order.shipments, day) - garments_through(order.deliveries, day)
+}
+
+// The furthest that an order is ahead of its fabric on the day of one of these shipments.
+spec fn furthest_ahead(order: OrderRecords, shipments: [Entry]) -> Int {
+  claim result >= 0 and every it in shipments { ahead_on(order, it.batch.date) <= result }
+  claim result == 0 or any it in shipments { ahead_on(order, it.batch.date) == result }
+
+  last = shipments.last() else return 0
+  max(furthest_ahead(order, shipments[..shipments.size - 1]), ahead_on(order, last.batch.date))
+}
+
+// How many of an order's garments have no fabric on record.
+pub spec fn missing_fabric(order: OrderRecords) -> Int { furthest_ahead(order, order.shipments) }
+
+// The garments that can only have been sewn in a period: they had left by its end, and no earlier
+// fabric, recorded or missing, explains them.
+pub spec fn garments_due(order: OrderRecords, from: Date, to: Date) -> Int {
+  earlier_fabric = garments_before(order.deliveries, from) + missing_fabric(order)
+  max(garments_through(order.shipments, to) - earlier_fabric, 0)
+}
+
+// Their sewing, in thousandths of a minute, as all work here is.
+pub spec fn work_due(orders: [OrderRecords], from: Date, to: Date) -> Int {
+  orders.sum(order => order.sewing_minutes.units * garments_due(order, from, to))
+}
+
+// The store has at most one order with each id, but no claim relies on that.
+pub spec fn named(orders: [OrderRecords], id: Str) -> [OrderRecords] {
+  orders.filter(order => order.id == id)
+}
+
+pub spec fn was_shipped(orders: [OrderRecords], order: Str, shipment: Str, date: Date) -> Bool {
+  any its in orders {
+    its.id == order
+      and any entry in its.shipments { entry.id == shipment and entry.batch.date == date }
+  }
+}
+
+// What a day's report allows for, at the most generous efficiency, or 0 if it has no report. A
+// hundredth of an hour is 600 thousandths of a minute.
+pub spec fn declared_on(records: Records, date: Date) -> Int {
+  staffing = records.staffing.get(date) else return 0
+  staffing.shifts.sum(shift => shift.workers * shift.hours.units) * 600 * records.max_efficiency
+    / 100
+}
