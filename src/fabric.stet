@@ -180,7 +180,7 @@ spec fn cut_from(lots: [Lot], delivery: Int) -> Int {
   lots.sum(lot => if lot.delivery == delivery { lot.garments } else { 0 })
 }
 
-spec fn sewn_for(lots: [Lot], shipment: Int) -> Int {
+pub spec fn sewn_for(lots: [Lot], shipment: Int) -> Int {
   lots.sum(lot => if lot.shipment == shipment { lot.garments } else { 0 })
 }
 
@@ -257,5 +257,32 @@ proof fn place_run(batches: [Batch], at: Int, start: Int, end: Int) {
   } by {
     split_at(batches, at, day)
     split_at(batches, at + 1, day)
+  }
+}
+
+// The garments that were cut from fabric which had arrived by the end of a day.
+pub spec fn cut_through(day: Date, lots: [Lot], deliveries: [Batch]) -> Int {
+  lots.sum(lot => {
+    if deliveries.get(lot.delivery) is some(fabric) and fabric.date <= day {
+      lot.garments
+    } else {
+      0
+    }
+  })
+}
+
+// There are no more of those than had been delivered, among the first `count` deliveries.
+pub proof fn cut_is_delivered(day: Date, lots: [Lot], deliveries: [Batch], count: Int) {
+  require 0 <= count <= deliveries.size
+  require every i in 0..deliveries.size { cut_from(lots, i) <= deliveries[i].garments }
+  claim cut_through(day, lots, deliveries[..count]) <= garments_through(deliveries[..count], day)
+
+  if count > 0 {
+    cut_is_delivered(day, lots, deliveries, count - 1)
+    prove cut_through(day, lots, deliveries[..count])
+        == cut_through(day, lots, deliveries[..count - 1])
+          + if deliveries[count - 1].date <= day { cut_from(lots, count - 1) } else { 0 } by {
+      cases deliveries[count - 1].date <= day
+    }
   }
 }

@@ -58,3 +58,13 @@ pub spec fn declared_on(records: Records, date: Date) -> Int {
   staffing.shifts.sum(shift => shift.workers * shift.hours.units) * 600 * records.max_efficiency
     / 100
 }
+
+// The garments that an order has shipped under one id.
+pub spec fn shipped_as(order: OrderRecords, shipment: Str) -> Int {
+  order.shipments.sum(entry => if entry.id == shipment { entry.batch.garments } else { 0 })
+}
+
+// The work that an order's recorded fabric has allowed for, by the end of a day.
+pub spec fn work_supplied(orders: [OrderRecords], day: Date) -> Int {
+  orders.sum(order => order.sewing_minutes.units * garments_through(order.deliveries, day))
+}

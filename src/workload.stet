@@ -95,6 +95,49 @@ pub spec fn are_due(parts: [Piece], orders: [OrderRecords]) -> Bool {
   }
 }
 
+pub spec fn work_arrived(parts: [Piece], day: Date) -> Int {
+  parts.sum(part => if part.arrived <= day { part.work } else { 0 })
+}
+
+// No work can begin before there's fabric for it.
+pub spec fn have_fabric(parts: [Piece], orders: [OrderRecords]) -> Bool {
+  every day: Date { work_arrived(parts, day) <= terms.work_supplied(orders, day) }
+}
+
+spec fn counted_for(shipment: Str, parts: [Piece], gaps: [Gap]) -> Int {
+  parts.sum(part => if part.shipment == shipment { part.garments } else { 0 })
+    + gaps.sum(gap => if gap.part.shipment == shipment { gap.part.garments } else { 0 })
+}
+
+// Each shipped garment is counted once, and just the missing fabric's are counted without any.
+pub spec fn are_counted(parts: [Piece], gaps: [Gap], orders: [OrderRecords]) -> Bool {
+  gaps.sum(gap => gap.part.garments) == orders.sum(order => terms.missing_fabric(order))
+    and every shipment: Text {
+      counted_for(shipment, parts, gaps) == orders.sum(order => terms.shipped_as(order, shipment))
+    }
+}
+
+pub spec fn account_for(parts: [Piece], gaps: [Gap], orders: [OrderRecords]) -> Bool {
+  are_due(parts, orders) and have_fabric(parts, orders) and are_counted(parts, gaps, orders)
+}
+
+// Each order's parts and gaps account for that order, and so for no other.
+pub spec fn account_for_each(parts: [Piece], gaps: [Gap], orders: [OrderRecords]) -> Bool {
+  every id: Text {
+    account_for(parts_of(parts, id), gaps_of(gaps, id), terms.named(orders, id))
+  }
+}
+
+pub spec fn gaps_of(gaps: [Gap], order: Str) -> [Gap] {
+  gaps.filter(gap => gap.part.order == order)
+}
+
+pub spec fn is_shipped(gap: Gap, orders: [OrderRecords]) -> Bool {
+  terms.was_shipped(orders, gap.part.order, gap.part.shipment, gap.part.departed)
+    and gap.part.departed <= gap.through
+    and gap.part.garments > 0
+}
+
 pub spec fn parts_of(parts: [Piece], order: Str) -> [Piece] {
   parts.filter(part => part.order == order)
 }
@@ -102,9 +145,8 @@ pub spec fn parts_of(parts: [Piece], order: Str) -> [Piece] {
 pub fn Records.workload(self) -> Workload {
   claim result.has_days_of(self) and result.has_jobs_for_parts()
   claim are_due(result.parts, @orders)
-  claim every id: Text {
-    are_due(parts_of(result.parts, id), terms.named(@orders, id))
-  }
+  claim account_for_each(result.parts, result.untraced, @orders)
+  claim every gap in result.untraced { is_shipped(gap, @orders) }
 
   claim every part in result.parts {
     terms.was_shipped(@orders, part.order, part.shipment, part.departed)
@@ -114,7 +156,8 @@ pub fn Records.workload(self) -> Workload {
   var parts = List<Piece>(), untraced = List<Gap>()
   for at, order in @orders {
     invariant are_due(parts, @orders[..at])
-    invariant every id: Text { are_due(parts_of(parts, id), terms.named(@orders[..at], id)) }
+    invariant account_for_each(parts, untraced, @orders[..at])
+    invariant every gap in untraced { is_shipped(gap, @orders) }
     invariant every part in parts {
       terms.was_shipped(@orders, part.order, part.shipment, part.departed)
     }
@@ -122,7 +165,7 @@ pub fn Records.workload(self) -> Workload {
     invariant every part in parts { dates.has(part.arrived) and dates.has(part.departed) }
 
     (its_parts, gaps) = order.split_up()
-    proof one_more_order(parts, @orders[..at], its_parts, order)
+    proof one_more_order(parts, untraced, @orders[..at], its_parts, gaps, order)
     prove @orders[..at + 1] == @orders[..at] + [order]
     parts.append(its_parts)
     untraced.append(gaps)
@@ -159,7 +202,8 @@ fn Records.capacity_on(self, date: Date) -> Capacity {
 
 // Splits the order's shipments into the garments that have fabric, and those that don't.
 fn OrderRecords.split_up(self) -> (List<Piece>, List<Gap>) {
-  claim are_due(result.0, [self])
+  claim account_for(result.0, result.1, [self])
+  claim every gap in result.1 { is_gap_in(gap, self) }
   claim every part in result.0 { is_from(part, self) }
 
   deliveries = @deliveries.sorted_by(entry => entry.batch.date).map(entry => entry.batch)
@@ -181,6 +225,13 @@ fn OrderRecords.split_up(self) -> (List<Piece>, List<Gap>) {
     }
 
     invariant every part in parts { is_from(part, self) }
+    invariant every day: Date {
+      garments_arrived(parts, day) == fabric.cut_through(day, traced.lots[..at], deliveries)
+    }
+
+    invariant every id: Text {
+      counted_for(id, parts, []) == sewn_as(id, traced.lots[..at], shipments, shipments.size)
+    }
 
     parts.push(Piece {
       order: @id,
@@ -196,10 +247,31 @@ fn OrderRecords.split_up(self) -> (List<Piece>, List<Gap>) {
     garments_within(parts, from, to) == terms.garments_due(self, from, to)
   }
 
+  prove every day: Date {
+    garments_arrived(parts, day) <= terms.garments_through(@deliveries, day)
+  } by {
+    fabric.cut_is_delivered(day, traced.lots, deliveries, deliveries.size)
+  }
+
   proof one_order(parts, self)
 
   var gaps = List<Gap>()
   for at, garments in traced.untraced {
+    invariant every gap in gaps { is_gap_in(gap, self) }
+    invariant gaps.sum(gap => gap.part.garments) == traced.untraced[..at].sum()
+    invariant every id: Text {
+      counted_for(id, [], gaps) + sewn_as(id, traced.lots, shipments, at)
+        == garments_as(id, shipments[..at])
+    }
+
+    prove every id: Text {
+      sewn_as(id, traced.lots, shipments, at + 1)
+        == sewn_as(id, traced.lots, shipments, at)
+          + if shipments[at].id == id { fabric.sewn_for(traced.lots, at) } else { 0 }
+    } by {
+      cases shipments[at].id == id
+    }
+
     if garments > 0 {
       shipment = shipments[at]
       part = Part { order: @id, shipment: shipment.id, departed: shipment.batch.date, garments }
@@ -207,5 +279,7 @@ fn OrderRecords.split_up(self) -> (List<Piece>, List<Gap>) {
     }
   }
 
+  prove every id: Text { garments_as(id, shipments) == terms.shipped_as(self, id) }
+  prove are_counted(parts, gaps, [self])
   (parts, gaps)
 }
