@@ -1,9 +1,12 @@
 // What an auditor is told about a factory.
+part proofs/audit
+
 import json { Json }
 import time { Date }
 import ./capacity { Efficiency, Minutes }
 import ./overloads { Overload, Period }
 import ./schedule { Capacity }
+import ./terms
 import ./workload { Part, Records, Workload }
 
 // The dates that an auditor is asking about.
@@ -61,12 +64,54 @@ pub data UnverifiedPeriod {
   orders: List<InvolvedOrder>,
 }
 
+// Its period is fully reported, and has more work due in it than the reports allow for.
+pub spec fn Flag.is_true_of(self, records: Records) -> Bool {
+  @from <= @to
+    and terms.is_fully_reported(records, @from, @to)
+    and @required_minutes.units == terms.work_due(records.orders, @from, @to)
+    and @available_minutes.units == terms.declared_within(records, @from, @to)
+    and @required_minutes > @available_minutes
+    and @shortfall_minutes == @required_minutes - @available_minutes
+}
+
+spec fn share_no_day(flags: [Flag]) -> Bool {
+  every later in 0..flags.size {
+    every earlier in 0..later { flags[earlier].to < flags[later].from }
+  }
+}
+
+// If a period is fully reported, the flags that touch it make up all that it has no room for.
+spec fn make_up_for(flags: [Flag], from: Date, to: Date, records: Records) -> Bool {
+  if from <= to and terms.is_fully_reported(records, from, to) {
+    terms.work_due(records.orders, from, to) - terms.declared_within(records, from, to)
+      <= shortfall_touching(from, to, flags)
+  }
+}
+
+spec fn shortfall_touching(from: Date, to: Date, flags: [Flag]) -> Int {
+  flags.sum(flag => if from <= flag.to and flag.from <= to {
+    flag.shortfall_minutes.units
+  } else {
+    0
+  })
+}
+
 // The whole history is always fitted, so the span picks which findings are shown, and never
 // changes one.
 pub fn examine(records: Records, span: Span) -> Audit {
+  claim result.from == span.from and result.to == span.to
+  claim result.max_efficiency_percent == records.max_efficiency
   claim every flag in result.flags {
-    flag.required_minutes > flag.available_minutes
-      and flag.shortfall_minutes == flag.required_minutes - flag.available_minutes
+    flag.is_true_of(records) and flag.from <= span.to and span.from <= flag.to
+  }
+
+  // No shortfall is counted twice.
+  claim share_no_day(result.flags)
+  claim result.shortfall_minutes.units == result.flags.sum(flag => flag.shortfall_minutes.units)
+
+  // Work that can't be made to fit is always flagged.
+  claim every from: Date, to: Date {
+    if span.from <= from and to <= span.to { make_up_for(result.flags, from, to, records) }
   }
 
   claim every date: Date {
@@ -76,8 +121,16 @@ pub fn examine(records: Records, span: Span) -> Audit {
 
   load = records.workload()
   dates = span.from.through(span.to)
-  all_flags = overloads.find(load.jobs, load.days).map(overload => flag_for(overload, load))
+  found = overloads.find(load.jobs, load.days)
+  all_flags = found.map(overload => flag_for(overload, load))
+  proof flags_are_right(all_flags, found, load, records)
   flags = all_flags.filter(flag => span.overlaps(flag.from, flag.to))
+  prove every from: Date, to: Date {
+    if span.from <= from and to <= span.to {
+      shortfall_touching(from, to, flags) == shortfall_touching(from, to, all_flags)
+    }
+  }
+
   unverified = find_unverified(load, all_flags)
   gaps = load.untraced.filter(gap => span.overlaps(gap.part.departed, gap.through))
   Audit {
@@ -96,6 +149,8 @@ pub fn examine(records: Records, span: Span) -> Audit {
 }
 
 fn flag_for(overload: Overload, load: Workload) -> Flag {
+  claim tells_of(result, overload, load)
+
   Flag {
     from: load.dates[overload.period.first],
     to: load.dates[overload.period.last],

@@ -68,3 +68,13 @@ pub spec fn shipped_as(order: OrderRecords, shipment: Str) -> Int {
 pub spec fn work_supplied(orders: [OrderRecords], day: Date) -> Int {
   orders.sum(order => order.sewing_minutes.units * garments_through(order.deliveries, day))
 }
+
+pub spec fn declared_within(records: Records, from: Date, to: Date) -> Int {
+  from.through(to).sum(date => declared_on(records, date))
+}
+
+pub spec fn is_fully_reported(records: Records, from: Date, to: Date) -> Bool {
+  every date: Date {
+    if from <= date <= to { records.staffing.has(date) }
+  }
+}

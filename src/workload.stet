@@ -58,14 +58,17 @@ pub data Workload {
   untraced: List<Gap> = [],
 }
 
-// The calendar has no holes, and each day has just the capacity that was declared for it.
+// The calendar has every report and no holes, and each day has just the capacity that was declared
+// for it.
 pub spec fn Workload.has_days_of(self, records: Records) -> Bool {
-  @days.size == @dates.size and every day, date in @dates {
-    time.epoch_day(date) == time.epoch_day(@dates[0]) + day and match @days[day] {
-      :reported(work) => records.staffing.has(date) and work == terms.declared_on(records, date)
-      :unreported => not records.staffing.has(date)
+  @days.size == @dates.size
+    and (every date, _ in records.staffing { @dates.has(date) })
+    and every day, date in @dates {
+      time.epoch_day(date) == time.epoch_day(@dates[0]) + day and match @days[day] {
+        :reported(work) => records.staffing.has(date) and work == terms.declared_on(records, date)
+        :unreported => not records.staffing.has(date)
+      }
     }
-  }
 }
 
 // Each job is its part's work, from the day that its fabric arrived through the day that it left.
@@ -142,15 +145,19 @@ pub spec fn parts_of(parts: [Piece], order: Str) -> [Piece] {
   parts.filter(part => part.order == order)
 }
 
-pub fn Records.workload(self) -> Workload {
-  claim result.has_days_of(self) and result.has_jobs_for_parts()
-  claim are_due(result.parts, @orders)
-  claim account_for_each(result.parts, result.untraced, @orders)
-  claim every gap in result.untraced { is_shipped(gap, @orders) }
+pub spec fn Workload.is_of(self, records: Records) -> Bool {
+  @has_days_of(records)
+    and @has_jobs_for_parts()
+    and are_due(@parts, records.orders)
+    and account_for_each(@parts, @untraced, records.orders)
+    and (every gap in @untraced { is_shipped(gap, records.orders) })
+    and every part in @parts {
+      terms.was_shipped(records.orders, part.order, part.shipment, part.departed)
+    }
+}
 
-  claim every part in result.parts {
-    terms.was_shipped(@orders, part.order, part.shipment, part.departed)
-  }
+pub fn Records.workload(self) -> Workload {
+  claim result.is_of(self)
 
   dates = @calendar()
   var parts = List<Piece>(), untraced = List<Gap>()
