@@ -7,7 +7,7 @@ import ./capacity { Efficiency, Minutes }
 import ./overloads { Overload, Period }
 import ./schedule { Capacity }
 import ./terms
-import ./workload { Part, Records, Workload }
+import ./workload { OrderRecords, Part, Piece, Records, Workload }
 
 // The dates that an auditor is asking about.
 pub data Span { from: Date, to: Date } where from <= to
@@ -64,6 +64,33 @@ pub data UnverifiedPeriod {
   orders: List<InvolvedOrder>,
 }
 
+// The order has just this much due in the period, and these shipments of it left then.
+spec fn InvolvedOrder.is_true_of(self, orders: [OrderRecords], from: Date, to: Date) -> Bool {
+  its = terms.named(orders, @order)
+  @garments > 0
+    and @garments == its.sum(order => terms.garments_due(order, from, to))
+    and @required_minutes.units == terms.work_due(its, from, to)
+    and every shipment in @shipments {
+      any date: Date {
+        from <= date <= to and terms.was_shipped(orders, @order, shipment, date)
+      }
+    }
+}
+
+// Each order that has work due in the period is listed once, and no other is.
+spec fn are_involved(
+  listed: [InvolvedOrder],
+  orders: [OrderRecords],
+  from: Date,
+  to: Date,
+) -> Bool {
+  (every it in listed { it.is_true_of(orders, from, to) })
+    and listed.all_distinct(it => it.order)
+    and every order in orders {
+      terms.garments_due(order, from, to) == 0 or any it in listed { it.order == order.id }
+    }
+}
+
 // Its period is fully reported, and has more work due in it than the reports allow for.
 pub spec fn Flag.is_true_of(self, records: Records) -> Bool {
   @from <= @to
@@ -72,6 +99,7 @@ pub spec fn Flag.is_true_of(self, records: Records) -> Bool {
     and @available_minutes.units == terms.declared_within(records, @from, @to)
     and @required_minutes > @available_minutes
     and @shortfall_minutes == @required_minutes - @available_minutes
+    and are_involved(@orders, records.orders, @from, @to)
 }
 
 spec fn share_no_day(flags: [Flag]) -> Bool {
@@ -191,17 +219,33 @@ fn find_unverified(load: Workload, flags: [Flag]) -> List<UnverifiedPeriod> {
 }
 
 fn orders_in(period: Period, load: Workload) -> List<InvolvedOrder> {
-  var jobs_by_order = Map<Text, List<Int>>()
+  claim are_grouped(result, held_by(period, load, load.jobs.size))
+
+  var held = List<Piece>()
   for at, job in load.jobs {
-    if period.holds(job) {
-      jobs_by_order.get_or_insert(load.parts[at].order, []).push(at)
-    }
+    invariant held == held_by(period, load, at)
+
+    if period.holds(job) { held.push(load.parts[at]) }
   }
 
-  jobs_by_order.map((order, jobs) => InvolvedOrder {
+  group_by_order(held)
+}
+
+fn group_by_order(parts: [Piece]) -> List<InvolvedOrder> {
+  claim are_grouped(result, parts)
+
+  groups = parts.group_by(part => part.order)
+  prove every order, its in groups { its == workload.parts_of(parts, order) and its.size > 0 }
+  groups.map((order, its) => sum_up(order, its))
+}
+
+fn sum_up(order: Str, parts: [Piece]) -> InvolvedOrder {
+  claim result.order == order and sums_up(result, parts)
+
+  InvolvedOrder {
     order,
-    shipments: Set.of(jobs.map(job => load.parts[job].shipment)).keys(),
-    garments: jobs.sum(job => load.parts[job].garments),
-    required_minutes: Minutes.units(jobs.sum(job => load.jobs[job].work)),
-  })
+    shipments: Set.of(parts.map(part => part.shipment)).keys(),
+    garments: parts.sum(part => Int(part.garments)),
+    required_minutes: Minutes.units(parts.sum(part => Int(part.work))),
+  }
 }

@@ -58,6 +58,105 @@ proof fn period_agrees(period: Period, load: Workload, records: Records) {
   prove every date: Date { dates.has(date) == (from <= date <= to) }
 }
 
+// The parts that a period holds, among the first `count`.
+spec fn held_by(period: Period, load: Workload, count: Int) -> [Piece] {
+  if count <= 0 { return [] }
+  before = held_by(period, load, count - 1)
+  if load.jobs.get(count - 1) is some(job)
+      and period.holds(job)
+      and load.parts.get(count - 1) is some(part) {
+    before + [part]
+  } else {
+    before
+  }
+}
+
+spec fn sums_up(it: InvolvedOrder, parts: [Piece]) -> Bool {
+  it.garments == parts.sum(part => part.garments)
+    and it.required_minutes.units == parts.sum(part => part.work)
+    and every shipment in it.shipments {
+      any part in parts { part.shipment == shipment }
+    }
+}
+
+spec fn are_grouped(listed: [InvolvedOrder], parts: [Piece]) -> Bool {
+  (every it in listed {
+    it.garments > 0 and sums_up(it, workload.parts_of(parts, it.order))
+  })
+    and listed.all_distinct(it => it.order)
+    and every part in parts {
+      any it in listed { it.order == part.order }
+    }
+}
+
+spec fn within(parts: [Piece], from: Date, to: Date) -> [Piece] {
+  parts.filter(part => part.lies_within(from, to))
+}
+
+proof fn held_is_within(period: Period, load: Workload, records: Records, count: Int) {
+  require load.has_days_of(records), load.has_jobs_for_parts()
+  require period.last < load.dates.size, 0 <= count <= load.jobs.size
+  claim held_by(period, load, count)
+    == within(load.parts[..count], load.dates[period.first], load.dates[period.last])
+
+  if count > 0 {
+    held_is_within(period, load, records, count - 1)
+    dates_rise(load, records)
+  }
+}
+
+// An order's parts in a period add up to what's due of it.
+proof fn order_is_due(id: Text, from: Date, to: Date, load: Workload, records: Records) {
+  require workload.account_for_each(load.parts, load.untraced, records.orders)
+
+  spec parts = workload.parts_of(within(load.parts, from, to), id)
+  spec its = terms.named(records.orders, id)
+  claim parts.sum(part => part.garments) == its.sum(order => terms.garments_due(order, from, to))
+  claim parts.sum(part => part.work) == terms.work_due(its, from, to)
+
+  prove workload.are_due(workload.parts_of(load.parts, id), its)
+  prove parts.sum(part => part.garments)
+    == workload.garments_within(workload.parts_of(load.parts, id), from, to)
+  prove parts.sum(part => part.work)
+    == workload.work_within(workload.parts_of(load.parts, id), from, to)
+}
+
+proof fn orders_are_right(
+  listed: [InvolvedOrder],
+  period: Period,
+  load: Workload,
+  records: Records,
+) {
+  require load.is_of(records), period.last < load.dates.size
+  require are_grouped(listed, held_by(period, load, load.jobs.size))
+  claim are_involved(listed, records.orders, load.dates[period.first], load.dates[period.last])
+
+  (from, to) = (load.dates[period.first], load.dates[period.last])
+  held_is_within(period, load, records, load.jobs.size)
+  held = within(load.parts, from, to)
+  prove are_grouped(listed, held)
+  prove every part in held {
+    from <= part.departed <= to
+      and terms.was_shipped(records.orders, part.order, part.shipment, part.departed)
+  }
+
+  prove every it in listed { it.is_true_of(records.orders, from, to) } by {
+    prove sums_up(it, workload.parts_of(held, it.order))
+    order_is_due(it.order, from, to, load, records)
+  }
+
+  prove every order in records.orders {
+    if terms.garments_due(order, from, to) > 0 {
+      any it in listed { it.order == order.id }
+    }
+  } by {
+    order_is_due(order.id, from, to, load, records)
+    prove terms.named(records.orders, order.id).has(order)
+    prove workload.parts_of(held, order.id).size > 0
+    prove any part in held { part.order == order.id }
+  }
+}
+
 spec fn tells_of(flag: Flag, overload: Overload, load: Workload) -> Bool {
   overload.period.last < load.dates.size
     and flag.from == load.dates[overload.period.first]
@@ -65,6 +164,7 @@ spec fn tells_of(flag: Flag, overload: Overload, load: Workload) -> Bool {
     and flag.required_minutes.units == overload.required
     and flag.available_minutes.units == overload.available
     and flag.shortfall_minutes.units == overload.required - overload.available
+    and are_grouped(flag.orders, held_by(overload.period, load, load.jobs.size))
 }
 
 spec fn tell_of(flags: [Flag], found: [Overload], load: Workload) -> Bool {
@@ -131,9 +231,7 @@ proof fn order_is_total(found: [Overload]) {
 }
 
 proof fn flags_are_right(flags: [Flag], found: [Overload], load: Workload, records: Records) {
-  require load.has_days_of(records),
-    load.has_jobs_for_parts(),
-    workload.are_due(load.parts, records.orders)
+  require load.is_of(records)
   require tell_of(flags, found, load)
   require every overload in found { overloads.is_true(overload, load.jobs, load.days) }
   require every i in 1..found.size { found[i - 1].period.last < found[i].period.first }
@@ -144,6 +242,7 @@ proof fn flags_are_right(flags: [Flag], found: [Overload], load: Workload, recor
   claim every at in 0..flags.size { flags[at].is_true_of(records) } by {
     period_agrees(found[at].period, load, records)
     prove tells_of(flags[at], found[at], load)
+    orders_are_right(flags[at].orders, found[at].period, load, records)
   }
 
   claim share_no_day(flags) by {
