@@ -11,6 +11,7 @@ import server/saved_state
 import ./access
 import ./auditing
 import ./factories
+import ./innocence
 import ./keys
 import ./orders
 import ./staffing

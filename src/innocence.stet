@@ -1,0 +1,101 @@
+// Proves that a factory which could have done the work is never flagged. This says what could have
+// happened on the factory's floor, and not how an audit is worked out. Nothing here is ever run.
+import time { Date }
+import ./audit { Span }
+import ./schedule { Work }
+import ./terms
+import ./workload { OrderRecords, Records }
+
+// Sewing that was really done, for the order with this index.
+pub data Sewn { order: Size, date: Date, work: Work }
+
+spec fn sewn_where(history: [Sewn], counts: fn(Sewn) -> Bool) -> Int {
+  history.sum(it => if counts(it) { it.work } else { 0 })
+}
+
+// Any amount may have been sewn on an unreported day.
+spec fn keeps_to_reports(history: [Sewn], records: Records) -> Bool {
+  every day: Date {
+    if records.staffing.has(day) {
+      sewn_where(history, it => it.date == day) <= terms.declared_on(records, day)
+    }
+  }
+}
+
+// Nothing was sewn without fabric, or shipped before it was sewn. The order's own missing fabric
+// may have come as early as you like.
+spec fn fulfills(history: [Sewn], at: Int, order: OrderRecords) -> Bool {
+  each = order.sewing_minutes.units
+  every day: Date {
+    sewn_where(history, it => it.order == at and it.date < day)
+        <= each * (terms.garments_before(order.deliveries, day) + terms.missing_fabric(order))
+      and sewn_where(history, it => it.order == at and it.date <= day)
+        >= each * terms.garments_through(order.shipments, day)
+  }
+}
+
+pub proof fn honest_factory_is_never_flagged(records: Records, span: Span, history: [Sewn]) {
+  require keeps_to_reports(history, records)
+  require every at, order in records.orders { fulfills(history, at, order) }
+  claim if audit.examine(records, span) returns found { found.flags.is_empty() }
+
+  if audit.examine(records, span) returns found and found.flags.first() is some(flag) {
+    prove flag.is_true_of(records)
+    due_was_sewn(flag.from, flag.to, records.orders, history)
+    sewn_was_declared(flag.from, flag.to, records, history, flag.from.through(flag.to).size)
+    prove sewn_where(
+      history,
+      it => it.order < records.orders.size and flag.from <= it.date <= flag.to,
+    )
+      <= sewn_where(
+        history,
+        it => time.epoch_day(flag.from)
+          <= time.epoch_day(it.date)
+          < time.epoch_day(flag.from) + flag.from.through(flag.to).size,
+      )
+  }
+}
+
+// All that's due in a period was sewn in it.
+proof fn due_was_sewn(from: Date, to: Date, orders: [OrderRecords], history: [Sewn]) {
+  require from <= to, every at, order in orders { fulfills(history, at, order) }
+  claim terms.work_due(orders, from, to)
+    <= sewn_where(history, it => it.order < orders.size and from <= it.date <= to)
+  decreases orders.size
+
+  if orders.last() is some(order) {
+    last = orders.size - 1
+    due_was_sewn(from, to, orders[..last], history)
+    prove fulfills(history, last, order)
+    its_share = sewn_where(history, it => it.order == last and from <= it.date <= to)
+    prove its_share
+      == sewn_where(history, it => it.order == last and it.date <= to)
+        - sewn_where(history, it => it.order == last and it.date < from)
+    prove order.sewing_minutes.units * terms.garments_due(order, from, to) <= its_share
+    prove sewn_where(history, it => it.order < orders.size and from <= it.date <= to)
+      == sewn_where(history, it => it.order < last and from <= it.date <= to) + its_share
+  }
+}
+
+// What was sewn on a reported period's first `count` days is within their reports.
+proof fn sewn_was_declared(from: Date, to: Date, records: Records, history: [Sewn], count: Int) {
+  require keeps_to_reports(history, records), terms.is_fully_reported(records, from, to)
+  require 0 <= count <= from.through(to).size
+
+  spec start = time.epoch_day(from)
+  claim sewn_where(history, it => start <= time.epoch_day(it.date) < start + count)
+    <= from.through(to)[..count].sum(date => terms.declared_on(records, date))
+
+  if count > 0 {
+    sewn_was_declared(from, to, records, history, count - 1)
+    day = from.through(to)[count - 1]
+    prove records.staffing.has(day)
+    prove every it in history {
+      (it.date == day) == (time.epoch_day(it.date) == start + count - 1)
+    }
+
+    prove sewn_where(history, it => start <= time.epoch_day(it.date) < start + count)
+      == sewn_where(history, it => start <= time.epoch_day(it.date) < start + count - 1)
+        + sewn_where(history, it => it.date == day)
+  }
+}
