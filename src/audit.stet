@@ -102,6 +102,43 @@ pub spec fn Flag.is_true_of(self, records: Records) -> Bool {
     and are_involved(@orders, records.orders, @from, @to)
 }
 
+// Its period has unreported days, and more work due in it than its reported ones allow for.
+spec fn UnverifiedPeriod.is_true_of(self, records: Records) -> Bool {
+  not @unreported_days.is_empty()
+    and (every date: Date {
+      @unreported_days.has(date) == (@from <= date <= @to and not records.staffing.has(date))
+    })
+    and @required_minutes.units == terms.work_due(records.orders, @from, @to)
+    and @reported_minutes.units == terms.declared_within(records, @from, @to)
+    and @required_minutes > @reported_minutes
+    and @unexplained_minutes.units
+      == @required_minutes.units - @reported_minutes.units - @flagged_minutes.units
+    and are_involved(@orders, records.orders, @from, @to)
+}
+
+spec fn listed_for(order: Str, parts: [Part]) -> Int {
+  parts.sum(part => if part.order == order { part.garments } else { 0 })
+}
+
+spec fn Span.has_all_shipments(self, orders: [OrderRecords]) -> Bool {
+  every order in orders {
+    every entry in order.shipments { @has(entry.batch.date) }
+  }
+}
+
+// An order has no more garments listed than its own missing fabric, and all of those are shown if
+// the span has its shipments.
+spec fn are_without_fabric(listed: [Part], orders: [OrderRecords], span: Span) -> Bool {
+  (every part in listed {
+    terms.was_shipped(orders, part.order, part.shipment, part.departed)
+  })
+    and every id: Text {
+      missing = terms.named(orders, id).sum(order => terms.missing_fabric(order))
+      listed_for(id, listed) <= missing
+        and if span.has_all_shipments(orders) { listed_for(id, listed) == missing }
+    }
+}
+
 spec fn share_no_day(flags: [Flag]) -> Bool {
   every later in 0..flags.size {
     every earlier in 0..later { flags[earlier].to < flags[later].from }
@@ -147,6 +184,13 @@ pub fn examine(records: Records, span: Span) -> Audit {
       == (span.from.through(span.to).has(date) and not records.staffing.has(date))
   }
 
+  claim every period in result.missing_evidence.unverified_periods { period.is_true_of(records) }
+  claim are_without_fabric(result.missing_evidence.shipped_without_fabric, records.orders, span)
+  claim every date: Date {
+    result.corrected_days.has(date)
+      == (span.from <= date <= span.to and records.staffing.get(date)?.is_corrected == true)
+  }
+
   load = records.workload()
   dates = span.from.through(span.to)
   found = overloads.find(load.jobs, load.days)
@@ -160,7 +204,8 @@ pub fn examine(records: Records, span: Span) -> Audit {
   }
 
   unverified = find_unverified(load, all_flags)
-  gaps = load.untraced.filter(gap => span.overlaps(gap.part.departed, gap.through))
+  prove every period in unverified { period.is_true_of(records) }
+  proof gaps_are_right(load, records, span)
   Audit {
     from: span.from,
     to: span.to,
@@ -170,10 +215,16 @@ pub fn examine(records: Records, span: Span) -> Audit {
     missing_evidence: MissingEvidence {
       unreported_days: dates.filter(date => not records.staffing.has(date)),
       unverified_periods: unverified.filter(period => span.overlaps(period.from, period.to)),
-      shipped_without_fabric: gaps.map(gap => gap.part),
+      shipped_without_fabric: gaps_in(span, load),
     },
     corrected_days: dates.filter(date => records.staffing.get(date)?.is_corrected == true),
   }
+}
+
+fn gaps_in(span: Span, load: Workload) -> List<Part> {
+  claim result == gaps_shown(span, load)
+
+  load.untraced.filter(gap => span.overlaps(gap.part.departed, gap.through)).map(gap => gap.part)
 }
 
 fn flag_for(overload: Overload, load: Workload) -> Flag {
@@ -192,30 +243,57 @@ fn flag_for(overload: Overload, load: Workload) -> Flag {
 // Withholding one report is enough to avoid a flag. So this fits the work into the reported days
 // alone, to show an auditor how much depends on the reports that are missing.
 fn find_unverified(load: Workload, flags: [Flag]) -> List<UnverifiedPeriod> {
+  claim every records: Records {
+    if load.is_of(records) {
+      every period in result { period.is_true_of(records) }
+    }
+  }
+
   reported_only = load.days.map(day => if day is :unreported { Capacity.reported(0) } else { day })
-  overloads.find(load.jobs, reported_only).filter_map(excess => {
-    Period { first, last } = excess.period
-    var unreported_days = List<Date>()
-    for day in first..=last {
-      if load.days[day] is :unreported { unreported_days.push(load.dates[day]) }
-    }
+  excesses = overloads.find(load.jobs, reported_only)
+  prove every excess in excesses { exceeds_reports(excess, load) } by {
+    unreported_adds_nothing(excess.period, load.days, reported_only)
+  }
 
-    if unreported_days.is_empty() { return none }  // It's a flag.
+  excesses.filter_map(excess => unverified_for(excess, load, flags))
+}
 
-    (from, to) = (load.dates[first], load.dates[last])
-    flags_inside = flags.filter(flag => from <= flag.from and flag.to <= to)
-    flagged_minutes = flags_inside.sum(flag => flag.shortfall_minutes)
-    UnverifiedPeriod {
-      from,
-      to,
-      required_minutes: Minutes.units(excess.required),
-      reported_minutes: Minutes.units(excess.available),
-      flagged_minutes,
-      unexplained_minutes: Minutes.units(excess.required - excess.available) - flagged_minutes,
-      unreported_days,
-      orders: orders_in(excess.period, load),
+fn unverified_for(excess: Overload, load: Workload, flags: [Flag]) -> UnverifiedPeriod? {
+  claim every records: Records {
+    if load.is_of(records) and exceeds_reports(excess, load) and result is some(period) {
+      period.is_true_of(records)
     }
-  })
+  } by {
+    if result is some(period) {
+      period_agrees(excess.period, load, records)
+      orders_are_right(period.orders, excess.period, load, records)
+      unreported_agrees(excess.period, period.unreported_days, load, records)
+    }
+  }
+
+  Period { first, last } = excess.period
+  var unreported_days = List<Date>()
+  for day in first..last + 1 {
+    invariant are_unreported(unreported_days, first, day, load)
+
+    if load.days[day] is :unreported { unreported_days.push(load.dates[day]) }
+  }
+
+  if unreported_days.is_empty() { return none }  // It's a flag.
+
+  (from, to) = (load.dates[first], load.dates[last])
+  flags_inside = flags.filter(flag => from <= flag.from and flag.to <= to)
+  flagged_minutes = flags_inside.sum(flag => flag.shortfall_minutes)
+  UnverifiedPeriod {
+    from,
+    to,
+    required_minutes: Minutes.units(excess.required),
+    reported_minutes: Minutes.units(excess.available),
+    flagged_minutes,
+    unexplained_minutes: Minutes.units(excess.required - excess.available) - flagged_minutes,
+    unreported_days,
+    orders: orders_in(excess.period, load),
+  }
 }
 
 fn orders_in(period: Period, load: Workload) -> List<InvolvedOrder> {

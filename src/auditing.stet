@@ -19,6 +19,17 @@ data WantedDates is http.Query { from: RecordDate?, to: RecordDate? }
 
 // The default runs through today, so that a factory which has stopped reporting is noticed.
 fn WantedDates.span(self, records: Records, now: Moment) -> Span {
+  claim if succeeds {
+    result.from == (@from else result.from) and result.to == (@to else result.to)
+  }
+
+  // An audit that names no dates leaves out no record, and so no finding.
+  claim if @from is none and @to is none {
+    succeeds
+      and result.to >= time.date(now)
+      and every date in records.calendar() { result.has(date) }
+  }
+
   if @from is some(from) { dates.check_has_begun(from, now) }
   if @to is some(to) { dates.check_has_begun(to, now) }
 

@@ -254,3 +254,81 @@ proof fn flags_are_right(flags: [Flag], found: [Overload], load: Workload, recor
     period_is_made_up(from, to, flags, found, load, records)
   }
 }
+
+spec fn exceeds_reports(excess: Overload, load: Workload) -> Bool {
+  excess.period.last < load.days.size
+    and excess.required == overloads.required_in(excess.period, load.jobs)
+    and excess.available == overloads.available_in(excess.period, load.days)
+    and excess.required > excess.available
+}
+
+proof fn unreported_adds_nothing(period: Period, days: [Capacity], reported_only: [Capacity]) {
+  require period.last < days.size
+  require reported_only
+    == days.map(day => if day is :unreported { Capacity.reported(0) } else { day })
+  claim overloads.available_in(period, reported_only) == overloads.available_in(period, days)
+}
+
+// They're the dates of the unreported days from `first` up to `end`.
+spec fn are_unreported(dates: [Date], first: Int, end: Int, load: Workload) -> Bool {
+  every date: Date {
+    dates.has(date) == any day in first..end {
+      load.dates.get(day) == date and load.days.get(day) is some(:unreported)
+    }
+  }
+}
+
+proof fn unreported_agrees(period: Period, dates: [Date], load: Workload, records: Records) {
+  require load.has_days_of(records), period.last < load.dates.size
+  require are_unreported(dates, period.first, period.last + 1, load)
+  claim every date: Date {
+    dates.has(date)
+      == (load.dates[period.first] <= date <= load.dates[period.last]
+        and not records.staffing.has(date))
+  } by {
+    dates_rise(load, records)
+    day = time.epoch_day(date) - time.epoch_day(load.dates[0])
+    prove if load.dates[period.first] <= date <= load.dates[period.last] {
+      period.first <= day <= period.last and load.dates[day] == date
+    }
+  }
+}
+
+spec fn gaps_shown(span: Span, load: Workload) -> [Part] {
+  load.untraced.filter(gap => span.overlaps(gap.part.departed, gap.through)).map(gap => gap.part)
+}
+
+proof fn gaps_are_right(load: Workload, records: Records, span: Span) {
+  require load.is_of(records)
+  claim are_without_fabric(gaps_shown(span, load), records.orders, span)
+
+  prove every part in gaps_shown(span, load) {
+    terms.was_shipped(records.orders, part.order, part.shipment, part.departed)
+  }
+
+  prove if span.has_all_shipments(records.orders) {
+    every gap in load.untraced { span.overlaps(gap.part.departed, gap.through) }
+  }
+
+  prove every id: Text {
+    missing = terms.named(records.orders, id).sum(order => terms.missing_fabric(order))
+    shown = listed_for(id, gaps_shown(span, load))
+    shown <= missing and if span.has_all_shipments(records.orders) { shown == missing }
+  } by {
+    its_gaps = workload.gaps_of(load.untraced, id)
+    prove workload.are_counted(
+      workload.parts_of(load.parts, id),
+      its_gaps,
+      terms.named(records.orders, id),
+    )
+    prove listed_for(id, gaps_shown(span, load)) == load.untraced.sum(gap => {
+      if gap.part.order == id and span.overlaps(gap.part.departed, gap.through) {
+        gap.part.garments
+      } else {
+        0
+      }
+    })
+
+    prove listed_for(id, gaps_shown(span, load)) <= its_gaps.sum(gap => gap.part.garments)
+  }
+}
