@@ -1,11 +1,14 @@
 // Shows an auditor how the work was fitted. It's one way that the work could have been done, and
 // not a record of how it was.
+part proofs/timetable
+
 import json { Json }
 import time { Date }
 import ./audit { Span }
 import ./capacity { Minutes }
-import ./schedule
-import ./workload { Records }
+import ./schedule { Booking }
+import ./terms
+import ./workload { Records, Workload }
 
 pub data Timetable is Json { days: List<Day> }
 
@@ -15,8 +18,63 @@ pub Day is Json { writes_null = true }
 
 pub data Sewing { order: Text, shipment: Text, minutes: Minutes }
 
+// A worker's minute is never spent twice, and an unreported day isn't shown as closed.
+spec fn Day.keeps_to_report(self, records: Records) -> Bool {
+  match @available_minutes {
+    some(limit) => records.staffing.has(@date)
+      and limit.units == terms.declared_on(records, @date)
+      and @work.sum(it => it.minutes.units) <= limit.units
+    none => not records.staffing.has(@date)
+  }
+}
+
+// Nothing is sewn for a shipment that has already left.
+spec fn Day.is_in_time(self, records: Records) -> Bool {
+  every it in @work {
+    any departed: Date {
+      @date <= departed and terms.was_shipped(records.orders, it.order, it.shipment, departed)
+    }
+  }
+}
+
+spec fn sewn_through(date: Date, order: Str, days: [Day]) -> Int {
+  days.sum(day => if day.date <= date { sewn_for(order, day.work) } else { 0 })
+}
+
+spec fn sewn_for(order: Str, work: [Sewing]) -> Int {
+  work.sum(it => if it.order == order { it.minutes.units } else { 0 })
+}
+
 pub fn draw_up(records: Records, span: Span) -> Timetable {
+  claim every day in result.days { day.keeps_to_report(records) and day.is_in_time(records) }
+  claim result.days.all_distinct(day => day.date)
+  claim every date, _ in records.staffing {
+    span.has(date) == any day in result.days { day.date == date }
+  }
+
+  // No order's sewing ever gets ahead of its recorded fabric.
+  claim every order: Text, date: Date {
+    sewn_through(date, order, result.days)
+      <= terms.work_supplied(terms.named(records.orders, order), date)
+  }
+
   load = records.workload()
+  fitted = schedule.fit(load.jobs, load.days)
+  days = lay_out(fitted.bookings, load)
+  proof days_are_right(days, fitted.bookings, load, records)
+  prove every order: Text, date: Date {
+    sewn_through(date, order, days.filter(day => span.has(day.date)))
+      <= terms.work_supplied(terms.named(records.orders, order), date)
+  } by {
+    has_fabric(order, date, days, fitted, load, records)
+  }
+
+  Timetable { days: days.filter(day => span.has(day.date)) }
+}
+
+fn lay_out(bookings: [Booking], load: Workload) -> List<Day> {
+  claim shows(result, bookings, load)
+
   var days = List.filled_by(load.dates.size, day => Day {
     date: load.dates[day],
     available_minutes: match load.days[day] {
@@ -25,11 +83,13 @@ pub fn draw_up(records: Records, span: Span) -> Timetable {
     },
   })
 
-  for booking in schedule.fit(load.jobs, load.days).bookings {
+  for at, booking in bookings {
+    invariant shows(days, bookings[..at], load)
+
     part = load.parts[booking.job]
     minutes = Minutes.units(booking.work)
     days[booking.day].work.push(Sewing { order: part.order, shipment: part.shipment, minutes })
   }
 
-  Timetable { days: days.filter(day => span.has(day.date)) }
+  days
 }

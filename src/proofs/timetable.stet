@@ -1,0 +1,130 @@
+// What's true of a schedule's bookings is true of the timetable that shows them.
+part of timetable
+
+spec fn shows_day(day: Day, at: Int, bookings: [Booking], load: Workload) -> Bool {
+  load.dates.get(at) == day.date
+    and (match day.available_minutes {
+      some(limit) => load.days.get(at) is some(:reported(work)) and limit.units == work
+      none => load.days.get(at) is some(:unreported)
+    })
+    and day.work.sum(it => it.minutes.units) == schedule.booked_on(bookings, at)
+    and every it in day.work {
+      it.minutes.units >= 0 and any booking in bookings {
+        booking.day == at
+          and load.parts.get(booking.job) is some(part)
+          and part.order == it.order
+          and part.shipment == it.shipment
+      }
+    }
+}
+
+// The work that's booked by the end of a date, for those of an order's jobs among the first
+// `count`.
+spec fn booked_through(
+  date: Date,
+  order: Str,
+  bookings: [Booking],
+  load: Workload,
+  count: Int,
+) -> Int {
+  bookings.sum(booking => {
+    counts = booking.job < count
+      and load.parts.get(booking.job) is some(part)
+      and part.order == order
+      and load.dates.get(booking.day) is some(day)
+      and day <= date
+    if counts { booking.work } else { 0 }
+  })
+}
+
+spec fn shows(days: [Day], bookings: [Booking], load: Workload) -> Bool {
+  days.size == load.dates.size
+    and (every at, day in days { shows_day(day, at, bookings, load) })
+    and every order: Text, date: Date {
+      sewn_through(date, order, days)
+        == booked_through(date, order, bookings, load, load.parts.size)
+    }
+}
+
+proof fn days_are_right(days: [Day], bookings: [Booking], load: Workload, records: Records) {
+  require load.is_of(records), shows(days, bookings, load)
+  require schedule.is_within_capacity(bookings, load.days), schedule.is_on_time(bookings, load.jobs)
+  claim every at in 0..days.size {
+    days[at].keeps_to_report(records) and days[at].is_in_time(records)
+  } by {
+    prove shows_day(days[at], at, bookings, load)
+    prove days[at].keeps_to_report(records)
+    prove every booking in bookings {
+      if booking.day == at { days[at].date <= load.parts[booking.job].departed }
+    }
+  }
+
+  claim days.all_distinct(day => day.date)
+  claim every date, _ in records.staffing {
+    any day in days { day.date == date }
+  }
+
+  prove every at, day in days { day.date == load.dates[at] }
+}
+
+// A job is only booked once its fabric has arrived, and for no more than its work.
+proof fn booked_has_arrived(
+  order: Text,
+  date: Date,
+  fitted: schedule.Schedule,
+  load: Workload,
+  records: Records,
+  count: Int,
+) {
+  require load.has_days_of(records), load.has_jobs_for_parts(), 0 <= count <= load.parts.size
+  require schedule.is_on_time(fitted.bookings, load.jobs),
+    schedule.adds_up(fitted.bookings, fitted.unplaced, load.jobs)
+  claim booked_through(date, order, fitted.bookings, load, count)
+    <= load.parts[..count].sum(part => if part.order == order and part.arrived <= date {
+      part.work
+    } else {
+      0
+    })
+
+  if count > 0 {
+    booked_has_arrived(order, date, fitted, load, records, count - 1)
+    part = load.parts[count - 1]
+    before = booked_through(date, order, fitted.bookings, load, count - 1)
+    if part.order == order and part.arrived <= date {
+      prove booked_through(date, order, fitted.bookings, load, count)
+        <= before + schedule.booked_for(fitted.bookings, count - 1)
+    } else {
+      prove every booking in fitted.bookings {
+        if booking.job == count - 1 { part.arrived <= load.dates[booking.day] }
+      }
+
+      prove booked_through(date, order, fitted.bookings, load, count) == before
+    }
+  }
+}
+
+proof fn has_fabric(
+  order: Text,
+  date: Date,
+  days: [Day],
+  fitted: schedule.Schedule,
+  load: Workload,
+  records: Records,
+) {
+  require load.is_of(records), shows(days, fitted.bookings, load)
+  require schedule.is_on_time(fitted.bookings, load.jobs),
+    schedule.adds_up(fitted.bookings, fitted.unplaced, load.jobs)
+  claim sewn_through(date, order, days)
+    <= terms.work_supplied(terms.named(records.orders, order), date)
+  claim every day in days { sewn_for(order, day.work) >= 0 }
+
+  booked_has_arrived(order, date, fitted, load, records, load.parts.size)
+  its_parts = workload.parts_of(load.parts, order)
+  prove workload.have_fabric(its_parts, terms.named(records.orders, order))
+  prove workload.work_arrived(its_parts, date)
+    == load.parts.sum(part => if part.order == order and part.arrived <= date {
+      part.work
+    } else {
+      0
+    })
+}
