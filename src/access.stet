@@ -104,6 +104,9 @@ pub fn writer_for(state: State, tx: Tx, factory: Str, action: Action) -> Viewer 
   Viewer { reader: private_rows.read_as(factory) }
 }
 
+// What's in a row, for claims. It's none if there's no row, or it's another factory's.
+pub spec fn Viewer.sees<T: Copy>(self, row: Private<T>?) -> T? { (try row).read(@reader) }
+
 pub fn Viewer.open<T: Copy>(self, stored: Private<T>) -> T {
   claim stored.owner == @reader.owner
 

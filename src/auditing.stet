@@ -3,12 +3,13 @@ import error
 import time { Date }
 import server/http { Request, SignedIn }
 import server/verbs { Verbs }
-import ./access { Viewer }
+import ./access
 import ./audit { Audit, Span }
 import ./dates { RecordDate }
-import ./state { database, BatchKind, Id, State }
+import ./reading
+import ./state { database, Id, State }
 import ./timetable { Timetable }
-import ./workload { Entry, OrderRecords, Records, Staffing }
+import ./workload { Records }
 
 pub fn add_routes(edit router: http.Router<Text>) {
   router.read("GET /factories/:factory/audit", show_audit)
@@ -62,37 +63,5 @@ fn show_timetable(
 }
 
 fn read_records(state: State, caller: SignedIn<Text>, factory: Str) -> Records {
-  viewer = access.viewer_for(state, caller, factory, :audit)
-
-  // A day's versions come in order, so the latest is the one that's kept.
-  var staffing = Map<Date, Staffing>()
-  for row in state.reports.all().under(factory) {
-    (_, date, version) = row.key()
-    staffing[date] = Staffing { shifts: viewer.open(row.value()).shifts, is_corrected: version > 1 }
-  }
-
-  var orders = List<OrderRecords>()
-  for row in state.orders.all().under(factory) {
-    (_, id) = row.key()
-    orders.push(OrderRecords {
-      id,
-      sewing_minutes: viewer.open(row.value()).sewing_minutes,
-      deliveries: read_entries(state, viewer, factory, id, :deliveries),
-      shipments: read_entries(state, viewer, factory, id, :shipments),
-    })
-  }
-
-  details = viewer.open(error.found(state.factories.get(factory)))
-  Records { max_efficiency: details.max_efficiency, staffing, orders }
-}
-
-fn read_entries(
-  state: State,
-  viewer: Viewer,
-  factory: Str,
-  order: Str,
-  kind: BatchKind,
-) -> List<Entry> {
-  rows = state.batches.all().under((factory, order, kind.name)).to_list()
-  rows.map(((key, stored)) => Entry { id: key.3, batch: viewer.open(stored) })
+  reading.records_of(state, access.viewer_for(state, caller, factory, :audit), factory)
 }
