@@ -125,7 +125,10 @@ pub fn fit(jobs: [Job], days: [Capacity]) -> Schedule {
       invariant is_within_capacity(bookings, days) and is_on_time(bookings, jobs)
       invariant adds_up(bookings, unplaced, jobs) and have_fabric(waiting.items(), jobs, day)
       invariant every later in day + 1..days.size { booked_on(bookings, later) == 0 }
-      invariant spent == booked_on(bookings, day)
+      invariant if capacity is :reported(limit) {
+        spent == booked_on(bookings, day) and 0 <= spent <= limit
+      }
+
       invariant every booking in bookings { booking.day <= day }
       invariant is_prompt(bookings, jobs, days)
       invariant had_no_room(day, bookings, unplaced, jobs, days)
@@ -147,7 +150,7 @@ pub fn fit(jobs: [Job], days: [Capacity]) -> Schedule {
           bookings.push(Booking { day, job, work })
         }
 
-        spent += work
+        if capacity is :reported(_) { spent += work }
         unplaced[job] -= work
         prove went_first(day, bookings, waiting.items(), jobs)
         prove had_no_room(day, bookings, unplaced, jobs, days)
