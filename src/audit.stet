@@ -164,6 +164,8 @@ spec fn shortfall_touching(from: Date, to: Date, flags: [Flag]) -> Int {
 // The whole history is always fitted, so the span picks which findings are shown, and never
 // changes one.
 pub fn examine(records: Records, span: Span) -> Audit {
+  claim never panics
+  claim terminates
   claim result.from == span.from and result.to == span.to
   claim result.max_efficiency_percent == records.max_efficiency
   claim every flag in result.flags {
@@ -193,9 +195,7 @@ pub fn examine(records: Records, span: Span) -> Audit {
 
   load = records.workload()
   dates = span.from.through(span.to)
-  found = overloads.find(load.jobs, load.days)
-  all_flags = found.map(overload => flag_for(overload, load))
-  proof flags_are_right(all_flags, found, load, records)
+  all_flags = find_flags(load)
   flags = all_flags.filter(flag => span.overlaps(flag.from, flag.to))
   prove every from: Date, to: Date {
     if span.from <= from and to <= span.to {
@@ -210,7 +210,7 @@ pub fn examine(records: Records, span: Span) -> Audit {
     from: span.from,
     to: span.to,
     max_efficiency_percent: records.max_efficiency,
-    shortfall_minutes: flags.sum(flag => flag.shortfall_minutes),
+    shortfall_minutes: total_shortfall(flags),
     flags,
     missing_evidence: MissingEvidence {
       unreported_days: dates.filter(date => not records.staffing.has(date)),
@@ -221,6 +221,35 @@ pub fn examine(records: Records, span: Span) -> Audit {
   }
 }
 
+fn find_flags(load: Workload) -> List<Flag> {
+  proved require is_limited(load)
+  claim never panics
+  claim can_be_added_up(result)
+  claim every records: Records {
+    if load.is_of(records) { are_right(result, records) }
+  }
+
+  proof work_is_limited(load)
+  found = overloads.find(load.jobs, load.days)
+  flags = found.map(overload => flag_for(overload, load))
+  proof shortfalls_are_limited(flags, found, load)
+  prove every records: Records {
+    if load.is_of(records) { are_right(flags, records) }
+  } by {
+    flags_are_right(flags, found, load, records)
+  }
+
+  flags
+}
+
+fn total_shortfall(flags: [Flag]) -> Minutes {
+  proved require can_be_added_up(flags)
+  claim never panics
+  claim result >= 0 and result.units == flags.sum(flag => flag.shortfall_minutes.units)
+
+  flags.sum(flag => flag.shortfall_minutes)
+}
+
 fn gaps_in(span: Span, load: Workload) -> List<Part> {
   claim result == gaps_shown(span, load)
 
@@ -228,6 +257,8 @@ fn gaps_in(span: Span, load: Workload) -> List<Part> {
 }
 
 fn flag_for(overload: Overload, load: Workload) -> Flag {
+  proved require is_limited(load), exceeds_reports(overload, load)
+  claim never panics
   claim tells_of(result, overload, load)
 
   Flag {
@@ -243,6 +274,8 @@ fn flag_for(overload: Overload, load: Workload) -> Flag {
 // Withholding one report is enough to avoid a flag. So this fits the work into the reported days
 // alone, to show an auditor how much depends on the reports that are missing.
 fn find_unverified(load: Workload, flags: [Flag]) -> List<UnverifiedPeriod> {
+  proved require is_limited(load), can_be_added_up(flags)
+  claim never panics
   claim every records: Records {
     if load.is_of(records) {
       every period in result { period.is_true_of(records) }
@@ -250,6 +283,7 @@ fn find_unverified(load: Workload, flags: [Flag]) -> List<UnverifiedPeriod> {
   }
 
   reported_only = load.days.map(day => if day is :unreported { Capacity.reported(0) } else { day })
+  proof work_is_limited(load)
   excesses = overloads.find(load.jobs, reported_only)
   prove every excess in excesses { exceeds_reports(excess, load) } by {
     unreported_adds_nothing(excess.period, load.days, reported_only)
@@ -259,10 +293,10 @@ fn find_unverified(load: Workload, flags: [Flag]) -> List<UnverifiedPeriod> {
 }
 
 fn unverified_for(excess: Overload, load: Workload, flags: [Flag]) -> UnverifiedPeriod? {
+  proved require is_limited(load), can_be_added_up(flags), exceeds_reports(excess, load)
+  claim never panics
   claim every records: Records {
-    if load.is_of(records) and exceeds_reports(excess, load) and result is some(period) {
-      period.is_true_of(records)
-    }
+    if load.is_of(records) and result is some(period) { period.is_true_of(records) }
   } by {
     if result is some(period) {
       period_agrees(excess.period, load, records)
@@ -283,7 +317,7 @@ fn unverified_for(excess: Overload, load: Workload, flags: [Flag]) -> Unverified
 
   (from, to) = (load.dates[first], load.dates[last])
   flags_inside = flags.filter(flag => from <= flag.from and flag.to <= to)
-  flagged_minutes = flags_inside.sum(flag => flag.shortfall_minutes)
+  flagged_minutes = total_shortfall(flags_inside)
   UnverifiedPeriod {
     from,
     to,
@@ -297,11 +331,13 @@ fn unverified_for(excess: Overload, load: Workload, flags: [Flag]) -> Unverified
 }
 
 fn orders_in(period: Period, load: Workload) -> List<InvolvedOrder> {
+  proved require is_limited(load)
+  claim never panics
   claim are_grouped(result, held_by(period, load, load.jobs.size))
 
   var held = List<Piece>()
   for at, job in load.jobs {
-    invariant held == held_by(period, load, at)
+    invariant held == held_by(period, load, at) and held.size <= at
 
     if period.holds(job) { held.push(load.parts[at]) }
   }
@@ -310,6 +346,8 @@ fn orders_in(period: Period, load: Workload) -> List<InvolvedOrder> {
 }
 
 fn group_by_order(parts: [Piece]) -> List<InvolvedOrder> {
+  proved require parts.size <= workload.quota
+  claim never panics
   claim are_grouped(result, parts)
 
   groups = parts.group_by(part => part.order)
@@ -318,6 +356,8 @@ fn group_by_order(parts: [Piece]) -> List<InvolvedOrder> {
 }
 
 fn sum_up(order: Str, parts: [Piece]) -> InvolvedOrder {
+  proved require parts.size <= workload.quota
+  claim never panics
   claim result.order == order and sums_up(result, parts)
 
   InvolvedOrder {

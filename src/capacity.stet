@@ -10,10 +10,15 @@ pub type HoursInDay = Hours where 0 <= it <= 24
 // Sewing workers who each worked this long, overtime included.
 pub data Shift { workers: Workers, hours: HoursInDay }
 
+pub const max_shifts = 50
+
 // The standard minutes of sewing that a worker does in 100 minutes on the clock.
 pub type Efficiency = Int where 1 <= it <= 300
 
 pub fn available_minutes(shifts: [Shift], efficiency: Efficiency) -> Minutes {
+  proved require shifts.size <= max_shifts
+  claim never panics
+
   // minutes = hours * 60 * efficiency / 100, in thousandths of a minute and hundredths of an hour.
   claim result.units * 100 * 100
     == shifts.sum(shift => shift.workers * shift.hours.units) * 60 * efficiency * 1000

@@ -12,11 +12,17 @@ pub data Lot { delivery: Size, shipment: Size, garments: Garments }
 // `untraced` has the garments of each shipment that have no fabric on record.
 pub data Tracing { lots: List<Lot>, untraced: List<Size> }
 
+// Far more than a factory may have, and few enough that their garments can be added up.
+const max_batches = 1 << 32
+
 // Fabric that's missing from the record may have come first, so it goes to the earliest garments.
 // The rest get the recorded fabric, earliest to earliest. No other pairing requires less work of
 // any period, so a flag never depends on a guess about which roll was cut first.
 pub fn trace_garments(deliveries: [Batch], shipments: [Batch]) -> Tracing {
   require is_in_date_order(deliveries), is_in_date_order(shipments)
+  proved require deliveries.size + shipments.size <= max_batches
+  claim never panics
+  claim result.lots.size <= deliveries.size + shipments.size
   claim arrived_in_time(result.lots, deliveries, shipments)
 
   // No fabric is cut twice.
@@ -58,6 +64,7 @@ pub fn trace_garments(deliveries: [Batch], shipments: [Batch]) -> Tracing {
   var unsewn = List.filled_by(shipments.size, at => Size(shipments[at].garments - untraced[at]))
   spec var traced = 0
   while shipment < shipments.size {
+    decreases (shipments.size - shipment, deliveries.size - delivery, unsewn[shipment])
     invariant arrived_in_time(lots, deliveries, shipments)
     invariant every i in 0..deliveries.size {
       cut_from(lots, i) + uncut[i] == deliveries[i].garments
@@ -68,6 +75,13 @@ pub fn trace_garments(deliveries: [Batch], shipments: [Batch]) -> Tracing {
     }
 
     invariant every i in 0..shipment { unsewn[i] == 0 }
+
+    // Each lot uses up a delivery or a shipment.
+    invariant lots.size
+      <= delivery
+        + shipment
+        + if unsewn.get(shipment) == 0 or uncut.get(delivery) == 0 { 1 } else { 0 }
+    invariant lots.size <= deliveries.size + shipments.size
     invariant every lot in lots { lot.delivery <= delivery and lot.shipment <= shipment }
     invariant every lot in lots { missing <= total(shipments[..lot.shipment + 1]) }
 
@@ -108,6 +122,8 @@ pub fn trace_garments(deliveries: [Batch], shipments: [Batch]) -> Tracing {
 // The most that shipments have run ahead of deliveries at the end of any day.
 fn furthest_ahead(deliveries: [Batch], shipments: [Batch]) -> Int {
   proved require is_in_date_order(deliveries), is_in_date_order(shipments)
+  proved require deliveries.size + shipments.size <= max_batches
+  claim never panics
   claim 0 <= result <= total(shipments)
   claim total(shipments) - total(deliveries) <= result
   claim every day: Date { ahead_on(day, deliveries, shipments) <= result }

@@ -37,9 +37,9 @@ spec fn fulfills(history: [Sewn], at: Int, order: OrderRecords) -> Bool {
 pub proof fn honest_factory_is_never_flagged(records: Records, span: Span, history: [Sewn]) {
   require keeps_to_reports(history, records)
   require every at, order in records.orders { fulfills(history, at, order) }
-  claim if audit.examine(records, span) returns found { found.flags.is_empty() }
+  claim audit.examine(records, span).flags.is_empty()
 
-  if audit.examine(records, span) returns found and found.flags.first() is some(flag) {
+  if audit.examine(records, span).flags.first() is some(flag) {
     prove flag.is_true_of(records)
     due_was_sewn(flag.from, flag.to, records.orders, history)
     sewn_was_declared(flag.from, flag.to, records, history, flag.from.through(flag.to).size)

@@ -50,9 +50,13 @@ pub spec fn is_accounted_for(
   }
 }
 
+pub spec fn can_be_added_up(jobs: [Job]) -> Bool { jobs.sum(job => job.work) <= Int.max_value() }
+
 // Returns the overloaded periods in order. Their shortfalls add up to the work that doesn't fit.
 pub fn find(jobs: [Job], days: [Capacity]) -> List<Overload> {
   require every job in jobs { job.last < days.size }
+  proved require can_be_added_up(jobs)
+  claim never panics
   claim every overload in result { is_true(overload, jobs, days) }
 
   // No day is in two periods, so no shortfall is counted twice.
@@ -66,6 +70,8 @@ pub fn find(jobs: [Job], days: [Capacity]) -> List<Overload> {
 
   // The shortfalls add up to the work that's left over.
   claim total_shortfall(result) == schedule.fit(jobs, days).unplaced.sum()
+
+  claim total_shortfall(result) <= jobs.sum(job => job.work)
 
   // No overload is missed: a period's excess is made up by the overloads that share a day with it.
   claim every period: Period { is_accounted_for(period, result, jobs, days) }
@@ -82,6 +88,7 @@ pub fn find(jobs: [Job], days: [Capacity]) -> List<Overload> {
   })
 
   prove are_what_is_left(found, jobs, fitted.unplaced)
+  proof left_is_within_work(jobs, fitted.unplaced)
   proof shortfalls_add_up(found, jobs, fitted.unplaced)
   prove every period: Period { is_accounted_for(period, found, jobs, days) } by {
     excess_is_found(period, found, fitted, jobs, days)
@@ -196,7 +203,7 @@ fn start_of_period(demands: [Demand], last: Size) -> Size {
 // A factory that could have done the work is never accused: if any bookings at all finish every
 // job on time and within capacity, then `find` reports nothing.
 pub proof fn no_false_accusation(jobs: [Job], days: [Capacity], bookings: [Booking]) {
-  require every job in jobs { job.last < days.size }
+  require can_be_added_up(jobs), every job in jobs { job.last < days.size }
   require schedule.is_within_capacity(bookings, days), schedule.is_on_time(bookings, jobs)
   require every job in 0..jobs.size { schedule.booked_for(bookings, job) == jobs[job].work }
   claim find(jobs, days).is_empty()
@@ -208,7 +215,7 @@ pub proof fn no_false_accusation(jobs: [Job], days: [Capacity], bookings: [Booki
 
 // The shortfall is the least that any schedule could leave.
 pub proof fn no_schedule_leaves_less(jobs: [Job], days: [Capacity], other: Schedule) {
-  require every job in jobs { job.last < days.size }
+  require can_be_added_up(jobs), every job in jobs { job.last < days.size }
   require schedule.is_within_capacity(other.bookings, days),
     schedule.is_on_time(other.bookings, jobs)
   require schedule.adds_up(other.bookings, other.unplaced, jobs)
@@ -222,13 +229,4 @@ pub proof fn no_schedule_leaves_less(jobs: [Job], days: [Capacity], other: Sched
   }
 
   nothing_is_left_twice(found, jobs, other.unplaced, days.size)
-}
-
-// Nothing calls this. It's here to prove that `find` can only panic by overflowing an Int.
-pub fn find_never_panics(jobs: [Job], days: [Capacity]) {
-  require every job in jobs { job.last < days.size }
-  proved require jobs.sum(job => job.work) <= Int.max_value()
-  claim never panics
-
-  _ = find(jobs, days)
 }

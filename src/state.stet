@@ -5,9 +5,9 @@ import time { Date }
 import server/private_rows { Private }
 import server/saved_state { Tx }
 import server/store
-import ./capacity { Efficiency, Shift }
+import ./capacity { max_shifts, Efficiency, Shift }
 import ./fabric { Batch }
-import ./workload { GarmentMinutes }
+import ./workload { quota, GarmentMinutes }
 
 const id_characters = ascii_set("ABCDEFGHIJKLMNOPQRSTUVWXYZabcdefghijklmnopqrstuvwxyz0123456789-_")
 
@@ -37,6 +37,10 @@ pub const admin_role = 1
 pub data Factory { name: Name, max_efficiency: Efficiency }
 
 pub type Shifts = List<Shift> where it.size <= 50, "can't have more than 50 shifts"
+
+// Any report that can be saved can be audited.
+claim every shifts: Shifts { shifts.size <= max_shifts }
+
 pub data Report { shifts: Shifts, received_at: Moment }
 
 pub data Order { garment: Name, sewing_minutes: GarmentMinutes }
@@ -61,9 +65,6 @@ pub type State {
 }
 
 pub State is store.Tables
-
-// The most rows that one factory may have in each table.
-const quota = 50_000
 
 pub const database = saved_state.Database<State>.new()
 

@@ -46,6 +46,8 @@ spec fn sewn_for(order: Str, work: [Sewing]) -> Int {
 }
 
 pub fn draw_up(records: Records, span: Span) -> Timetable {
+  claim never panics
+  claim terminates
   claim every day in result.days { day.keeps_to_report(records) and day.is_in_time(records) }
   claim result.days.all_distinct(day => day.date)
   claim every date, _ in records.staffing {
@@ -73,6 +75,9 @@ pub fn draw_up(records: Records, span: Span) -> Timetable {
 }
 
 fn lay_out(bookings: [Booking], load: Workload) -> List<Day> {
+  proved require load.days.size == load.dates.size
+  proved require every it in bookings { it.job < load.parts.size and it.day < load.dates.size }
+  claim never panics
   claim shows(result, bookings, load)
 
   var days = List.filled_by(load.dates.size, day => Day {

@@ -2,7 +2,7 @@
 part proofs/workload
 
 import time { Date }
-import ./capacity { Efficiency, Minutes, Shift }
+import ./capacity { max_shifts, Efficiency, Minutes, Shift }
 import ./fabric { Batch, Garments }
 import ./schedule { Capacity, Job, Work }
 import ./terms
@@ -20,13 +20,18 @@ pub data OrderRecords {
 
 // The latest report for a day. A day that's reported with no shifts was closed.
 pub data Staffing { shifts: List<Shift>, is_corrected: Bool = false }
+  where shifts.size <= max_shifts
+
+// The most rows that one factory may have in each table. It also keeps an audit's totals within an
+// Int, so the proof that `examine` never panics fails if it's raised too far.
+pub const quota = 50_000
 
 // All that's on record about one factory, in any order.
 pub data Records {
   max_efficiency: Efficiency,
   staffing: Map<Date, Staffing>,
   orders: List<OrderRecords>,
-}
+} where orders.sum(order => i128(order.deliveries.size + order.shipments.size)) <= quota
 
 // Some or all of the garments in a shipment.
 pub data Part { order: Text, shipment: Text, departed: Date, garments: Int }
@@ -34,6 +39,9 @@ pub data Part { order: Text, shipment: Text, departed: Date, garments: Int }
 // Garments with no fabric on record, so nobody can say when their work began. Any of the order's
 // later shipments may be the one that showed the gap, so it lasts through the order's last.
 pub data Gap { part: Part, through: Date }
+
+// The largest shipment, of the slowest garment.
+pub const max_work = 10_000_000 * 10_000_000
 
 // Garments of one shipment whose fabric arrived together, and the work of sewing them.
 pub data Piece {
@@ -43,7 +51,7 @@ pub data Piece {
   departed: Date,
   garments: Garments,
   work: Work,
-} where arrived <= departed and work > 0
+} where arrived <= departed and 0 < work <= max_work
 
 pub fn Piece.lies_within(self, from: Date, to: Date) -> Bool {
   from <= @arrived and @departed <= to
@@ -158,10 +166,13 @@ pub spec fn Workload.is_of(self, records: Records) -> Bool {
 
 pub fn Records.workload(self) -> Workload {
   claim result.is_of(self)
+  claim result.parts.size <= quota
+  claim never panics
 
   dates = @calendar()
   var parts = List<Piece>(), untraced = List<Gap>()
   for at, order in @orders {
+    invariant parts.size <= @orders[..at].sum(it => it.deliveries.size + it.shipments.size)
     invariant are_due(parts, @orders[..at])
     invariant account_for_each(parts, untraced, @orders[..at])
     invariant every gap in untraced { is_shipped(gap, @orders) }
@@ -209,6 +220,9 @@ fn Records.capacity_on(self, date: Date) -> Capacity {
 
 // Splits the order's shipments into the garments that have fabric, and those that don't.
 fn OrderRecords.split_up(self) -> (List<Piece>, List<Gap>) {
+  proved require @deliveries.size + @shipments.size <= quota
+  claim never panics
+  claim result.0.size <= @deliveries.size + @shipments.size
   claim account_for(result.0, result.1, [self])
   claim every gap in result.1 { is_gap_in(gap, self) }
   claim every part in result.0 { is_from(part, self) }

@@ -230,6 +230,12 @@ proof fn order_is_total(found: [Overload]) {
   if found.size > 1 { order_is_total(found[..found.size - 1]) }
 }
 
+spec fn are_right(flags: [Flag], records: Records) -> Bool {
+  (every flag in flags { flag.is_true_of(records) })
+    and share_no_day(flags)
+    and every from: Date, to: Date { make_up_for(flags, from, to, records) }
+}
+
 proof fn flags_are_right(flags: [Flag], found: [Overload], load: Workload, records: Records) {
   require load.is_of(records)
   require tell_of(flags, found, load)
@@ -330,5 +336,36 @@ proof fn gaps_are_right(load: Workload, records: Records, span: Span) {
     })
 
     prove listed_for(id, gaps_shown(span, load)) <= its_gaps.sum(gap => gap.part.garments)
+  }
+}
+
+spec fn is_limited(load: Workload) -> Bool {
+  load.has_jobs_for_parts()
+    and load.days.size == load.dates.size
+    and load.parts.size <= workload.quota
+}
+
+spec fn can_be_added_up(flags: [Flag]) -> Bool {
+  (every flag in flags { flag.shortfall_minutes > 0 })
+    and flags.sum(flag => flag.shortfall_minutes.units) <= Int.max_value()
+}
+
+proof fn work_is_limited(load: Workload) {
+  require is_limited(load)
+  claim overloads.can_be_added_up(load.jobs)
+
+  prove every job in load.jobs { job.work <= workload.max_work }
+  prove load.jobs.sum(job => job.work) <= load.jobs.size * workload.max_work
+}
+
+proof fn shortfalls_are_limited(flags: [Flag], found: [Overload], load: Workload) {
+  require tell_of(flags, found, load), every it in found { it.required > it.available }
+  claim every flag in flags { flag.shortfall_minutes > 0 }
+  claim flags.sum(flag => flag.shortfall_minutes.units) == overloads.total_shortfall(found)
+  decreases flags.size
+
+  if flags.size > 0 {
+    shortfalls_are_limited(flags[..flags.size - 1], found[..flags.size - 1], load)
+    prove tells_of(flags[flags.size - 1], found[flags.size - 1], load)
   }
 }

@@ -356,3 +356,12 @@ proof fn excess_is_found(
       <= left_and_held(period.first, period.last, found, jobs, fitted.unplaced)
   }
 }
+
+proof fn left_is_within_work(jobs: [Job], unplaced: [schedule.Work]) {
+  require unplaced.size == jobs.size, every at in 0..jobs.size { unplaced[at] <= jobs[at].work }
+  claim unplaced.sum() <= jobs.sum(job => job.work)
+
+  if jobs.size > 0 {
+    left_is_within_work(jobs[..jobs.size - 1], unplaced[..jobs.size - 1])
+  }
+}
