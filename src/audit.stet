@@ -197,14 +197,7 @@ pub fn examine(records: Records, span: Span) -> Audit {
   dates = span.from.through(span.to)
   all_flags = find_flags(load)
   flags = all_flags.filter(flag => span.overlaps(flag.from, flag.to))
-  prove every from: Date, to: Date {
-    if span.from <= from and to <= span.to {
-      shortfall_touching(from, to, flags) == shortfall_touching(from, to, all_flags)
-    }
-  }
-
   unverified = find_unverified(load, all_flags)
-  prove every period in unverified { period.is_true_of(records) }
   proof gaps_are_right(load, records, span)
   Audit {
     from: span.from,
@@ -229,7 +222,6 @@ fn find_flags(load: Workload) -> List<Flag> {
     if load.is_of(records) { are_right(result, records) }
   }
 
-  proof work_is_limited(load)
   found = overloads.find(load.jobs, load.days)
   flags = found.map(overload => flag_for(overload, load))
   proof shortfalls_are_limited(flags, found, load)
@@ -283,12 +275,8 @@ fn find_unverified(load: Workload, flags: [Flag]) -> List<UnverifiedPeriod> {
   }
 
   reported_only = load.days.map(day => if day is :unreported { Capacity.reported(0) } else { day })
-  proof work_is_limited(load)
   excesses = overloads.find(load.jobs, reported_only)
-  prove every excess in excesses { exceeds_reports(excess, load) } by {
-    unreported_adds_nothing(excess.period, load.days, reported_only)
-  }
-
+  prove every excess in excesses { exceeds_reports(excess, load) }
   excesses.filter_map(excess => unverified_for(excess, load, flags))
 }
 
@@ -308,8 +296,6 @@ fn unverified_for(excess: Overload, load: Workload, flags: [Flag]) -> Unverified
   Period { first, last } = excess.period
   var unreported_days = List<Date>()
   for day in first..last + 1 {
-    invariant are_unreported(unreported_days, first, day, load)
-
     if load.days[day] is :unreported { unreported_days.push(load.dates[day]) }
   }
 

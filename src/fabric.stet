@@ -293,12 +293,5 @@ pub proof fn cut_is_delivered(day: Date, lots: [Lot], deliveries: [Batch], count
   require every i in 0..deliveries.size { cut_from(lots, i) <= deliveries[i].garments }
   claim cut_through(day, lots, deliveries[..count]) <= garments_through(deliveries[..count], day)
 
-  if count > 0 {
-    cut_is_delivered(day, lots, deliveries, count - 1)
-    prove cut_through(day, lots, deliveries[..count])
-        == cut_through(day, lots, deliveries[..count - 1])
-          + if deliveries[count - 1].date <= day { cut_from(lots, count - 1) } else { 0 } by {
-      cases deliveries[count - 1].date <= day
-    }
-  }
+  if count > 0 { cut_is_delivered(day, lots, deliveries, count - 1) }
 }

@@ -40,6 +40,8 @@ pub proof fn honest_factory_is_never_flagged(records: Records, span: Span, histo
   claim audit.examine(records, span).flags.is_empty()
 
   if audit.examine(records, span).flags.first() is some(flag) {
+    // A flag says that more was due than declared, but all that was due was sewn within the
+    // reports.
     prove flag.is_true_of(records)
     due_was_sewn(flag.from, flag.to, records.orders, history)
     sewn_was_declared(flag.from, flag.to, records, history, flag.from.through(flag.to).size)
@@ -66,14 +68,11 @@ proof fn due_was_sewn(from: Date, to: Date, orders: [OrderRecords], history: [Se
   if orders.last() is some(order) {
     last = orders.size - 1
     due_was_sewn(from, to, orders[..last], history)
-    prove fulfills(history, last, order)
     its_share = sewn_where(history, it => it.order == last and from <= it.date <= to)
     prove its_share
       == sewn_where(history, it => it.order == last and it.date <= to)
         - sewn_where(history, it => it.order == last and it.date < from)
     prove order.sewing_minutes.units * terms.garments_due(order, from, to) <= its_share
-    prove sewn_where(history, it => it.order < orders.size and from <= it.date <= to)
-      == sewn_where(history, it => it.order < last and from <= it.date <= to) + its_share
   }
 }
 
@@ -89,11 +88,6 @@ proof fn sewn_was_declared(from: Date, to: Date, records: Records, history: [Sew
   if count > 0 {
     sewn_was_declared(from, to, records, history, count - 1)
     day = from.through(to)[count - 1]
-    prove records.staffing.has(day)
-    prove every it in history {
-      (it.date == day) == (time.epoch_day(it.date) == start + count - 1)
-    }
-
     prove sewn_where(history, it => start <= time.epoch_day(it.date) < start + count)
       == sewn_where(history, it => start <= time.epoch_day(it.date) < start + count - 1)
         + sewn_where(history, it => it.date == day)

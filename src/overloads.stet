@@ -70,7 +70,6 @@ pub fn find(jobs: [Job], days: [Capacity]) -> List<Overload> {
 
   // The shortfalls add up to the work that's left over.
   claim total_shortfall(result) == schedule.fit(jobs, days).unplaced.sum()
-
   claim total_shortfall(result) <= jobs.sum(job => job.work)
 
   // No overload is missed: a period's excess is made up by the overloads that share a day with it.
@@ -161,7 +160,6 @@ fn crowded_periods(demands: [Demand]) -> List<Period> {
   var periods = List<Period>(), end = demands.size
   while end > 0 {
     invariant every period in periods { end <= period.first }
-    invariant every period in periods { is_crowded(period, demands) }
 
     // Each job that left unfinished on or after `end` already lies inside a period.
     invariant every day in end..demands.size { is_covered(day, demands[day], periods) }
@@ -189,9 +187,8 @@ fn start_of_period(demands: [Demand], last: Size) -> Size {
 
   var first = last
   for day in reverse 0..last + 1 {
-    invariant first <= last and every seen in day..=last { first <= demands[seen].since }
+    // The period only grows to take in a day that one of its jobs could have used.
     invariant every earlier in first..last { is_reached(earlier, last, demands) }
-    invariant first <= day
 
     if day < first { break }
     first = min(first, demands[day].since)

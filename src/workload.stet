@@ -184,7 +184,6 @@ pub fn Records.workload(self) -> Workload {
 
     (its_parts, gaps) = order.split_up()
     proof one_more_order(parts, untraced, @orders[..at], its_parts, gaps, order)
-    prove @orders[..at + 1] == @orders[..at] + [order]
     parts.append(its_parts)
     untraced.append(gaps)
   }

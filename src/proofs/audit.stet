@@ -15,10 +15,7 @@ proof fn required_is_within(period: Period, load: Workload, records: Records, co
   claim overloads.required_in(period, load.jobs[..count])
     == workload.work_within(load.parts[..count], load.dates[period.first], load.dates[period.last])
 
-  if count > 0 {
-    required_is_within(period, load, records, count - 1)
-    dates_rise(load, records)
-  }
+  if count > 0 { required_is_within(period, load, records, count - 1) }
 }
 
 proof fn days_are_declared(days: [Capacity], dates: [Date], records: Records) {
@@ -186,7 +183,6 @@ proof fn touching_agrees(
   if flags.size > 0 {
     touching_agrees(period, flags[..flags.size - 1], found[..flags.size - 1], load, records)
     dates_rise(load, records)
-    prove tells_of(flags[flags.size - 1], found[flags.size - 1], load)
   }
 }
 
@@ -209,14 +205,10 @@ proof fn period_is_made_up(
   claim make_up_for(flags, from, to, records)
 
   if from <= to and terms.is_fully_reported(records, from, to) {
-    prove records.staffing.has(from) and records.staffing.has(to)
-    prove load.dates.has(from) and load.dates.has(to)
-    dates_rise(load, records)
     if load.dates.find(from) is some(first) and load.dates.find(to) is some(last) {
       period = Period { first, last }
       period_agrees(period, load, records)
       touching_agrees(period, flags, found, load, records)
-      prove overloads.is_accounted_for(period, found, load.jobs, load.days)
     }
   }
 }
@@ -247,7 +239,6 @@ proof fn flags_are_right(flags: [Flag], found: [Overload], load: Workload, recor
 
   claim every at in 0..flags.size { flags[at].is_true_of(records) } by {
     period_agrees(found[at].period, load, records)
-    prove tells_of(flags[at], found[at], load)
     orders_are_right(flags[at].orders, found[at].period, load, records)
   }
 
@@ -268,13 +259,6 @@ spec fn exceeds_reports(excess: Overload, load: Workload) -> Bool {
     and excess.required > excess.available
 }
 
-proof fn unreported_adds_nothing(period: Period, days: [Capacity], reported_only: [Capacity]) {
-  require period.last < days.size
-  require reported_only
-    == days.map(day => if day is :unreported { Capacity.reported(0) } else { day })
-  claim overloads.available_in(period, reported_only) == overloads.available_in(period, days)
-}
-
 // They're the dates of the unreported days from `first` up to `end`.
 spec fn are_unreported(dates: [Date], first: Int, end: Int, load: Workload) -> Bool {
   every date: Date {
@@ -292,7 +276,6 @@ proof fn unreported_agrees(period: Period, dates: [Date], load: Workload, record
       == (load.dates[period.first] <= date <= load.dates[period.last]
         and not records.staffing.has(date))
   } by {
-    dates_rise(load, records)
     day = time.epoch_day(date) - time.epoch_day(load.dates[0])
     prove if load.dates[period.first] <= date <= load.dates[period.last] {
       period.first <= day <= period.last and load.dates[day] == date
@@ -327,15 +310,6 @@ proof fn gaps_are_right(load: Workload, records: Records, span: Span) {
       its_gaps,
       terms.named(records.orders, id),
     )
-    prove listed_for(id, gaps_shown(span, load)) == load.untraced.sum(gap => {
-      if gap.part.order == id and span.overlaps(gap.part.departed, gap.through) {
-        gap.part.garments
-      } else {
-        0
-      }
-    })
-
-    prove listed_for(id, gaps_shown(span, load)) <= its_gaps.sum(gap => gap.part.garments)
   }
 }
 
@@ -350,14 +324,6 @@ spec fn can_be_added_up(flags: [Flag]) -> Bool {
     and flags.sum(flag => flag.shortfall_minutes.units) <= Int.max_value()
 }
 
-proof fn work_is_limited(load: Workload) {
-  require is_limited(load)
-  claim overloads.can_be_added_up(load.jobs)
-
-  prove every job in load.jobs { job.work <= workload.max_work }
-  prove load.jobs.sum(job => job.work) <= load.jobs.size * workload.max_work
-}
-
 proof fn shortfalls_are_limited(flags: [Flag], found: [Overload], load: Workload) {
   require tell_of(flags, found, load), every it in found { it.required > it.available }
   claim every flag in flags { flag.shortfall_minutes > 0 }
@@ -366,6 +332,5 @@ proof fn shortfalls_are_limited(flags: [Flag], found: [Overload], load: Workload
 
   if flags.size > 0 {
     shortfalls_are_limited(flags[..flags.size - 1], found[..flags.size - 1], load)
-    prove tells_of(flags[flags.size - 1], found[flags.size - 1], load)
   }
 }

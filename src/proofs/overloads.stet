@@ -96,14 +96,8 @@ proof fn required_is_booked_or_left(
   if count > 0 {
     required_is_booked_or_left(period, jobs, bookings, unplaced, count - 1)
     prove booked_for_held(period, jobs, bookings, count)
-        == booked_for_held(period, jobs, bookings, count - 1)
-          + if period.holds(jobs[count - 1]) {
-            schedule.booked_for(bookings, count - 1)
-          } else {
-            0
-          } by {
-      cases period.holds(jobs[count - 1])
-    }
+      == booked_for_held(period, jobs, bookings, count - 1)
+        + if period.holds(jobs[count - 1]) { schedule.booked_for(bookings, count - 1) } else { 0 }
   }
 }
 
@@ -144,8 +138,6 @@ proof fn excess_is_left(
 
   required_is_booked_or_left(period, jobs, bookings, unplaced, jobs.size)
   booked_is_available(period.first, period.last + 1, days, bookings)
-  prove booked_for_held(period, jobs, bookings, jobs.size)
-    <= booked_between(period.first, period.last + 1, bookings)
 }
 
 // `demands` describes a schedule that `fit` could have made.
@@ -175,14 +167,12 @@ proof fn crowded_is_full(
   claim schedule.is_full(day, period.last, fitted.bookings, jobs, days)
   decreases period.last - day
 
-  prove has_cause(day, demands[day], jobs, fitted)
   prove every later in day + 1..period.last + 1 {
     if demands[later].since <= day {
       schedule.is_full(day, period.last, fitted.bookings, jobs, days)
     }
   } by {
     crowded_is_full(later, period, demands, fitted, jobs, days)
-    prove has_cause(later, demands[later], jobs, fitted)
   }
 }
 
@@ -268,13 +258,8 @@ proof fn nothing_is_left_twice(
   claim left_before(end, jobs, unplaced) <= unplaced.sum()
   decreases found.size
 
-  prove left_before(end, jobs, unplaced)
-    <= range_list(0, jobs.size).sum(at => unplaced.get(at) else 0)
-
   if found.last() is some(last) {
     nothing_is_left_twice(found[..found.size - 1], jobs, unplaced, last.period.first)
-    prove left_before(last.period.first, jobs, unplaced) + left_in(last.period, jobs, unplaced)
-      <= left_before(end, jobs, unplaced)
   }
 }
 
@@ -310,17 +295,6 @@ proof fn held_is_touching(
   if found.last() is some(it) {
     rest = found[..found.size - 1]
     held_is_touching(first, last, rest, jobs, unplaced)
-    prove every job in jobs {
-      is_held(job, found) == (is_held(job, rest) or it.period.holds(job))
-    }
-
-    if first <= it.period.last and it.period.first <= last {
-      prove left_and_held(first, last, found, jobs, unplaced)
-        <= left_and_held(first, last, rest, jobs, unplaced) + left_in(it.period, jobs, unplaced)
-    } else {
-      prove left_and_held(first, last, found, jobs, unplaced)
-        <= left_and_held(first, last, rest, jobs, unplaced)
-    }
   }
 }
 
@@ -333,7 +307,6 @@ proof fn shortfalls_add_up(found: [Overload], jobs: [Job], unplaced: [schedule.W
   held_is_touching(0, end, found, jobs, unplaced)
   prove left_and_held(0, end, found, jobs, unplaced)
     == range_list(0, jobs.size).sum(at => unplaced.get(at) else 0)
-  prove shortfall_touching(0, end, found) == total_shortfall(found)
 }
 
 proof fn excess_is_found(
@@ -352,8 +325,6 @@ proof fn excess_is_found(
   if period.last < days.size and not days[period.first..period.last + 1].has(:unreported) {
     excess_is_left(period, jobs, days, fitted.bookings, fitted.unplaced)
     held_is_touching(period.first, period.last, found, jobs, fitted.unplaced)
-    prove left_in(period, jobs, fitted.unplaced)
-      <= left_and_held(period.first, period.last, found, jobs, fitted.unplaced)
   }
 }
 

@@ -48,12 +48,4 @@ proof fn book_today(
   require new.job < jobs.size and unplaced[new.job] > 0 and new.day <= jobs[new.job].last
   claim is_prompt(bookings + [new], jobs, days)
   claim had_no_room(new.day, bookings + [new], unplaced, jobs, days)
-
-  prove every day in 0..new.day {
-    every job in jobs {
-      if is_full(day, job.last, bookings, jobs, days) {
-        is_full(day, job.last, bookings + [new], jobs, days)
-      }
-    }
-  }
 }

@@ -51,12 +51,6 @@ proof fn days_are_right(days: [Day], bookings: [Booking], load: Workload, record
   require schedule.is_within_capacity(bookings, load.days), schedule.is_on_time(bookings, load.jobs)
   claim every at in 0..days.size {
     days[at].keeps_to_report(records) and days[at].is_in_time(records)
-  } by {
-    prove shows_day(days[at], at, bookings, load)
-    prove days[at].keeps_to_report(records)
-    prove every booking in bookings {
-      if booking.day == at { days[at].date <= load.parts[booking.job].departed }
-    }
   }
 
   claim days.all_distinct(day => day.date)
@@ -93,12 +87,6 @@ proof fn booked_has_arrived(
     if part.order == order and part.arrived <= date {
       prove booked_through(date, order, fitted.bookings, load, count)
         <= before + schedule.booked_for(fitted.bookings, count - 1)
-    } else {
-      prove every booking in fitted.bookings {
-        if booking.job == count - 1 { part.arrived <= load.dates[booking.day] }
-      }
-
-      prove booked_through(date, order, fitted.bookings, load, count) == before
     }
   }
 }

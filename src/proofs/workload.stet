@@ -82,8 +82,6 @@ proof fn accounts_add_up(
   claim account_for(parts + more_parts, gaps + more_gaps, orders + more_orders)
 
   prove are_due(parts + more_parts, orders + more_orders)
-  prove have_fabric(parts + more_parts, orders + more_orders)
-  prove are_counted(parts + more_parts, gaps + more_gaps, orders + more_orders)
 }
 
 proof fn one_more_order(
