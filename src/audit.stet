@@ -122,7 +122,7 @@ spec fn listed_for(order: Str, parts: [Part]) -> Int {
 
 spec fn Span.has_all_shipments(self, orders: [OrderRecords]) -> Bool {
   every order in orders {
-    every entry in order.shipments { @has(entry.batch.date) }
+    every entry in order.shipments { @from <= entry.batch.date <= @to }
   }
 }
 

@@ -93,3 +93,13 @@ proof fn sewn_was_declared(from: Date, to: Date, records: Records, history: [Sew
         + sewn_where(history, it => it.date == day)
   }
 }
+
+// The conditions above can be met, even with no minute to spare and no fabric on record. If they
+// couldn't, the proof would say nothing.
+pub proof fn a_full_day_is_honest(records: Records, order: OrderRecords, sewn: Sewn) {
+  require sewn.order == 0, order.deliveries.is_empty(), order.shipments.size == 1
+  require sewn.date == order.shipments[0].batch.date
+  require sewn.work == order.sewing_minutes.units * order.shipments[0].batch.garments
+  require sewn.work == terms.declared_on(records, sewn.date)
+  claim keeps_to_reports([sewn], records) and fulfills([sewn], 0, order)
+}

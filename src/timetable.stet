@@ -51,7 +51,7 @@ pub fn draw_up(records: Records, span: Span) -> Timetable {
   claim every day in result.days { day.keeps_to_report(records) and day.is_in_time(records) }
   claim result.days.all_distinct(day => day.date)
   claim every date, _ in records.staffing {
-    span.has(date) == any day in result.days { day.date == date }
+    (span.from <= date <= span.to) == any day in result.days { day.date == date }
   }
 
   // No order's sewing ever gets ahead of its recorded fabric.
