@@ -3,7 +3,6 @@
 
 It's run in an empty folder, with the program's path in PROGRAM and a free port in PORT.
 """
-import concurrent.futures
 import contextlib
 import datetime
 import http.client
@@ -45,10 +44,16 @@ class Client:
         self.connection = http.client.HTTPConnection("127.0.0.1", int(os.environ["PORT"]), 60)
 
     def call(self, method, path, body=None, status=200):
-        self.connection.request(method, path, body and json.dumps(body), self.headers)
+        self.send(method, path, body)
+        return self.receive(path, status)
+
+    def send(self, method, path, body):
+        self.connection.request(method, path, body and json.dumps(body).encode(), self.headers)
+
+    def receive(self, path, status=200):
         response = self.connection.getresponse()
         text = response.read()
-        assert response.status == status, (method, path, response.status, text[:200])
+        assert response.status == status, (path, response.status, text[:200])
         return json.loads(text)
 
 
@@ -56,14 +61,15 @@ def issue_key(**holder):
     return Client(ADMIN_TOKEN).call("POST", "/keys", {"label": "test", **holder}, 201)["token"]
 
 
-def put_all(token, records, connections=16):
-    def put_share(share):
-        client = Client(token)
-        for path, body in records[share::connections]:
-            client.call("PUT", path, body)
-
-    with concurrent.futures.ThreadPoolExecutor(connections) as pool:
-        list(pool.map(put_share, range(connections)))
+def put_all(token, records, connections=64):
+    """Sends them in rounds from one thread, since threads spend most of their time taking turns."""
+    clients = [Client(token) for _ in range(connections)]
+    for start in range(0, len(records), connections):
+        shares = list(zip(clients, records[start : start + connections]))
+        for client, (path, body) in shares:
+            client.send("PUT", path, body)
+        for client, (path, _) in shares:
+            client.receive(path)
 
 
 def date(day):
