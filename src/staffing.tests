@@ -1,5 +1,5 @@
 import tasks
-import server/scenarios { wait }
+import server/scenarios { stored_rows, wait }
 import ./scenes { one_shift, set_up, with_server }
 
 with scenarios
@@ -16,6 +16,20 @@ test "a correction keeps what was declared before, and a repeat isn't a correcti
     expect versions == [1, 1, 2, 3]
     saved = delta.auditor.get(reports)
     expect [0, 1, 2].map(at => saved.int_at("items.{at}.shifts.0.workers")) == [10, 12, 10]
+  })
+}
+
+test "repeating a report stores nothing, even under a new idempotency key" {
+  with_server(() => {
+    delta = set_up("delta")
+    expect delta.factory.put("{reports}/2027-02-01", one_shift(10)).status() == 200
+    rows = stored_rows().size
+    for attempt in 1..=3 {
+      client = delta.factory.with_header("idempotency-key", "attempt-{attempt}")
+      expect client.put("{reports}/2027-02-01", one_shift(10)).int_at("version") == 1
+    }
+
+    expect stored_rows().size == rows
   })
 }
 
