@@ -1,6 +1,6 @@
 // The claims in access.stet can't tell if a handler names the wrong action, so these try every
 // route.
-import server/scenarios { TestClient, anonymous }
+import server/scenarios { TestClient, anonymous, stored_rows }
 import ./scenes { admin, batch, issue_key, one_shift, set_up, with_server }
 
 with scenarios
@@ -67,6 +67,27 @@ test "a factory can't tell what's on record about another, or that it exists" {
       allowed = it.statuses.find_where(status => status < 300) else panic("someone may call it")
       expect clients[allowed].call(it.method, it.path, it.body).status() < 300
       expect replies_to(delta.factory, probes) == before
+    }
+  })
+}
+
+// The quota only counts reports, so anything else that a factory could store would have no limit.
+test "whatever a factory sends, the store gains only the reports that it can list" {
+  with_server(() => {
+    delta = set_up("delta")
+    routes = routes_for("delta", issue_key("spare", "brand").text_at("id"))
+    rows = stored_rows().size
+    has_key = each(false, true)
+    for at, it in routes + routes {
+      client = if has_key {
+        delta.factory.with_header("idempotency-key", "{at}")
+      } else {
+        delta.factory
+      }
+
+      _ = client.call(it.method, it.path, it.body)
+      reports = delta.factory.get("/factories/delta/staffing").int_at("items.size")
+      expect stored_rows().size == rows + reports
     }
   })
 }
