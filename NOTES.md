@@ -19,6 +19,7 @@ None.
 - An unreported day may hold any amount of work, so a period with such a day is never flagged.
 - An auditor sets each factory's most generous allowed efficiency, and it applies to the factory's whole history.
 - The latest correction of a report counts, even if it clears a flag.
+- A staffing report's `idempotency-key` header is ignored. Repeating a day's latest report saves nothing, and repeating an earlier one is a correction. Other writes honor the header for a day.
 - The whole day of a delivery and the whole day of a shipment count as sewing time. No time is set aside for cutting or packing, and any worker can sew any order.
 - An order is for one kind of garment at one factory, and its fabric serves no other order.
 - Shipment ids are compared as ASCII text, so on one day `S-10` is earlier than `S-9`, and `B` than `a`.

@@ -3,6 +3,7 @@ import json { Json }
 import time { Date }
 import server/http { Request, Response, SignedIn }
 import server/private_rows { Private }
+import server/rules
 import server/verbs { Verbs }
 import ./access
 import ./dates { RecordDate }
@@ -29,7 +30,9 @@ fn save(
   date: RecordDate,
   new: NewReport,
 ) -> Response {
-  database.write(request, caller, (state, tx) => {
+  // A reply that's kept for an idempotency key would be outside the factory's quota.
+  author = rules.caller(caller).ignore_idempotency_key()
+  database.write(request, author, (state, tx) => {
     viewer = access.writer_for(state, tx, factory, :report_staffing)
     dates.check_has_begun(date, tx.now)
     version = state.reports.count_under((factory, date))
