@@ -22,9 +22,9 @@ fn sample_state() -> State {
 
 const day = Date { year: 2027, month: 1, day: 4 }
 
-fn add_report(edit state: State, version: Int, shifts: Shifts = []) {
+fn add_report(edit state: State, version: Int, shifts: Shifts = [], date: Date = day) {
   report = Report { shifts, received_at: Moment.epoch() }
-  state.reports.put(("delta", day, version), Private("delta", report))
+  state.reports.put(("delta", date, version), Private("delta", report))
 }
 
 fn add_order(edit state: State, id: Str) {
@@ -38,7 +38,10 @@ fn add_shipment(edit state: State, order: Str, id: Str) {
 
 // Returns the users whom the rules let make this edit to the sample.
 fn allowed_users(make_edit: fn(edit State)) -> List<Text> {
-  before = sample_state()
+  allowed_users_on(sample_state(), make_edit)
+}
+
+fn allowed_users_on(before: State, make_edit: fn(edit State)) -> List<Text> {
   var after = copy before
   make_edit(edit after)
   users: List<Text> = ["", "admin", "auditor", "brand", "delta", "lotus"]
@@ -73,6 +76,14 @@ test "a staffing report is never changed or removed" {
 test "a factory has at most 50,000 reports" {
   expect allowed_users(state => for n in 2..=50_000 { add_report(edit state, n) }) == ["delta"]
   expect allowed_users(state => for n in 2..=50_001 { add_report(edit state, n) }) == []
+}
+
+test "a factory that has spent its quota on corrections can still report the next day" {
+  var full = sample_state()
+  for n in 2..=50_000 { add_report(edit full, n) }
+
+  next = Date { ..day, day: 5 }
+  expect allowed_users_on(full, state => add_report(edit state, 1, date: next)) == ["delta"]
 }
 
 test "only the brand records orders, deliveries and shipments" {
