@@ -86,6 +86,32 @@ test "a factory that has spent its quota on corrections can still report the nex
   expect allowed_users_on(full, state => add_report(edit state, 1, date: next)) == ["delta"]
 }
 
+// Or a factory could be left with missing evidence that it has no way to supply.
+test "no quota keeps a factory from reporting a day for the first time" {
+  set_time_limit(2m)
+  var full = sample_state()
+
+  // Its reports are on every other day, so there are gaps before, between and after them.
+  dates = Date { year: 2000, month: 1, day: 1 }.through(Date { year: 2026, month: 12, day: 31 })
+  days_reported = each(1, 4000)
+  for n in 0..quota - 1 {
+    add_report(edit full, 1 + n / days_reported, date: dates[1 + n % days_reported * 2])
+  }
+
+  for n in 1..=quota {
+    add_order(edit full, "{n}")
+    add_shipment(edit full, "1", "{n}")
+  }
+
+  for date in [dates[0], dates[2], dates[dates.size - 1]] {
+    expect allowed_users_on(full, state => add_report(edit state, 1, date: date)) == ["delta"]
+    add_report(edit full, 1, date: date)
+
+    // The quota still holds for corrections.
+    expect allowed_users_on(full, state => add_report(edit state, 2, date: date)) == []
+  }
+}
+
 test "only the brand records orders, deliveries and shipments" {
   expect allowed_users(state => add_order(edit state, "2")) == ["brand"]
   expect allowed_users(state => add_shipment(edit state, "1", "a")) == ["brand"]
