@@ -131,9 +131,10 @@ pub State is saved_state.Stored {
       tx.keeps_rule("a row belongs to the factory that it's under", rightly_owned)
     proved require kept_rightly_owned
 
+    // Reports can't be removed to make room, so only the calendar limits a day's first version.
     within_quota = reports.all_changes(
       before.reports,
-      (key, _, _) => reports.count_under(key.0) <= quota,
+      ((factory, _, version), _, _) => version == 1 or reports.count_under(factory) <= quota,
     )
       and orders.all_changes(before.orders, (key, _, _) => orders.count_under(key.0) <= quota)
       and batches.all_changes(before.batches, (key, _, _) => batches.count_under(key.0) <= quota)

@@ -73,7 +73,7 @@ test "a staffing report is never changed or removed" {
   expect allowed_users(state => state.reports.remove(("delta", day, 1))) == []
 }
 
-test "a factory has at most 50,000 reports" {
+test "corrections stop once a factory has 50,000 reports" {
   expect allowed_users(state => for n in 2..=50_000 { add_report(edit state, n) }) == ["delta"]
   expect allowed_users(state => for n in 2..=50_001 { add_report(edit state, n) }) == []
 }
