@@ -1,5 +1,5 @@
 import tasks
-import server/scenarios { Reply, TestClient, anonymous, kill, set_disk_fault, start }
+import server/scenarios { Reply, TestClient, anonymous, checkpoint, kill, set_disk_fault, start }
 import ./scenes { admin, holder_of, issue_factory_key, issue_key, one_shift, set_up, with_server }
 
 with scenarios
@@ -35,6 +35,16 @@ test "a key is listed without its token, and stops working when it's revoked" {
     expect admin().delete("/keys/{id}").status() == 204
     expect ann.get("/factories").status() == 401
     expect admin().delete("/keys/{id}").status() == 404
+  })
+}
+
+// A token looks just like a key's id, and a leaked one is what an admin has in hand.
+test "a token that's mistaken for its key's id isn't logged" {
+  with_server(() => {
+    token = issue_key("Ann", "auditor").text_at("token")
+    since = checkpoint()
+    expect admin().delete("/keys/{token}").status() == 404
+    expect not since.was_logged(token)
   })
 }
 
