@@ -1,6 +1,10 @@
 import tasks
-import server/scenarios { Reply, TestClient, anonymous, checkpoint, kill, set_disk_fault, start }
-import ./scenes { admin, holder_of, issue_factory_key, issue_key, one_shift, set_up, with_server }
+import server/scenarios {
+  Reply, TestClient, anonymous, checkpoint, kill, set_disk_fault, start, wait,
+}
+import ./scenes {
+  admin, admin_token, holder_of, issue_factory_key, issue_key, one_shift, set_up, with_server,
+}
 
 with scenarios
 
@@ -45,6 +49,29 @@ test "a token that's mistaken for its key's id isn't logged" {
     since = checkpoint()
     expect admin().delete("/keys/{token}").status() == 404
     expect not since.was_logged(token)
+  })
+}
+
+// After a backup is restored, the log is what says which keys to revoke again.
+test "managing keys logs which one was revoked, and no token, wherever it's sent" {
+  with_server(() => {
+    since = checkpoint()
+    issued = issue_key("Ann", each("auditor", "brand"))
+    (id, tokens) = (issued.text_at("id"), [issued.text_at("token"), "{admin_token}"])
+    for client in [admin(), holder_of(issued), anonymous()] {
+      for token in tokens {
+        for path in ["/keys", "/keys/{token}", "/keys/{id}/{token}", "/keys?cursor={token}"] {
+          for method in ["GET", "POST", "DELETE"] {
+            _ = client.call(method, path, json.object().put("token", token).finish())
+          }
+        }
+      }
+    }
+
+    expect admin().delete("/keys/{id}").status() == 204
+    wait(1h)  // Refusals are logged in batches.
+    expect since.places_reached(id) == [:log]
+    for token in tokens { expect since.places_reached(token) == [] }
   })
 }
 

@@ -4,7 +4,7 @@ import json
 import server/scenarios { Reply, TestClient, as_user }
 import ./main
 
-const admin_token = "a-token-for-the-tests-only"
+pub const admin_token = "a-token-for-the-tests-only"
 
 pub fn with_server(scene: fn()) {
   scenarios.run(main.main, settings: ["ADMIN_TOKENS=root:{admin_token}"], scene)
