@@ -13,7 +13,7 @@ import ./state { admin_role, database, ApiKey, Id, Name, Party }
 pub fn add_routes(edit router: http.Router<Text>) {
   router.write("POST /keys", issue)
   router.read("GET /keys", list)
-  router.write("DELETE /keys/:id", revoke)
+  router.write("DELETE /keys/:key", revoke)
 }
 
 pub fn sign_in(admins: config.Tokens, request: http.SignInRequest) -> auth.SignIn<Text> {
@@ -70,11 +70,13 @@ fn list(_: Staff<Text>, request: Request, wanted: Wanted) -> Page<KeyView> {
   })
 }
 
-fn revoke(admin: Staff<Text>, request: Request, id: Str) -> Response {
+// `key` isn't one of the `logged_params`, since it may be a token that was mistaken for an id.
+fn revoke(admin: Staff<Text>, request: Request, key: Str) -> Response {
   database.write(request, admin, (state, tx) => {
     access.permit_key_change(tx)
-    if not state.keys.has(id) { fail error.not_found() }
-    state.keys.remove(id)
+    if not state.keys.has(key) { fail error.not_found() }
+    state.keys.remove(key)
+    tx.log_after_commit("keys: {tx.user_id} revoked {key}")
     http.empty(204)
   })
 }
