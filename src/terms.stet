@@ -73,6 +73,14 @@ pub spec fn declared_within(records: Records, from: Date, to: Date) -> Int {
   from.through(to).sum(date => declared_on(records, date))
 }
 
+// Whether the factory has a report, a delivery or a shipment with this date.
+pub spec fn has_record_on(records: Records, date: Date) -> Bool {
+  records.staffing.has(date) or any order in records.orders {
+    (any entry in order.deliveries { entry.batch.date == date })
+      or any entry in order.shipments { entry.batch.date == date }
+  }
+}
+
 pub spec fn is_fully_reported(records: Records, from: Date, to: Date) -> Bool {
   every date: Date {
     if from <= date <= to { records.staffing.has(date) }

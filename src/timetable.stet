@@ -23,6 +23,7 @@ spec fn Day.keeps_to_report(self, records: Records) -> Bool {
   match @available_minutes {
     some(limit) => records.staffing.has(@date)
       and limit.units == terms.declared_on(records, @date)
+      and @work.all(it => it.minutes.units >= 0)
       and @work.sum(it => it.minutes.units) <= limit.units
     none => not records.staffing.has(@date)
   }
@@ -54,6 +55,15 @@ pub fn draw_up(records: Records, span: Span) -> Timetable {
     (span.from <= date <= span.to) == any day in result.days { day.date == date }
   }
 
+  // It has no day outside the span, and skips none between two records, even an unreported one.
+  claim every day in result.days { span.from <= day.date <= span.to }
+  claim every first: Date, date: Date, last: Date {
+    is_covered = terms.has_record_on(records, first) and terms.has_record_on(records, last)
+    if is_covered and first <= date <= last and span.from <= date <= span.to {
+      any day in result.days { day.date == date }
+    }
+  }
+
   // No order's sewing ever gets ahead of its recorded fabric.
   claim every order: Text, date: Date {
     sewn_through(date, order, result.days)
@@ -69,6 +79,14 @@ pub fn draw_up(records: Records, span: Span) -> Timetable {
       <= terms.work_supplied(terms.named(records.orders, order), date)
   } by {
     has_fabric(order, date, days, fitted, load, records)
+  }
+
+  prove every first: Date, date: Date, last: Date {
+    if load.dates.has(first) and load.dates.has(last) and first <= date <= last {
+      any day in days { day.date == date }
+    }
+  } by {
+    no_day_is_skipped(first, date, last, days, fitted.bookings, load, records)
   }
 
   Timetable { days: days.filter(day => span.has(day.date)) }

@@ -168,6 +168,10 @@ pub spec fn Workload.is_of(self, records: Records) -> Bool {
 pub fn Records.workload(self) -> Workload {
   claim result.is_of(self)
   claim result.parts.size <= quota
+  claim every date: Date {
+    if terms.has_record_on(self, date) { result.dates.has(date) }
+  }
+
   claim never panics
 
   dates = @calendar()

@@ -61,6 +61,26 @@ proof fn days_are_right(days: [Day], bookings: [Booking], load: Workload, record
   prove every at, day in days { day.date == load.dates[at] }
 }
 
+proof fn no_day_is_skipped(
+  first: Date,
+  date: Date,
+  last: Date,
+  days: [Day],
+  bookings: [Booking],
+  load: Workload,
+  records: Records,
+) {
+  require load.has_days_of(records), shows(days, bookings, load)
+  claim if load.dates.has(first) and load.dates.has(last) and first <= date <= last {
+    any day in days { day.date == date }
+  }
+
+  if load.dates.has(first) and load.dates.has(last) and first <= date <= last {
+    at = time.epoch_day(date) - time.epoch_day(load.dates[0])
+    prove 0 <= at < days.size and days[at].date == date
+  }
+}
+
 // A job is only booked once its fabric has arrived, and for no more than its work.
 proof fn booked_has_arrived(
   order: Text,
