@@ -1,7 +1,9 @@
 // The claims in access.stet can't tell if a handler names the wrong action, so these try every
 // route.
 import server/scenarios { TestClient, anonymous, stored_rows }
-import ./scenes { admin, batch, issue_key, one_shift, set_up, with_server }
+import ./scenes {
+  admin, batch, holder_of, issue_factory_key, issue_key, one_shift, set_up, with_server,
+}
 
 with scenarios
 
@@ -45,6 +47,21 @@ test "each route serves just those whom README.md lists for it" {
     for it in routes_for("delta", issue_key("spare", "brand").text_at("id")) {
       expect anonymous().call(it.method, it.path, it.body).status() == 401
       expect clients.map(client => client.call(it.method, it.path, it.body).status()) == it.statuses
+    }
+  })
+}
+
+// The generated test in main.tests notes that it can't tell whether a leaver's ids still work.
+test "a revoked key works on no route, whatever its role" {
+  with_server(() => {
+    _ = set_up("delta")
+    keys = [issue_key("Ann", "auditor"), issue_key("Bo", "brand"), issue_factory_key("delta")]
+    routes = routes_for("delta", issue_key("spare", "brand").text_at("id"))
+    for issued in keys {
+      holder = holder_of(issued)
+      expect replies_to(holder, routes).any(((status, _)) => status == 200)
+      expect admin().delete("/keys/{issued.text_at("id")}").status() == 204
+      expect replies_to(holder, routes).all(((status, _)) => status == 401)
     }
   })
 }
