@@ -1,7 +1,9 @@
 # Notes
 
 ## Open questions about the spec
-None.
+- **Should auditors see when the brand changes its records?** Today the brand can clear a flag by lowering an order's sewing minutes, or by moving or removing a shipment, and the audit shows no sign of it. The same goes for an auditor raising an efficiency. We could keep every version and point out the changes, as we do for staffing.
+- **Should a report say which key sent it?** An admin can issue a key for any factory and declare its hours, and that looks just like the factory's own report. A key also outlives the admin who issued it. We could show the key beside each version, and who issued each key.
+- **What should happen when a factory's quota is spent?** The quotas are for life. With 50,000 report versions, a factory can report new days but never correct one. With 50,000 deliveries and shipments, which is about seven years at 20 a day, the brand has to remove old ones to add more. We could let an auditor archive old years.
 
 ## Rules that must always hold
 1. A worker's minute is never spent on two orders.
@@ -30,6 +32,7 @@ None.
 - Findings aren't stored. Nor are earlier versions of the brand's records or of a factory's efficiency.
 - Factories and orders can be corrected, but not removed.
 - A key works until it's revoked, even if the admin who issued it has left. An admin's token only manages keys.
+- The log has the id of each key that's revoked. It's written just after the save, so a crash can lose the line.
 - Nothing is rounded. Hours have up to two decimal places and sewing minutes up to three, and more are refused.
 - An id is 1 to 64 ASCII letters, digits, hyphens or underscores, and case matters. A path with a malformed id or date gets 404. A name or a label has up to 200 characters.
 - An efficiency is 1% to 300%. A report has up to 50 shifts, of up to 100,000 workers and 24 hours. A garment takes up to 10,000 minutes, and a delivery or a shipment is for 1 to 10,000,000 garments.
