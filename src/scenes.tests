@@ -42,6 +42,40 @@ pub fn set_up(factory: Str) -> Parties {
   }
 }
 
+pub const shirt = `{"garment":"Shirt","sewing_minutes":20}`
+
+// README.md's example, which is flagged for 1,360 minutes. Its last report is sent with
+// `retry_key`, if there is one.
+pub fn set_up_example(retry_key: Str? = none) -> Parties {
+  (path, order) = ("/factories/delta", "/factories/delta/orders/PO-1")
+  auditor = holder_of(issue_key("Ann", "auditor"))
+  brand = holder_of(issue_key("Sourcing", "brand"))
+  expect auditor.put(path, `{"name":"Delta Garments","max_efficiency_percent":90}`).status() == 200
+  payroll = `{"label":"Payroll","role":"factory","factory":"delta"}`
+  factory = holder_of(admin().post("/keys", payroll))
+  replies = [
+    factory.put("{path}/staffing/2027-01-04", one_shift(10)),
+    with_retry_key(factory, retry_key).put("{path}/staffing/2027-01-05", one_shift(10)),
+    brand.put(order, shirt),
+    brand.put("{order}/deliveries/D-1", batch("2027-01-04", 500)),
+    brand.put("{order}/shipments/S-1", batch("2027-01-05", 500)),
+  ]
+
+  expect replies.all(reply => reply.status() == 200)
+  Parties { auditor, brand, factory }
+}
+
+pub fn Parties.example_audit(self) -> Reply { @auditor.get("/factories/delta/audit?to=2027-01-06") }
+
+pub fn with_retry_key(client: TestClient, key: Str?) -> TestClient {
+  if key is some(text) { client.with_header("idempotency-key", text) } else { client }
+}
+
+// Ten people, as in README.md's example.
+pub fn hours_each(hours: Int) -> Text {
+  `{"shifts":[{"workers":10,"hours":HOURS}]}`.replace("HOURS", "{hours}")
+}
+
 // A report of this many people working for eight hours, which is 480 minutes each.
 pub fn one_shift(workers: Int) -> Text {
   `{"shifts":[{"workers":WORKERS,"hours":8}]}`.replace("WORKERS", "{workers}")
