@@ -1,6 +1,11 @@
 // What a write does when it's sent again under the same `idempotency-key`.
-import server/scenarios { kill, start }
-import ./scenes { hours_each, set_up_example, with_retry_key, with_server }
+import random
+import tasks
+import server/scenarios { kill, move_clock, start, stored_rows }
+import ./scenes {
+  batch, holder_of, hours_each, issue_factory_key, one_shift, set_up, set_up_example, shirt,
+  with_retry_key, with_server,
+}
 
 with scenarios
 
@@ -24,5 +29,105 @@ test "a late retry doesn't undo a correction" {
 
     expect delta.factory.put(day, hours_each(8)).int_at("version") == 3
     expect delta.example_audit().json_at("flags.0.shortfall_minutes") == "1360.000"
+  })
+}
+
+// A report as it was sent. There are few of each part, so that they often meet.
+data Sent { factory: Text, date: Text, workers: Int, retry_key: Text? }
+
+fn any_report(edit rng: random.Rng) -> Sent {
+  // The long keys differ only at their ends.
+  keys: List<Text?> = [none, "a", "A", "{"k".repeat(2000)}1", "{"k".repeat(2000)}2"]
+  Sent {
+    factory: ["delta", "delta2"][rng.below(2)],
+    date: ["2027-02-01", "2027-02-02"][rng.below(2)],
+    workers: rng.below(3),
+    retry_key: keys[rng.below(keys.size)],
+  }
+}
+
+// The version that a report is answered with, or none if it's refused. `versions` are the reports
+// that were saved for its factory's day.
+fn expected_version(sent: Sent, versions: [Sent]) -> Int? {
+  for at, saved in versions {
+    if sent.retry_key is not none and saved.retry_key == sent.retry_key {
+      return if saved.workers == sent.workers { at + 1 } else { none }
+    }
+  }
+
+  if versions.last()?.workers == sent.workers { versions.size } else { versions.size + 1 }
+}
+
+test "a report is saved once for each key, whatever comes between its tries" (seed: u64) {
+  set_time_limit(2m)
+  with_server(() => {
+    var rng = random.new(seed), saved = List<Sent>()
+    auditor = set_up("delta").auditor
+    _ = set_up("delta2")
+    clients = Map.of(["delta", "delta2"], id => {
+      (copy id, List.filled_by(2, _ => holder_of(issue_factory_key(id))))
+    })
+
+    for step in 0..40 {
+      if step == 20 {
+        kill()
+        move_clock(400 * 24h)
+        start([])
+      }
+
+      sent = any_report(edit rng)
+      versions = saved.filter(it => it.factory == sent.factory and it.date == sent.date)
+      client = with_retry_key(clients[sent.factory][rng.below(2)], sent.retry_key)
+      reply = client.put("/factories/{sent.factory}/staffing/{sent.date}", one_shift(sent.workers))
+      if expected_version(sent, versions) is some(version) {
+        expect reply.int_at("version") == version
+        expect reply.int_at("shifts.0.workers") == sent.workers
+        if version > versions.size { saved.push(sent) }
+      } else {
+        expect reply.status() == 409 and reply.text_at("error") == "key_reused"
+      }
+
+      listed = auditor.get("/factories/{sent.factory}/staffing").int_at("items.size")
+      expect listed == saved.count(it => it.factory == sent.factory)
+    }
+  })
+}
+
+test "no route lets a retry undo the write that came after it" {
+  with_server(() => {
+    delta = set_up_example()
+    (factory, order) = ("/factories/delta", "/factories/delta/orders/PO-1")
+    details = `{"name":"Delta","max_efficiency_percent":80}`
+    (few, many) = (batch("2027-01-05", 1), batch("2027-01-05", 2))
+    (client, method, path, first, second) = each(
+      (delta.factory, "PUT", "{reports}/2027-01-05", hours_each(7), hours_each(12)),
+      (delta.auditor, "PUT", "{factory}", "{details}", details.replace("80", "99")),
+      (delta.brand, "PUT", "{order}", shirt.replace("20", "30"), shirt.replace("20", "17")),
+      (delta.brand, "PUT", "{order}/deliveries/D-1", few, many),
+      (delta.brand, "PUT", "{order}/shipments/S-1", few, many),
+      (delta.brand, "DELETE", "{order}/shipments/S-1", "", many),
+    )
+
+    answered = with_retry_key(client, "a").call(method, path, first)
+    expect answered.status() < 300
+    expect with_retry_key(client, "b").put(path, second).status() == 200
+    rows = stored_rows()
+    retry = with_retry_key(client, "a").call(method, path, first)
+    expect retry.status() == answered.status() and retry.body == answered.body
+    expect stored_rows() == rows
+  })
+}
+
+test "tries that race a correction save one version between them" {
+  with_server(() => {
+    delta = set_up("delta")
+    versions = simulate(only: [], () => tasks.map_index(3, step => {
+      (key, hours) = if step == 1 { ("b", 12) } else { ("a", 8) }
+      client = with_retry_key(delta.factory, key)
+      client.put("{reports}/2027-02-01", hours_each(hours)).int_at("version")
+    }))
+
+    expect versions[0] == versions[2] and versions[0] != versions[1]
+    expect delta.factory.get(reports).int_at("items.size") == 2
   })
 }
