@@ -16,12 +16,15 @@
 8. A factory that could have done the work, had the fabric listed as missing come early enough, is never flagged.
 9. Missing fabric excuses only that many garments, and only of its own order.
 10. Each shipped garment is counted once, with fabric or without.
+11. A report whose `idempotency-key` has saved a version of that day never saves another.
+12. A factory stores nothing but its reports.
 
 ## Other rules
 - An unreported day may hold any amount of work, so a period with such a day is never flagged.
 - An auditor sets each factory's most generous allowed efficiency, and it applies to the factory's whole history.
 - The latest correction of a report counts, even if it clears a flag.
-- A staffing report's `idempotency-key` header is ignored. Repeating a day's latest report saves nothing, and repeating an earlier one is a correction. Other writes honor the header for a day.
+- Repeating a day's latest report saves nothing, and repeating an earlier one is a correction, unless its `idempotency-key` says that it's a retry.
+- A report's `idempotency-key` belongs to the factory's day, whichever of the factory's keys sends it. An empty one counts as none, and sending the header twice gets 400.
 - The whole day of a delivery and the whole day of a shipment count as sewing time. No time is set aside for cutting or packing, and any worker can sew any order.
 - An order is for one kind of garment at one factory, and its fabric serves no other order.
 - Shipment ids are compared as ASCII text, so on one day `S-10` is earlier than `S-9`, and `B` than `a`.

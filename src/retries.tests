@@ -32,6 +32,27 @@ test "a late retry doesn't undo a correction" {
   })
 }
 
+test "a long key takes no more room than a short one" {
+  with_server(() => {
+    delta = set_up("delta")
+    for (date, key) in [("2027-02-01", "a"), ("2027-02-02", "a".repeat(20_000))] {
+      reply = with_retry_key(delta.factory, key).put("{reports}/{date}", hours_each(8))
+      expect reply.status() == 200
+    }
+
+    sizes = stored_rows().filter(row => row.table == "reports").map(row => row.value.size)
+    expect sizes.size == 2 and sizes[0] == sizes[1]
+  })
+}
+
+test "an empty header isn't a key" {
+  with_server(() => {
+    client = with_retry_key(set_up("delta").factory, "")
+    versions = [8, 12, 8].map(it => client.put("{reports}/2027-02-01", hours_each(it)))
+    expect versions.map(reply => reply.int_at("version")) == [1, 2, 3]
+  })
+}
+
 // A report as it was sent. There are few of each part, so that they often meet.
 data Sent { factory: Text, date: Text, workers: Int, retry_key: Text? }
 

@@ -1,5 +1,8 @@
 // The staffing and hours that a factory declares for each day.
+import codec
+import error
 import json { Json }
+import sha256
 import time { Date }
 import server/http { Request, Response, SignedIn }
 import server/private_rows { Private }
@@ -22,7 +25,14 @@ fn view(date: Date, version: Int, report: Report) -> ReportView {
   ReportView { date, version, shifts: report.shifts, received_at: report.received_at }
 }
 
-// A correction is saved as the day's next version. Repeating the latest one saves nothing.
+// An empty header names no request, so it mustn't make two of them look like one.
+fn retry_key_of(request: Request) -> Text? {
+  header = try request.header_bytes("idempotency-key")
+  if header.is_empty() { none } else { codec.hex(sha256.sha256(header)) }
+}
+
+// A correction is saved as the day's next version. Repeating the latest one saves nothing, and nor
+// does retrying a request that saved an earlier one.
 fn save(
   caller: SignedIn<Text>,
   request: Request,
@@ -30,18 +40,28 @@ fn save(
   date: RecordDate,
   new: NewReport,
 ) -> Response {
-  // A reply that's kept for an idempotency key would be outside the factory's quota.
+  // The library would keep a reply for each key, outside the factory's quota and for only a day.
+  // So the key is kept in the version that it saved.
   author = rules.caller(caller).ignore_idempotency_key()
+  retry_key = retry_key_of(request)
   database.write(request, author, (state, tx) => {
     viewer = access.writer_for(state, tx, factory, :report_staffing)
     dates.check_has_begun(date, tx.now)
+    if state.version_saved_by(factory, date, retry_key) is some(retried) {
+      stored =
+        state.reports.get((factory, date, retried)) else panic("an index only has saved rows")
+      saved = viewer.open(stored)
+      if saved.shifts == new.shifts { return http.json_of(200, view(date, retried, saved)) }
+      fail error.conflict("That key has saved other shifts for this day.", code: "key_reused")
+    }
+
     version = state.reports.count_under((factory, date))
     if state.reports.get((factory, date, version)) is some(stored) {
       latest = viewer.open(stored)
       if latest.shifts == new.shifts { return http.json_of(200, view(date, version, latest)) }
     }
 
-    report = Report { shifts: new.shifts, received_at: tx.now }
+    report = Report { shifts: new.shifts, received_at: tx.now, retry_key }
     state.reports.insert((factory, date, version + 1), Private(factory, report))
     http.json_of(200, view(date, version + 1, report))
   })

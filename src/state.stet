@@ -41,7 +41,17 @@ pub type Shifts = List<Shift> where it.size <= 50, "can't have more than 50 shif
 // Any report that can be saved can be audited.
 claim every shifts: Shifts { shifts.size <= max_shifts }
 
-pub data Report { shifts: Shifts, received_at: Moment }
+// `retry_key` is the hash of its `idempotency-key` header, so that a long one takes no more room.
+pub data Report { shifts: Shifts, received_at: Moment, retry_key: Text? = none }
+
+pub data ReportIndexes { retry_key: store.Index<(Text, Date, Text)> }
+
+pub ReportIndexes is store.Indexes<(Text, Date, Int), Private<Report>> {
+  fn add_keys(edit self, key: (Text, Date, Int), stored: Private<Report>) {
+    retry_key = stored.read_for_index(@retry_key).retry_key else return
+    @retry_key.add_unique((key.0, key.1, retry_key))
+  }
+}
 
 pub data Order { garment: Name, sewing_minutes: GarmentMinutes }
 
@@ -55,7 +65,8 @@ pub type State {
   pub factories: store.Table<Text, Private<Factory>> = store.Table(),
 
   // By factory, date and version. A day's versions count up from 1.
-  pub reports: store.Table<(Text, Date, Int), Private<Report>> = store.Table(),
+  pub reports: store.Table<(Text, Date, Int), Private<Report>, store.InMemory, ReportIndexes> =
+    store.Table(),
 
   // By factory and id.
   pub orders: store.Table<(Text, Text), Private<Order>> = store.Table(),
@@ -69,6 +80,12 @@ pub State is store.Tables
 pub const database = saved_state.Database<State>.new()
 
 pub fn State.party_of(self, key_id: Str) -> Party? { @keys.get(key_id)?.party }
+
+// The version of a factory's day that was saved under this key.
+pub fn State.version_saved_by(self, factory: Str, date: Date, retry_key: Str?) -> Int? {
+  (key, _) = try @reports.find(it => it.retry_key, (factory, date, try retry_key))
+  key.2
+}
 
 // `row` is none if it has been removed.
 fn is_owned_by<T>(row: Private<T>?, factory: Str) -> Bool {
