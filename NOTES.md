@@ -1,9 +1,8 @@
 # Notes
 
 ## Open questions about the spec
-- **Should auditors see when the brand changes its records?** Today the brand can clear a flag by lowering an order's sewing minutes, or by moving or removing a shipment, and the audit shows no sign of it. The same goes for an auditor raising an efficiency. We could keep every version and point out the changes, as we do for staffing.
-- **Should a report say which key sent it?** An admin can issue a key for any factory and declare its hours, and that looks just like the factory's own report. A key also outlives the admin who issued it. We could show the key beside each version, and who issued each key.
-- **What should happen when a factory's quota is spent?** The quotas are for life. With 50,000 report versions, a factory can report new days but never correct one. With 50,000 deliveries and shipments, which is about seven years at 20 a day, the brand has to remove old ones to add more. We could let an auditor archive old years.
+- **Should an audit with no `from` reach back to records that were removed?** It starts at the factory's first current record, so that its missing evidence doesn't depend on the history. If the brand removes all of an order's deliveries and shipments, and they were older than every record that's left, `corrected_orders` only shows that order to an auditor who gives an earlier `from`. The history has it either way.
+- **Should the brand's and auditors' retries be remembered for good too?** Their `idempotency-key` lasts a day. A later retry puts the old record back, which may flag a factory, and shows in the history as a change.
 
 ## Rules that must always hold
 1. A worker's minute is never spent on two orders.
@@ -18,6 +17,8 @@
 10. Each shipped garment is counted once, with fabric or without.
 11. A report whose `idempotency-key` has saved a version of that day never saves another.
 12. A factory stores nothing but its reports.
+13. Nothing that an audit rests on changes without a record of what it was and who changed it, and nobody can alter or erase that record.
+14. The same current records give the same flags, missing evidence and timetable, whatever their history.
 
 ## Other rules
 - An unreported day may hold any amount of work, so a period with such a day is never flagged.
@@ -32,7 +33,9 @@
 - A date before 2000, or one that hasn't begun in any time zone, is refused, in a record or a query.
 - `from` and `to` choose which findings are shown, and never trim or change one. An audit's `shortfall_minutes` adds up the flags that it shows.
 - A timetable runs from a factory's first record through its last. It puts all the waiting work on an unreported day, and leaves out work that doesn't fit.
-- Findings aren't stored. Nor are earlier versions of the brand's records or of a factory's efficiency.
+- Findings aren't stored.
+- A correction made before the history was kept is in neither `corrected_orders` nor `efficiency_corrected`.
+- A delivery or a shipment that's removed and then sent again is a new record the second time.
 - Factories and orders can be corrected, but not removed.
 - A key works until it's revoked, even if the admin who issued it has left. An admin's token only manages keys.
 - The log has the id of each key that's revoked. It's written just after the save, so a crash can lose the line.
@@ -40,3 +43,4 @@
 - An id is 1 to 64 ASCII letters, digits, hyphens or underscores, and case matters. A path with a malformed id or date gets 404. A name or a label has up to 200 characters.
 - An efficiency is 1% to 300%. A report has up to 50 shifts, of up to 100,000 workers and 24 hours. A garment takes up to 10,000 minutes, and a delivery or a shipment is for 1 to 10,000,000 garments.
 - A factory may have 50,000 report versions, 50,000 orders, and 50,000 deliveries and shipments together. One more gets 409, but a day's first report is always taken.
+- The brand may change or remove a factory's records 50,000 times, and then gets 409. Every such change counts, even of a garment's name. That limit never refuses a new record, an unchanged repeat, a staffing report or an auditor.
