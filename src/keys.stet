@@ -30,7 +30,10 @@ pub fn sign_in(admins: config.Tokens, request: http.SignInRequest) -> auth.SignI
 type Role = auditor | brand | factory
 
 data NewKey is Json { label: Name, role: Role, factory: Id? }
-data KeyView is Json { id: Text, label: Text, role: Role, factory: Text? = none }
+
+// Only a factory's key has `factory`, but an `issued_by` that wasn't kept is null.
+data KeyView { id: Text, label: Text, role: Role, factory: Text?? = none, issued_by: Text? }
+KeyView is Json { writes_null = true }
 
 fn NewKey.party(self) -> Party {
   match (@role, @factory) {
@@ -42,10 +45,11 @@ fn NewKey.party(self) -> Party {
 }
 
 fn view(id: Str, key: ApiKey) -> KeyView {
-  match key.party {
-    :auditor => KeyView { id, label: key.label, role: :auditor }
-    :brand => KeyView { id, label: key.label, role: :brand }
-    :factory(factory) => KeyView { id, label: key.label, role: :factory, factory }
+  ApiKey { label, party, issued_by, .. } = key
+  match party {
+    :auditor => KeyView { id, label, role: :auditor, issued_by }
+    :brand => KeyView { id, label, role: :brand, issued_by }
+    :factory(factory) => KeyView { id, label, role: :factory, factory: some(factory), issued_by }
   }
 }
 
@@ -58,7 +62,7 @@ fn issue(admin: Staff<Text>, request: Request, new: NewKey) -> Response {
     }
 
     (id, token) = (tx.new_id(), auth.new_token())
-    key = ApiKey { hash: codec.hex(token.hash), label: new.label, party }
+    key = ApiKey { hash: codec.hex(token.hash), label: new.label, party, issued_by: tx.user_id }
     state.keys.insert(id, key)
     http.json_of(201, view(id, key)).with_token("token", token)
   })

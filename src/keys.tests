@@ -3,7 +3,8 @@ import server/scenarios {
   Reply, TestClient, anonymous, checkpoint, kill, set_disk_fault, start, wait,
 }
 import ./scenes {
-  admin, admin_token, holder_of, issue_factory_key, issue_key, one_shift, set_up, with_server,
+  admin, admin_token, holder_of, issue_factory_key, issue_key, one_shift, second_admin, set_up,
+  with_server,
 }
 
 with scenarios
@@ -34,11 +35,21 @@ test "a key is listed without its token, and stops working when it's revoked" {
     issued = issue_key("Ann", "auditor")
     (ann, id) = (holder_of(issued), issued.text_at("id"))
     listed = json.object().put("id", id).put("label", "Ann").put("role", "auditor")
-    expect admin().get("/keys").json_at("items.0") == listed.finish()
+    expect admin().get("/keys").json_at("items.0") == listed.put("issued_by", "root").finish()
     expect ann.get("/factories").status() == 200
     expect admin().delete("/keys/{id}").status() == 204
     expect ann.get("/factories").status() == 401
     expect admin().delete("/keys/{id}").status() == 404
+  })
+}
+
+test "a key shows which admin issued it" {
+  with_server(() => {
+    _ = set_up("delta")
+    issued = second_admin().post("/keys", `{"label":"Other","role":"factory","factory":"delta"}`)
+    expect issued.text_at("issued_by") == "sam" and issued.text_at("factory") == "delta"
+    keys = admin().get("/keys")
+    expect [2, 3].map(at => keys.text_at("items.{at}.issued_by")) == ["root", "sam"]
   })
 }
 

@@ -5,13 +5,18 @@ import server/scenarios { Reply, TestClient, as_user }
 import ./main
 
 pub const admin_token = "a-token-for-the-tests-only"
+const second_token = "another-token-for-the-tests"
 
 pub fn with_server(scene: fn()) {
-  scenarios.run(main.main, settings: ["ADMIN_TOKENS=root:{admin_token}"], scene)
+  scenarios.run(main.main, settings: ["ADMIN_TOKENS=root:{admin_token},sam:{second_token}"], scene)
 }
 
 pub fn admin() -> TestClient {
   as_user("admin").with_header("authorization", "Bearer {admin_token}")
+}
+
+pub fn second_admin() -> TestClient {
+  as_user("sam").with_header("authorization", "Bearer {second_token}")
 }
 
 // The client that holds a key which has just been issued.

@@ -22,8 +22,8 @@ pub type Name = Text
 // Who a key speaks for.
 pub type Party = auditor | brand | factory(Id)
 
-// An API key. Only its hash is kept.
-pub data ApiKey { hash: Text, label: Name, party: Party }
+// An API key. Only its hash is kept. `issued_by` is an admin's name, which older keys don't have.
+pub data ApiKey { hash: Text, label: Name, party: Party, issued_by: Text? = none }
 
 pub data KeyIndexes { hash: store.Index<Text> }
 
@@ -108,6 +108,14 @@ pub State is saved_state.Stored {
     by_admin = keys.all_changes(before.keys, (_, _, _) => tx.role == admin_role)
     kept_by_admin = tx.keeps_rule("only an admin issues or revokes a key", by_admin)
     proved require kept_by_admin
+
+    names_issuer = keys.all_changes(before.keys, (_, was, now) => {
+      if now is some(key) { was is none and key.issued_by == tx.user_id } else { true }
+    })
+
+    kept_names_issuer =
+      tx.keeps_rule("a key names the admin who issued it, and is never changed", names_issuer)
+    proved require kept_names_issuer
 
     by_auditor = factories.all_changes(before.factories, (_, _, _) => author is some(:auditor))
     kept_by_auditor = tx.keeps_rule("only an auditor sets a factory's efficiency", by_auditor)

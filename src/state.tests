@@ -54,9 +54,16 @@ fn allowed_users_on(before: State, make_edit: fn(edit State)) -> List<Text> {
 }
 
 test "only an admin issues or revokes a key" {
-  key = ApiKey { hash: "new", label: "a key", party: :auditor }
+  key = ApiKey { hash: "new", label: "a key", party: :auditor, issued_by: "admin" }
   expect allowed_users(state => state.keys.insert("new", key)) == ["admin"]
   expect allowed_users(state => state.keys.remove("brand")) == ["admin"]
+}
+
+test "a key names the admin who issued it, and is never changed" {
+  key = ApiKey { hash: "new", label: "a key", party: :auditor, issued_by: "admin" }
+  expect allowed_users(state => state.keys.insert("new", ApiKey { ..key, issued_by: "sam" })) == []
+  expect allowed_users(state => state.keys.insert("new", ApiKey { ..key, issued_by: none })) == []
+  expect allowed_users(state => state.keys.put("auditor", key)) == []
 }
 
 test "only an auditor sets a factory's efficiency" {
