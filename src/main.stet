@@ -17,8 +17,13 @@ import ./orders
 import ./staffing
 import ./state { admin_role, database }
 
-// A factory's rows can be read only by a caller whom src/access.stet has admitted.
-claim never uses private_rows.read_as except [access.viewer_for, access.writer_for]
+// A factory's rows can be read only by a caller whom src/access.stet has admitted, and by the
+// rules, which show them to nobody.
+claim never uses private_rows.read_as except [
+  access.viewer_for,
+  access.writer_for,
+  state.State.rules,
+]
 
 fn add_routes(edit router: http.Router<Text>) {
   keys.add_routes(edit router)

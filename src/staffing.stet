@@ -11,7 +11,7 @@ import server/verbs { Verbs }
 import ./access
 import ./dates { RecordDate }
 import ./paging { Page, Wanted }
-import ./state { database, Id, Report, Shifts }
+import ./state { database, Id, Report, Sender, Shifts }
 
 pub fn add_routes(edit router: http.Router<Text>) {
   router.write("PUT /factories/:factory/staffing/:date", save)
@@ -19,10 +19,12 @@ pub fn add_routes(edit router: http.Router<Text>) {
 }
 
 data NewReport is Json { shifts: Shifts }
-data ReportView is Json { date: Date, version: Int, shifts: Shifts, received_at: Moment }
+data ReportView { date: Date, version: Int, shifts: Shifts, received_at: Moment, sent_by: Sender? }
+ReportView is Json { writes_null = true }
 
 fn view(date: Date, version: Int, report: Report) -> ReportView {
-  ReportView { date, version, shifts: report.shifts, received_at: report.received_at }
+  Report { shifts, received_at, sent_by, .. } = report
+  ReportView { date, version, shifts, received_at, sent_by }
 }
 
 // An empty header names no request, so it mustn't make two of them look like one.
@@ -61,7 +63,8 @@ fn save(
       if latest.shifts == new.shifts { return http.json_of(200, view(date, version, latest)) }
     }
 
-    report = Report { shifts: new.shifts, received_at: tx.now, retry_key }
+    sent_by = state.sender(tx.user_id)
+    report = Report { shifts: new.shifts, received_at: tx.now, sent_by, retry_key }
     state.reports.insert((factory, date, version + 1), Private(factory, report))
     http.json_of(200, view(date, version + 1, report))
   })

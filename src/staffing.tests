@@ -1,6 +1,10 @@
+import json
 import tasks
-import server/scenarios { stored_rows, wait }
-import ./scenes { one_shift, set_up, with_server }
+import server/scenarios { kill, start, stored_rows, wait }
+import ./scenes {
+  admin, holder_of, hours_each, issue_factory_key, one_shift, second_admin, set_up, set_up_example,
+  with_retry_key, with_server,
+}
 
 with scenarios
 
@@ -16,6 +20,35 @@ test "a correction keeps what was declared before, and a repeat isn't a correcti
     expect versions == [1, 1, 2, 3]
     saved = delta.auditor.get(reports)
     expect [0, 1, 2].map(at => saved.int_at("items.{at}.shifts.0.workers")) == [10, 12, 10]
+  })
+}
+
+fn sender(id: Str, label: Str, issued_by: Str) -> Text {
+  json.object().put("id", id).put("label", label).put("issued_by", issued_by).finish()
+}
+
+test "each version names the key that sent it, even once that's revoked" {
+  with_server(() => {
+    delta = set_up_example()
+    payroll_id = admin().get("/keys").text_at("items.2.id")
+    issued = second_admin().post("/keys", `{"label":"Other","role":"factory","factory":"delta"}`)
+    expect holder_of(issued).put("{reports}/2027-01-04", hours_each(12)).status() == 200
+    expect admin().delete("/keys/{issued.text_at("id")}").status() == 204
+    kill()
+    start([])
+
+    saved = delta.factory.get(reports)
+    expect saved.json_at("items.0.sent_by") == sender(payroll_id, "Payroll", "root")
+    expect saved.int_at("items.1.version") == 2
+    expect saved.json_at("items.1.sent_by") == sender(issued.text_at("id"), "Other", "sam")
+  })
+}
+
+test "repeating or retrying another key's report doesn't make it one's own" {
+  with_server(() => {
+    _ = set_up_example(retry_key: "a")
+    other = with_retry_key(holder_of(issue_factory_key("delta")), each(none, some("a")))
+    expect other.put("{reports}/2027-01-05", hours_each(8)).text_at("sent_by.label") == "Payroll"
   })
 }
 

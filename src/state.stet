@@ -31,6 +31,10 @@ pub KeyIndexes is store.Indexes<Text, ApiKey> {
   fn add_keys(edit self, _id: Text, key: ApiKey) { @hash.add_unique(key.hash) }
 }
 
+// The key that sent a record. It's a copy, so that it outlasts the key.
+pub data Sender { id: Text, label: Name, issued_by: Text? }
+pub Sender is Json { writes_null = true }
+
 // The role of those in ADMIN_TOKENS. Everyone else signs in with a key, as that key's id.
 pub const admin_role = 1
 
@@ -41,8 +45,14 @@ pub type Shifts = List<Shift> where it.size <= 50, "can't have more than 50 shif
 // Any report that can be saved can be audited.
 claim every shifts: Shifts { shifts.size <= max_shifts }
 
-// `retry_key` is the hash of its `idempotency-key` header, so that a long one takes no more room.
-pub data Report { shifts: Shifts, received_at: Moment, retry_key: Text? = none }
+pub data Report {
+  shifts: Shifts,
+  received_at: Moment,
+  sent_by: Sender? = none,  // Older reports don't have it.
+
+  // The hash of its `idempotency-key` header, so that a long one takes no more room.
+  retry_key: Text? = none,
+}
 
 pub data ReportIndexes { retry_key: store.Index<(Text, Date, Text)> }
 
@@ -81,6 +91,11 @@ pub const database = saved_state.Database<State>.new()
 
 pub fn State.party_of(self, key_id: Str) -> Party? { @keys.get(key_id)?.party }
 
+pub fn State.sender(self, key_id: Str) -> Sender? {
+  key = try @keys.get(key_id)
+  Sender { id: key_id, label: key.label, issued_by: key.issued_by }
+}
+
 // The version of a factory's day that was saved under this key.
 pub fn State.version_saved_by(self, factory: Str, date: Date, retry_key: Str?) -> Int? {
   (key, _) = try @reports.find(it => it.retry_key, (factory, date, try retry_key))
@@ -90,6 +105,12 @@ pub fn State.version_saved_by(self, factory: Str, date: Date, retry_key: Str?) -
 // `row` is none if it has been removed.
 fn is_owned_by<T>(row: Private<T>?, factory: Str) -> Bool {
   if row is some(stored) { stored.owner == factory } else { true }
+}
+
+// What's in a row, whoever owns it. main.stet lets only the rules call this.
+fn contents<T: Copy>(row: Private<T>?) -> T? {
+  stored = try row
+  stored.read(private_rows.read_as(stored.owner))
 }
 
 pub State is saved_state.Stored {
@@ -127,6 +148,13 @@ pub State is saved_state.Stored {
 
     kept_by_factory = tx.keeps_rule("only a factory declares its hours", by_factory)
     proved require kept_by_factory
+
+    signed = reports.all_changes(before.reports, (_, _, row) => {
+      if contents(row) is some(report) { report.sent_by == before.sender(tx.user_id) } else { true }
+    })
+
+    kept_signed = tx.keeps_rule("a staffing report names the key that sent it", signed)
+    proved require kept_signed
 
     only_added = reports.all_old_rows(before.reports, _ => false)
     kept_only_added = tx.keeps_rule("a staffing report is never changed or removed", only_added)

@@ -22,8 +22,14 @@ fn sample_state() -> State {
 
 const day = Date { year: 2027, month: 1, day: 4 }
 
-fn add_report(edit state: State, version: Int, shifts: Shifts = [], date: Date = day) {
-  report = Report { shifts, received_at: Moment.epoch() }
+fn add_report(
+  edit state: State,
+  version: Int,
+  shifts: Shifts = [],
+  date: Date = day,
+  sender: Str = "delta",
+) {
+  report = Report { shifts, received_at: Moment.epoch(), sent_by: state.sender(sender) }
   state.reports.put(("delta", date, version), Private("delta", report))
 }
 
@@ -73,6 +79,12 @@ test "only an auditor sets a factory's efficiency" {
 
 test "only a factory declares its hours" {
   expect allowed_users(state => add_report(edit state, 2)) == ["delta"]
+}
+
+test "a report that names any other sender is refused, whoever sends it" {
+  for sender in ["", "admin", "auditor", "brand", "lotus"] {
+    expect allowed_users(state => add_report(edit state, 2, sender: sender)) == []
+  }
 }
 
 test "a staffing report is never changed or removed" {
@@ -130,7 +142,8 @@ test "every delivery and shipment has an order" {
 
 test "a row belongs to the factory that it's under" {
   factory = Private("lotus", Factory { name: "Delta", max_efficiency: 100 })
-  report = Private("lotus", Report { shifts: [], received_at: Moment.epoch() })
+  sent_by = sample_state().sender("delta")
+  report = Private("lotus", Report { shifts: [], received_at: Moment.epoch(), sent_by })
   order = Private("lotus", Order { garment: "Shirt", sewing_minutes: 20 })
   batch = Private("lotus", Batch { date: day, garments: 1 })
   expect allowed_users(state => state.factories.put("delta", factory)) == []
