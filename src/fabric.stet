@@ -1,10 +1,11 @@
 // Traces an order's shipped garments to the fabric that they were made from.
+import json { Json }
 import time { Date }
 
 pub type Garments = Int where 1 <= it <= 10_000_000
 
 // A shipment of garments, or a delivery of enough fabric for that many.
-pub data Batch { date: Date, garments: Garments }
+pub data Batch is Json { date: Date, garments: Garments }
 
 // The garments of one shipment that were made from one delivery. Both are indexes.
 pub data Lot { delivery: Size, shipment: Size, garments: Garments }

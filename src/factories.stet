@@ -5,8 +5,9 @@ import server/private_rows { Private }
 import server/verbs { Verbs }
 import ./access
 import ./capacity { Efficiency }
+import ./history
 import ./paging { Page, Wanted }
-import ./state { database, Factory, Id, Name }
+import ./state { database, Factory, FactoryChange, Id, Name }
 
 pub fn add_routes(edit router: http.Router<Text>) {
   router.write("PUT /factories/:factory", save)
@@ -24,7 +25,15 @@ fn save(caller: SignedIn<Text>, request: Request, factory: Id, new: NewFactory) 
   database.write(request, caller, (state, tx) => {
     access.permit_change(state, tx, :set_up_factory)
     row = Factory { name: new.name, max_efficiency: new.max_efficiency_percent }
-    state.factories.put(factory, Private(factory, row))
+    before = state.factories.get(factory).map(stored => {
+      access.writer_for(state, tx, factory, :set_up_factory).open(stored)
+    })
+
+    if before != row {
+      state.factories.put(factory, Private(factory, row))
+      history.add(edit state, tx, factory, :factory(FactoryChange { before, after: row }))
+    }
+
     http.json_of(200, view(factory, row))
   })
 }

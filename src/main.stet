@@ -11,6 +11,7 @@ import server/saved_state
 import ./access
 import ./auditing
 import ./factories
+import ./history
 import ./innocence
 import ./keys
 import ./orders
@@ -31,6 +32,7 @@ fn add_routes(edit router: http.Router<Text>) {
   staffing.add_routes(edit router)
   orders.add_routes(edit router)
   auditing.add_routes(edit router)
+  history.add_routes(edit router)
   router.health("/healthz", () => true)
 }
 

@@ -9,8 +9,9 @@ import server/verbs { Verbs }
 import ./access
 import ./dates { RecordDate }
 import ./fabric { Batch, Garments }
+import ./history
 import ./paging { Page, Wanted }
-import ./state { database, BatchKind, Id, Name, Order, State }
+import ./state { database, BatchChange, BatchKind, Id, Name, Order, OrderChange, State }
 import ./workload { GarmentMinutes }
 
 pub fn add_routes(edit router: http.Router<Text>) {
@@ -36,9 +37,14 @@ fn save(
   new: NewOrder,
 ) -> Response {
   database.write(request, caller, (state, tx) => {
-    _ = access.writer_for(state, tx, factory, :record_orders)
+    viewer = access.writer_for(state, tx, factory, :record_orders)
     row = Order { garment: new.garment, sewing_minutes: new.sewing_minutes }
-    state.orders.put((factory, order), Private(factory, row))
+    before = state.orders.get((factory, order)).map(stored => viewer.open(stored))
+    if before != row {
+      state.orders.put((factory, order), Private(factory, row))
+      history.add(edit state, tx, factory, :order(OrderChange { order, before, after: row }))
+    }
+
     http.json_of(200, view(order, row))
   })
 }
@@ -72,11 +78,21 @@ fn save_batch(
   new: NewBatch,
 ) -> Response {
   database.write(request, caller, (state, tx) => {
-    _ = access.writer_for(state, tx, factory, :record_orders)
+    viewer = access.writer_for(state, tx, factory, :record_orders)
     check_has_order(state, factory, order)
     dates.check_has_begun(new.date, tx.now)
     batch = Batch { date: new.date, garments: new.garments }
-    state.batches.put((factory, order, kind.name, id), Private(factory, batch))
+    before = state.batches.get((factory, order, kind.name, id)).map(stored => viewer.open(stored))
+    if before != batch {
+      state.batches.put((factory, order, kind.name, id), Private(factory, batch))
+      history.add(edit state, tx, factory, kind.change(BatchChange {
+        order,
+        id,
+        before,
+        after: batch,
+      }))
+    }
+
     http.json_of(200, batch_view(id, batch))
   })
 }
@@ -90,10 +106,17 @@ fn remove_batch(
   id: Id,
 ) -> Response {
   database.write(request, caller, (state, tx) => {
-    _ = access.writer_for(state, tx, factory, :record_orders)
+    viewer = access.writer_for(state, tx, factory, :record_orders)
     check_has_order(state, factory, order)
-    if not state.batches.has((factory, order, kind.name, id)) { fail error.not_found() }
+    before = viewer.open(error.found(state.batches.get((factory, order, kind.name, id))))
     state.batches.remove((factory, order, kind.name, id))
+    history.add(edit state, tx, factory, kind.change(BatchChange {
+      order,
+      id,
+      before,
+      after: none,
+    }))
+
     http.empty(204)
   })
 }

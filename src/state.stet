@@ -39,6 +39,7 @@ pub Sender is Json { writes_null = true }
 pub const admin_role = 1
 
 pub data Factory { name: Name, max_efficiency: Efficiency }
+pub Factory is Json { max_efficiency as "max_efficiency_percent" }
 
 pub type Shifts = List<Shift> where it.size <= 50, "can't have more than 50 shifts"
 
@@ -63,11 +64,36 @@ pub ReportIndexes is store.Indexes<(Text, Date, Int), Private<Report>> {
   }
 }
 
-pub data Order { garment: Name, sewing_minutes: GarmentMinutes }
+pub data Order is Json { garment: Name, sewing_minutes: GarmentMinutes }
 
 // These names appear in paths and in stored keys.
 pub type BatchKind = deliveries | shipments
 pub BatchKind is Json
+
+// What a write did to one record. `before` is none if it was added, and `after` if it was removed.
+pub type Change =
+  | factory(FactoryChange)
+  | order(OrderChange)
+  | delivery(BatchChange)
+  | shipment(BatchChange)
+
+pub data FactoryChange { before: Factory?, after: Factory? }
+pub data OrderChange { order: Text, before: Order?, after: Order? }
+pub data BatchChange { order: Text, id: Text, before: Batch?, after: Batch? }
+
+pub Change is Json { tag = :member("kind") }
+pub FactoryChange is Json { writes_null = true }
+pub OrderChange is Json { writes_null = true }
+pub BatchChange is Json { writes_null = true }
+
+pub fn BatchKind.change(self, take change: BatchChange) -> Change {
+  match self {
+    :deliveries => :delivery(change)
+    :shipments => :shipment(change)
+  }
+}
+
+pub data HistoryEntry { change: Change, received_at: Moment, sent_by: Sender }
 
 // A Private row's owner is the factory that it's about, whose id begins the row's key.
 pub type State {
@@ -83,6 +109,9 @@ pub type State {
 
   // By factory, order, kind and id.
   pub batches: store.Table<(Text, Text, Text, Text), Private<Batch>> = store.Table(),
+
+  // By factory and number. A factory's entries count up from 1.
+  pub history: store.Table<(Text, Int), Private<HistoryEntry>> = store.Table(),
 }
 
 pub State is store.Tables
@@ -123,7 +152,7 @@ pub State is saved_state.Stored {
 
   fn rules(before: State, after: State, edit tx: Tx) {
     // A new table won't compile until it's listed here.
-    State { keys, factories, reports, orders, batches } = after
+    State { keys, factories, reports, orders, batches, history } = after
     author = before.party_of(tx.user_id)
 
     by_admin = keys.all_changes(before.keys, (_, _, _) => tx.role == admin_role)
@@ -180,6 +209,7 @@ pub State is saved_state.Stored {
       and reports.all_changes(before.reports, (key, _, row) => is_owned_by(row, key.0))
       and orders.all_changes(before.orders, (key, _, row) => is_owned_by(row, key.0))
       and batches.all_changes(before.batches, (key, _, row) => is_owned_by(row, key.0))
+      and history.all_changes(before.history, (key, _, row) => is_owned_by(row, key.0))
     kept_rightly_owned =
       tx.keeps_rule("a row belongs to the factory that it's under", rightly_owned)
     proved require kept_rightly_owned
