@@ -142,6 +142,38 @@ fn contents<T: Copy>(row: Private<T>?) -> T? {
   stored.read(private_rows.read_as(stored.owner))
 }
 
+// What a write has added to a factory's history. It may add one entry, and so change one record.
+fn newly_recorded(before: State, after: State, factory: Str) -> Change? {
+  key = (factory, before.history.count_under(factory) + 1)
+  if before.history.has(key) { none } else { contents(after.history.get(key))?.change }
+}
+
+// Whether the record that it names went from its `before` to its `after`, and those differ.
+fn Change.took_place(self, before: State, after: State, factory: Str) -> Bool {
+  match self {
+    :factory(it) => it.before != it.after
+      and it.before == contents(before.factories.get(factory))
+      and it.after == contents(after.factories.get(factory))
+    :order(it) => it.before != it.after
+      and it.before == contents(before.orders.get((factory, it.order)))
+      and it.after == contents(after.orders.get((factory, it.order)))
+    :delivery(it) => it.took_place(before, after, factory, :deliveries)
+    :shipment(it) => it.took_place(before, after, factory, :shipments)
+  }
+}
+
+fn BatchChange.took_place(
+  self,
+  before: State,
+  after: State,
+  factory: Str,
+  kind: BatchKind,
+) -> Bool {
+  @before != @after
+    and @before == contents(before.batches.get((factory, @order, kind.name, @id)))
+    and @after == contents(after.batches.get((factory, @order, kind.name, @id)))
+}
+
 pub State is saved_state.Stored {
   // A key may be revoked while a request that used it is still running.
   fn check_caller(self, user: saved_state.AppUser, _now: Moment) {
@@ -194,6 +226,41 @@ pub State is saved_state.Stored {
     kept_by_brand =
       tx.keeps_rule("only the brand records orders, deliveries and shipments", by_brand)
     proved require kept_by_brand
+
+    factories_recorded = factories.all_changes(before.factories, (factory, _, _) => {
+      newly_recorded(before, after, factory) is some(:factory(_))
+    })
+
+    orders_recorded = orders.all_changes(before.orders, ((factory, order), _, _) => {
+      newly_recorded(before, after, factory) is some(:order(it)) and it.order == order
+    })
+
+    batches_recorded = batches.all_changes(before.batches, ((factory, order, kind, id), _, _) => {
+      match newly_recorded(before, after, factory) {
+        some(:delivery(it)) => kind == "deliveries" and it.order == order and it.id == id
+        some(:shipment(it)) => kind == "shipments" and it.order == order and it.id == id
+        else => false
+      }
+    })
+
+    recorded = factories_recorded and orders_recorded and batches_recorded
+    kept_recorded = tx.keeps_rule("each change to a record is in the history", recorded)
+    proved require kept_recorded
+
+    truthful = history.all_changes(before.history, ((factory, number), _, row) => {
+      entry = contents(row) else return true
+      number == before.history.count_under(factory) + 1
+        and entry.change.took_place(before, after, factory)
+        and entry.received_at == tx.now
+        and entry.sent_by == before.sender(tx.user_id)
+    })
+
+    kept_truthful = tx.keeps_rule("an entry says just what was done, when and by whom", truthful)
+    proved require kept_truthful
+
+    history_fixed = history.all_old_rows(before.history, _ => false)
+    kept_history_fixed = tx.keeps_rule("an entry is never changed or removed", history_fixed)
+    proved require kept_history_fixed
 
     // An audit finds batches through their orders, so it would miss an orphan.
     no_orphans = batches.all_changes(before.batches, (key, _, _) => orders.has((key.0, key.1)))

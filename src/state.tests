@@ -17,6 +17,7 @@ fn sample_state() -> State {
 
   add_report(edit state, 1)
   add_order(edit state, "1")
+  record(edit state, "brand", new_order("1"))
   state
 }
 
@@ -33,25 +34,58 @@ fn add_report(
   state.reports.put(("delta", date, version), Private("delta", report))
 }
 
-fn add_order(edit state: State, id: Str) {
-  state.orders.put(("delta", id), Private("delta", Order { garment: "Shirt", sewing_minutes: 20 }))
+const details = Factory { name: "Delta", max_efficiency: 300 }
+const shirt = Order { garment: "Shirt", sewing_minutes: 20 }
+const one_garment = Batch { date: day, garments: 1 }
+
+fn add_order(edit state: State, id: Str, order: Order = shirt) {
+  state.orders.put(("delta", id), Private("delta", order))
 }
 
-fn add_shipment(edit state: State, order: Str, id: Str) {
-  batch = Batch { date: day, garments: 1 }
+fn add_shipment(edit state: State, order: Str, id: Str, batch: Batch = one_garment) {
   state.batches.put(("delta", order, "shipments", id), Private("delta", batch))
 }
 
+fn new_factory() -> Change { :factory(FactoryChange { before: none, after: details }) }
+
+fn new_order(order: Str) -> Change { :order(OrderChange { order, before: none, after: shirt }) }
+
+fn new_shipment(order: Str, id: Str) -> Change {
+  :shipment(BatchChange { order, id, before: none, after: one_garment })
+}
+
+fn entry_by(state: State, user: Str, take change: Change) -> HistoryEntry {
+  sent_by = state.sender(user) else Sender { id: user, label: "no key", issued_by: none }
+  HistoryEntry { change, received_at: Moment.epoch(), sent_by }
+}
+
+// Adds the history's next entry, whether or not it's true.
+fn record(edit state: State, user: Str, take change: Change) {
+  entry = Private("delta", entry_by(state, user, change))
+  state.history.insert(("delta", state.history.count_under("delta") + 1), entry)
+}
+
+// These two add a record as a route does, along with its entry.
+fn send_order(edit state: State, user: Str, id: Str) {
+  add_order(edit state, id)
+  record(edit state, user, new_order(id))
+}
+
+fn send_shipment(edit state: State, user: Str, order: Str, id: Str) {
+  add_shipment(edit state, order, id)
+  record(edit state, user, new_shipment(order, id))
+}
+
 // Returns the users whom the rules let make this edit to the sample.
-fn allowed_users(make_edit: fn(edit State)) -> List<Text> {
+fn allowed_users(make_edit: fn(edit State, Str)) -> List<Text> {
   allowed_users_on(sample_state(), make_edit)
 }
 
-fn allowed_users_on(before: State, make_edit: fn(edit State)) -> List<Text> {
-  var after = copy before
-  make_edit(edit after)
+fn allowed_users_on(before: State, make_edit: fn(edit State, Str)) -> List<Text> {
   users: List<Text> = ["", "admin", "auditor", "brand", "delta", "lotus"]
   users.filter(user => {
+    var after = copy before
+    make_edit(edit after, user)
     role = if user == "admin" { admin_role } else { 0 }
     var tx = saved_state.fake_tx(user, Moment.epoch(), role: role)
     saved_state.run_rules(before, after, edit tx)
@@ -61,40 +95,49 @@ fn allowed_users_on(before: State, make_edit: fn(edit State)) -> List<Text> {
 
 test "only an admin issues or revokes a key" {
   key = ApiKey { hash: "new", label: "a key", party: :auditor, issued_by: "admin" }
-  expect allowed_users(state => state.keys.insert("new", key)) == ["admin"]
-  expect allowed_users(state => state.keys.remove("brand")) == ["admin"]
+  expect allowed_users((state, _) => state.keys.insert("new", key)) == ["admin"]
+  expect allowed_users((state, _) => state.keys.remove("brand")) == ["admin"]
 }
 
 test "a key names the admin who issued it, and is never changed" {
   key = ApiKey { hash: "new", label: "a key", party: :auditor, issued_by: "admin" }
-  expect allowed_users(state => state.keys.insert("new", ApiKey { ..key, issued_by: "sam" })) == []
-  expect allowed_users(state => state.keys.insert("new", ApiKey { ..key, issued_by: none })) == []
-  expect allowed_users(state => state.keys.put("auditor", key)) == []
+  expect allowed_users((state, _) => state.keys.insert("new", ApiKey { ..key, issued_by: "sam" }))
+    == []
+  expect allowed_users((state, _) => state.keys.insert("new", ApiKey { ..key, issued_by: none }))
+    == []
+  expect allowed_users((state, _) => state.keys.put("auditor", key)) == []
 }
 
 test "only an auditor sets a factory's efficiency" {
-  row = Private("delta", Factory { name: "Delta", max_efficiency: 300 })
-  expect allowed_users(state => state.factories.put("delta", row)) == ["auditor"]
+  expect allowed_users((state, user) => {
+    state.factories.put("delta", Private("delta", details))
+    record(edit state, user, new_factory())
+  }) == ["auditor"]
 }
 
 test "only a factory declares its hours" {
-  expect allowed_users(state => add_report(edit state, 2)) == ["delta"]
+  expect allowed_users((state, user) => add_report(edit state, 2, sender: user)) == ["delta"]
 }
 
 test "a report that names any other sender is refused, whoever sends it" {
   for sender in ["", "admin", "auditor", "brand", "lotus"] {
-    expect allowed_users(state => add_report(edit state, 2, sender: sender)) == []
+    expect allowed_users((state, _) => add_report(edit state, 2, sender: sender)) == []
   }
 }
 
 test "a staffing report is never changed or removed" {
-  expect allowed_users(state => add_report(edit state, 1, [Shift { workers: 1, hours: 8 }])) == []
-  expect allowed_users(state => state.reports.remove(("delta", day, 1))) == []
+  expect allowed_users((state, _) => add_report(edit state, 1, [Shift { workers: 1, hours: 8 }]))
+    == []
+  expect allowed_users((state, _) => state.reports.remove(("delta", day, 1))) == []
 }
 
 test "corrections stop once a factory has 50,000 reports" {
-  expect allowed_users(state => for n in 2..=50_000 { add_report(edit state, n) }) == ["delta"]
-  expect allowed_users(state => for n in 2..=50_001 { add_report(edit state, n) }) == []
+  var full = sample_state()
+  for n in 2..50_000 { add_report(edit full, n) }
+
+  expect allowed_users_on(full, (state, _) => add_report(edit state, 50_000)) == ["delta"]
+  add_report(edit full, 50_000)
+  expect allowed_users_on(full, (state, _) => add_report(edit state, 50_001)) == []
 }
 
 test "a factory that has spent its quota on corrections can still report the next day" {
@@ -102,7 +145,7 @@ test "a factory that has spent its quota on corrections can still report the nex
   for n in 2..=50_000 { add_report(edit full, n) }
 
   next = Date { ..day, day: 5 }
-  expect allowed_users_on(full, state => add_report(edit state, 1, date: next)) == ["delta"]
+  expect allowed_users_on(full, (state, _) => add_report(edit state, 1, date: next)) == ["delta"]
 }
 
 // Or a factory could be left with missing evidence that it has no way to supply.
@@ -123,36 +166,134 @@ test "no quota keeps a factory from reporting a day for the first time" {
   }
 
   for date in [dates[0], dates[2], dates[dates.size - 1]] {
-    expect allowed_users_on(full, state => add_report(edit state, 1, date: date)) == ["delta"]
+    expect allowed_users_on(full, (state, _) => add_report(edit state, 1, date: date)) == ["delta"]
     add_report(edit full, 1, date: date)
 
     // The quota still holds for corrections.
-    expect allowed_users_on(full, state => add_report(edit state, 2, date: date)) == []
+    expect allowed_users_on(full, (state, _) => add_report(edit state, 2, date: date)) == []
   }
 }
 
 test "only the brand records orders, deliveries and shipments" {
-  expect allowed_users(state => add_order(edit state, "2")) == ["brand"]
-  expect allowed_users(state => add_shipment(edit state, "1", "a")) == ["brand"]
+  expect allowed_users((state, user) => send_order(edit state, user, "2")) == ["brand"]
+  expect allowed_users((state, user) => send_shipment(edit state, user, "1", "a")) == ["brand"]
 }
 
 test "every delivery and shipment has an order" {
-  expect allowed_users(state => add_shipment(edit state, "2", "a")) == []
+  expect allowed_users((state, user) => send_shipment(edit state, user, "2", "a")) == []
 }
 
 test "a row belongs to the factory that it's under" {
-  factory = Private("lotus", Factory { name: "Delta", max_efficiency: 100 })
-  sent_by = sample_state().sender("delta")
-  report = Private("lotus", Report { shifts: [], received_at: Moment.epoch(), sent_by })
-  order = Private("lotus", Order { garment: "Shirt", sewing_minutes: 20 })
-  batch = Private("lotus", Batch { date: day, garments: 1 })
-  expect allowed_users(state => state.factories.put("delta", factory)) == []
-  expect allowed_users(state => state.reports.put(("delta", day, 2), report)) == []
-  expect allowed_users(state => state.orders.put(("delta", "2"), order)) == []
-  expect allowed_users(state => state.batches.put(("delta", "1", "shipments", "a"), batch)) == []
+  report = Report {
+    shifts: [],
+    received_at: Moment.epoch(),
+    sent_by: sample_state().sender("delta"),
+  }
+
+  (owner, part) = (each("delta", "lotus"), each(0..5))
+  allowed = allowed_users((state, user) => match part {
+    0 => state.reports.put(("delta", day, 2), Private(owner, report))
+    1 => {
+      state.factories.put("delta", Private(owner, details))
+      record(edit state, user, new_factory())
+    }
+    2 => {
+      state.orders.put(("delta", "2"), Private(owner, shirt))
+      record(edit state, user, new_order("2"))
+    }
+    3 => {
+      state.batches.put(("delta", "1", "shipments", "a"), Private(owner, one_garment))
+      record(edit state, user, new_shipment("1", "a"))
+    }
+    else => {
+      add_order(edit state, "2")
+      state.history.put(("delta", 2), Private(owner, entry_by(state, user, new_order("2"))))
+    }
+  })
+
+  expect allowed.is_empty() == (owner == "lotus")
 }
 
 test "a factory has at most 50,000 orders, and as many deliveries and shipments" {
-  expect allowed_users(state => for n in 1..=50_001 { add_order(edit state, "{n}") }) == []
-  expect allowed_users(state => for n in 1..=50_001 { add_shipment(edit state, "1", "{n}") }) == []
+  var full = sample_state()
+  for n in 1..50_000 {
+    add_order(edit full, "{n}")
+    add_shipment(edit full, "1", "{n}")
+  }
+
+  for (id, allowed) in [("last", 1), ("extra", 0)] {
+    expect allowed_users_on(full, (state, user) => send_order(edit state, user, id)).size == allowed
+    expect allowed_users_on(full, (state, user) => send_shipment(edit state, user, "1", id)).size
+      == allowed
+    add_order(edit full, id)
+    add_shipment(edit full, "1", id)
+  }
+}
+
+test "no record is added, changed or removed without an entry" {
+  var before = sample_state()
+  add_shipment(edit before, "1", "a")
+  part = each(0..5)
+  expect allowed_users_on(before, (state, _) => match part {
+    0 => state.factories.put("delta", Private("delta", details))
+    1 => add_order(edit state, "2")
+    2 => add_order(edit state, "1", Order { ..shirt, sewing_minutes: 17 })
+    3 => add_shipment(edit state, "1", "a", Batch { date: day, garments: 2 })
+    else => state.batches.remove(("delta", "1", "shipments", "a"))
+  }) == []
+}
+
+test "one record's entry doesn't cover another" {
+  var before = sample_state()
+  add_order(edit before, "2")
+  key = each(("1", "shipments", "b"), ("2", "shipments", "a"), ("1", "deliveries", "a"))
+  expect allowed_users_on(before, (state, user) => {
+    send_shipment(edit state, user, "1", "a")
+    state.batches.put(("delta", key.0, key.1, key.2), Private("delta", one_garment))
+  }) == []
+
+  expect allowed_users((state, user) => {
+    send_order(edit state, user, "2")
+    add_order(edit state, "3")
+  }) == []
+}
+
+// Who may lower the sample's order to 17 minutes, with this entry.
+fn allowed_with(entry: HistoryEntry, number: Int = 2) -> List<Text> {
+  allowed_users((state, _) => {
+    add_order(edit state, "1", Order { ..shirt, sewing_minutes: 17 })
+    state.history.put(("delta", number), Private("delta", entry))
+  })
+}
+
+test "an entry says just what was done, when and by whom" {
+  change = OrderChange { order: "1", before: shirt, after: Order { ..shirt, sewing_minutes: 17 } }
+  entry = entry_by(sample_state(), "brand", :order(change))
+  expect allowed_with(entry) == ["brand"]
+  expect allowed_with(entry, number: each(0, 1, 3)) == []
+
+  other = Order { ..shirt, sewing_minutes: 18 }
+  for false_entry in [
+    HistoryEntry { ..entry, change: :order(OrderChange { ..change, before: none }) },
+    HistoryEntry { ..entry, change: :order(OrderChange { ..change, before: other }) },
+    HistoryEntry { ..entry, change: :order(OrderChange { ..change, after: other }) },
+    HistoryEntry { ..entry, received_at: Moment.epoch() + 1s },
+    HistoryEntry { ..entry, sent_by: Sender { ..entry.sent_by, id: "auditor" } },
+    HistoryEntry { ..entry, sent_by: Sender { ..entry.sent_by, issued_by: "sam" } },
+  ] {
+    expect allowed_with(false_entry) == []
+  }
+}
+
+test "nobody adds an entry for a change that wasn't made" {
+  repeat = Change.order(OrderChange { order: "1", before: shirt, after: shirt })
+  change = each(repeat, new_factory(), new_order("2"), new_shipment("1", "a"))
+  expect allowed_users((state, user) => record(edit state, user, change)) == []
+}
+
+test "an entry is never changed or removed" {
+  expect allowed_users((state, _) => state.history.remove(("delta", 1))) == []
+  expect allowed_users((state, user) => {
+    state.history.put(("delta", 1), Private("delta", entry_by(state, user, new_order("2"))))
+  }) == []
 }
