@@ -42,5 +42,4 @@
 - Nothing is rounded. Hours have up to two decimal places and sewing minutes up to three, and more are refused.
 - An id is 1 to 64 ASCII letters, digits, hyphens or underscores, and case matters. A path with a malformed id or date gets 404. A name or a label has up to 200 characters.
 - An efficiency is 1% to 300%. A report has up to 50 shifts, of up to 100,000 workers and 24 hours. A garment takes up to 10,000 minutes, and a delivery or a shipment is for 1 to 10,000,000 garments.
-- A factory may have 50,000 report versions, 50,000 orders, and 50,000 deliveries and shipments together. One more gets 409, but a day's first report is always taken.
-- The brand may change or remove a factory's records 50,000 times, and then gets 409. Every such change counts, even of a garment's name. That limit never refuses a new record, an unchanged repeat, a staffing report or an auditor.
+- Every change by the brand counts toward its 50,000, even of a garment's name.

@@ -95,6 +95,27 @@ pub fn BatchKind.change(self, take change: BatchChange) -> Change {
 
 pub data HistoryEntry { change: Change, received_at: Moment, sent_by: Sender }
 
+// Whether the brand changed or removed a record that was already there.
+fn Change.is_revision(self) -> Bool {
+  match self {
+    :factory(_) => false
+    :order(it) => it.before is not none
+    :delivery(it) | :shipment(it) => it.before is not none
+  }
+}
+
+// For each factory, for life.
+const max_revisions = 50_000
+
+// By factory.
+pub data HistoryIndexes { revisions: store.Index<Text> }
+
+pub HistoryIndexes is store.Indexes<(Text, Int), Private<HistoryEntry>> {
+  fn add_keys(edit self, key: (Text, Int), stored: Private<HistoryEntry>) {
+    if stored.read_for_index(@revisions).change.is_revision() { @revisions.add(key.0) }
+  }
+}
+
 // A Private row's owner is the factory that it's about, whose id begins the row's key.
 pub type State {
   pub keys: store.Table<Text, ApiKey, store.InMemory, KeyIndexes> = store.Table(),
@@ -111,7 +132,8 @@ pub type State {
   pub batches: store.Table<(Text, Text, Text, Text), Private<Batch>> = store.Table(),
 
   // By factory and number. A factory's entries count up from 1.
-  pub history: store.Table<(Text, Int), Private<HistoryEntry>> = store.Table(),
+  pub history: store.Table<(Text, Int), Private<HistoryEntry>, store.InMemory, HistoryIndexes> =
+    store.Table(),
 }
 
 pub State is store.Tables
@@ -292,6 +314,17 @@ pub State is saved_state.Stored {
       "a factory's records are within its quota",
       within_quota,
       message: "This factory has too many records of that kind.",
+    )
+
+    few_revisions = history.all_changes(before.history, ((factory, _), _, row) => {
+      contents(row)?.change.is_revision() != true
+        or history.count_by(it => it.revisions, factory) <= max_revisions
+    })
+
+    tx.guard_rule(
+      "the brand's changes to a factory's records are within their quota",
+      few_revisions,
+      message: "This factory's records have been changed or removed too many times.",
     )
   }
 }

@@ -230,6 +230,49 @@ test "a factory has at most 50,000 orders, and as many deliveries and shipments"
   }
 }
 
+test "the brand may change or remove records 50,000 times, and that limit refuses nothing else" {
+  set_time_limit(2m)
+  var state = sample_state()
+  add_shipment(edit state, "1", "a")
+  blouse = Order { ..shirt, garment: "Blouse" }
+  renaming = Change.order(OrderChange { order: "1", before: shirt, after: blouse })
+  removal = Change.shipment(BatchChange { order: "1", id: "a", before: one_garment, after: none })
+  easing = FactoryChange { before: details, after: Factory { ..details, max_efficiency: 1 } }
+  state.factories.put("delta", Private("delta", details))
+
+  // An auditor's changes, new records and another factory's changes don't count.
+  record(edit state, "auditor", :factory(easing))
+  record(edit state, "brand", new_shipment("1", "a"))
+  state.history.insert(("lotus", 1), Private("lotus", entry_by(state, "brand", renaming)))
+  for n in 1..50_000 {
+    record(edit state, "brand", if n % 2 == 0 { renaming } else { removal })
+  }
+
+  for is_spent in [false, true] {
+    expected: List<Text> = if is_spent { [] } else { ["brand"] }
+    expect allowed_users_on(state, (after, user) => {
+      add_order(edit after, "1", blouse)
+      record(edit after, user, renaming)
+    }) == expected
+
+    expect allowed_users_on(state, (after, user) => {
+      after.batches.remove(("delta", "1", "shipments", "a"))
+      record(edit after, user, removal)
+    }) == expected
+
+    if not is_spent { record(edit state, "brand", removal) }
+  }
+
+  expect allowed_users_on(state, (after, user) => send_order(edit after, user, "2")) == ["brand"]
+  expect allowed_users_on(state, (after, user) => send_shipment(edit after, user, "1", "b"))
+    == ["brand"]
+  expect allowed_users_on(state, (after, _) => add_report(edit after, 2)) == ["delta"]
+  expect allowed_users_on(state, (after, user) => {
+    after.factories.put("delta", Private("delta", Factory { ..details, max_efficiency: 1 }))
+    record(edit after, user, :factory(easing))
+  }) == ["auditor"]
+}
+
 test "no record is added, changed or removed without an entry" {
   var before = sample_state()
   add_shipment(edit before, "1", "a")

@@ -22,9 +22,9 @@ pub data OrderRecords {
 pub data Staffing { shifts: List<Shift>, is_corrected: Bool = false }
   where shifts.size <= max_shifts
 
-// The most rows that one factory may have in each table, though a day's first report is always
-// taken. It also keeps an audit's totals within an Int, so the proof that `examine` never panics
-// fails if it's raised too far.
+// The most reports, orders or batches that one factory may have, though a day's first report is
+// always taken. It also keeps an audit's totals within an Int, so the proof that `examine` never
+// panics fails if it's raised too far.
 pub const quota = 50_000
 
 // All that's on record about one factory, in any order.
