@@ -1,13 +1,16 @@
 // The auditors' routes. Findings aren't stored, so they always reflect the latest records.
 import error
+import format { Flat }
+import json { Json }
 import time { Date }
 import server/http { Request, SignedIn }
 import server/verbs { Verbs }
 import ./access
 import ./audit { Audit, Span }
+import ./corrections { Corrections }
 import ./dates { RecordDate }
 import ./reading
-import ./state { database, Id, State }
+import ./state { database, Id }
 import ./timetable { Timetable }
 import ./workload { Records }
 
@@ -41,11 +44,23 @@ fn WantedDates.span(self, records: Records, now: Moment) -> Span {
   Span { from, to }
 }
 
-fn show_audit(caller: SignedIn<Text>, request: Request, factory: Id, wanted: WantedDates) -> Audit {
+data AuditView is Json { findings: Flat<Audit>, corrections: Flat<Corrections> }
+
+fn show_audit(
+  caller: SignedIn<Text>,
+  request: Request,
+  factory: Id,
+  wanted: WantedDates,
+) -> AuditView {
   now = Clock.now()
   database.read(request, state => {
-    records = read_records(state, caller, factory)
-    audit.examine(records, wanted.span(records, now))
+    viewer = access.viewer_for(state, caller, factory, :audit)
+    records = reading.records_of(state, viewer, factory)
+    span = wanted.span(records, now)
+    AuditView {
+      findings: Flat(audit.examine(records, span)),
+      corrections: Flat(corrections.find(state, viewer, factory, records.orders, span)),
+    }
   })
 }
 
@@ -57,11 +72,7 @@ fn show_timetable(
 ) -> Timetable {
   now = Clock.now()
   database.read(request, state => {
-    records = read_records(state, caller, factory)
+    records = reading.records_of(state, access.viewer_for(state, caller, factory, :audit), factory)
     timetable.draw_up(records, wanted.span(records, now))
   })
-}
-
-fn read_records(state: State, caller: SignedIn<Text>, factory: Str) -> Records {
-  reading.records_of(state, access.viewer_for(state, caller, factory, :audit), factory)
 }

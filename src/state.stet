@@ -104,15 +104,21 @@ fn Change.is_revision(self) -> Bool {
   }
 }
 
+fn Change.alters_efficiency(self) -> Bool {
+  self is :factory(it) and it.before is some(was) and was.max_efficiency != it.after?.max_efficiency
+}
+
 // For each factory, for life.
 const max_revisions = 50_000
 
-// By factory.
-pub data HistoryIndexes { revisions: store.Index<Text> }
+// By factory, so that neither a write nor an audit has to read the whole history.
+pub data HistoryIndexes { revisions: store.Index<Text>, efficiency_changes: store.Index<Text> }
 
 pub HistoryIndexes is store.Indexes<(Text, Int), Private<HistoryEntry>> {
   fn add_keys(edit self, key: (Text, Int), stored: Private<HistoryEntry>) {
-    if stored.read_for_index(@revisions).change.is_revision() { @revisions.add(key.0) }
+    change = stored.read_for_index(@revisions).change
+    if change.is_revision() { @revisions.add(key.0) }
+    if change.alters_efficiency() { @efficiency_changes.add(key.0) }
   }
 }
 

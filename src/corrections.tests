@@ -1,0 +1,92 @@
+import server/scenarios
+import ./scenes { batch, set_up_example, shirt, with_server, Parties }
+
+with scenarios
+
+const factory = "/factories/delta"
+const order = "/factories/delta/orders/PO-1"
+
+fn entry_count(delta: Parties) -> Int {
+  delta.auditor.get("{factory}/history").int_at("items.size")
+}
+
+// The orders that an audit of this day of January alone shows as corrected.
+fn corrected_on(delta: Parties, day: Int) -> Text {
+  date = "2027-01-{day.zero_pad(2)}"
+  delta.auditor.get("{factory}/audit?from={date}&to={date}").json_at("corrected_orders")
+}
+
+test "an order is corrected by a change to its minutes, even if they're put back" {
+  with_server(() => {
+    delta = set_up_example()
+    original = delta.example_audit()
+    expect original.json_at("corrected_orders") == "[]"
+    expect original.json_at("efficiency_corrected") == "false"
+
+    blouse = shirt.replace("Shirt", "Blouse")
+    expect delta.brand.put(order, blouse).status() == 200
+    expect entry_count(delta) == 5 and delta.example_audit().body == original.body
+
+    expect delta.brand.put(order, blouse.replace("20", "17")).status() == 200
+    expect delta.example_audit().json_at("flags") == "[]"
+    expect delta.example_audit().json_at("corrected_orders") == `["PO-1"]`
+
+    expect delta.brand.put(order, blouse).status() == 200
+    expect delta.example_audit().json_at("flags") == original.json_at("flags")
+    expect delta.example_audit().json_at("corrected_orders") == `["PO-1"]`
+    expect entry_count(delta) == 7
+  })
+}
+
+test "a corrected order is shown through the latest date that it ever had" {
+  with_server(() => {
+    delta = set_up_example()
+    expect delta.brand.put("{order}/shipments/S-1", batch("2027-01-08", 500)).status() == 200
+    expect delta.brand.delete("{order}/shipments/S-1").status() == 204
+    for day in [4, 7, 8] { expect corrected_on(delta, day) == `["PO-1"]` }
+
+    for day in [3, 9] { expect corrected_on(delta, day) == "[]" }
+  })
+}
+
+test "an order that never had a delivery or a shipment isn't shown" {
+  with_server(() => {
+    delta = set_up_example()
+    for body in [shirt.replace("20", "17"), shirt] {
+      expect delta.brand.put("{factory}/orders/PO-2", body).status() == 200
+    }
+
+    expect delta.example_audit().json_at("corrected_orders") == "[]"
+  })
+}
+
+test "a new record is no correction, however far back it's dated" {
+  with_server(() => {
+    delta = set_up_example()
+    expect delta.brand.put("{order}/deliveries/D-0", batch("2027-01-03", 100)).status() == 200
+    found = delta.example_audit()
+    expect found.json_at("flags") == "[]" and found.json_at("corrected_orders") == "[]"
+    expect found.int_at("missing_evidence.unverified_periods.size") == 1
+
+    entries = delta.auditor.get("{factory}/history")
+    expect entries.text_at("items.4.id") == "D-0" and entries.json_at("items.4.before") == "null"
+  })
+}
+
+test "raising a factory's efficiency is pointed out, and renaming it isn't" {
+  with_server(() => {
+    delta = set_up_example()
+    renamed = `{"name":"Delta Ltd","max_efficiency_percent":90}`
+    expect delta.auditor.put(factory, renamed).status() == 200
+    expect entry_count(delta) == 5
+    expect delta.example_audit().json_at("efficiency_corrected") == "false"
+
+    expect delta.auditor.put(factory, renamed.replace("90", "105")).status() == 200
+    found = delta.example_audit()
+    expect found.json_at("flags") == "[]" and found.json_at("efficiency_corrected") == "true"
+
+    entries = delta.auditor.get("{factory}/history")
+    expect entries.json_at("items.5.before") == renamed
+    expect entries.int_at("items.5.after.max_efficiency_percent") == 105
+  })
+}
