@@ -33,6 +33,9 @@ test "whatever fails, an acknowledged record is kept, and a retry doesn't count 
     }
 
     expect send_records(delta).all(reply => reply.status() == 200)
+
+    // A record that was saved without its entry would have made the retry look like a repeat.
+    expect delta.auditor.get("/factories/delta/history").int_at("items.size") == 4
     found = delta.auditor.get("/factories/delta/audit")
     expect found.json_at("shortfall_minutes") == "20.000"
       and found.json_at("corrected_days") == "[]"

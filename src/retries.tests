@@ -139,6 +139,18 @@ test "no route lets a retry undo the write that came after it" {
   })
 }
 
+test "whatever fails, a version that was saved keeps its key" {
+  with_server(() => {
+    (delta, day) = (set_up("delta"), "{reports}/2027-02-01")
+    first = with_retry_key(delta.factory, "a")
+    _ = simulate(() => first.put(day, hours_each(8)))
+    was_saved = delta.factory.get(reports).int_at("items.size") == 1
+
+    expect delta.factory.put(day, hours_each(12)).status() == 200
+    expect first.put(day, hours_each(8)).int_at("version") == if was_saved { 1 } else { 2 }
+  })
+}
+
 test "tries that race a correction save one version between them" {
   with_server(() => {
     delta = set_up("delta")
