@@ -81,7 +81,7 @@ def order(number):
 
 
 def fill_factory(brand, factory):
-    """Gives every day a flag of its own, which makes the largest audit."""
+    """Flags every day by itself and corrects every batch, which makes the largest audit."""
     put_all(factory, [(f"{FACTORY}/staffing/{date(day)}", LARGEST_REPORT) for day in range(DAYS)])
     coat = {"garment": "Coat", "sewing_minutes": MOST_MINUTES}
     put_all(brand, [(order(number), coat) for number in range(QUOTA)])
@@ -90,9 +90,19 @@ def fill_factory(brand, factory):
         for n in range(QUOTA // 2)
         for kind in ["deliveries", "shipments"]
     ]
+    put_all(brand, [(path, {**body, "garments": 1}) for path, body in batches])
     put_all(brand, batches)
     Client(brand).call("PUT", order(QUOTA), coat, 409)
     Client(brand).call("PUT", f"{order(0)}/shipments/extra", {"date": date(0), "garments": 1}, 409)
+
+
+def check_changes_are_spent(auditor, brand):
+    """The brand can't change or remove a record, but can repeat one. An auditor can go on."""
+    coat = {"garment": "Coat", "sewing_minutes": MOST_MINUTES}
+    Client(brand).call("PUT", order(0), {**coat, "garment": "Cape"}, 409)
+    Client(brand).call("DELETE", f"{order(0)}/shipments/{0:064}", status=409)
+    Client(brand).call("PUT", order(0), coat)
+    Client(auditor).call("PUT", FACTORY, {"name": "Renamed", "max_efficiency_percent": 300})
 
 
 def fill_one_order(brand):
@@ -131,11 +141,14 @@ def main():
 
     # The server was killed, so whatever it knows now was really on the disk.
     with running_server() as server:
+        check_changes_are_spent(auditor, brand)
         audit = timed_get(auditor, f"{FACTORY}/audit")
         required = QUOTA // 2 * MOST_GARMENTS * MOST_MINUTES
         available = DAYS * 50 * 100_000 * 24 * 60 * 3
         assert len(audit["flags"]) == DAYS
         assert audit["shortfall_minutes"] == required - available
+        assert audit["corrected_orders"] == [f"{n:064}" for n in range(QUOTA // 2)]
+        assert len(timed_get(auditor, f"{FACTORY}/history?limit=500")["items"]) == 500
         assert len(timed_get(auditor, f"{FACTORY}/timetable")["days"]) == DAYS
         assert len(timed_get(auditor, f"{FACTORY}/staffing?limit=500")["items"]) == 500
 
