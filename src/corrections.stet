@@ -1,5 +1,7 @@
 // What an audit says of a factory's history. Its findings never see any of this, so they can't
 // depend on it.
+part proofs/corrections
+
 import json { Json }
 import time { Date }
 import ./access { Viewer }
@@ -16,9 +18,56 @@ pub fn find(
   orders: [OrderRecords],
   span: Span,
 ) -> Corrections {
+  // Nobody can revise a record to clear a flag without the audit saying so.
+  claim every number: Int {
+    if change_at(state, viewer, factory, number) is some(change) {
+      (if raises_efficiency(change) { result.efficiency_corrected }) and every order in orders {
+        if may_ease(change, order, span) { result.corrected_orders.has(order.id) }
+      }
+    }
+  }
+
+  corrections = read_corrections(state, viewer, factory)
+  prove every number: Int {
+    every order in orders {
+      if change_at(state, viewer, factory, number) is some(change)
+          and may_ease(change, order, span) {
+        is_shown(order, corrections, span)
+      }
+    }
+  } by {
+    if change_at(state, viewer, factory, number) is some(change) {
+      easing_is_shown(change, order, corrections, span)
+    }
+  }
+
   Corrections {
-    corrected_orders: orders_shown(orders, read_corrections(state, viewer, factory), span),
+    corrected_orders: orders_shown(orders, corrections, span),
     efficiency_corrected: state.history.count_by(it => it.efficiency_changes, factory) > 0,
+  }
+}
+
+spec fn raises_efficiency(change: Change) -> Bool {
+  change is :factory(it)
+    and it.before is some(was)
+    and it.after is some(now)
+    and was.max_efficiency < now.max_efficiency
+}
+
+// It revised a batch of the order's that was dated within the span. Or the order ships within the
+// span, and it lowered the order's minutes or revised any of its batches.
+spec fn may_ease(change: Change, order: OrderRecords, span: Span) -> Bool {
+  ships = any entry in order.shipments { span.from <= entry.batch.date <= span.to }
+  match change {
+    :factory(_) => false
+    :order(it) => it.order == order.id
+      and ships
+      and it.before is some(was)
+      and it.after is some(now)
+      and now.sewing_minutes < was.sewing_minutes
+    :delivery(it) | :shipment(it) => it.order == order.id
+      and it.before is some(was)
+      and (ships or span.from <= was.date <= span.to)
   }
 }
 
@@ -39,24 +88,86 @@ fn correction_in(change: Change) -> Correction? {
   }
 }
 
+spec fn change_at(state: State, viewer: Viewer, factory: Str, number: Int) -> Change? {
+  viewer.sees(state.history.row((factory, number)))?.change
+}
+
 fn read_corrections(state: State, viewer: Viewer, factory: Str) -> List<Correction> {
+  claim every it: Correction {
+    result.has(it) == any number: Int {
+      change_at(state, viewer, factory, number) is some(change) and correction_in(change) == it
+    }
+  }
+
   revisions = state.history.all_with_key(it => it.revisions, factory).keys()
+  prove every key in revisions { key.0 == factory }
+  prove every number: Int {
+    if change_at(state, viewer, factory, number) is some(change)
+        and correction_in(change) is not none {
+      revisions.has((factory, number))
+    }
+  }
+
   revisions.filter_map(key => {
     stored = state.history.get(key) else panic("each key that a walk gives has a row")
     correction_in(viewer.open(stored).change)
   })
 }
 
+spec fn is_shown(order: OrderRecords, corrections: [Correction], span: Span) -> Bool {
+  (any it in corrections { it.order == order.id })
+    and (any date: Date { has_had(order, corrections, date) and date <= span.to })
+    and any date: Date { has_had(order, corrections, date) and span.from <= date }
+}
+
+spec fn has_had(order: OrderRecords, corrections: [Correction], date: Date) -> Bool {
+  (any entry in order.deliveries { entry.batch.date == date })
+    or (any entry in order.shipments { entry.batch.date == date })
+    or any it in corrections { it.order == order.id and it.former_date == date }
+}
+
 fn orders_shown(orders: [OrderRecords], corrections: [Correction], span: Span) -> List<Text> {
+  claim result.is_sorted()
+  claim every id: Text {
+    result.has(id) == any order in orders { order.id == id and is_shown(order, corrections, span) }
+  }
+
   by_order = corrections.group_by(it => it.order)
-  shown = orders.filter(order => by_order.get(order.id) is some(its) and touches(span, order, its))
-  shown.map(order => order.id).sorted()
+  var shown = List<Text>()
+  for at, order in orders {
+    invariant every id: Text {
+      shown.has(id) == any i in 0..at {
+        orders[i].id == id and is_shown(orders[i], corrections, span)
+      }
+    }
+
+    prove by_order.has(order.id) == any it in corrections { it.order == order.id }
+    its = by_order.get(order.id) else continue
+    prove every it in its { it.order == order.id and corrections.has(it) }
+    prove every it in corrections {
+      if it.order == order.id { its.has(it) }
+    }
+
+    prove every date: Date {
+      has_had(order, its, date) == has_had(order, corrections, date)
+    }
+
+    if touches(span, order, its) { shown.push(order.id) }
+  }
+
+  shown.sorted()
 }
 
 // Whether the span has any day from the earliest through the latest date that the order has had.
 fn touches(span: Span, order: OrderRecords, corrections: [Correction]) -> Bool {
+  proved require every it in corrections { it.order == order.id }
+  claim result
+    == ((any date: Date { has_had(order, corrections, date) and date <= span.to })
+      and any date: Date { has_had(order, corrections, date) and span.from <= date })
+
   dates = order.deliveries.map(entry => entry.batch.date)
     + order.shipments.map(entry => entry.batch.date)
     + corrections.filter_map(it => it.former_date)
+  prove every date: Date { dates.has(date) == has_had(order, corrections, date) }
   dates.any(date => date <= span.to) and dates.any(date => span.from <= date)
 }
