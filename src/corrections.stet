@@ -144,13 +144,6 @@ fn orders_shown(orders: [OrderRecords], corrections: [Correction], span: Span) -
     prove by_order.has(order.id) == any it in corrections { it.order == order.id }
     its = by_order.get(order.id) else continue
     prove every it in its { it.order == order.id and corrections.has(it) }
-    prove every it in corrections {
-      if it.order == order.id { its.has(it) }
-    }
-
-    prove every date: Date {
-      has_had(order, its, date) == has_had(order, corrections, date)
-    }
 
     if touches(span, order, its) { shown.push(order.id) }
   }

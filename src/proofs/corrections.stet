@@ -9,10 +9,4 @@ proof fn easing_is_shown(
 ) {
   require if correction_in(change) is some(it) { corrections.has(it) }
   claim if may_ease(change, order, span) { is_shown(order, corrections, span) }
-
-  prove every entry in order.shipments { has_had(order, corrections, entry.batch.date) }
-
-  if correction_in(change) is some(it) and it.order == order.id and it.former_date is some(date) {
-    prove has_had(order, corrections, date)
-  }
 }
