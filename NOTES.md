@@ -15,7 +15,7 @@
 8. A factory that could have done the work, had the fabric listed as missing come early enough, is never flagged.
 9. Missing fabric excuses only that many garments, and only of its own order.
 10. Each shipped garment is counted once, with fabric or without.
-11. A report whose `idempotency-key` has saved a version of that day never saves another.
+11. An `idempotency-key` never saves two versions of one factory's day.
 12. A factory stores nothing but its reports.
 13. Nothing that an audit rests on changes without a record of what it was and who changed it, and nobody can alter or erase that record.
 14. The same current records give the same flags, missing evidence and timetable, whatever their history.

@@ -18,7 +18,7 @@ pub fn find(
   orders: [OrderRecords],
   span: Span,
 ) -> Corrections {
-  // Nobody can revise a record to clear a flag without the audit saying so.
+  // The audit points out each revision in the history that may have eased the span's work.
   claim every number: Int {
     if change_at(state, viewer, factory, number) is some(change) {
       (if raises_efficiency(change) { result.efficiency_corrected }) and every order in orders {
