@@ -1,13 +1,12 @@
 # Notes
 
 ## Open questions about the spec
-- **Should an audit with no `from` reach back to records that were removed?** It starts at the factory's first current record, so that its missing evidence doesn't depend on the history. If the brand removes all of an order's deliveries and shipments, and they were older than every record that's left, `corrected_orders` only shows that order to an auditor who gives an earlier `from`. The history has it either way.
-- **Should the brand's and auditors' retries be remembered for good too?** Their `idempotency-key` lasts a day. A later retry puts the old record back, which may flag a factory, and shows in the history as a change.
+- **Should a shift that's longer than the floor's `hours` be cut short, or listed as overstated?** It's neither, unless the day's total is too much. On a floor of 10 workstations that runs for 10 hours, 4 workers for 24 hours are credited with all 96 hours and aren't pointed out, though that shift can't have run there.
 
 ## Rules that must always hold
 1. A worker's minute is never spent on two orders.
 2. No garment is counted as sewn before its fabric arrived, or after it left.
-3. Every flag names a period in which the required minutes exceed the available ones, even at the most generous allowed efficiency. A factory that could have done the work is never flagged.
+3. Every flag names a period in which the required minutes exceed the available ones, even at the most generous allowed efficiency. A factory that could have done the work within its reports and its inspections is never flagged.
 4. Work that can't be made to fit is always flagged, and no shortfall is counted twice. Garments without fabric have no known start, so they're listed and not fitted.
 5. Days without a staffing report are listed as missing evidence, and never treated as closed.
 6. Only a factory can declare its hours, and what it has declared can't be erased.
@@ -19,23 +18,30 @@
 12. A factory stores nothing but its reports.
 13. Nothing that an audit rests on changes without a record of what it was and who changed it, and nobody can alter or erase that record.
 14. The same current records give the same flags, missing evidence and timetable, whatever their history.
+15. No day is credited with more work than its inspected floor could hold, whatever the factory reports or leaves unreported.
+16. Sending a missing report can never lower a factory's total shortfall.
+17. Only an auditor can see or change an inspection, and nothing in a factory's replies depends on one.
 
 ## Other rules
-- An unreported day may hold any amount of work, so a period with such a day is never flagged.
+- An unreported day that no inspection covers may hold any amount of work, so a period with such a day is never flagged. One that's covered may hold anything up to its limit.
+- A shift with more workers than the floor has workstations makes its day overstated, even if its hours are 0.
+- An inspection that's removed leaves its days to the one before it. Removing one that isn't there gets 404, even if its date hasn't begun.
 - An auditor sets each factory's most generous allowed efficiency, and it applies to the factory's whole history.
 - The latest correction of a report counts, even if it clears a flag.
 - Repeating a day's latest report saves nothing, and repeating an earlier one is a correction, unless its `idempotency-key` says that it's a retry.
 - A report's `idempotency-key` belongs to the factory's day, whichever of the factory's keys sends it. An empty one counts as none, and sending the header twice gets 400.
+- The brand's and auditors' `idempotency-key` lasts a day. A later retry puts the old record back, and shows in the history as a change.
 - The whole day of a delivery and the whole day of a shipment count as sewing time. No time is set aside for cutting or packing, and any worker can sew any order.
 - An order is for one kind of garment at one factory, and its fabric serves no other order.
 - Shipment ids are compared as ASCII text, so on one day `S-10` is earlier than `S-9`, and `B` than `a`.
 - Dates are the factory's own. A shift that crosses midnight should be reported as a part on each date.
 - A date before 2000, or one that hasn't begun in any time zone, is refused, in a record or a query.
 - `from` and `to` choose which findings are shown, and never trim or change one. An audit's `shortfall_minutes` adds up the flags that it shows.
-- A timetable runs from a factory's first record through its last. It puts all the waiting work on an unreported day, and leaves out work that doesn't fit.
+- An audit with no `from` starts at the factory's first current report, delivery or shipment. So an order whose deliveries and shipments were all removed, and were older than that, is in `corrected_orders` only with an earlier `from`.
+- A timetable runs from a factory's first report, delivery or shipment through its last. It puts all the waiting work on an unreported day, up to the day's limit if it has one, and leaves out work that doesn't fit.
 - Findings aren't stored.
 - A correction made before the history was kept is in neither `corrected_orders` nor `efficiency_corrected`.
-- A delivery or a shipment that's removed and then sent again is a new record the second time.
+- A delivery, a shipment or an inspection that's removed and then sent again is a new record the second time.
 - Factories and orders can be corrected, but not removed.
 - A key works until it's revoked, even if the admin who issued it has left. An admin's token only manages keys.
 - The log has the id of each key that's revoked. It's written just after the save, so a crash can lose the line.
