@@ -13,6 +13,7 @@ pub type Action =
   | read_staffing
   | record_orders
   | read_orders
+  | inspect
   | audit
 
 table may(party: Party, action: Action) -> Bool {
@@ -22,6 +23,7 @@ table may(party: Party, action: Action) -> Bool {
   :auditor or :factory(_) | :read_staffing   => true
   :brand                  | :record_orders   => true
   :auditor or :brand      | :read_orders     => true
+  :auditor                | :inspect         => true
   :auditor                | :audit           => true
   _                       | _                => false
 }
@@ -29,7 +31,7 @@ table may(party: Party, action: Action) -> Bool {
 // Who README.md lets use each kind of route. This doesn't read `may`, so a wrong row can't pass.
 spec fn is_entitled(party: Party?, action: Action) -> Bool {
   match action {
-    :set_up_factory | :audit => party is some(:auditor)
+    :set_up_factory | :inspect | :audit => party is some(:auditor)
     :record_orders => party is some(:brand)
     :report_staffing => party is some(:factory(_))
     :read_factory | :read_orders => party is some(:auditor) or party is some(:brand)

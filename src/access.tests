@@ -2,7 +2,7 @@
 // route.
 import server/scenarios { TestClient, anonymous, stored_rows }
 import ./scenes {
-  admin, batch, holder_of, issue_factory_key, issue_key, one_shift, set_up, with_server,
+  admin, batch, floor_of, holder_of, issue_factory_key, issue_key, one_shift, set_up, with_server,
 }
 
 with scenarios
@@ -17,6 +17,7 @@ fn route(method: Str, path: Str, body: Str, statuses: [Int; 5]) -> Route {
 // Each route works once those above it have been called.
 fn routes_for(id: Str, key_id: Str) -> List<Route> {
   (factory, order) = ("/factories/{id}", "/factories/{id}/orders/PO-1")
+  inspection = "{factory}/inspections/2027-02-01"
   details = `{"name":"A name","max_efficiency_percent":90}`
   [
     route("POST", "/keys", `{"label":"a","role":"brand"}`, [201, 403, 403, 403, 403]),
@@ -33,11 +34,14 @@ fn routes_for(id: Str, key_id: Str) -> List<Route> {
     route("PUT", "{order}/shipments/1", batch("2027-02-01", 1), [403, 403, 200, 403, 403]),
     route("GET", "{order}/deliveries", "", [403, 200, 200, 403, 403]),
     route("GET", "{order}/shipments", "", [403, 200, 200, 403, 403]),
+    route("PUT", inspection, floor_of(1, 1, "1"), [403, 200, 403, 403, 403]),
+    route("GET", "{factory}/inspections", "", [403, 200, 403, 403, 403]),
     route("GET", "{factory}/audit", "", [403, 200, 403, 403, 403]),
     route("GET", "{factory}/timetable", "", [403, 200, 403, 403, 403]),
     route("GET", "{factory}/history", "", [403, 200, 403, 403, 403]),
     route("DELETE", "{order}/deliveries/1", "", [403, 403, 204, 403, 403]),
     route("DELETE", "{order}/shipments/1", "", [403, 403, 204, 403, 403]),
+    route("DELETE", inspection, "", [403, 204, 403, 403, 403]),
   ]
 }
 
@@ -86,6 +90,27 @@ test "a factory can't tell what's on record about another, or that it exists" {
       expect clients[allowed].call(it.method, it.path, it.body).status() < 300
       expect replies_to(delta.factory, probes) == before
     }
+  })
+}
+
+test "nothing in a factory's replies depends on its inspections" {
+  with_server(() => {
+    (delta, path) = (set_up("delta"), "/factories/delta/inspections/2027-02-01")
+    routes = routes_for("delta", issue_key("spare", "brand").text_at("id"))
+    before = replies_to(delta.factory, routes)
+
+    // The auditor's reply is kept under this key, and mustn't be repeated to anyone else.
+    auditor = delta.auditor.with_header("idempotency-key", "a")
+    expect auditor.put(path, floor_of(1, 1, "1")).status() == 200
+    expect replies_to(delta.factory, routes) == before
+    expect replies_to(delta.factory.with_header("idempotency-key", "a"), routes) == before
+
+    // Nor is a report refused or cut short for being more than the floor could hold.
+    saved = delta.factory.put("/factories/delta/staffing/2027-02-02", one_shift(99))
+    expect saved.json_at("shifts") == `[{"workers":99,"hours":8.00}]`
+    reported = replies_to(delta.factory, routes)
+    expect delta.auditor.delete(path).status() == 204
+    expect replies_to(delta.factory, routes) == reported
   })
 }
 

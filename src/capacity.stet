@@ -1,4 +1,7 @@
 // Turns a day's declared staffing into the most sewing that it could have done.
+import format { Flat }
+import json { Json }
+import time { Date }
 
 // Three places are enough for hours times a percentage, so nothing is ever rounded.
 pub type Minutes = Decimal(3)
@@ -14,6 +17,19 @@ pub const max_shifts = 50
 
 // The standard minutes of sewing that a worker does in 100 minutes on the clock.
 pub type Efficiency = Int where 1 <= it <= 300
+
+pub type Workstations = Int where 1 <= it <= 100_000
+pub type FloorHours = Hours where 0.01 <= it <= 24
+
+// How many people can sew at once, how many of those may sew the brand's orders, and the longest
+// that they can run in a day.
+pub data Floor { workstations: Workstations, brand_workstations: Workstations, hours: FloorHours }
+  where brand_workstations <= workstations, "`brand_workstations` can't be more than `workstations`"
+
+pub Floor is Json
+
+// It covers its date, and every day until the next one's.
+pub data Inspection is Json { date: Date, floor: Flat<Floor> }
 
 pub fn available_minutes(shifts: [Shift], efficiency: Efficiency) -> Minutes {
   proved require shifts.size <= max_shifts

@@ -59,7 +59,7 @@ spec fn raises_efficiency(change: Change) -> Bool {
 spec fn may_ease(change: Change, order: OrderRecords, span: Span) -> Bool {
   ships = any entry in order.shipments { span.from <= entry.batch.date <= span.to }
   match change {
-    :factory(_) => false
+    :factory(_) | :inspection(_) => false
     :order(it) => it.order == order.id
       and ships
       and it.before is some(was)
@@ -76,7 +76,7 @@ data Correction { order: Text, former_date: Date? }
 
 fn correction_in(change: Change) -> Correction? {
   match change {
-    :factory(_) => none
+    :factory(_) | :inspection(_) => none
     :order(it) => {
       is_corrected = (try it.before).sewing_minutes != it.after?.sewing_minutes
       if is_corrected { Correction { order: it.order, former_date: none } } else { none }

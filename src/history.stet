@@ -1,4 +1,5 @@
-// The record of who added, changed or removed a factory, its orders, deliveries and shipments.
+// The record of who added, changed or removed a factory, its orders, deliveries, shipments and
+// inspections.
 import format { Flat }
 import json { Json }
 import server/http { Request, SignedIn }

@@ -13,6 +13,7 @@ import ./auditing
 import ./factories
 import ./history
 import ./innocence
+import ./inspections
 import ./keys
 import ./orders
 import ./staffing
@@ -31,6 +32,7 @@ fn add_routes(edit router: http.Router<Text>) {
   factories.add_routes(edit router)
   staffing.add_routes(edit router)
   orders.add_routes(edit router)
+  inspections.add_routes(edit router)
   auditing.add_routes(edit router)
   history.add_routes(edit router)
   router.health("/healthz", () => true)

@@ -5,7 +5,7 @@ import server/access_test { Customer }
 import server/request_search
 import server/scenarios { Reply }
 import ./scenes {
-  admin, batch, holder_of, issue_factory_key, one_shift, set_up, with_server, Parties,
+  admin, batch, floor_of, holder_of, issue_factory_key, one_shift, set_up, with_server, Parties,
 }
 
 const order = "/factories/delta/orders/PO-1"
@@ -53,6 +53,7 @@ fn set_up_customer(name: Str) -> Customer {
     brand.put("{its_order}/deliveries/{name}-fabric", batch("2027-02-27", 50)),
     brand.put("{its_order}/shipments/{name}-first", batch("2027-02-27", 25)),
     brand.put("{its_order}/shipments/{name}-second", batch("2027-02-28", 30)),
+    auditor.put("/factories/{name}/inspections/2027-02-26", floor_of(2, 1, "8")),
   ]
 
   expect replies.all(reply => reply.status() == 200)
@@ -61,6 +62,10 @@ fn set_up_customer(name: Str) -> Customer {
     expect brand.put(mistake, batch("2027-02-27", 1)).status() == 200
     expect brand.delete(mistake).status() == 204
   }
+
+  mistaken = "/factories/{name}/inspections/2027-02-25"
+  expect auditor.put(mistaken, floor_of(2, 2, "8")).status() == 200
+  expect auditor.delete(mistaken).status() == 204
 
   spare = issue_factory_key(name)
   expect holder_of(spare).get("/factories/{name}/staffing").status() == 200

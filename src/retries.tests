@@ -3,8 +3,8 @@ import random
 import tasks
 import server/scenarios { kill, move_clock, start, stored_rows }
 import ./scenes {
-  batch, holder_of, hours_each, issue_factory_key, one_shift, set_up, set_up_example, shirt,
-  with_retry_key, with_server,
+  batch, floor_of, holder_of, hours_each, issue_factory_key, one_shift, set_up, set_up_example,
+  shirt, with_retry_key, with_server,
 }
 
 with scenarios
@@ -119,6 +119,7 @@ test "no route lets a retry undo the write that came after it" {
     delta = set_up_example()
     (factory, order) = ("/factories/delta", "/factories/delta/orders/PO-1")
     details = `{"name":"Delta","max_efficiency_percent":80}`
+    inspection = "{factory}/inspections/2027-01-01"
     (few, many) = (batch("2027-01-05", 1), batch("2027-01-05", 2))
     (client, method, path, first, second) = each(
       (delta.factory, "PUT", "{reports}/2027-01-05", hours_each(7), hours_each(12)),
@@ -127,6 +128,7 @@ test "no route lets a retry undo the write that came after it" {
       (delta.brand, "PUT", "{order}/deliveries/D-1", few, many),
       (delta.brand, "PUT", "{order}/shipments/S-1", few, many),
       (delta.brand, "DELETE", "{order}/shipments/S-1", "", many),
+      (delta.auditor, "PUT", inspection, floor_of(10, 5, "8"), floor_of(10, 9, "8")),
     )
 
     answered = with_retry_key(client, "a").call(method, path, first)

@@ -89,3 +89,8 @@ pub fn one_shift(workers: Int) -> Text {
 pub fn batch(date: Str, garments: Int) -> Text {
   json.object().put("date", date).put("garments", garments).finish()
 }
+
+// An inspection's body. `hours` is written as it's given, so that it can be malformed.
+pub fn floor_of(workstations: Int, brand_workstations: Int, hours: Str) -> Text {
+  "\{\"workstations\":{workstations},\"brand_workstations\":{brand_workstations},\"hours\":{hours}}"
+}

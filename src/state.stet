@@ -5,7 +5,7 @@ import time { Date }
 import server/private_rows { Private }
 import server/saved_state { Tx }
 import server/store
-import ./capacity { max_shifts, Efficiency, Shift }
+import ./capacity { max_shifts, Efficiency, Floor, Shift }
 import ./fabric { Batch }
 import ./workload { quota, GarmentMinutes }
 
@@ -76,15 +76,18 @@ pub type Change =
   | order(OrderChange)
   | delivery(BatchChange)
   | shipment(BatchChange)
+  | inspection(InspectionChange)
 
 pub data FactoryChange { before: Factory?, after: Factory? }
 pub data OrderChange { order: Text, before: Order?, after: Order? }
 pub data BatchChange { order: Text, id: Text, before: Batch?, after: Batch? }
+pub data InspectionChange { date: Date, before: Floor?, after: Floor? }
 
 pub Change is Json { tag = :member("kind") }
 pub FactoryChange is Json { writes_null = true }
 pub OrderChange is Json { writes_null = true }
 pub BatchChange is Json { writes_null = true }
+pub InspectionChange is Json { writes_null = true }
 
 pub fn BatchKind.change(self, take change: BatchChange) -> Change {
   match self {
@@ -98,7 +101,7 @@ pub data HistoryEntry { change: Change, received_at: Moment, sent_by: Sender }
 // Whether the brand changed or removed a record that was already there.
 fn Change.is_revision(self) -> Bool {
   match self {
-    :factory(_) => false
+    :factory(_) | :inspection(_) => false
     :order(it) => it.before is not none
     :delivery(it) | :shipment(it) => it.before is not none
   }
@@ -136,6 +139,9 @@ pub type State {
 
   // By factory, order, kind and id.
   pub batches: store.Table<(Text, Text, Text, Text), Private<Batch>> = store.Table(),
+
+  // By factory and date.
+  pub inspections: store.Table<(Text, Date), Private<Floor>> = store.Table(),
 
   // By factory and number. A factory's entries count up from 1.
   pub history: store.Table<(Text, Int), Private<HistoryEntry>, store.InMemory, HistoryIndexes> =
@@ -187,6 +193,9 @@ fn Change.took_place(self, before: State, after: State, factory: Str) -> Bool {
       and it.after == contents(after.orders.get((factory, it.order)))
     :delivery(it) => it.took_place(before, after, factory, :deliveries)
     :shipment(it) => it.took_place(before, after, factory, :shipments)
+    :inspection(it) => it.before != it.after
+      and it.before == contents(before.inspections.get((factory, it.date)))
+      and it.after == contents(after.inspections.get((factory, it.date)))
   }
 }
 
@@ -212,7 +221,7 @@ pub State is saved_state.Stored {
 
   fn rules(before: State, after: State, edit tx: Tx) {
     // A new table won't compile until it's listed here.
-    State { keys, factories, reports, orders, batches, history } = after
+    State { keys, factories, reports, orders, batches, inspections, history } = after
     author = before.party_of(tx.user_id)
 
     by_admin = keys.all_changes(before.keys, (_, _, _) => tx.role == admin_role)
@@ -255,6 +264,10 @@ pub State is saved_state.Stored {
       tx.keeps_rule("only the brand records orders, deliveries and shipments", by_brand)
     proved require kept_by_brand
 
+    inspected = inspections.all_changes(before.inspections, (_, _, _) => author is some(:auditor))
+    kept_inspected = tx.keeps_rule("only an auditor records an inspection", inspected)
+    proved require kept_inspected
+
     factories_recorded = factories.all_changes(before.factories, (factory, _, _) => {
       newly_recorded(before, after, factory) is some(:factory(_))
     })
@@ -271,7 +284,11 @@ pub State is saved_state.Stored {
       }
     })
 
-    recorded = factories_recorded and orders_recorded and batches_recorded
+    inspections_recorded = inspections.all_changes(before.inspections, ((factory, date), _, _) => {
+      newly_recorded(before, after, factory) is some(:inspection(it)) and it.date == date
+    })
+
+    recorded = factories_recorded and orders_recorded and batches_recorded and inspections_recorded
     kept_recorded = tx.keeps_rule("each change to a record is in the history", recorded)
     proved require kept_recorded
 
@@ -304,6 +321,7 @@ pub State is saved_state.Stored {
       and reports.all_changes(before.reports, (key, _, row) => is_owned_by(row, key.0))
       and orders.all_changes(before.orders, (key, _, row) => is_owned_by(row, key.0))
       and batches.all_changes(before.batches, (key, _, row) => is_owned_by(row, key.0))
+      and inspections.all_changes(before.inspections, (key, _, row) => is_owned_by(row, key.0))
       and history.all_changes(before.history, (key, _, row) => is_owned_by(row, key.0))
     kept_rightly_owned =
       tx.keeps_rule("a row belongs to the factory that it's under", rightly_owned)

@@ -37,6 +37,7 @@ fn add_report(
 const details = Factory { name: "Delta", max_efficiency: 300 }
 const shirt = Order { garment: "Shirt", sewing_minutes: 20 }
 const one_garment = Batch { date: day, garments: 1 }
+const floor = Floor { workstations: 10, brand_workstations: 5, hours: 8 }
 
 fn add_order(edit state: State, id: Str, order: Order = shirt) {
   state.orders.put(("delta", id), Private("delta", order))
@@ -54,6 +55,10 @@ fn new_shipment(order: Str, id: Str) -> Change {
   :shipment(BatchChange { order, id, before: none, after: one_garment })
 }
 
+fn new_inspection() -> Change {
+  :inspection(InspectionChange { date: day, before: none, after: floor })
+}
+
 fn entry_by(state: State, user: Str, take change: Change) -> HistoryEntry {
   sent_by = state.sender(user) else Sender { id: user, label: "no key", issued_by: none }
   HistoryEntry { change, received_at: Moment.epoch(), sent_by }
@@ -65,7 +70,7 @@ fn record(edit state: State, user: Str, take change: Change) {
   state.history.insert(("delta", state.history.count_under("delta") + 1), entry)
 }
 
-// These two add a record as a route does, along with its entry.
+// These add a record as a route does, along with its entry.
 fn send_order(edit state: State, user: Str, id: Str) {
   add_order(edit state, id)
   record(edit state, user, new_order(id))
@@ -74,6 +79,16 @@ fn send_order(edit state: State, user: Str, id: Str) {
 fn send_shipment(edit state: State, user: Str, order: Str, id: Str) {
   add_shipment(edit state, order, id)
   record(edit state, user, new_shipment(order, id))
+}
+
+fn send_inspection(edit state: State, user: Str) {
+  state.inspections.put(("delta", day), Private("delta", floor))
+  record(edit state, user, new_inspection())
+}
+
+fn withdraw_inspection(edit state: State, user: Str) {
+  state.inspections.remove(("delta", day))
+  record(edit state, user, :inspection(InspectionChange { date: day, before: floor, after: none }))
 }
 
 // Returns the users whom the rules let make this edit to the sample.
@@ -113,6 +128,13 @@ test "only an auditor sets a factory's efficiency" {
     state.factories.put("delta", Private("delta", details))
     record(edit state, user, new_factory())
   }) == ["auditor"]
+}
+
+test "only an auditor records an inspection" {
+  expect allowed_users(send_inspection) == ["auditor"]
+  var inspected = sample_state()
+  send_inspection(edit inspected, "auditor")
+  expect allowed_users_on(inspected, withdraw_inspection) == ["auditor"]
 }
 
 test "only a factory declares its hours" {
@@ -190,7 +212,7 @@ test "a row belongs to the factory that it's under" {
     sent_by: sample_state().sender("delta"),
   }
 
-  (owner, part) = (each("delta", "lotus"), each(0..5))
+  (owner, part) = (each("delta", "lotus"), each(0..6))
   allowed = allowed_users((state, user) => match part {
     0 => state.reports.put(("delta", day, 2), Private(owner, report))
     1 => {
@@ -204,6 +226,10 @@ test "a row belongs to the factory that it's under" {
     3 => {
       state.batches.put(("delta", "1", "shipments", "a"), Private(owner, one_garment))
       record(edit state, user, new_shipment("1", "a"))
+    }
+    4 => {
+      state.inspections.put(("delta", day), Private(owner, floor))
+      record(edit state, user, new_inspection())
     }
     else => {
       add_order(edit state, "2")
@@ -242,6 +268,9 @@ test "the brand may change or remove records 50,000 times, and that limit refuse
 
   // An auditor's changes, new records and another factory's changes don't count.
   record(edit state, "auditor", :factory(easing))
+  send_inspection(edit state, "auditor")
+  withdraw_inspection(edit state, "auditor")
+  send_inspection(edit state, "auditor")
   record(edit state, "brand", new_shipment("1", "a"))
   state.history.insert(("lotus", 1), Private("lotus", entry_by(state, "brand", renaming)))
   for n in 1..50_000 {
@@ -267,6 +296,7 @@ test "the brand may change or remove records 50,000 times, and that limit refuse
   expect allowed_users_on(state, (after, user) => send_shipment(edit after, user, "1", "b"))
     == ["brand"]
   expect allowed_users_on(state, (after, _) => add_report(edit after, 2)) == ["delta"]
+  expect allowed_users_on(state, withdraw_inspection) == ["auditor"]
   expect allowed_users_on(state, (after, user) => {
     after.factories.put("delta", Private("delta", Factory { ..details, max_efficiency: 1 }))
     record(edit after, user, :factory(easing))
@@ -276,12 +306,15 @@ test "the brand may change or remove records 50,000 times, and that limit refuse
 test "no record is added, changed or removed without an entry" {
   var before = sample_state()
   add_shipment(edit before, "1", "a")
-  part = each(0..5)
+  send_inspection(edit before, "auditor")
+  part = each(0..7)
   expect allowed_users_on(before, (state, _) => match part {
     0 => state.factories.put("delta", Private("delta", details))
     1 => add_order(edit state, "2")
     2 => add_order(edit state, "1", Order { ..shirt, sewing_minutes: 17 })
     3 => add_shipment(edit state, "1", "a", Batch { date: day, garments: 2 })
+    4 => state.inspections.put(("delta", day), Private("delta", Floor { ..floor, hours: 9 }))
+    5 => state.inspections.remove(("delta", day))
     else => state.batches.remove(("delta", "1", "shipments", "a"))
   }) == []
 }
@@ -298,6 +331,11 @@ test "one record's entry doesn't cover another" {
   expect allowed_users((state, user) => {
     send_order(edit state, user, "2")
     add_order(edit state, "3")
+  }) == []
+
+  expect allowed_users((state, user) => {
+    send_inspection(edit state, user)
+    state.inspections.put(("delta", Date { ..day, day: 5 }), Private("delta", floor))
   }) == []
 }
 
@@ -330,7 +368,7 @@ test "an entry says just what was done, when and by whom" {
 
 test "nobody adds an entry for a change that wasn't made" {
   repeat = Change.order(OrderChange { order: "1", before: shirt, after: shirt })
-  change = each(repeat, new_factory(), new_order("2"), new_shipment("1", "a"))
+  change = each(repeat, new_factory(), new_order("2"), new_shipment("1", "a"), new_inspection())
   expect allowed_users((state, user) => record(edit state, user, change)) == []
 }
 
