@@ -274,7 +274,7 @@ fn find_unverified(load: Workload, flags: [Flag]) -> List<UnverifiedPeriod> {
     }
   }
 
-  reported_only = load.days.map(day => if day is :unreported { Capacity.reported(0) } else { day })
+  reported_only = load.days.map(day => if day is :unbounded { Capacity.bounded(0) } else { day })
   excesses = overloads.find(load.jobs, reported_only)
   prove every excess in excesses { exceeds_reports(excess, load) }
   excesses.filter_map(excess => unverified_for(excess, load, flags))
@@ -296,7 +296,7 @@ fn unverified_for(excess: Overload, load: Workload, flags: [Flag]) -> Unverified
   Period { first, last } = excess.period
   var unreported_days = List<Date>()
   for day in first..last + 1 {
-    if load.days[day] is :unreported { unreported_days.push(load.dates[day]) }
+    if load.days[day] is :unbounded { unreported_days.push(load.dates[day]) }
   }
 
   if unreported_days.is_empty() { return none }  // It's a flag.

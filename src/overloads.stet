@@ -16,13 +16,13 @@ pub spec fn required_in(period: Period, jobs: [Job]) -> Int {
 }
 
 pub spec fn available_in(period: Period, days: [Capacity]) -> Int {
-  days[period.first..period.last + 1].sum(day => if day is :reported(work) { work } else { 0 })
+  days[period.first..period.last + 1].sum(day => if day is :bounded(work) { work } else { 0 })
 }
 
 pub spec fn is_true(overload: Overload, jobs: [Job], days: [Capacity]) -> Bool {
   period = overload.period
   period.last < days.size
-    and not days[period.first..period.last + 1].has(:unreported)
+    and not days[period.first..period.last + 1].has(:unbounded)
     and overload.required == required_in(period, jobs)
     and overload.available == available_in(period, days)
     and overload.required > overload.available
@@ -44,7 +44,7 @@ pub spec fn is_accounted_for(
   jobs: [Job],
   days: [Capacity],
 ) -> Bool {
-  if period.last < days.size and not days[period.first..period.last + 1].has(:unreported) {
+  if period.last < days.size and not days[period.first..period.last + 1].has(:unbounded) {
     required_in(period, jobs) - available_in(period, days)
       <= shortfall_touching(period.first, period.last, found)
   }
@@ -100,14 +100,14 @@ pub fn find(jobs: [Job], days: [Capacity]) -> List<Overload> {
 fn measure(period: Period, jobs: [Job], days: [Capacity]) -> Overload? {
   claim if result is some(overload) { overload.period == period and is_true(overload, jobs, days) }
   claim (result is not none)
-    == (not days[period.first..period.last + 1].has(:unreported)
+    == (not days[period.first..period.last + 1].has(:unbounded)
       and required_in(period, jobs) > available_in(period, days))
 
   its_days = days[period.first..period.last + 1]
-  if its_days.has(:unreported) { return none }
+  if its_days.has(:unbounded) { return none }
 
   required = jobs.sum(job => if period.holds(job) { job.work } else { 0 })
-  available = its_days.sum(day => if day is :reported(work) { work } else { 0 })
+  available = its_days.sum(day => if day is :bounded(work) { work } else { 0 })
   if required > available { Overload { period, required, available } } else { none }
 }
 

@@ -6,7 +6,7 @@ fn overload(first: Size, last: Size, required: Int, available: Int) -> Overload 
   Overload { period: Period { first, last }, required, available }
 }
 
-fn days_of_ten(count: Size) -> List<Capacity> { List.filled(count, Capacity.reported(10)) }
+fn days_of_ten(count: Size) -> List<Capacity> { List.filled(count, Capacity.bounded(10)) }
 
 test "an exact fit isn't an overload, and the least bit more is" {
   expect find([job(0, 1, 20)], days_of_ten(2)) == []
@@ -27,8 +27,8 @@ test "overloads that share no day are reported apart" {
     == [overload(0, 0, 11, 10), overload(1, 1, 12, 10)]
 }
 
-test "an unreported day excuses only the jobs that could have used it" {
-  days: List<Capacity> = [:reported(10), :unreported, :reported(10)]
+test "an unbounded day excuses only the jobs that could have used it" {
+  days: List<Capacity> = [:bounded(10), :unbounded, :bounded(10)]
   expect find([job(0, 2, 900), job(2, 2, 11)], days) == [overload(2, 2, 11, 10)]
 }
 
@@ -36,7 +36,7 @@ test "an unreported day excuses only the jobs that could have used it" {
 fn excess(jobs: [Job], days: [Capacity], first: Int, last: Int) -> Int {
   var total = 0
   for day in first..=last {
-    :reported(capacity) = days[day] else return 0
+    :bounded(capacity) = days[day] else return 0
     total -= capacity
   }
 
@@ -65,7 +65,7 @@ fn worst_total(jobs: [Job], days: [Capacity]) -> Int {
 test "the shortfalls match a search of every period" (seed: u64) {
   var rng = random.new(seed)
   days = List.filled_by(1 + rng.below(14), _ => {
-    if rng.below(8) == 0 { Capacity.unreported } else { Capacity.reported(rng.below(8)) }
+    if rng.below(8) == 0 { Capacity.unbounded } else { Capacity.bounded(rng.below(8)) }
   })
 
   jobs = List.filled_by(rng.below(12), _ => {

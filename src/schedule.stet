@@ -7,8 +7,8 @@ pub type Work = Int where it >= 0
 // Work that has to be done from day `first` through day `last`.
 pub data Job { first: Size, last: Size, work: Work } where first <= last and work > 0
 
-// The most that can be sewn in a day. Nothing limits a day that has no staffing report.
-pub type Capacity = reported(Work) | unreported
+// The most that can be sewn in a day, if anything limits it.
+pub type Capacity = bounded(Work) | unbounded
 
 // Part of a day's capacity, spent on the job with this index.
 pub data Booking { day: Size, job: Size, work: Work }
@@ -27,7 +27,7 @@ pub spec fn booked_for(bookings: [Booking], job: Int) -> Int {
 // A worker's minute is never spent twice.
 pub spec fn is_within_capacity(bookings: [Booking], days: [Capacity]) -> Bool {
   every day in 0..days.size {
-    if days[day] is :reported(capacity) { booked_on(bookings, day) <= capacity }
+    if days[day] is :bounded(capacity) { booked_on(bookings, day) <= capacity }
   }
 }
 
@@ -44,7 +44,7 @@ pub spec fn adds_up(bookings: [Booking], unplaced: [Work], jobs: [Job]) -> Bool 
     and every job in 0..jobs.size { booked_for(bookings, job) + unplaced[job] == jobs[job].work }
 }
 
-// All of a reported day's minutes went to jobs that leave by the deadline.
+// All of a bounded day's minutes went to jobs that leave by the deadline.
 pub spec fn is_full(
   day: Int,
   deadline: Int,
@@ -52,7 +52,7 @@ pub spec fn is_full(
   jobs: [Job],
   days: [Capacity],
 ) -> Bool {
-  days.get(day) is some(:reported(capacity))
+  days.get(day) is some(:bounded(capacity))
     and booked_on(bookings, day) == capacity
     and every booking in bookings {
       if booking.day == day {
@@ -126,7 +126,7 @@ pub fn fit(jobs: [Job], days: [Capacity]) -> Schedule {
       invariant is_within_capacity(bookings, days) and is_on_time(bookings, jobs)
       invariant adds_up(bookings, unplaced, jobs) and have_fabric(waiting.items(), jobs, day)
       invariant every later in day + 1..days.size { booked_on(bookings, later) == 0 }
-      invariant if capacity is :reported(limit) {
+      invariant if capacity is :bounded(limit) {
         spent == booked_on(bookings, day) and 0 <= spent <= limit
       }
 
@@ -142,8 +142,8 @@ pub fn fit(jobs: [Job], days: [Capacity]) -> Schedule {
 
       if day <= jobs[job].last {
         work = match capacity {
-          :reported(limit) => min(unplaced[job], limit - spent)
-          :unreported => unplaced[job]
+          :bounded(limit) => min(unplaced[job], limit - spent)
+          :unbounded => unplaced[job]
         }
 
         if work > 0 {
@@ -151,7 +151,7 @@ pub fn fit(jobs: [Job], days: [Capacity]) -> Schedule {
           bookings.push(Booking { day, job, work })
         }
 
-        if capacity is :reported(_) { spent += work }
+        if capacity is :bounded(_) { spent += work }
         unplaced[job] -= work
         prove went_first(day, bookings, waiting.items(), jobs)
         prove had_no_room(day, bookings, unplaced, jobs, days)

@@ -101,8 +101,8 @@ fn lay_out(bookings: [Booking], load: Workload) -> List<Day> {
   var days = List.filled_by(load.dates.size, day => Day {
     date: load.dates[day],
     available_minutes: match load.days[day] {
-      :reported(work) => some(Minutes.units(work))
-      :unreported => none
+      :bounded(work) => some(Minutes.units(work))
+      :unbounded => none
     },
   })
 

@@ -74,8 +74,8 @@ pub spec fn Workload.has_days_of(self, records: Records) -> Bool {
     and (every date, _ in records.staffing { @dates.has(date) })
     and every day, date in @dates {
       time.epoch_day(date) == time.epoch_day(@dates[0]) + day and match @days[day] {
-        :reported(work) => records.staffing.has(date) and work == terms.declared_on(records, date)
-        :unreported => not records.staffing.has(date)
+        :bounded(work) => records.staffing.has(date) and work == terms.declared_on(records, date)
+        :unbounded => not records.staffing.has(date)
       }
     }
 }
@@ -218,8 +218,8 @@ pub fn Records.calendar(self) -> List<Date> {
 }
 
 fn Records.capacity_on(self, date: Date) -> Capacity {
-  staffing = @staffing.get(date) else return :unreported
-  :reported(capacity.available_minutes(staffing.shifts, @max_efficiency).units)
+  staffing = @staffing.get(date) else return :unbounded
+  :bounded(capacity.available_minutes(staffing.shifts, @max_efficiency).units)
 }
 
 // Splits the order's shipments into the garments that have fabric, and those that don't.

@@ -3,7 +3,7 @@ import ./samples { january, order, records }
 test "the calendar spans every record, and tells closed days from unreported ones" {
   laid_out = records([(5, 0), (3, 2)], [order("A", 1, [(2, 1)], [(6, 1)])]).workload()
   expect laid_out.dates == january(2).through(january(6))
-  expect laid_out.days == [:unreported, :reported(120_000), :unreported, :reported(0), :unreported]
+  expect laid_out.days == [:unbounded, :bounded(120_000), :unbounded, :bounded(0), :unbounded]
 }
 
 test "each part of a shipment runs from its own fabric's arrival, however the records are sorted" {

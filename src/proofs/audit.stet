@@ -21,10 +21,10 @@ proof fn required_is_within(period: Period, load: Workload, records: Records, co
 proof fn days_are_declared(days: [Capacity], dates: [Date], records: Records) {
   require days.size == dates.size
   require every at, day in days {
-    (if day is :reported(work) { work } else { 0 }) == terms.declared_on(records, dates[at])
+    (if day is :bounded(work) { work } else { 0 }) == terms.declared_on(records, dates[at])
   }
 
-  claim days.sum(day => if day is :reported(work) { work } else { 0 })
+  claim days.sum(day => if day is :bounded(work) { work } else { 0 })
     == dates.sum(date => terms.declared_on(records, date))
 
   if days.size > 0 {
@@ -44,7 +44,7 @@ proof fn period_agrees(period: Period, load: Workload, records: Records) {
   claim from <= to
   claim overloads.required_in(period, load.jobs) == terms.work_due(records.orders, from, to)
   claim overloads.available_in(period, load.days) == terms.declared_within(records, from, to)
-  claim load.days[period.first..period.last + 1].has(:unreported)
+  claim load.days[period.first..period.last + 1].has(:unbounded)
     != terms.is_fully_reported(records, from, to)
 
   dates_rise(load, records)
@@ -263,7 +263,7 @@ spec fn exceeds_reports(excess: Overload, load: Workload) -> Bool {
 spec fn are_unreported(dates: [Date], first: Int, end: Int, load: Workload) -> Bool {
   every date: Date {
     dates.has(date) == any day in first..end {
-      load.dates.get(day) == date and load.days.get(day) is some(:unreported)
+      load.dates.get(day) == date and load.days.get(day) is some(:unbounded)
     }
   }
 }

@@ -48,7 +48,7 @@ spec fn is_overloaded(
   unplaced: [schedule.Work],
 ) -> Bool {
   period.last < days.size
-    and not days[period.first..period.last + 1].has(:unreported)
+    and not days[period.first..period.last + 1].has(:unbounded)
     and required_in(period, jobs) - available_in(period, days) == left_in(period, jobs, unplaced)
     and left_in(period, jobs, unplaced) > 0
 }
@@ -77,7 +77,7 @@ spec fn booked_between(first: Int, end: Int, bookings: [Booking]) -> Int {
 spec fn capacity_between(first: Int, end: Int, days: [Capacity]) -> Int {
   require 0 <= first <= end <= days.size
 
-  days[first..end].sum(day => if day is :reported(work) { work } else { 0 })
+  days[first..end].sum(day => if day is :bounded(work) { work } else { 0 })
 }
 
 // Of the first `count` jobs, all the work that a period requires is booked or left over.
@@ -101,9 +101,9 @@ proof fn required_is_booked_or_left(
   }
 }
 
-// What's booked on a run of reported days is within their total capacity.
+// What's booked on a run of bounded days is within their total capacity.
 proof fn booked_is_available(first: Int, end: Int, days: [Capacity], bookings: [Booking]) {
-  require 0 <= first <= end <= days.size, not days[first..end].has(:unreported)
+  require 0 <= first <= end <= days.size, not days[first..end].has(:unbounded)
   require schedule.is_within_capacity(bookings, days)
   claim booked_between(first, end, bookings) <= capacity_between(first, end, days)
 
@@ -114,7 +114,7 @@ proof fn booked_is_available(first: Int, end: Int, days: [Capacity], bookings: [
 proof fn full_days_add_up(first: Int, end: Int, days: [Capacity], bookings: [Booking]) {
   require 0 <= first <= end <= days.size
   require every day in first..end {
-    days[day] is :reported(work) and schedule.booked_on(bookings, day) == work
+    days[day] is :bounded(work) and schedule.booked_on(bookings, day) == work
   }
 
   claim booked_between(first, end, bookings) == capacity_between(first, end, days)
@@ -131,7 +131,7 @@ proof fn excess_is_left(
   bookings: [Booking],
   unplaced: [schedule.Work],
 ) {
-  require period.last < days.size, not days[period.first..period.last + 1].has(:unreported)
+  require period.last < days.size, not days[period.first..period.last + 1].has(:unbounded)
   require schedule.is_within_capacity(bookings, days), schedule.is_on_time(bookings, jobs)
   require schedule.adds_up(bookings, unplaced, jobs)
   claim required_in(period, jobs) - available_in(period, days) <= left_in(period, jobs, unplaced)
@@ -322,7 +322,7 @@ proof fn excess_is_found(
   require schedule.adds_up(fitted.bookings, fitted.unplaced, jobs)
   claim is_accounted_for(period, found, jobs, days)
 
-  if period.last < days.size and not days[period.first..period.last + 1].has(:unreported) {
+  if period.last < days.size and not days[period.first..period.last + 1].has(:unbounded) {
     excess_is_left(period, jobs, days, fitted.bookings, fitted.unplaced)
     held_is_touching(period.first, period.last, found, jobs, fitted.unplaced)
   }

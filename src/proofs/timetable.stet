@@ -4,8 +4,8 @@ part of timetable
 spec fn shows_day(day: Day, at: Int, bookings: [Booking], load: Workload) -> Bool {
   load.dates.get(at) == day.date
     and (match day.available_minutes {
-      some(limit) => load.days.get(at) is some(:reported(work)) and limit.units == work
-      none => load.days.get(at) is some(:unreported)
+      some(limit) => load.days.get(at) is some(:bounded(work)) and limit.units == work
+      none => load.days.get(at) is some(:unbounded)
     })
     and day.work.sum(it => it.minutes.units) == schedule.booked_on(bookings, at)
     and every it in day.work {
