@@ -26,13 +26,14 @@ pub data Audit is Json {
   corrected_days: List<Date>,
 }
 
-// A period whose work can't have been done as declared.
+// A period whose work can't have been done as declared, on the floor that was inspected.
 pub data Flag {
   from: Date,
   to: Date,
   required_minutes: Minutes,
   available_minutes: Minutes,
   shortfall_minutes: Minutes,
+  unreported_days: List<Date>,
   orders: List<InvolvedOrder>,
 }
 
@@ -50,9 +51,9 @@ pub data MissingEvidence {
   shipped_without_fabric: List<Part>,
 }
 
-// A period that can't be judged until its missing reports come in. Of the minutes that it requires,
-// the reported days have room for `reported_minutes`, and flags inside it already account for
-// `flagged_minutes`. The unreported days would have to explain the rest.
+// A period that can't be settled until its missing reports come in. Of the minutes that it
+// requires, the reported days have room for `reported_minutes`, and flags inside it already account
+// for `flagged_minutes`. The unreported days would have to explain the rest.
 pub data UnverifiedPeriod {
   from: Date,
   to: Date,
@@ -91,12 +92,19 @@ spec fn are_involved(
     }
 }
 
-// Its period is fully reported, and has more work due in it than the reports allow for.
+spec fn are_unreported_in(dates: [Date], from: Date, to: Date, records: Records) -> Bool {
+  every date: Date {
+    dates.has(date) == (from <= date <= to and not records.staffing.has(date))
+  }
+}
+
+// Its days are all reported or covered, and have more work due in them than they have room for.
 pub spec fn Flag.is_true_of(self, records: Records) -> Bool {
   @from <= @to
-    and terms.is_fully_reported(records, @from, @to)
+    and terms.can_be_judged(records, @from, @to)
+    and are_unreported_in(@unreported_days, @from, @to, records)
     and @required_minutes.units == terms.work_due(records.orders, @from, @to)
-    and @available_minutes.units == terms.declared_within(records, @from, @to)
+    and @available_minutes.units == terms.room_within(records, @from, @to)
     and @required_minutes > @available_minutes
     and @shortfall_minutes == @required_minutes - @available_minutes
     and are_involved(@orders, records.orders, @from, @to)
@@ -105,11 +113,9 @@ pub spec fn Flag.is_true_of(self, records: Records) -> Bool {
 // Its period has unreported days, and more work due in it than its reported ones allow for.
 spec fn UnverifiedPeriod.is_true_of(self, records: Records) -> Bool {
   not @unreported_days.is_empty()
-    and (every date: Date {
-      @unreported_days.has(date) == (@from <= date <= @to and not records.staffing.has(date))
-    })
+    and are_unreported_in(@unreported_days, @from, @to, records)
     and @required_minutes.units == terms.work_due(records.orders, @from, @to)
-    and @reported_minutes.units == terms.declared_within(records, @from, @to)
+    and @reported_minutes.units == terms.credit_within(records, @from, @to)
     and @required_minutes > @reported_minutes
     and @unexplained_minutes.units
       == @required_minutes.units - @reported_minutes.units - @flagged_minutes.units
@@ -145,10 +151,10 @@ spec fn share_no_day(flags: [Flag]) -> Bool {
   }
 }
 
-// If a period is fully reported, the flags that touch it make up all that it has no room for.
+// If a period can be judged, the flags that touch it make up all that it has no room for.
 spec fn make_up_for(flags: [Flag], from: Date, to: Date, records: Records) -> Bool {
-  if from <= to and terms.is_fully_reported(records, from, to) {
-    terms.work_due(records.orders, from, to) - terms.declared_within(records, from, to)
+  if from <= to and terms.can_be_judged(records, from, to) {
+    terms.work_due(records.orders, from, to) - terms.room_within(records, from, to)
       <= shortfall_touching(from, to, flags)
   }
 }
@@ -249,7 +255,7 @@ fn gaps_in(span: Span, load: Workload) -> List<Part> {
 }
 
 fn flag_for(overload: Overload, load: Workload) -> Flag {
-  proved require is_limited(load), exceeds_reports(overload, load)
+  proved require is_limited(load), overloads.is_true(overload, load.jobs, load.days)
   claim never panics
   claim tells_of(result, overload, load)
 
@@ -259,12 +265,13 @@ fn flag_for(overload: Overload, load: Workload) -> Flag {
     required_minutes: Minutes.units(overload.required),
     available_minutes: Minutes.units(overload.available),
     shortfall_minutes: Minutes.units(overload.required - overload.available),
+    unreported_days: unreported_in(overload.period, load),
     orders: orders_in(overload.period, load),
   }
 }
 
-// Withholding one report is enough to avoid a flag. So this fits the work into the reported days
-// alone, to show an auditor how much depends on the reports that are missing.
+// Withholding one report can be enough to avoid a flag. So this fits the work into the reported
+// days alone, to show an auditor how much depends on the reports that are missing.
 fn find_unverified(load: Workload, flags: [Flag]) -> List<UnverifiedPeriod> {
   proved require is_limited(load), can_be_added_up(flags)
   claim never panics
@@ -274,7 +281,7 @@ fn find_unverified(load: Workload, flags: [Flag]) -> List<UnverifiedPeriod> {
     }
   }
 
-  reported_only = load.days.map(day => if day is :unbounded { Capacity.bounded(0) } else { day })
+  reported_only = load.allowances.map(day => Capacity.bounded(day.credit else 0))
   excesses = overloads.find(load.jobs, reported_only)
   prove every excess in excesses { exceeds_reports(excess, load) }
   excesses.filter_map(excess => unverified_for(excess, load, flags))
@@ -293,15 +300,10 @@ fn unverified_for(excess: Overload, load: Workload, flags: [Flag]) -> Unverified
     }
   }
 
-  Period { first, last } = excess.period
-  var unreported_days = List<Date>()
-  for day in first..last + 1 {
-    if load.days[day] is :unbounded { unreported_days.push(load.dates[day]) }
-  }
-
+  unreported_days = unreported_in(excess.period, load)
   if unreported_days.is_empty() { return none }  // It's a flag.
 
-  (from, to) = (load.dates[first], load.dates[last])
+  (from, to) = (load.dates[excess.period.first], load.dates[excess.period.last])
   flags_inside = flags.filter(flag => from <= flag.from and flag.to <= to)
   flagged_minutes = total_shortfall(flags_inside)
   UnverifiedPeriod {
@@ -314,6 +316,19 @@ fn unverified_for(excess: Overload, load: Workload, flags: [Flag]) -> Unverified
     unreported_days,
     orders: orders_in(excess.period, load),
   }
+}
+
+fn unreported_in(period: Period, load: Workload) -> List<Date> {
+  proved require is_limited(load), period.last < load.dates.size
+  claim never panics
+  claim are_unreported(result, period.first, period.last + 1, load)
+
+  var dates = List<Date>()
+  for day in period.first..period.last + 1 {
+    if load.allowances[day].credit is none { dates.push(load.dates[day]) }
+  }
+
+  dates
 }
 
 fn orders_in(period: Period, load: Workload) -> List<InvolvedOrder> {

@@ -23,6 +23,7 @@ test "a flag names the period, the orders involved and the shortfall" {
       required_minutes: 2000,
       available_minutes: 1800,
       shortfall_minutes: 200,
+      unreported_days: [],
       orders: [
         InvolvedOrder { order: "A", shipments: ["S1"], garments: 100, required_minutes: 1000 },
         InvolvedOrder { order: "B", shipments: ["S1", "S2"], garments: 50, required_minutes: 1000 },

@@ -3,7 +3,7 @@ import random
 import server/scenarios { Reply, kill, start, wait }
 import ./model
 import ./samples { january }
-import ./scenes { admin, batch, one_shift, set_up, with_server, Parties }
+import ./scenes { admin, batch, floor_of, one_shift, set_up, with_server, Parties }
 
 with scenarios
 
@@ -35,6 +35,7 @@ test "an auditor gets the flags, even after a crash, and nobody else does" {
       "shortfall_minutes":400.000,
       "flags":[\{"from":"2027-02-01","to":"2027-02-02",
       "required_minutes":10000.000,"available_minutes":9600.000,"shortfall_minutes":400.000,
+      "unreported_days":[],
       "orders":[\{"order":"PO-1","shipments":["S-1"],"garments":500,"required_minutes":10000.000}]}],
       "missing_evidence":\{"unreported_days":["2027-02-03"],
       "unverified_periods":[],"shipped_without_fabric":[]},
@@ -141,6 +142,16 @@ fn post_with_mistakes(id: Str, records: Records, edit rng: random.Rng) -> Partie
         replies.push(parties.brand.put("{its_path}/{kind}/{entry.id}", body))
       }
     }
+  }
+
+  mistaken_floor = "{path}/inspections/2027-01-05"
+  replies.push(parties.auditor.put(mistaken_floor, floor_of(99, 99, "24")))
+  if not records.inspections.any(it => it.date == january(5)) {
+    expect parties.auditor.delete(mistaken_floor).status() == 204
+  }
+
+  for it in records.inspections.reversed() {
+    replies.push(parties.auditor.put("{path}/inspections/{it.date}", json.encode(it.floor.value)))
   }
 
   expect replies.all(reply => reply.status() == 200)

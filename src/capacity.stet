@@ -1,4 +1,5 @@
-// Turns a day's declared staffing into the most sewing that it could have done.
+// Turns a day's declared staffing and its inspected floor into the most sewing that it could have
+// done.
 import format { Flat }
 import json { Json }
 import time { Date }
@@ -48,3 +49,16 @@ expect available_minutes([Shift { workers: 1, hours: 0.01 }], 1) == 0.006
 
 expect available_minutes([Shift { workers: 10, hours: 8 }, Shift { workers: 4, hours: 2.5 }], 85)
   == 4590
+
+// The most that can be sewn for the brand in a day.
+pub fn Floor.limit(self, efficiency: Efficiency) -> Minutes {
+  available_minutes([Shift { workers: @brand_workstations, hours: @hours }], efficiency)
+}
+
+// What a report counts for. A shift's workers sew at the same time, so each needs a workstation.
+pub fn Floor.credit(self, shifts: [Shift], efficiency: Efficiency) -> Minutes {
+  proved require shifts.size <= max_shifts
+
+  seated = shifts.map(shift => Shift { ..shift, workers: min(shift.workers, @brand_workstations) })
+  min(available_minutes(seated, efficiency), @limit(efficiency))
+}

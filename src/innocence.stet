@@ -78,7 +78,7 @@ proof fn due_was_sewn(from: Date, to: Date, orders: [OrderRecords], history: [Se
 
 // What was sewn on a reported period's first `count` days is within their reports.
 proof fn sewn_was_declared(from: Date, to: Date, records: Records, history: [Sewn], count: Int) {
-  require keeps_to_reports(history, records), terms.is_fully_reported(records, from, to)
+  require keeps_to_reports(history, records), terms.can_be_judged(records, from, to)
   require 0 <= count <= from.through(to).size
 
   spec start = time.epoch_day(from)

@@ -56,6 +56,7 @@ fn flag(shipment: Str, garments: Int, required: Minutes, shortfall: Minutes) -> 
     required_minutes: required,
     available_minutes: 8640,
     shortfall_minutes: shortfall,
+    unreported_days: [],
     orders: [
       InvolvedOrder { order: "PO-1", shipments: [shipment], garments, required_minutes: required },
     ],

@@ -1,9 +1,10 @@
 // A slow, plain audit, written from README.md. It follows each garment by itself and tries every
 // period, and calls none of the code that it's compared with.
+import format { Flat }
 import random
 import time { Date }
 import ./audit { Audit, Flag, InvolvedOrder, MissingEvidence, Span, UnverifiedPeriod }
-import ./capacity { Minutes, Shift }
+import ./capacity { Floor, Hours, Inspection, Minutes, Shift }
 import ./fabric { Batch }
 import ./samples { january }
 import ./workload { Entry, OrderRecords, Part, Records, Staffing }
@@ -27,6 +28,21 @@ fn any_entries(edit rng: random.Rng) -> List<Entry> {
   })
 }
 
+// They may come before a factory's other records, or after them.
+fn any_inspections(edit rng: random.Rng, is_round: Bool) -> List<Inspection> {
+  days = Set.of(List.filled_by(rng.below(5), _ => 1 + rng.below(last_day))).keys()
+  days.sorted().map(day => {
+    workstations = 1 + rng.below(3)
+    floor = Floor {
+      workstations,
+      brand_workstations: 1 + rng.below(workstations),
+      hours: Hours.units(if is_round { 100 * (1 + rng.below(2)) } else { 1 + rng.below(200) }),
+    }
+
+    Inspection { date: january(day), floor: Flat(floor) }
+  })
+}
+
 // The sizes are round numbers half of the time, so that work often fits with no minute to spare.
 pub fn any_factory(edit rng: random.Rng) -> Records {
   is_round = rng.below(2) == 0
@@ -47,7 +63,12 @@ pub fn any_factory(edit rng: random.Rng) -> Records {
     shipments: any_entries(edit rng),
   })
 
-  Records { max_efficiency: if is_round { 100 } else { 1 + rng.below(300) }, staffing, orders }
+  Records {
+    max_efficiency: if is_round { 100 } else { 1 + rng.below(300) },
+    staffing,
+    orders,
+    inspections: if rng.below(3) == 0 { [] } else { any_inspections(edit rng, is_round) },
+  }
 }
 
 // `arrived` is none if its fabric is missing.
@@ -73,22 +94,51 @@ pub fn garments_of(order: OrderRecords) -> List<Garment> {
   })
 }
 
-pub fn minutes_on(date: Date, records: Records) -> Minutes? {
-  hundredths = (try records.staffing.get(date)).shifts.sum(it => it.workers * it.hours.units)
+fn covering(date: Date, records: Records) -> Inspection? {
+  records.inspections.filter(it => it.date <= date).max_by(it => it.date)
+}
+
+fn minutes_in(hundredths: Int, records: Records) -> Minutes {
   Minutes.units(hundredths * 60 * 1000 * records.max_efficiency / 100 / 100)
 }
 
+pub fn limit_on(date: Date, records: Records) -> Minutes? {
+  floor = (try covering(date, records)).floor.value
+  minutes_in(floor.brand_workstations * floor.hours.units, records)
+}
+
+// A reported day's credit. Each shift's workers are counted one by one, while there's a seat.
+pub fn minutes_on(date: Date, records: Records) -> Minutes? {
+  seats = covering(date, records).map(it => it.floor.value.brand_workstations)
+  var hundredths = 0
+  for shift in (try records.staffing.get(date)).shifts {
+    for worker in 0..shift.workers {
+      if worker == seats { break }
+      hundredths += shift.hours.units
+    }
+  }
+
+  minutes = minutes_in(hundredths, records)
+  if limit_on(date, records) is some(limit) and limit < minutes { limit } else { minutes }
+}
+
 // Adds up a period, whether or not it's overloaded.
-fn measure(from: Date, to: Date, garments: [Garment], records: Records) -> Flag {
+fn measure(
+  from: Date,
+  to: Date,
+  available_minutes: Minutes,
+  garments: [Garment],
+  records: Records,
+) -> Flag {
   inside = garments.filter(it => it.arrived is some(date) and from <= date and it.departed <= to)
   required_minutes = inside.sum(it => it.minutes)
-  available_minutes = from.through(to).filter_map(date => minutes_on(date, records)).sum()
   Flag {
     from,
     to,
     required_minutes,
     available_minutes,
     shortfall_minutes: required_minutes - available_minutes,
+    unreported_days: unreported(from, to, records),
     orders: inside.group_by(it => it.order).map((order, its) => InvolvedOrder {
       order,
       shipments: Set.of(its.map(it => it.shipment)).keys(),
@@ -104,15 +154,17 @@ fn rank(periods: [Flag]) -> (Int, Int, Int) {
   (periods.sum(it => it.shortfall_minutes.units), -days, periods.size)
 }
 
-// The best of all the ways to pick periods that share no day.
-fn worst_periods(records: Records, may_include: fn(Date) -> Bool) -> List<Flag> {
+// The best of all the ways to pick periods that share no day. `room_on` is none for a day that can
+// hold any amount.
+fn worst_periods(records: Records, room_on: fn(Date) -> Minutes?) -> List<Flag> {
   garments = records.orders.flat_map(order => garments_of(order))
   var best_through: List<List<Flag>> = [[]]
   for last in 1..=last_day {
-    var best = best_through[last - 1]
+    var best = best_through[last - 1], room: Minutes = 0
     for first in reverse 1..last + 1 {
-      if not may_include(january(first)) { break }
-      other = best_through[first - 1] + [measure(january(first), january(last), garments, records)]
+      room += room_on(january(first)) else break
+      period = measure(january(first), january(last), room, garments, records)
+      other = best_through[first - 1] + [period]
       if rank(other) > rank(best) { best = other }
     }
 
@@ -127,7 +179,7 @@ fn unreported(from: Date, to: Date, records: Records) -> List<Date> {
 }
 
 fn unverified(records: Records, flags: [Flag]) -> List<UnverifiedPeriod> {
-  periods = worst_periods(records, _ => true).map(period => {
+  periods = worst_periods(records, date => some(minutes_on(date, records) else 0)).map(period => {
     (from, to) = (period.from, period.to)
     inside = flags.filter(flag => from <= flag.from and flag.to <= to)
     flagged_minutes = inside.sum(flag => flag.shortfall_minutes)
@@ -138,7 +190,7 @@ fn unverified(records: Records, flags: [Flag]) -> List<UnverifiedPeriod> {
       reported_minutes: period.available_minutes,
       flagged_minutes,
       unexplained_minutes: period.shortfall_minutes - flagged_minutes,
-      unreported_days: unreported(from, to, records),
+      unreported_days: period.unreported_days,
       orders: period.orders,
     }
   })
@@ -160,7 +212,7 @@ fn without_fabric(order: OrderRecords, span: Span) -> List<Part> {
 }
 
 pub fn expected_audit(records: Records, span: Span) -> Audit {
-  all_flags = worst_periods(records, date => records.staffing.has(date))
+  all_flags = worst_periods(records, date => minutes_on(date, records) else limit_on(date, records))
   flags = all_flags.filter(flag => touches(span, flag.from, flag.to))
   corrected = records.staffing.keys().filter(date => records.staffing[date].is_corrected)
   Audit {

@@ -1,7 +1,9 @@
 // Gathers one factory's stored rows into the records that it's audited on.
 import error
+import format { Flat }
 import time { Date }
 import ./access { Viewer }
+import ./capacity { Inspection }
 import ./state { BatchKind, State }
 import ./workload { Entry, OrderRecords, Records, Staffing }
 
@@ -11,12 +13,14 @@ pub fn records_of(state: State, viewer: Viewer, factory: Str) -> Records {
     viewer.sees(state.factories.row(factory))?.max_efficiency == result.max_efficiency
       and are_latest_reports(result.staffing, state, viewer, factory)
       and are_all_orders(result.orders, state, viewer, factory)
+      and are_all_inspections(result.inspections, state, viewer, factory)
   }
 
   Records {
     max_efficiency: viewer.open(error.found(state.factories.get(factory))).max_efficiency,
     staffing: read_staffing(state, viewer, factory),
     orders: read_orders(state, viewer, factory),
+    inspections: read_inspections(state, viewer, factory),
   }
 }
 
@@ -73,6 +77,22 @@ spec fn are_all_entries(
     })
     and every entry in entries {
       viewer.sees(state.batches.row((factory, order, kind.name, entry.id))) == entry.batch
+    }
+}
+
+// Each of the factory's inspections, once.
+spec fn are_all_inspections(
+  inspections: [Inspection],
+  state: State,
+  viewer: Viewer,
+  factory: Str,
+) -> Bool {
+  inspections.all_distinct(it => it.date)
+    and (every date: Date {
+      state.inspections.row((factory, date)) is none or any it in inspections { it.date == date }
+    })
+    and every it in inspections {
+      viewer.sees(state.inspections.row((factory, it.date))) == it.floor.value
     }
 }
 
@@ -136,4 +156,11 @@ fn read_entries(
 
   rows = state.batches.all().under((factory, order, kind.name)).to_list()
   rows.map(((key, stored)) => Entry { id: key.3, batch: viewer.open(stored) })
+}
+
+fn read_inspections(state: State, viewer: Viewer, factory: Str) -> List<Inspection> {
+  claim are_all_inspections(result, state, viewer, factory)
+
+  rows = state.inspections.all().under(factory).to_list()
+  rows.map(((key, stored)) => Inspection { date: key.1, floor: Flat(viewer.open(stored)) })
 }

@@ -34,5 +34,5 @@ pub fn records(reports: [(Int, Int)], take orders: List<OrderRecords>) -> Record
     (january(day), Staffing { shifts: [Shift { workers, hours: 1 }] })
   })
 
-  Records { max_efficiency: 100, staffing, orders }
+  Records { max_efficiency: 100, staffing, orders, inspections: [] }
 }

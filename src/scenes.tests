@@ -51,16 +51,25 @@ pub const shirt = `{"garment":"Shirt","sewing_minutes":20}`
 
 // README.md's example, which is flagged for 1,360 minutes. Its last report is sent with
 // `retry_key`, if there is one.
-pub fn set_up_example(retry_key: Str? = none) -> Parties {
+pub fn set_up_example(retry_key: Str? = none) -> Parties { send_example(retry_key, none) }
+
+// The same, but one day's report is never sent.
+pub fn set_up_unreported(date: Str) -> Parties { send_example(none, date) }
+
+fn send_example(retry_key: Str?, unreported: Str?) -> Parties {
   (path, order) = ("/factories/delta", "/factories/delta/orders/PO-1")
   auditor = holder_of(issue_key("Ann", "auditor"))
   brand = holder_of(issue_key("Sourcing", "brand"))
   expect auditor.put(path, `{"name":"Delta Garments","max_efficiency_percent":90}`).status() == 200
   payroll = `{"label":"Payroll","role":"factory","factory":"delta"}`
   factory = holder_of(admin().post("/keys", payroll))
+  senders = [("2027-01-04", factory), ("2027-01-05", with_retry_key(factory, retry_key))]
+  for (date, sender) in senders {
+    if date == unreported { continue }
+    expect sender.put("{path}/staffing/{date}", one_shift(10)).status() == 200
+  }
+
   replies = [
-    factory.put("{path}/staffing/2027-01-04", one_shift(10)),
-    with_retry_key(factory, retry_key).put("{path}/staffing/2027-01-05", one_shift(10)),
     brand.put(order, shirt),
     brand.put("{order}/deliveries/D-1", batch("2027-01-04", 500)),
     brand.put("{order}/shipments/S-1", batch("2027-01-05", 500)),

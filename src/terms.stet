@@ -1,6 +1,7 @@
 // What a factory's records say, in README.md's terms. Only claims use these. They know nothing of
 // tracing, calendars or schedules, so that a mistake in one of those can't hide here too.
 import time { Date }
+import ./capacity { Floor }
 import ./workload { Entry, OrderRecords, Records }
 
 pub spec fn garments_through(entries: [Entry], day: Date) -> Int {
@@ -59,6 +60,37 @@ pub spec fn declared_on(records: Records, date: Date) -> Int {
     / 100
 }
 
+// The floor that the latest inspection on or before a day found.
+pub spec fn floor_on(records: Records, date: Date) -> Floor? {
+  (try records.inspections.last_where(it => it.date <= date)).floor.value
+}
+
+pub spec fn is_covered(records: Records, date: Date) -> Bool { floor_on(records, date) is not none }
+
+// The most that a day's floor could hold, or 0 if no inspection covers it.
+pub spec fn limit_on(records: Records, date: Date) -> Int {
+  floor = floor_on(records, date) else return 0
+  floor.brand_workstations * floor.hours.units * 600 * records.max_efficiency / 100
+}
+
+// What a day's report allows for, if only so many of each shift's workers can sew.
+pub spec fn seated_on(records: Records, date: Date, seats: Int) -> Int {
+  staffing = records.staffing.get(date) else return 0
+  hundredths = staffing.shifts.sum(shift => min(shift.workers, seats) * shift.hours.units)
+  hundredths * 600 * records.max_efficiency / 100
+}
+
+// What a day's report counts for, or 0 if it has none.
+pub spec fn credit_on(records: Records, date: Date) -> Int {
+  floor = floor_on(records, date) else return declared_on(records, date)
+  min(seated_on(records, date, floor.brand_workstations), limit_on(records, date))
+}
+
+// The most that a day may hold, if it's reported or covered.
+pub spec fn room_on(records: Records, date: Date) -> Int {
+  if records.staffing.has(date) { credit_on(records, date) } else { limit_on(records, date) }
+}
+
 // The garments that an order has shipped under one id.
 pub spec fn shipped_as(order: OrderRecords, shipment: Str) -> Int {
   order.shipments.sum(entry => if entry.id == shipment { entry.batch.garments } else { 0 })
@@ -69,8 +101,12 @@ pub spec fn work_supplied(orders: [OrderRecords], day: Date) -> Int {
   orders.sum(order => order.sewing_minutes.units * garments_through(order.deliveries, day))
 }
 
-pub spec fn declared_within(records: Records, from: Date, to: Date) -> Int {
-  from.through(to).sum(date => declared_on(records, date))
+pub spec fn credit_within(records: Records, from: Date, to: Date) -> Int {
+  from.through(to).sum(date => credit_on(records, date))
+}
+
+pub spec fn room_within(records: Records, from: Date, to: Date) -> Int {
+  from.through(to).sum(date => room_on(records, date))
 }
 
 // Whether the factory has a report, a delivery or a shipment with this date.
@@ -81,8 +117,9 @@ pub spec fn has_record_on(records: Records, date: Date) -> Bool {
   }
 }
 
-pub spec fn is_fully_reported(records: Records, from: Date, to: Date) -> Bool {
+// Each of the period's days is reported or covered.
+pub spec fn can_be_judged(records: Records, from: Date, to: Date) -> Bool {
   every date: Date {
-    if from <= date <= to { records.staffing.has(date) }
+    if from <= date <= to { records.staffing.has(date) or is_covered(records, date) }
   }
 }

@@ -12,8 +12,13 @@ import ./workload { Records, Workload }
 
 pub data Timetable is Json { days: List<Day> }
 
-// `available_minutes` is null for a day that has no staffing report.
-pub data Day { date: Date, available_minutes: Minutes?, work: List<Sewing> = [] }
+pub data Day {
+  date: Date,
+  available_minutes: Minutes?,  // It's null if the day has no staffing report.
+  limit_minutes: Minutes?,      // It's null if no inspection covers the day.
+  work: List<Sewing> = [],
+}
+
 pub Day is Json { writes_null = true }
 
 pub data Sewing { order: Text, shipment: Text, minutes: Minutes }
@@ -22,10 +27,22 @@ pub data Sewing { order: Text, shipment: Text, minutes: Minutes }
 spec fn Day.keeps_to_report(self, records: Records) -> Bool {
   match @available_minutes {
     some(limit) => records.staffing.has(@date)
-      and limit.units == terms.declared_on(records, @date)
+      and limit.units == terms.credit_on(records, @date)
       and @work.all(it => it.minutes.units >= 0)
       and @work.sum(it => it.minutes.units) <= limit.units
     none => not records.staffing.has(@date)
+  }
+}
+
+// A covered day is never credited with more than its floor could hold, or given more work.
+spec fn Day.keeps_to_floor(self, records: Records) -> Bool {
+  match @limit_minutes {
+    some(limit) => terms.is_covered(records, @date)
+      and limit.units == terms.limit_on(records, @date)
+      and (@available_minutes else 0) <= limit
+      and @work.all(it => it.minutes.units >= 0)
+      and @work.sum(it => it.minutes.units) <= limit.units
+    none => not terms.is_covered(records, @date)
   }
 }
 
@@ -49,7 +66,10 @@ spec fn sewn_for(order: Str, work: [Sewing]) -> Int {
 pub fn draw_up(records: Records, span: Span) -> Timetable {
   claim never panics
   claim terminates
-  claim every day in result.days { day.keeps_to_report(records) and day.is_in_time(records) }
+  claim every day in result.days {
+    day.keeps_to_report(records) and day.keeps_to_floor(records) and day.is_in_time(records)
+  }
+
   claim result.days.all_distinct(day => day.date)
   claim every date, _ in records.staffing {
     (span.from <= date <= span.to) == any day in result.days { day.date == date }
@@ -93,17 +113,15 @@ pub fn draw_up(records: Records, span: Span) -> Timetable {
 }
 
 fn lay_out(bookings: [Booking], load: Workload) -> List<Day> {
-  proved require load.days.size == load.dates.size
+  proved require load.allowances.size == load.dates.size
   proved require every it in bookings { it.job < load.parts.size and it.day < load.dates.size }
   claim never panics
   claim shows(result, bookings, load)
 
   var days = List.filled_by(load.dates.size, day => Day {
     date: load.dates[day],
-    available_minutes: match load.days[day] {
-      :bounded(work) => some(Minutes.units(work))
-      :unbounded => none
-    },
+    available_minutes: load.allowances[day].credit.map(work => Minutes.units(work)),
+    limit_minutes: load.allowances[day].limit.map(work => Minutes.units(work)),
   })
 
   for at, booking in bookings {

@@ -9,6 +9,7 @@ test "orders share a day's minutes, and the rest falls on an unreported day" {
     Day {
       date: january(2),
       available_minutes: 60,
+      limit_minutes: none,
       work: [
         Sewing { order: "B", shipment: "S1", minutes: 40 },
         Sewing { order: "A", shipment: "S1", minutes: 20 },
@@ -17,6 +18,7 @@ test "orders share a day's minutes, and the rest falls on an unreported day" {
     Day {
       date: january(3),
       available_minutes: none,
+      limit_minutes: none,
       work: [Sewing { order: "A", shipment: "S1", minutes: 120 }],
     },
   ]
@@ -38,8 +40,10 @@ test "a timetable could have been worked, and leaves out just the audit's shortf
   days = draw_up(factory, whole_span()).days
   for day in days {
     expect day.available_minutes == model.minutes_on(day.date, factory)
+    expect day.limit_minutes == model.limit_on(day.date, factory)
     expect day.work.all(it => it.minutes > 0)
     if day.available_minutes is some(limit) { expect day.work.sum(it => it.minutes) <= limit }
+    if day.limit_minutes is some(limit) { expect day.work.sum(it => it.minutes) <= limit }
   }
 
   // In any period, a shipment gets no more work than its garments that were in the factory then.
@@ -82,13 +86,14 @@ test "a timetable runs from the first record through the last, and a span only h
   expect draw_up(factory, span).days == days.filter(day => span.from <= day.date <= span.to)
 }
 
-test "no work waits past an unreported day" (seed: u64) {
+test "no work waits past an unreported day, unless that has reached its limit" (seed: u64) {
   var rng = random.new(seed)
   factory = model.any_factory(edit rng)
   days = draw_up(factory, whole_span()).days
   garments = factory.orders.flat_map(it => model.garments_of(it))
   for at, day in days {
     if day.available_minutes is not none { continue }
+    if day.work.sum(it => it.minutes) == day.limit_minutes { continue }
     for _, its in garments.group_by(it => (it.order, it.shipment)) {
       still_to_come = its.filter(it => it.arrived is some(date) and date > day.date)
       expect spent_on(its[0], days[at + 1..]) <= still_to_come.sum(it => it.minutes)

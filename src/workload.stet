@@ -2,7 +2,7 @@
 part proofs/workload
 
 import time { Date }
-import ./capacity { max_shifts, Efficiency, Minutes, Shift }
+import ./capacity { max_shifts, Efficiency, Floor, Inspection, Minutes, Shift }
 import ./fabric { Batch, Garments }
 import ./schedule { Capacity, Job, Work }
 import ./terms
@@ -27,12 +27,15 @@ pub data Staffing { shifts: List<Shift>, is_corrected: Bool = false }
 // panics fails if it's raised too far.
 pub const quota = 50_000
 
-// All that's on record about one factory, in any order.
+// All that's on record about one factory. Only its inspections have to be in order.
 pub data Records {
   max_efficiency: Efficiency,
   staffing: Map<Date, Staffing>,
   orders: List<OrderRecords>,
-} where orders.sum(order => i128(order.deliveries.size + order.shipments.size)) <= quota
+  inspections: List<Inspection>,
+}
+  where orders.sum(order => i128(order.deliveries.size + order.shipments.size)) <= quota
+    and inspections.map(it => it.date).is_sorted()
 
 // Some or all of the garments in a shipment.
 pub data Part { order: Text, shipment: Text, departed: Date, garments: Int }
@@ -58,25 +61,41 @@ pub fn Piece.lies_within(self, from: Date, to: Date) -> Bool {
   from <= @arrived and @departed <= to
 }
 
-// `days` has the capacity of each of `dates`, and `jobs` has the work of each of `parts`.
+// A day has a `credit` if it's reported, and a `limit` if an inspection covers it.
+pub data Allowance { credit: Work?, limit: Work? }
+
+pub fn Allowance.capacity(self) -> Capacity {
+  if (@credit else @limit) is some(work) { :bounded(work) } else { :unbounded }
+}
+
+pub spec fn Allowance.is_for(self, date: Date, records: Records) -> Bool {
+  (@credit is not none) == records.staffing.has(date)
+    and (@credit else 0) == terms.credit_on(records, date)
+    and (@limit is not none) == terms.is_covered(records, date)
+    and (@limit else 0) == terms.limit_on(records, date)
+}
+
+// Each of `dates` has an allowance, whose capacity is in `days`. `jobs` has the work of each of
+// `parts`.
 pub data Workload {
   dates: List<Date>,
+  allowances: List<Allowance>,
   days: List<Capacity>,
   parts: List<Piece> = [],
   jobs: List<Job> = [],
   untraced: List<Gap> = [],
 }
 
-// The calendar has every report and no holes, and each day has just the capacity that was declared
-// for it.
+// The calendar has every report and no holes, and each day has just the capacity that its report
+// and its inspection allow.
 pub spec fn Workload.has_days_of(self, records: Records) -> Bool {
   @days.size == @dates.size
+    and @allowances.size == @dates.size
     and (every date, _ in records.staffing { @dates.has(date) })
     and every day, date in @dates {
-      time.epoch_day(date) == time.epoch_day(@dates[0]) + day and match @days[day] {
-        :bounded(work) => records.staffing.has(date) and work == terms.declared_on(records, date)
-        :unbounded => not records.staffing.has(date)
-      }
+      time.epoch_day(date) == time.epoch_day(@dates[0]) + day
+        and @allowances[day].is_for(date, records)
+        and @days[day] == @allowances[day].capacity()
     }
 }
 
@@ -199,10 +218,11 @@ pub fn Records.workload(self) -> Workload {
     work: part.work,
   })
 
-  Workload { dates, days: dates.map(date => @capacity_on(date)), parts, jobs, untraced }
+  allowances = dates.map(date => @allowance_on(date))
+  Workload { dates, allowances, days: allowances.map(it => it.capacity()), parts, jobs, untraced }
 }
 
-// Every date from the first record through the last.
+// Every date from the first report, delivery or shipment through the last.
 pub fn Records.calendar(self) -> List<Date> {
   claim every day, date in result { time.epoch_day(date) == time.epoch_day(result[0]) + day }
   claim every date, _ in @staffing { result.has(date) }
@@ -217,9 +237,25 @@ pub fn Records.calendar(self) -> List<Date> {
   first.through(last)
 }
 
-fn Records.capacity_on(self, date: Date) -> Capacity {
-  staffing = @staffing.get(date) else return :unbounded
-  :bounded(capacity.available_minutes(staffing.shifts, @max_efficiency).units)
+// The floor of the inspection that covers a day.
+pub fn Records.floor_on(self, date: Date) -> Floor? {
+  claim result == terms.floor_on(self, date)
+
+  count = @inspections.partition_point(it => it.date <= date)
+  (try @inspections[..count].last()).floor.value
+}
+
+fn Records.allowance_on(self, date: Date) -> Allowance {
+  claim never panics
+  claim result.is_for(date, self)
+
+  floor = @floor_on(date)
+  credit = @staffing.get(date).map(report => match floor {
+    some(it) => it.credit(report.shifts, @max_efficiency).units
+    none => capacity.available_minutes(report.shifts, @max_efficiency).units
+  })
+
+  Allowance { credit, limit: floor.map(it => it.limit(@max_efficiency).units) }
 }
 
 // Splits the order's shipments into the garments that have fabric, and those that don't.

@@ -32,4 +32,4 @@ test "one order's fabric doesn't explain another's garments" {
   expect laid_out.jobs == [] and laid_out.untraced.size == 1
 }
 
-expect records([], []).workload() == Workload { dates: [], days: [] }
+expect records([], []).workload() == Workload { dates: [], allowances: [], days: [] }

@@ -23,7 +23,8 @@ def main():
         auditor, brand = Client(tokens["auditor"]), Client(tokens["brand"])
         uncorrected = {"corrected_orders": [], "efficiency_corrected": False}
         assert old_audit["shortfall_minutes"] == 1360
-        assert auditor.call("GET", AUDIT) == {**old_audit, **uncorrected}
+        flags = [{**flag, "unreported_days": []} for flag in old_audit["flags"]]
+        assert auditor.call("GET", AUDIT) == {**old_audit, **uncorrected, "flags": flags}
         assert auditor.call("GET", f"{FACTORY}/history") == {"items": []}
         reports = Client(tokens["factory"]).call("GET", f"{FACTORY}/staffing")["items"]
         assert [report["sent_by"] for report in reports] == [None, None]

@@ -18,17 +18,17 @@ proof fn required_is_within(period: Period, load: Workload, records: Records, co
   if count > 0 { required_is_within(period, load, records, count - 1) }
 }
 
-proof fn days_are_declared(days: [Capacity], dates: [Date], records: Records) {
+proof fn days_have_room(days: [Capacity], dates: [Date], records: Records) {
   require days.size == dates.size
   require every at, day in days {
-    (if day is :bounded(work) { work } else { 0 }) == terms.declared_on(records, dates[at])
+    (if day is :bounded(work) { work } else { 0 }) == terms.room_on(records, dates[at])
   }
 
   claim days.sum(day => if day is :bounded(work) { work } else { 0 })
-    == dates.sum(date => terms.declared_on(records, date))
+    == dates.sum(date => terms.room_on(records, date))
 
   if days.size > 0 {
-    days_are_declared(days[..days.size - 1], dates[..days.size - 1], records)
+    days_have_room(days[..days.size - 1], dates[..days.size - 1], records)
   }
 }
 
@@ -43,15 +43,15 @@ proof fn period_agrees(period: Period, load: Workload, records: Records) {
   spec to = load.dates[period.last]
   claim from <= to
   claim overloads.required_in(period, load.jobs) == terms.work_due(records.orders, from, to)
-  claim overloads.available_in(period, load.days) == terms.declared_within(records, from, to)
+  claim overloads.available_in(period, load.days) == terms.room_within(records, from, to)
   claim load.days[period.first..period.last + 1].has(:unbounded)
-    != terms.is_fully_reported(records, from, to)
+    != terms.can_be_judged(records, from, to)
 
   dates_rise(load, records)
   required_is_within(period, load, records, load.jobs.size)
   dates = load.dates[period.first..period.last + 1]
   prove from.through(to) == dates
-  days_are_declared(load.days[period.first..period.last + 1], dates, records)
+  days_have_room(load.days[period.first..period.last + 1], dates, records)
   prove every date: Date { dates.has(date) == (from <= date <= to) }
 }
 
@@ -204,7 +204,7 @@ proof fn period_is_made_up(
 
   claim make_up_for(flags, from, to, records)
 
-  if from <= to and terms.is_fully_reported(records, from, to) {
+  if from <= to and terms.can_be_judged(records, from, to) {
     if load.dates.find(from) is some(first) and load.dates.find(to) is some(last) {
       period = Period { first, last }
       period_agrees(period, load, records)
@@ -263,7 +263,7 @@ spec fn exceeds_reports(excess: Overload, load: Workload) -> Bool {
 spec fn are_unreported(dates: [Date], first: Int, end: Int, load: Workload) -> Bool {
   every date: Date {
     dates.has(date) == any day in first..end {
-      load.dates.get(day) == date and load.days.get(day) is some(:unbounded)
+      load.dates.get(day) == date and load.allowances.get(day) is some(it) and it.credit is none
     }
   }
 }

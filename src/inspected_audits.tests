@@ -1,0 +1,134 @@
+// Audits of README.md's example once it has been inspected. It requires 10,000 minutes over January
+// 4 and 5, and a worker's hour gives 54.
+import server/scenarios { Reply, kill, start }
+import ./scenes { floor_of, one_shift, set_up_example, set_up_unreported, with_server, Parties }
+
+with scenarios
+
+const factory = "/factories/delta"
+
+fn inspect(delta: Parties, workstations: Int, ours: Int, hours: Int, day: Int = 1) {
+  floor = floor_of(workstations, ours, "{hours}")
+  expect delta.auditor.put("{factory}/inspections/2027-01-0{day}", floor).status() == 200
+}
+
+fn report(delta: Parties, day: Int, body: Str) {
+  expect delta.factory.put("{factory}/staffing/2027-01-0{day}", body).status() == 200
+}
+
+fn timetable_of(delta: Parties) -> Reply { delta.auditor.get("{factory}/timetable") }
+
+fn expect_flag(found: Reply, available: Int, shortfall: Int, unreported_days: Str = "[]") {
+  expect found.int_at("flags.size") == 1
+  expect found.text_at("flags.0.from") == "2027-01-04"
+  expect found.text_at("flags.0.to") == "2027-01-05"
+  expect found.json_at("flags.0.available_minutes") == "{available}.000"
+  expect found.json_at("flags.0.shortfall_minutes") == "{shortfall}.000"
+  expect found.json_at("flags.0.unreported_days") == unreported_days
+}
+
+fn expect_unverified(found: Reply, reported: Int, flagged: Int, unexplained: Int) {
+  periods = "missing_evidence.unverified_periods"
+  expect found.int_at("{periods}.size") == 1
+  expect found.text_at("{periods}.0.from") == "2027-01-04"
+  expect found.text_at("{periods}.0.to") == "2027-01-05"
+  expect found.json_at("{periods}.0.required_minutes") == "10000.000"
+  expect found.json_at("{periods}.0.reported_minutes") == "{reported}.000"
+  expect found.json_at("{periods}.0.flagged_minutes") == "{flagged}.000"
+  expect found.json_at("{periods}.0.unexplained_minutes") == "{unexplained}.000"
+}
+
+test "workers on other brands' lines don't count" {
+  with_server(() => {
+    delta = set_up_example()
+    for day in [4, 5] { report(delta, day, one_shift(20)) }
+
+    expect delta.example_audit().json_at("flags") == "[]"
+    inspect(delta, 20, 10, 10)
+    found = delta.example_audit()
+    expect_flag(found, 8640, 1360)
+
+    inspect(delta, 20, 12, 10)
+    expect delta.example_audit().json_at("flags") == "[]"
+    days = timetable_of(delta)
+    for at in 0..2 {
+      expect days.json_at("days.{at}.available_minutes") == "5184.000"
+      expect days.json_at("days.{at}.limit_minutes") == "6480.000"
+    }
+  })
+}
+
+test "no report is credited with more than the floor could hold" {
+  with_server(() => {
+    delta = set_up_example()
+    inspect(delta, 10, 10, 10)
+    for (shifts, shortfall) in [
+      (`{"workers":20000,"hours":24}`, 280),
+      (`{"workers":10,"hours":8},{"workers":10,"hours":8}`, 280),
+      (`{"workers":10,"hours":8},{"workers":10,"hours":2}`, 280),
+      (`{"workers":11,"hours":8}`, 1360),
+    ] {
+      report(delta, 5, "\{\"shifts\":[{shifts}]}")
+      found = delta.example_audit()
+      expect_flag(found, 10_000 - shortfall, shortfall)
+    }
+  })
+}
+
+test "a covered day with no report may hold its limit, and is still missing evidence" {
+  with_server(() => {
+    delta = set_up_unreported("2027-01-05")
+    inspect(delta, 10, 10, 10)
+    found = delta.example_audit()
+    expect_flag(found, 9720, 280, `["2027-01-05"]`)
+    expect found.json_at("missing_evidence.unreported_days") == `["2027-01-05","2027-01-06"]`
+    expect_unverified(found, 4320, 280, 5400)
+
+    days = timetable_of(delta)
+    expect days.json_at("days.1.available_minutes") == "null"
+    expect days.json_at("days.1.limit_minutes") == "5400.000"
+    expect days.json_at("days.1.work") == `[{"order":"PO-1","shipment":"S-1","minutes":5400.000}]`
+
+    inspect(delta, 10, 10, 11)
+    expect delta.example_audit().json_at("flags") == "[]"
+    expect_unverified(delta.example_audit(), 4320, 0, 5680)
+
+    report(delta, 5, `{"shifts":[]}`)
+    expect_flag(delta.example_audit(), 4320, 5680)
+    expect delta.example_audit().json_at("missing_evidence.unverified_periods") == "[]"
+  })
+}
+
+test "an unreported day before the first inspection may still hold any amount" {
+  with_server(() => {
+    delta = set_up_unreported("2027-01-04")
+    inspect(delta, 10, 5, 8, day: 5)
+    expect delta.example_audit().json_at("flags") == "[]"
+    expect_unverified(delta.example_audit(), 2160, 0, 7840)
+    expect timetable_of(delta).json_at("days.0.limit_minutes") == "null"
+  })
+}
+
+test "an inspection covers each day until the next one's, and moves no default date" {
+  with_server(() => {
+    delta = set_up_example()
+    inspect(delta, 10, 10, 6, day: 5)
+    inspect(delta, 10, 5, 8)
+    found = delta.example_audit()
+    expect found.text_at("from") == "2027-01-04" and timetable_of(delta).int_at("days.size") == 2
+    expect_flag(found, 5400, 4600)
+
+    one_day = delta.auditor.get("{factory}/audit?from=2027-01-05&to=2027-01-05")
+    expect one_day.json_at("flags") == found.json_at("flags")
+
+    expect delta.auditor.delete("{factory}/inspections/2027-01-05").status() == 204
+    kill()
+    start([])
+    expect_flag(delta.example_audit(), 4320, 5680)
+
+    entries = delta.auditor.get("{factory}/history")
+    expect entries.int_at("items.size") == 7 and entries.text_at("items.6.date") == "2027-01-05"
+    expect entries.json_at("items.6.before") == floor_of(10, 10, "6.00")
+    expect entries.json_at("items.6.after") == "null"
+  })
+}
