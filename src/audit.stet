@@ -3,7 +3,7 @@ part proofs/audit
 
 import json { Json }
 import time { Date }
-import ./capacity { Efficiency, Minutes }
+import ./capacity { Efficiency, Inspection, Minutes }
 import ./overloads { Overload, Period }
 import ./schedule { Capacity }
 import ./terms
@@ -23,6 +23,8 @@ pub data Audit is Json {
   shortfall_minutes: Minutes,
   flags: List<Flag>,
   missing_evidence: MissingEvidence,
+  inspections: List<Inspection>,
+  overstated_days: List<Date>,
   corrected_days: List<Date>,
 }
 
@@ -199,6 +201,12 @@ pub fn examine(records: Records, span: Span) -> Audit {
       == (span.from <= date <= span.to and records.staffing.get(date)?.is_corrected == true)
   }
 
+  claim terms.are_covering(result.inspections, span.from, span.to, records)
+  claim every date: Date {
+    result.overstated_days.has(date)
+      == (span.from <= date <= span.to and terms.is_overstated(records, date))
+  }
+
   load = records.workload()
   dates = span.from.through(span.to)
   all_flags = find_flags(load)
@@ -216,6 +224,8 @@ pub fn examine(records: Records, span: Span) -> Audit {
       unverified_periods: unverified.filter(period => span.overlaps(period.from, period.to)),
       shipped_without_fabric: gaps_in(span, load),
     },
+    inspections: records.inspections_of(span.from, span.to),
+    overstated_days: dates.filter(date => records.is_overstated(date)),
     corrected_days: dates.filter(date => records.staffing.get(date)?.is_corrected == true),
   }
 }

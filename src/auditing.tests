@@ -39,6 +39,7 @@ test "an auditor gets the flags, even after a crash, and nobody else does" {
       "orders":[\{"order":"PO-1","shipments":["S-1"],"garments":500,"required_minutes":10000.000}]}],
       "missing_evidence":\{"unreported_days":["2027-02-03"],
       "unverified_periods":[],"shipped_without_fabric":[]},
+      "inspections":[],"overstated_days":[],
       "corrected_days":[],"corrected_orders":[],"efficiency_corrected":false}
       """
     expect delta.auditor.get("{factory}/audit?to=2027-02-03").body == expected.replace("\n", "")

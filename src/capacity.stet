@@ -62,3 +62,11 @@ pub fn Floor.credit(self, shifts: [Shift], efficiency: Efficiency) -> Minutes {
   seated = shifts.map(shift => Shift { ..shift, workers: min(shift.workers, @brand_workstations) })
   min(available_minutes(seated, efficiency), @limit(efficiency))
 }
+
+// Whether a report is more than the whole floor could hold, with every brand's workstations.
+pub fn Floor.is_overstated_by(self, shifts: [Shift]) -> Bool {
+  proved require shifts.size <= max_shifts
+
+  shifts.any(shift => shift.workers > @workstations)
+    or shifts.sum(shift => shift.workers * shift.hours.units) > @workstations * @hours.units
+}

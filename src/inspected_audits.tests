@@ -18,6 +18,10 @@ fn report(delta: Parties, day: Int, body: Str) {
 
 fn timetable_of(delta: Parties) -> Reply { delta.auditor.get("{factory}/timetable") }
 
+fn audit_of_january_5(delta: Parties) -> Reply {
+  delta.auditor.get("{factory}/audit?from=2027-01-05&to=2027-01-05")
+}
+
 fn expect_flag(found: Reply, available: Int, shortfall: Int, unreported_days: Str = "[]") {
   expect found.int_at("flags.size") == 1
   expect found.text_at("flags.0.from") == "2027-01-04"
@@ -47,6 +51,9 @@ test "workers on other brands' lines don't count" {
     inspect(delta, 20, 10, 10)
     found = delta.example_audit()
     expect_flag(found, 8640, 1360)
+    expect found.json_at("overstated_days") == "[]"
+    expect found.json_at("inspections")
+      == `[{"date":"2027-01-01","workstations":20,"brand_workstations":10,"hours":10.00}]`
 
     inspect(delta, 20, 12, 10)
     expect delta.example_audit().json_at("flags") == "[]"
@@ -62,15 +69,20 @@ test "no report is credited with more than the floor could hold" {
   with_server(() => {
     delta = set_up_example()
     inspect(delta, 10, 10, 10)
-    for (shifts, shortfall) in [
-      (`{"workers":20000,"hours":24}`, 280),
-      (`{"workers":10,"hours":8},{"workers":10,"hours":8}`, 280),
-      (`{"workers":10,"hours":8},{"workers":10,"hours":2}`, 280),
-      (`{"workers":11,"hours":8}`, 1360),
+    for (shifts, shortfall, is_overstated) in [
+      (`{"workers":20000,"hours":24}`, 280, true),
+      (`{"workers":10,"hours":8},{"workers":10,"hours":8}`, 280, true),
+      (`{"workers":10,"hours":8},{"workers":10,"hours":2}`, 280, false),
+      (`{"workers":11,"hours":8}`, 1360, true),
+
+      // NOTES.md has these two: the shift that's longer than the floor runs, and the idle one.
+      (`{"workers":4,"hours":24}`, 496, false),
+      (`{"workers":11,"hours":0}`, 5680, true),
     ] {
       report(delta, 5, "\{\"shifts\":[{shifts}]}")
       found = delta.example_audit()
       expect_flag(found, 10_000 - shortfall, shortfall)
+      expect found.json_at("overstated_days") == if is_overstated { `["2027-01-05"]` } else { "[]" }
     }
   })
 }
@@ -117,18 +129,39 @@ test "an inspection covers each day until the next one's, and moves no default d
     found = delta.example_audit()
     expect found.text_at("from") == "2027-01-04" and timetable_of(delta).int_at("days.size") == 2
     expect_flag(found, 5400, 4600)
+    expect found.json_at("overstated_days") == `["2027-01-05"]`
+    expect found.int_at("inspections.size") == 2
 
-    one_day = delta.auditor.get("{factory}/audit?from=2027-01-05&to=2027-01-05")
+    one_day = audit_of_january_5(delta)
     expect one_day.json_at("flags") == found.json_at("flags")
+    expect one_day.json_at("inspections") == "[{found.json_at("inspections.1")}]"
+    expect one_day.text_at("inspections.0.date") == "2027-01-05"
 
     expect delta.auditor.delete("{factory}/inspections/2027-01-05").status() == 204
     kill()
     start([])
     expect_flag(delta.example_audit(), 4320, 5680)
+    expect delta.example_audit().json_at("overstated_days") == "[]"
 
     entries = delta.auditor.get("{factory}/history")
     expect entries.int_at("items.size") == 7 and entries.text_at("items.6.date") == "2027-01-05"
     expect entries.json_at("items.6.before") == floor_of(10, 10, "6.00")
     expect entries.json_at("items.6.after") == "null"
+  })
+}
+
+test "overstated days are listed even if nothing is flagged, and their reports stand as sent" {
+  with_server(() => {
+    delta = set_up_example()
+    for day in [4, 5] { report(delta, day, one_shift(20)) }
+
+    inspect(delta, 15, 15, 10)
+    found = delta.example_audit()
+    expect found.json_at("flags") == "[]"
+    expect found.json_at("overstated_days") == `["2027-01-04","2027-01-05"]`
+    expect audit_of_january_5(delta).json_at("overstated_days") == `["2027-01-05"]`
+
+    reports = delta.auditor.get("{factory}/staffing")
+    for at in [1, 3] { expect reports.int_at("items.{at}.shifts.0.workers") == 20 }
   })
 }

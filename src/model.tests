@@ -211,10 +211,22 @@ fn without_fabric(order: OrderRecords, span: Span) -> List<Part> {
   })
 }
 
+fn is_overstated(date: Date, records: Records) -> Bool {
+  floor = (covering(date, records) else return false).floor.value
+  var hours_left = floor.workstations * floor.hours.units
+  for shift in (records.staffing.get(date) else return false).shifts {
+    hours_left -= shift.workers * shift.hours.units
+    if shift.workers > floor.workstations or hours_left < 0 { return true }
+  }
+
+  false
+}
+
 pub fn expected_audit(records: Records, span: Span) -> Audit {
   all_flags = worst_periods(records, date => minutes_on(date, records) else limit_on(date, records))
   flags = all_flags.filter(flag => touches(span, flag.from, flag.to))
   corrected = records.staffing.keys().filter(date => records.staffing[date].is_corrected)
+  dates = span.from.through(span.to)
   Audit {
     from: span.from,
     to: span.to,
@@ -227,6 +239,8 @@ pub fn expected_audit(records: Records, span: Span) -> Audit {
         .filter(it => touches(span, it.from, it.to)),
       shipped_without_fabric: records.orders.flat_map(order => without_fabric(order, span)),
     },
+    inspections: records.inspections.filter(it => dates.any(date => covering(date, records) == it)),
+    overstated_days: dates.filter(date => is_overstated(date, records)),
     corrected_days: corrected.filter(date => touches(span, date, date)).sorted(),
   }
 }

@@ -1,7 +1,7 @@
 // What a factory's records say, in README.md's terms. Only claims use these. They know nothing of
 // tracing, calendars or schedules, so that a mistake in one of those can't hide here too.
 import time { Date }
-import ./capacity { Floor }
+import ./capacity { Floor, Inspection }
 import ./workload { Entry, OrderRecords, Records }
 
 pub spec fn garments_through(entries: [Entry], day: Date) -> Int {
@@ -60,9 +60,24 @@ pub spec fn declared_on(records: Records, date: Date) -> Int {
     / 100
 }
 
-// The floor that the latest inspection on or before a day found.
+// The latest inspection on or before a day.
+pub spec fn inspection_on(records: Records, date: Date) -> Inspection? {
+  records.inspections.last_where(it => it.date <= date)
+}
+
 pub spec fn floor_on(records: Records, date: Date) -> Floor? {
-  (try records.inspections.last_where(it => it.date <= date)).floor.value
+  (try inspection_on(records, date)).floor.value
+}
+
+// They're just the inspections that cover a day of the period, in date order.
+pub spec fn are_covering(listed: [Inspection], from: Date, to: Date, records: Records) -> Bool {
+  (every i in 1..listed.size { listed[i - 1].date < listed[i].date })
+    and (every it in listed {
+      any date: Date { from <= date <= to and inspection_on(records, date) == it }
+    })
+    and every date: Date {
+      if from <= date <= to and inspection_on(records, date) is some(it) { listed.has(it) }
+    }
 }
 
 pub spec fn is_covered(records: Records, date: Date) -> Bool { floor_on(records, date) is not none }
@@ -89,6 +104,15 @@ pub spec fn credit_on(records: Records, date: Date) -> Int {
 // The most that a day may hold, if it's reported or covered.
 pub spec fn room_on(records: Records, date: Date) -> Int {
   if records.staffing.has(date) { credit_on(records, date) } else { limit_on(records, date) }
+}
+
+// The day is covered, and its report is more than the whole floor could hold.
+pub spec fn is_overstated(records: Records, date: Date) -> Bool {
+  floor = floor_on(records, date) else return false
+  report = records.staffing.get(date) else return false
+  (any shift in report.shifts { shift.workers > floor.workstations })
+    or report.shifts.sum(shift => shift.workers * shift.hours.units)
+      > floor.workstations * floor.hours.units
 }
 
 // The garments that an order has shipped under one id.

@@ -35,7 +35,7 @@ pub data Records {
   inspections: List<Inspection>,
 }
   where orders.sum(order => i128(order.deliveries.size + order.shipments.size)) <= quota
-    and inspections.map(it => it.date).is_sorted()
+    and every i in 1..inspections.size { inspections[i - 1].date < inspections[i].date }
 
 // Some or all of the garments in a shipment.
 pub data Part { order: Text, shipment: Text, departed: Date, garments: Int }
@@ -237,12 +237,31 @@ pub fn Records.calendar(self) -> List<Date> {
   first.through(last)
 }
 
+// The inspections that cover any day of a period.
+pub fn Records.inspections_of(self, from: Date, to: Date) -> [Inspection] {
+  proved require from <= to
+  claim never panics
+  claim terms.are_covering(result, from, to, self)
+
+  by_start = @inspections.partition_point(it => it.date <= from)
+  by_end = @inspections.partition_point(it => it.date <= to)
+  @inspections[max(by_start - 1, 0)..by_end]
+}
+
 // The floor of the inspection that covers a day.
-pub fn Records.floor_on(self, date: Date) -> Floor? {
+fn Records.floor_on(self, date: Date) -> Floor? {
   claim result == terms.floor_on(self, date)
 
-  count = @inspections.partition_point(it => it.date <= date)
-  (try @inspections[..count].last()).floor.value
+  (try @inspections_of(date, date).first()).floor.value
+}
+
+pub fn Records.is_overstated(self, date: Date) -> Bool {
+  claim never panics
+  claim result == terms.is_overstated(self, date)
+
+  @floor_on(date) is some(floor)
+    and @staffing.get(date) is some(report)
+    and floor.is_overstated_by(report.shifts)
 }
 
 fn Records.allowance_on(self, date: Date) -> Allowance {

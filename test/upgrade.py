@@ -24,7 +24,8 @@ def main():
         uncorrected = {"corrected_orders": [], "efficiency_corrected": False}
         assert old_audit["shortfall_minutes"] == 1360
         flags = [{**flag, "unreported_days": []} for flag in old_audit["flags"]]
-        assert auditor.call("GET", AUDIT) == {**old_audit, **uncorrected, "flags": flags}
+        uninspected = {"flags": flags, "inspections": [], "overstated_days": []}
+        assert auditor.call("GET", AUDIT) == {**old_audit, **uncorrected, **uninspected}
         assert auditor.call("GET", f"{FACTORY}/history") == {"items": []}
         reports = Client(tokens["factory"]).call("GET", f"{FACTORY}/staffing")["items"]
         assert [report["sent_by"] for report in reports] == [None, None]
