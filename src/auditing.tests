@@ -40,7 +40,8 @@ test "an auditor gets the flags, even after a crash, and nobody else does" {
       "missing_evidence":\{"unreported_days":["2027-02-03"],
       "unverified_periods":[],"shipped_without_fabric":[]},
       "inspections":[],"overstated_days":[],
-      "corrected_days":[],"corrected_orders":[],"efficiency_corrected":false}
+      "corrected_days":[],"corrected_orders":[],"efficiency_corrected":false,
+      "inspections_corrected":false}
       """
     expect delta.auditor.get("{factory}/audit?to=2027-02-03").body == expected.replace("\n", "")
     for client in [delta.factory, delta.brand, admin()] {

@@ -9,7 +9,11 @@ import ./audit { Span }
 import ./state { Change, State }
 import ./workload { OrderRecords }
 
-pub data Corrections is Json { corrected_orders: List<Text>, efficiency_corrected: Bool }
+pub data Corrections is Json {
+  corrected_orders: List<Text>,
+  efficiency_corrected: Bool,
+  inspections_corrected: Bool,
+}
 
 pub fn find(
   state: State,
@@ -24,6 +28,13 @@ pub fn find(
       (if raises_efficiency(change) { result.efficiency_corrected }) and every order in orders {
         if may_ease(change, order, span) { result.corrected_orders.has(order.id) }
       }
+    }
+  }
+
+  claim every number: Int {
+    if change_at(state, viewer, factory, number) is some(:inspection(it))
+        and it.before is not none {
+      result.inspections_corrected
     }
   }
 
@@ -44,6 +55,7 @@ pub fn find(
   Corrections {
     corrected_orders: orders_shown(orders, corrections, span),
     efficiency_corrected: state.history.count_by(it => it.efficiency_changes, factory) > 0,
+    inspections_corrected: state.history.count_by(it => it.inspection_changes, factory) > 0,
   }
 }
 

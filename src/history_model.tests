@@ -3,7 +3,7 @@
 import json
 import random
 import server/scenarios { Reply }
-import ./scenes { batch, set_up, with_server, Parties }
+import ./scenes { batch, floor_of, set_up, with_server, Parties }
 
 with scenarios
 
@@ -12,17 +12,20 @@ const last_day = 7
 fn date_of(day: Int) -> Text { "2027-01-{day.zero_pad(2)}" }
 
 // A write of one record. `body` is "null" for a removal, and `figure` is an efficiency, an order's
-// minutes or a batch's day.
+// minutes, or a batch's or an inspection's day.
 data Write { kind: Text, order: Text = "", id: Text = "", body: Text, figure: Int }
 
 fn Write.path(self) -> Text {
   match @kind {
     "factory" => ""
     "order" => "/orders/{@order}"
+    "inspection" => "/inspections/{date_of(@figure)}"
     "delivery" => "/orders/{@order}/deliveries/{@id}"
     else => "/orders/{@order}/shipments/{@id}"
   }
 }
+
+fn Write.is_by_auditor(self) -> Bool { @kind == "factory" or @kind == "inspection" }
 
 fn factory_write(name: Str, efficiency: Int) -> Write {
   body = json.object().put("name", name).put("max_efficiency_percent", efficiency).finish()
@@ -33,12 +36,16 @@ fn factory_write(name: Str, efficiency: Int) -> Write {
 fn any_write(edit rng: random.Rng) -> Write {
   (order, name) = (["b", "PO-9", "PO-10"][rng.below(3)], ["One", "Two"][rng.below(2)])
   is_unusual = rng.below(5) == 0
-  match rng.below(10) {
+  match rng.below(12) {
     0 => factory_write(name, if is_unusual { 90 } else { 100 })
     1..=4 => {
       figure = if is_unusual { 17 } else { 20 }
       body = "\{\"garment\":\"{name}\",\"sewing_minutes\":{figure}.000}"
       Write { kind: "order", order, body, figure }
+    }
+    5 | 6 => {
+      body: Text = if is_unusual { "null" } else { floor_of(2, 1 + rng.below(2), "8.00") }
+      Write { kind: "inspection", body, figure: 1 + rng.below(3) }
     }
     else => {
       (kind, id) = (["delivery", "shipment"][rng.below(2)], "{rng.below(2)}")
@@ -89,7 +96,7 @@ fn Ledger.corrected_orders(self, from: Int, to: Int) -> List<Text> {
 
 fn Parties.send(self, factory: Str, write: Write) -> Reply {
   (client, path) =
-    (if write.kind == "factory" { @auditor } else { @brand }, "/factories/{factory}{write.path()}")
+    (if write.is_by_auditor() { @auditor } else { @brand }, "/factories/{factory}{write.path()}")
   if write.body == "null" { client.delete(path) } else { client.put(path, write.body) }
 }
 
@@ -101,10 +108,11 @@ fn expect_history(listed: Reply, ledger: Ledger) {
     expect entry.at("kind").text() == write.kind
     expect (entry.at("order").opt_text() else "") == write.order
     expect (entry.at("id").opt_text() else "") == write.id
+    if write.kind == "inspection" { expect entry.at("date").text() == date_of(write.figure) }
     expect entry.at("before").json() == (before?.body else "null")
     expect entry.at("after").json() == write.body
     expect entry.at("sent_by").at("label").text()
-      == if write.kind == "factory" { "auditor" } else { "brand" }
+      == if write.is_by_auditor() { "auditor" } else { "brand" }
   }
 }
 
@@ -116,7 +124,7 @@ test "the history and an audit's corrections are those of a plain ledger" (seed:
     parties = ids.map(id => set_up(id))
     for at, id in ids { _ = ledgers[at].apply(factory_write("{id} Garments", 100)) }
 
-    for _ in 0..20 + rng.below(60) {
+    for _ in 0..24 + rng.below(72) {
       (at, write) = (rng.below(2), any_write(edit rng))
       expect parties[at].send(ids[at], write).status() == ledgers[at].apply(write)
     }
@@ -125,11 +133,13 @@ test "the history and an audit's corrections are those of a plain ledger" (seed:
       (auditor, ledger) = (parties[at].auditor, ledgers[at])
       expect_history(auditor.get("/factories/{id}/history"), ledger)
       is_eased = ledger.entries.any(((_, write)) => write.kind == "factory" and write.figure != 100)
+      is_reinspected = ledger.entries.any(((before, _)) => before?.kind == "inspection")
       for from in 1..=last_day {
         to = from + rng.below(2)
         found = auditor.get("/factories/{id}/audit?from={date_of(from)}&to={date_of(to)}")
         expect found.json_at("corrected_orders") == json.encode(ledger.corrected_orders(from, to))
         expect found.json_at("efficiency_corrected") == "{is_eased}"
+        expect found.json_at("inspections_corrected") == "{is_reinspected}"
       }
     }
   })

@@ -55,7 +55,11 @@ test "workers on other brands' lines don't count" {
     expect found.json_at("inspections")
       == `[{"date":"2027-01-01","workstations":20,"brand_workstations":10,"hours":10.00}]`
 
+    inspect(delta, 20, 10, 10)
+    expect delta.example_audit().json_at("inspections_corrected") == "false"
+
     inspect(delta, 20, 12, 10)
+    expect delta.example_audit().json_at("inspections_corrected") == "true"
     expect delta.example_audit().json_at("flags") == "[]"
     days = timetable_of(delta)
     for at in 0..2 {
@@ -131,6 +135,7 @@ test "an inspection covers each day until the next one's, and moves no default d
     expect_flag(found, 5400, 4600)
     expect found.json_at("overstated_days") == `["2027-01-05"]`
     expect found.int_at("inspections.size") == 2
+    expect found.json_at("inspections_corrected") == "false"
 
     one_day = audit_of_january_5(delta)
     expect one_day.json_at("flags") == found.json_at("flags")
@@ -142,6 +147,7 @@ test "an inspection covers each day until the next one's, and moves no default d
     start([])
     expect_flag(delta.example_audit(), 4320, 5680)
     expect delta.example_audit().json_at("overstated_days") == "[]"
+    expect delta.example_audit().json_at("inspections_corrected") == "true"
 
     entries = delta.auditor.get("{factory}/history")
     expect entries.int_at("items.size") == 7 and entries.text_at("items.6.date") == "2027-01-05"

@@ -111,17 +111,24 @@ fn Change.alters_efficiency(self) -> Bool {
   self is :factory(it) and it.before is some(was) and was.max_efficiency != it.after?.max_efficiency
 }
 
+fn Change.corrects_inspection(self) -> Bool { self is :inspection(it) and it.before is not none }
+
 // For each factory, for life.
 const max_revisions = 50_000
 
 // By factory, so that neither a write nor an audit has to read the whole history.
-pub data HistoryIndexes { revisions: store.Index<Text>, efficiency_changes: store.Index<Text> }
+pub data HistoryIndexes {
+  revisions: store.Index<Text>,
+  efficiency_changes: store.Index<Text>,
+  inspection_changes: store.Index<Text>,
+}
 
 pub HistoryIndexes is store.Indexes<(Text, Int), Private<HistoryEntry>> {
   fn add_keys(edit self, key: (Text, Int), stored: Private<HistoryEntry>) {
     change = stored.read_for_index(@revisions).change
     if change.is_revision() { @revisions.add(key.0) }
     if change.alters_efficiency() { @efficiency_changes.add(key.0) }
+    if change.corrects_inspection() { @inspection_changes.add(key.0) }
   }
 }
 

@@ -24,7 +24,12 @@ def main():
         uncorrected = {"corrected_orders": [], "efficiency_corrected": False}
         assert old_audit["shortfall_minutes"] == 1360
         flags = [{**flag, "unreported_days": []} for flag in old_audit["flags"]]
-        uninspected = {"flags": flags, "inspections": [], "overstated_days": []}
+        uninspected = {
+            "flags": flags,
+            "inspections": [],
+            "overstated_days": [],
+            "inspections_corrected": False,
+        }
         assert auditor.call("GET", AUDIT) == {**old_audit, **uncorrected, **uninspected}
         assert auditor.call("GET", f"{FACTORY}/history") == {"items": []}
         reports = Client(tokens["factory"]).call("GET", f"{FACTORY}/staffing")["items"]
