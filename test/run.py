@@ -21,6 +21,7 @@ DAYS = 9_000
 MOST_GARMENTS = 10_000_000
 MOST_MINUTES = 10_000
 LARGEST_REPORT = {"shifts": [{"workers": 100_000, "hours": 24}] * 50}
+LARGEST_FLOOR = {"workstations": 100_000, "brand_workstations": 100_000, "hours": 24}
 
 
 @contextlib.contextmanager
@@ -54,22 +55,22 @@ class Client:
         response = self.connection.getresponse()
         text = response.read()
         assert response.status == status, (path, response.status, text[:200])
-        return json.loads(text)
+        return None if status == 204 else json.loads(text)
 
 
 def issue_key(**holder):
     return Client(ADMIN_TOKEN).call("POST", "/keys", {"label": "test", **holder}, 201)["token"]
 
 
-def put_all(token, records, connections=64):
+def send_all(token, records, method="PUT", status=200, connections=64):
     """Sends them in rounds from one thread, since threads spend most of their time taking turns."""
     clients = [Client(token) for _ in range(connections)]
     for start in range(0, len(records), connections):
         shares = list(zip(clients, records[start : start + connections]))
         for client, (path, body) in shares:
-            client.send("PUT", path, body)
+            client.send(method, path, body)
         for client, (path, _) in shares:
-            client.receive(path)
+            client.receive(path, status)
 
 
 def date(day):
@@ -80,20 +81,44 @@ def order(number):
     return f"{FACTORY}/orders/{number:064}"
 
 
-def fill_factory(brand, factory):
+def fill_factory(brand):
     """Flags every day by itself and corrects every batch, which makes the largest audit."""
-    put_all(factory, [(f"{FACTORY}/staffing/{date(day)}", LARGEST_REPORT) for day in range(DAYS)])
     coat = {"garment": "Coat", "sewing_minutes": MOST_MINUTES}
-    put_all(brand, [(order(number), coat) for number in range(QUOTA)])
+    send_all(brand, [(order(number), coat) for number in range(QUOTA)])
     batches = [
         (f"{order(n)}/{kind}/{n:064}", {"date": date(n % DAYS), "garments": MOST_GARMENTS})
         for n in range(QUOTA // 2)
         for kind in ["deliveries", "shipments"]
     ]
-    put_all(brand, [(path, {**body, "garments": 1}) for path, body in batches])
-    put_all(brand, batches)
+    send_all(brand, [(path, {**body, "garments": 1}) for path, body in batches])
+    send_all(brand, batches)
     Client(brand).call("PUT", order(QUOTA), coat, 409)
     Client(brand).call("PUT", f"{order(0)}/shipments/extra", {"date": date(0), "garments": 1}, 409)
+
+
+def report_while_inspected(auditor, factory):
+    """Audits the factory with every day inspected, before its reports and after them.
+
+    The inspections are then removed. By now the brand's changes are spent, which mustn't matter.
+    """
+    dates = [date(day) for day in range(DAYS)]
+    paths = [f"{FACTORY}/inspections/{day}" for day in dates]
+    send_all(auditor, [(path, LARGEST_FLOOR) for path in paths])
+    assert len(timed_get(auditor, f"{FACTORY}/inspections?limit=500")["items"]) == 500
+    shortfall = QUOTA // 2 * MOST_GARMENTS * MOST_MINUTES - DAYS * 100_000 * 24 * 60 * 3
+
+    # Each day is both a flag and an unverified period.
+    audit = timed_get(auditor, f"{FACTORY}/audit")
+    assert [flag["unreported_days"] for flag in audit["flags"]] == [[day] for day in dates]
+    assert len(audit["missing_evidence"]["unverified_periods"]) == DAYS
+    assert len(audit["inspections"]) == DAYS and audit["shortfall_minutes"] == shortfall
+
+    send_all(factory, [(f"{FACTORY}/staffing/{day}", LARGEST_REPORT) for day in dates])
+    audit = timed_get(auditor, f"{FACTORY}/audit")
+    assert audit["overstated_days"] == dates and audit["shortfall_minutes"] == shortfall
+    assert len(timed_get(auditor, f"{FACTORY}/timetable")["days"]) == DAYS
+
+    send_all(auditor, [(path, None) for path in paths], "DELETE", 204)
 
 
 def check_changes_are_spent(auditor, brand):
@@ -119,7 +144,7 @@ def fill_one_order(brand):
         for kind, entries in [("deliveries", deliveries), ("shipments", shipments)]
         for day, name in entries
     ]
-    put_all(brand, batches)
+    send_all(brand, batches)
     return shipments
 
 
@@ -136,7 +161,8 @@ def main():
         brand = issue_key(role="brand")
         for path in [FACTORY, SHORT_OF_FABRIC]:
             Client(auditor).call("PUT", path, {"name": "Delta", "max_efficiency_percent": 300})
-        fill_factory(brand, issue_key(role="factory", factory="delta"))
+        fill_factory(brand)
+        report_while_inspected(auditor, issue_key(role="factory", factory="delta"))
         shipments = sorted(fill_one_order(brand))
 
     # The server was killed, so whatever it knows now was really on the disk.
