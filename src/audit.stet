@@ -7,7 +7,7 @@ import ./capacity { Efficiency, Inspection, Minutes }
 import ./overloads { Overload, Period }
 import ./schedule { Capacity }
 import ./terms
-import ./workload { OrderRecords, Part, Piece, Records, Workload }
+import ./workload { Allowance, OrderRecords, Part, Piece, Records, Workload }
 
 // The dates that an auditor is asking about.
 pub data Span { from: Date, to: Date } where from <= to

@@ -13,11 +13,25 @@ spec fn sewn_where(history: [Sewn], counts: fn(Sewn) -> Bool) -> Int {
   history.sum(it => if counts(it) { it.work } else { 0 })
 }
 
-// Any amount may have been sewn on an unreported day.
+// This sets no limit on an unreported day.
 spec fn keeps_to_reports(history: [Sewn], records: Records) -> Bool {
   every day: Date {
     if records.staffing.has(day) {
       sewn_where(history, it => it.date == day) <= terms.declared_on(records, day)
+    }
+  }
+}
+
+// Each worker who sewed for the brand sat at one of its workstations, and none of those was used
+// for longer than the floor can run.
+spec fn keeps_to_inspections(history: [Sewn], records: Records) -> Bool {
+  every day: Date {
+    if terms.floor_on(records, day) is some(floor) {
+      sewn = sewn_where(history, it => it.date == day)
+      sewn <= terms.limit_on(records, day)
+        and if records.staffing.has(day) {
+          sewn <= terms.seated_on(records, day, floor.brand_workstations)
+        }
     }
   }
 }
@@ -35,16 +49,16 @@ spec fn fulfills(history: [Sewn], at: Int, order: OrderRecords) -> Bool {
 }
 
 pub proof fn honest_factory_is_never_flagged(records: Records, span: Span, history: [Sewn]) {
-  require keeps_to_reports(history, records)
+  require keeps_to_reports(history, records), keeps_to_inspections(history, records)
   require every at, order in records.orders { fulfills(history, at, order) }
   claim audit.examine(records, span).flags.is_empty()
 
   if audit.examine(records, span).flags.first() is some(flag) {
-    // A flag says that more was due than declared, but all that was due was sewn within the
-    // reports.
+    // A flag says that more was due than there was room for, but all that was due was sewn within
+    // that room.
     prove flag.is_true_of(records)
     due_was_sewn(flag.from, flag.to, records.orders, history)
-    sewn_was_declared(flag.from, flag.to, records, history, flag.from.through(flag.to).size)
+    sewn_had_room(flag.from, flag.to, records, history, flag.from.through(flag.to).size)
     prove sewn_where(
       history,
       it => it.order < records.orders.size and flag.from <= it.date <= flag.to,
@@ -76,18 +90,19 @@ proof fn due_was_sewn(from: Date, to: Date, orders: [OrderRecords], history: [Se
   }
 }
 
-// What was sewn on a reported period's first `count` days is within their reports.
-proof fn sewn_was_declared(from: Date, to: Date, records: Records, history: [Sewn], count: Int) {
-  require keeps_to_reports(history, records), terms.can_be_judged(records, from, to)
-  require 0 <= count <= from.through(to).size
+// What was sewn on a period's first `count` days is within their room, if it can be judged.
+proof fn sewn_had_room(from: Date, to: Date, records: Records, history: [Sewn], count: Int) {
+  require keeps_to_reports(history, records), keeps_to_inspections(history, records)
+  require terms.can_be_judged(records, from, to), 0 <= count <= from.through(to).size
 
   spec start = time.epoch_day(from)
   claim sewn_where(history, it => start <= time.epoch_day(it.date) < start + count)
-    <= from.through(to)[..count].sum(date => terms.declared_on(records, date))
+    <= from.through(to)[..count].sum(date => terms.room_on(records, date))
 
   if count > 0 {
-    sewn_was_declared(from, to, records, history, count - 1)
+    sewn_had_room(from, to, records, history, count - 1)
     day = from.through(to)[count - 1]
+    prove sewn_where(history, it => it.date == day) <= terms.room_on(records, day)
     prove sewn_where(history, it => start <= time.epoch_day(it.date) < start + count)
       == sewn_where(history, it => start <= time.epoch_day(it.date) < start + count - 1)
         + sewn_where(history, it => it.date == day)
@@ -100,6 +115,8 @@ pub proof fn a_full_day_is_honest(records: Records, order: OrderRecords, sewn: S
   require sewn.order == 0, order.deliveries.is_empty(), order.shipments.size == 1
   require sewn.date == order.shipments[0].batch.date
   require sewn.work == order.sewing_minutes.units * order.shipments[0].batch.garments
-  require sewn.work == terms.declared_on(records, sewn.date)
-  claim keeps_to_reports([sewn], records) and fulfills([sewn], 0, order)
+  require sewn.work == terms.room_on(records, sewn.date)
+  claim keeps_to_reports([sewn], records)
+    and keeps_to_inspections([sewn], records)
+    and fulfills([sewn], 0, order)
 }

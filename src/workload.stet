@@ -242,14 +242,19 @@ pub fn Records.inspections_of(self, from: Date, to: Date) -> [Inspection] {
   proved require from <= to
   claim never panics
   claim terms.are_covering(result, from, to, self)
+  claim if from == to { result.first() == terms.inspection_on(self, from) }
 
+  proof dates_ascend(@inspections)
   by_start = @inspections.partition_point(it => it.date <= from)
   by_end = @inspections.partition_point(it => it.date <= to)
+  prove are_by(from, by_start, @inspections) and are_by(to, by_end, @inspections)
+  proof slice_is_covering(from, to, by_start, by_end, self)
   @inspections[max(by_start - 1, 0)..by_end]
 }
 
 // The floor of the inspection that covers a day.
 fn Records.floor_on(self, date: Date) -> Floor? {
+  claim never panics
   claim result == terms.floor_on(self, date)
 
   (try @inspections_of(date, date).first()).floor.value

@@ -18,17 +18,30 @@ proof fn required_is_within(period: Period, load: Workload, records: Records, co
   if count > 0 { required_is_within(period, load, records, count - 1) }
 }
 
-proof fn days_have_room(days: [Capacity], dates: [Date], records: Records) {
-  require days.size == dates.size
-  require every at, day in days {
-    (if day is :bounded(work) { work } else { 0 }) == terms.room_on(records, dates[at])
+spec fn credit_in(period: Period, allowances: [Allowance]) -> Int {
+  allowances[period.first..period.last + 1].sum(day => day.credit else 0)
+}
+
+proof fn days_are_allowed(
+  days: [Capacity],
+  allowances: [Allowance],
+  dates: [Date],
+  records: Records,
+) {
+  require days.size == dates.size, allowances.size == dates.size
+  require every at, date in dates {
+    (if days[at] is :bounded(work) { work } else { 0 }) == terms.room_on(records, date)
+      and (allowances[at].credit else 0) == terms.credit_on(records, date)
   }
 
   claim days.sum(day => if day is :bounded(work) { work } else { 0 })
     == dates.sum(date => terms.room_on(records, date))
+  claim allowances.sum(day => day.credit else 0)
+    == dates.sum(date => terms.credit_on(records, date))
 
   if days.size > 0 {
-    days_have_room(days[..days.size - 1], dates[..days.size - 1], records)
+    last = days.size - 1
+    days_are_allowed(days[..last], allowances[..last], dates[..last], records)
   }
 }
 
@@ -44,6 +57,7 @@ proof fn period_agrees(period: Period, load: Workload, records: Records) {
   claim from <= to
   claim overloads.required_in(period, load.jobs) == terms.work_due(records.orders, from, to)
   claim overloads.available_in(period, load.days) == terms.room_within(records, from, to)
+  claim credit_in(period, load.allowances) == terms.credit_within(records, from, to)
   claim load.days[period.first..period.last + 1].has(:unbounded)
     != terms.can_be_judged(records, from, to)
 
@@ -51,7 +65,8 @@ proof fn period_agrees(period: Period, load: Workload, records: Records) {
   required_is_within(period, load, records, load.jobs.size)
   dates = load.dates[period.first..period.last + 1]
   prove from.through(to) == dates
-  days_have_room(load.days[period.first..period.last + 1], dates, records)
+  allowances = load.allowances[period.first..period.last + 1]
+  days_are_allowed(load.days[period.first..period.last + 1], allowances, dates, records)
   prove every date: Date { dates.has(date) == (from <= date <= to) }
 }
 
@@ -161,6 +176,7 @@ spec fn tells_of(flag: Flag, overload: Overload, load: Workload) -> Bool {
     and flag.required_minutes.units == overload.required
     and flag.available_minutes.units == overload.available
     and flag.shortfall_minutes.units == overload.required - overload.available
+    and are_unreported(flag.unreported_days, overload.period.first, overload.period.last + 1, load)
     and are_grouped(flag.orders, held_by(overload.period, load, load.jobs.size))
 }
 
@@ -186,6 +202,53 @@ proof fn touching_agrees(
   }
 }
 
+// Dropping days from a period's ends leaves it no more room.
+proof fn room_shrinks(from: Date, start: Date, end: Date, to: Date, records: Records) {
+  require from <= start <= end <= to
+  claim 0 <= terms.room_within(records, start, end) <= terms.room_within(records, from, to)
+
+  dates = from.through(to)
+  first = time.epoch_day(start) - time.epoch_day(from)
+  after = time.epoch_day(end) - time.epoch_day(from) + 1
+  prove start.through(end) == dates[first..after]
+  prove dates == dates[..first] + dates[first..after] + dates[after..]
+  prove every date: Date { terms.room_on(records, date) >= 0 }
+}
+
+// An inspection may cover days that are off the calendar, but no work is due on those. So a period
+// with too much work has at least as much too much in the part of it that's on the calendar.
+spec fn is_core_of(period: Period, from: Date, to: Date, load: Workload, records: Records) -> Bool {
+  period.last < load.dates.size
+    and from <= load.dates[period.first]
+    and load.dates[period.last] <= to
+    and terms.work_due(records.orders, from, to) - terms.room_within(records, from, to)
+      <= terms.work_due(records.orders, load.dates[period.first], load.dates[period.last])
+        - terms.room_within(records, load.dates[period.first], load.dates[period.last])
+}
+
+proof fn has_core(from: Date, to: Date, load: Workload, records: Records) {
+  require load.has_days_of(records),
+    load.has_jobs_for_parts(),
+    workload.are_due(load.parts, records.orders)
+  require from <= to,
+    terms.work_due(records.orders, from, to) > terms.room_within(records, from, to)
+  claim any period: Period { is_core_of(period, from, to, load, records) }
+
+  room_shrinks(from, from, to, to, records)
+  prove any part in load.parts { part.lies_within(from, to) }
+  prove load.dates.size > 0
+  (earliest, latest) = (load.dates[0], load.dates[load.dates.size - 1])
+  prove every part in load.parts { earliest <= part.arrived and part.departed <= latest }
+  first = max(time.epoch_day(from) - time.epoch_day(earliest), 0)
+  last = min(time.epoch_day(to) - time.epoch_day(earliest), load.dates.size - 1)
+  prove first <= last
+  (start, end) = (load.dates[first], load.dates[last])
+  prove every part in load.parts { part.lies_within(from, to) == part.lies_within(start, end) }
+  prove workload.work_within(load.parts, from, to) == workload.work_within(load.parts, start, end)
+  room_shrinks(from, start, end, to, records)
+  prove is_core_of(Period { first, last }, from, to, load, records)
+}
+
 proof fn period_is_made_up(
   from: Date,
   to: Date,
@@ -197,18 +260,27 @@ proof fn period_is_made_up(
   require load.has_days_of(records),
     load.has_jobs_for_parts(),
     workload.are_due(load.parts, records.orders)
-  require tell_of(flags, found, load)
+  require tell_of(flags, found, load), every flag in flags { flag.shortfall_minutes > 0 }
   require every period: Period {
     overloads.is_accounted_for(period, found, load.jobs, load.days)
   }
 
   claim make_up_for(flags, from, to, records)
 
-  if from <= to and terms.can_be_judged(records, from, to) {
-    if load.dates.find(from) is some(first) and load.dates.find(to) is some(last) {
-      period = Period { first, last }
-      period_agrees(period, load, records)
-      touching_agrees(period, flags, found, load, records)
+  excess = terms.work_due(records.orders, from, to) - terms.room_within(records, from, to)
+  if from <= to and terms.can_be_judged(records, from, to) and excess > 0 {
+    has_core(from, to, load, records)
+    prove every period: Period {
+      if is_core_of(period, from, to, load, records) {
+        excess <= shortfall_touching(from, to, flags)
+      }
+    } by {
+      if is_core_of(period, from, to, load, records) {
+        period_agrees(period, load, records)
+        touching_agrees(period, flags, found, load, records)
+        prove shortfall_touching(load.dates[period.first], load.dates[period.last], flags)
+          <= shortfall_touching(from, to, flags)
+      }
     }
   }
 }
@@ -240,6 +312,7 @@ proof fn flags_are_right(flags: [Flag], found: [Overload], load: Workload, recor
   claim every at in 0..flags.size { flags[at].is_true_of(records) } by {
     period_agrees(found[at].period, load, records)
     orders_are_right(flags[at].orders, found[at].period, load, records)
+    unreported_agrees(found[at].period, flags[at].unreported_days, load, records)
   }
 
   claim share_no_day(flags) by {
@@ -253,9 +326,9 @@ proof fn flags_are_right(flags: [Flag], found: [Overload], load: Workload, recor
 }
 
 spec fn exceeds_reports(excess: Overload, load: Workload) -> Bool {
-  excess.period.last < load.days.size
+  excess.period.last < load.allowances.size
     and excess.required == overloads.required_in(excess.period, load.jobs)
-    and excess.available == overloads.available_in(excess.period, load.days)
+    and excess.available == credit_in(excess.period, load.allowances)
     and excess.required > excess.available
 }
 
@@ -316,6 +389,7 @@ proof fn gaps_are_right(load: Workload, records: Records, span: Span) {
 spec fn is_limited(load: Workload) -> Bool {
   load.has_jobs_for_parts()
     and load.days.size == load.dates.size
+    and load.allowances.size == load.dates.size
     and load.parts.size <= workload.quota
 }
 

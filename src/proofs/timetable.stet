@@ -3,10 +3,9 @@ part of timetable
 
 spec fn shows_day(day: Day, at: Int, bookings: [Booking], load: Workload) -> Bool {
   load.dates.get(at) == day.date
-    and (match day.available_minutes {
-      some(limit) => load.days.get(at) is some(:bounded(work)) and limit.units == work
-      none => load.days.get(at) is some(:unbounded)
-    })
+    and load.allowances.get(at) is some(allowance)
+    and day.available_minutes?.units == allowance.credit
+    and day.limit_minutes?.units == allowance.limit
     and day.work.sum(it => it.minutes.units) == schedule.booked_on(bookings, at)
     and every it in day.work {
       it.minutes.units >= 0 and any booking in bookings {
@@ -50,7 +49,9 @@ proof fn days_are_right(days: [Day], bookings: [Booking], load: Workload, record
   require load.is_of(records), shows(days, bookings, load)
   require schedule.is_within_capacity(bookings, load.days), schedule.is_on_time(bookings, load.jobs)
   claim every at in 0..days.size {
-    days[at].keeps_to_report(records) and days[at].is_in_time(records)
+    days[at].keeps_to_report(records)
+      and days[at].keeps_to_floor(records)
+      and days[at].is_in_time(records)
   }
 
   claim days.all_distinct(day => day.date)
