@@ -5,7 +5,7 @@ import json { Json }
 import time { Date }
 import ./capacity { Efficiency, Inspection, Minutes }
 import ./overloads { Overload, Period }
-import ./schedule { Capacity }
+import ./schedule { Capacity, Schedule }
 import ./terms
 import ./workload { Allowance, OrderRecords, Part, Piece, Records, Workload }
 
@@ -128,7 +128,7 @@ spec fn listed_for(order: Str, parts: [Part]) -> Int {
   parts.sum(part => if part.order == order { part.garments } else { 0 })
 }
 
-spec fn Span.has_all_shipments(self, orders: [OrderRecords]) -> Bool {
+pub spec fn Span.has_all_shipments(self, orders: [OrderRecords]) -> Bool {
   every order in orders {
     every entry in order.shipments { @from <= entry.batch.date <= @to }
   }
@@ -161,12 +161,24 @@ spec fn make_up_for(flags: [Flag], from: Date, to: Date, records: Records) -> Bo
   }
 }
 
-spec fn shortfall_touching(from: Date, to: Date, flags: [Flag]) -> Int {
+pub spec fn shortfall_touching(from: Date, to: Date, flags: [Flag]) -> Int {
   flags.sum(flag => if from <= flag.to and flag.from <= to {
     flag.shortfall_minutes.units
   } else {
     0
   })
+}
+
+// Whichever audit it came from, its period is short by at least as much on these records.
+pub spec fn Flag.is_short_in(self, records: Records) -> Bool {
+  excess = terms.work_due(records.orders, @from, @to) - terms.room_within(records, @from, @to)
+  @from <= @to
+    and terms.can_be_judged(records, @from, @to)
+    and 0 < @shortfall_minutes.units <= excess
+}
+
+pub spec fn are_short_in(flags: [Flag], records: Records) -> Bool {
+  share_no_day(flags) and every flag in flags { flag.is_short_in(records) }
 }
 
 // The whole history is always fitted, so the span picks which findings are shown, and never
@@ -187,6 +199,13 @@ pub fn examine(records: Records, span: Span) -> Audit {
   // Work that can't be made to fit is always flagged.
   claim every from: Date, to: Date {
     if span.from <= from and to <= span.to { make_up_for(result.flags, from, to, records) }
+  }
+
+  // No other choice of periods would show a greater shortfall.
+  claim every others: List<Flag> {
+    if span.has_all_shipments(records.orders) and are_short_in(others, records) {
+      others.sum(flag => flag.shortfall_minutes.units) <= result.shortfall_minutes.units
+    }
   }
 
   claim every date: Date {
@@ -213,6 +232,12 @@ pub fn examine(records: Records, span: Span) -> Audit {
   flags = all_flags.filter(flag => span.overlaps(flag.from, flag.to))
   unverified = find_unverified(load, all_flags)
   proof gaps_are_right(load, records, span)
+  prove if span.has_all_shipments(records.orders) { flags == all_flags } by {
+    prove every flag in all_flags { span.overlaps(flag.from, flag.to) } by {
+      flag_has_shipment(flag, load, records, span)
+    }
+  }
+
   Audit {
     from: span.from,
     to: span.to,
@@ -238,6 +263,12 @@ fn find_flags(load: Workload) -> List<Flag> {
     if load.is_of(records) { are_right(result, records) }
   }
 
+  claim every records: Records, others: List<Flag> {
+    if load.is_of(records) and are_short_in(others, records) {
+      others.sum(it => it.shortfall_minutes.units) <= result.sum(it => it.shortfall_minutes.units)
+    }
+  }
+
   found = overloads.find(load.jobs, load.days)
   flags = found.map(overload => flag_for(overload, load))
   proof shortfalls_are_limited(flags, found, load)
@@ -245,6 +276,15 @@ fn find_flags(load: Workload) -> List<Flag> {
     if load.is_of(records) { are_right(flags, records) }
   } by {
     flags_are_right(flags, found, load, records)
+  }
+
+  spec fitted = schedule.fit(load.jobs, load.days)
+  prove every records: Records, others: List<Flag> {
+    if load.is_of(records) and are_short_in(others, records) {
+      others.sum(it => it.shortfall_minutes.units) <= fitted.unplaced.sum()
+    }
+  } by {
+    shortfalls_are_left(others, load.dates.size, fitted, load, records)
   }
 
   flags

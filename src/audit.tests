@@ -1,8 +1,10 @@
+import format { Flat }
 import random
+import ./capacity { Floor, Inspection, Shift }
 import ./fabric { Batch, Garments }
 import ./model
 import ./samples { january, order, records }
-import ./workload { Entry, OrderRecords }
+import ./workload { Entry, OrderRecords, Staffing }
 
 fn span(from: Int, to: Int) -> Span { Span { from: january(from), to: january(to) } }
 
@@ -163,6 +165,40 @@ test "an honest factory is never flagged, whichever of its reports are lost" (se
   }
 }
 
+test "an honest factory is never flagged on a floor that it filled, whichever reports are lost" (
+  seed: u64,
+) {
+  var rng = random.new(seed)
+  var factory = honest_factory(edit rng)
+  for day in 1 + rng.below(6)..=12 {
+    workstations = max(factory.staffing[january(day)].shifts[0].workers, 1)
+    floor = Floor { workstations, brand_workstations: workstations, hours: 1 }
+    factory.inspections.push(Inspection { date: january(day), floor: Flat(floor) })
+  }
+
+  for _ in 0..8 {
+    found = examine(factory, span(1, 12))
+    expect found.flags == [] and found.overstated_days == []
+    _ = factory.staffing.swap_remove(january(1 + rng.below(12)))
+  }
+}
+
+test "sending a missing report never lowers a shortfall, whatever the audit's dates" (seed: u64) {
+  var rng = random.new(seed)
+  var factory = model.any_factory(edit rng)
+  spans = [span(1, model.last_day), model.any_span(edit rng)]
+  var missing = examine(factory, spans[0]).missing_evidence.unreported_days
+  rng.shuffle(edit missing)
+  for date in missing {
+    before = spans.map(dates => examine(factory, dates).shortfall_minutes)
+    shift = Shift { workers: [0, 1, 100_000][rng.below(3)], hours: 24 }
+    factory.staffing[date] = Staffing { shifts: List.filled(rng.below(3), shift) }
+    for at, dates in spans {
+      expect examine(factory, dates).shortfall_minutes >= before[at]
+    }
+  }
+}
+
 fn total(entries: [Entry]) -> Int { entries.sum(entry => entry.batch.garments) }
 
 fn listed_for(id: Str, found: Audit) -> Int {
@@ -234,6 +270,12 @@ test "a whole audit matches a plain one that tries every period" (seed: u64) {
       // A factory is never asked to explain nothing.
       for period in found.missing_evidence.unverified_periods {
         expect period.unexplained_minutes > 0
+      }
+
+      for flag in found.flags.filter(it => not it.unreported_days.is_empty()) {
+        expect found.missing_evidence.unverified_periods.any(it => {
+          it.from <= flag.from and flag.to <= it.to and it.flagged_minutes >= flag.shortfall_minutes
+        })
       }
     }
   }

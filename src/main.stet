@@ -10,6 +10,7 @@ import server/private_rows
 import server/saved_state
 import ./access
 import ./auditing
+import ./evasion
 import ./factories
 import ./history
 import ./innocence

@@ -285,6 +285,57 @@ proof fn period_is_made_up(
   }
 }
 
+// Periods that share no day, and end before the day `end`, are short by no more than any schedule
+// leaves over by then.
+proof fn shortfalls_are_left(
+  flags: [Flag],
+  end: Int,
+  fitted: Schedule,
+  load: Workload,
+  records: Records,
+) {
+  require load.has_days_of(records),
+    load.has_jobs_for_parts(),
+    workload.are_due(load.parts, records.orders)
+  require schedule.is_within_capacity(fitted.bookings, load.days),
+    schedule.is_on_time(fitted.bookings, load.jobs)
+  require schedule.adds_up(fitted.bookings, fitted.unplaced, load.jobs)
+  require are_short_in(flags, records), 0 <= end <= load.dates.size
+  require end == load.dates.size or every flag in flags { flag.to < load.dates[end] }
+
+  spec left = overloads.left_before(end, load.jobs, fitted.unplaced)
+  claim flags.sum(flag => flag.shortfall_minutes.units) <= left
+  claim left <= fitted.unplaced.sum()
+
+  decreases flags.size
+
+  if flags.last() is some(flag) {
+    has_core(flag.from, flag.to, load, records)
+    rest = flags[..flags.size - 1]
+    prove are_short_in(rest, records)
+    prove every period: Period {
+      if is_core_of(period, flag.from, flag.to, load, records) {
+        rest.sum(it => it.shortfall_minutes.units) + flag.shortfall_minutes.units <= left
+      }
+    } by {
+      if is_core_of(period, flag.from, flag.to, load, records) {
+        period_agrees(period, load, records)
+        shortfalls_are_left(rest, period.first, fitted, load, records)
+        overloads.excess_adds_to_left(period, end, fitted, load.jobs, load.days)
+      }
+    }
+  }
+}
+
+proof fn flag_has_shipment(flag: Flag, load: Workload, records: Records, span: Span) {
+  require load.is_of(records), flag.is_true_of(records), span.has_all_shipments(records.orders)
+  claim flag.from <= span.to and span.from <= flag.to
+
+  room_shrinks(flag.from, flag.from, flag.to, flag.to, records)
+  prove any part in load.parts { part.lies_within(flag.from, flag.to) }
+  prove every part in load.parts { span.from <= part.departed <= span.to }
+}
+
 proof fn order_is_total(found: [Overload]) {
   require every i in 1..found.size { found[i - 1].period.last < found[i].period.first }
   claim every later in 0..found.size {

@@ -237,7 +237,7 @@ spec fn are_what_is_left(found: [Overload], jobs: [Job], unplaced: [schedule.Wor
 }
 
 // The work that's left over, of the jobs that leave before `end`.
-spec fn left_before(end: Int, jobs: [Job], unplaced: [schedule.Work]) -> Int {
+pub spec fn left_before(end: Int, jobs: [Job], unplaced: [schedule.Work]) -> Int {
   range_list(0, jobs.size).sum(at => if jobs.get(at) is some(job) and job.last < end {
     unplaced.get(at) else 0
   } else {
@@ -261,6 +261,30 @@ proof fn nothing_is_left_twice(
   if found.last() is some(last) {
     nothing_is_left_twice(found[..found.size - 1], jobs, unplaced, last.period.first)
   }
+}
+
+// Any schedule leaves a period's excess over, on top of what it leaves before the period.
+pub proof fn excess_adds_to_left(
+  period: Period,
+  end: Int,
+  fitted: Schedule,
+  jobs: [Job],
+  days: [Capacity],
+) {
+  require period.last < end,
+    period.last < days.size,
+    not days[period.first..period.last + 1].has(:unbounded)
+  require schedule.is_within_capacity(fitted.bookings, days),
+    schedule.is_on_time(fitted.bookings, jobs)
+  require schedule.adds_up(fitted.bookings, fitted.unplaced, jobs)
+  claim left_before(period.first, jobs, fitted.unplaced)
+      + required_in(period, jobs)
+      - available_in(period, days)
+    <= left_before(end, jobs, fitted.unplaced)
+
+  excess_is_left(period, jobs, days, fitted.bookings, fitted.unplaced)
+  prove left_before(period.first, jobs, fitted.unplaced) + left_in(period, jobs, fitted.unplaced)
+    <= left_before(end, jobs, fitted.unplaced)
 }
 
 // The work that's left over, of the jobs that lie in these days and in one of the overloads.
