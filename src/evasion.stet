@@ -48,11 +48,8 @@ pub proof fn missing_reports_never_lower_the_shortfall(
   // Each period that was flagged is still short by as much.
   flags = audit.examine(before, span).flags
   prove every flag in flags { flag.is_short_in(after) } by {
-    prove flag.is_true_of(before)
     room_never_grows(flag.from, flag.to, before, after)
   }
-
-  prove audit.are_short_in(flags, after)
 }
 
 proof fn room_never_grows(from: Date, to: Date, before: Records, after: Records) {
@@ -60,6 +57,5 @@ proof fn room_never_grows(from: Date, to: Date, before: Records, after: Records)
   claim terms.can_be_judged(after, from, to)
   claim terms.room_within(after, from, to) <= terms.room_within(before, from, to)
 
-  prove every date: Date { terms.floor_on(after, date) == terms.floor_on(before, date) }
   prove every date in from.through(to) { terms.room_on(after, date) <= terms.room_on(before, date) }
 }

@@ -197,6 +197,8 @@ pub fn Records.workload(self) -> Workload {
   var parts = List<Piece>(), untraced = List<Gap>()
   for at, order in @orders {
     invariant parts.size <= @orders[..at].sum(it => it.deliveries.size + it.shipments.size)
+
+    // The parts so far are what's due of the orders so far, together and one by one.
     invariant are_due(parts, @orders[..at])
     invariant account_for_each(parts, untraced, @orders[..at])
     invariant every gap in untraced { is_shipped(gap, @orders) }
@@ -247,7 +249,6 @@ pub fn Records.inspections_of(self, from: Date, to: Date) -> [Inspection] {
   proof dates_ascend(@inspections)
   by_start = @inspections.partition_point(it => it.date <= from)
   by_end = @inspections.partition_point(it => it.date <= to)
-  prove are_by(from, by_start, @inspections) and are_by(to, by_end, @inspections)
   proof slice_is_covering(from, to, by_start, by_end, self)
   @inspections[max(by_start - 1, 0)..by_end]
 }

@@ -234,14 +234,12 @@ proof fn has_core(from: Date, to: Date, load: Workload, records: Records) {
     terms.work_due(records.orders, from, to) > terms.room_within(records, from, to)
   claim any period: Period { is_core_of(period, from, to, load, records) }
 
-  room_shrinks(from, from, to, to, records)
   prove any part in load.parts { part.lies_within(from, to) }
-  prove load.dates.size > 0
+
   (earliest, latest) = (load.dates[0], load.dates[load.dates.size - 1])
   prove every part in load.parts { earliest <= part.arrived and part.departed <= latest }
   first = max(time.epoch_day(from) - time.epoch_day(earliest), 0)
   last = min(time.epoch_day(to) - time.epoch_day(earliest), load.dates.size - 1)
-  prove first <= last
   (start, end) = (load.dates[first], load.dates[last])
   prove every part in load.parts { part.lies_within(from, to) == part.lies_within(start, end) }
   prove workload.work_within(load.parts, from, to) == workload.work_within(load.parts, start, end)
@@ -312,7 +310,6 @@ proof fn shortfalls_are_left(
   if flags.last() is some(flag) {
     has_core(flag.from, flag.to, load, records)
     rest = flags[..flags.size - 1]
-    prove are_short_in(rest, records)
     prove every period: Period {
       if is_core_of(period, flag.from, flag.to, load, records) {
         rest.sum(it => it.shortfall_minutes.units) + flag.shortfall_minutes.units <= left

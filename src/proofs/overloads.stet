@@ -283,8 +283,6 @@ pub proof fn excess_adds_to_left(
     <= left_before(end, jobs, fitted.unplaced)
 
   excess_is_left(period, jobs, days, fitted.bookings, fitted.unplaced)
-  prove left_before(period.first, jobs, fitted.unplaced) + left_in(period, jobs, fitted.unplaced)
-    <= left_before(end, jobs, fitted.unplaced)
 }
 
 // The work that's left over, of the jobs that lie in these days and in one of the overloads.

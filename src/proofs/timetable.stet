@@ -103,12 +103,6 @@ proof fn booked_has_arrived(
 
   if count > 0 {
     booked_has_arrived(order, date, fitted, load, records, count - 1)
-    part = load.parts[count - 1]
-    before = booked_through(date, order, fitted.bookings, load, count - 1)
-    if part.order == order and part.arrived <= date {
-      prove booked_through(date, order, fitted.bookings, load, count)
-        <= before + schedule.booked_for(fitted.bookings, count - 1)
-    }
   }
 }
 

@@ -161,32 +161,12 @@ proof fn slice_is_covering(from: Date, to: Date, by_start: Int, by_end: Int, rec
 
   all = records.inspections
   dates_ascend(all)
-  prove by_start <= by_end by {
-    prove if by_end < all.size { to < all[by_end].date }
-  }
 
-  prove if from == to { by_start == by_end } by {
-    prove if by_start < all.size { from < all[by_start].date }
-  }
-
-  last_one_covers(from, by_start, records)
   prove every at in first..by_end {
     any date: Date {
       from <= date <= to and terms.inspection_on(records, date) == all[at]
     }
   } by {
     if at >= by_start { last_one_covers(all[at].date, at + 1, records) }
-  }
-
-  prove every date: Date {
-    if from <= date <= to and terms.inspection_on(records, date) is some(it) {
-      all[first..by_end].has(it)
-    }
-  } by {
-    if from <= date <= to and all.find_last_where(it => it.date <= date) is some(at) {
-      last_one_covers(date, at + 1, records)
-      prove first <= at < by_end
-      prove all[first..by_end][at - first] == all[at]
-    }
   }
 }
