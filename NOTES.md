@@ -1,7 +1,7 @@
 # Notes
 
 ## Open questions about the spec
-- **Should a shift that's longer than the floor's `hours` be cut short, or listed as overstated?** It's neither, unless the day's total is too much. On a floor of 10 workstations that runs for 10 hours, 4 workers for 24 hours are credited with all 96 hours and aren't pointed out, though that shift can't have run there.
+- **May a factory's `urgent` days depend on its inspections?** A day is meant to be urgent if it lies in one of the audit's unverified periods, but an inspection can create or widen one. A factory could then correct a report, watch `urgent` change, and work out the floor that was recorded, which rule 17 forbids. So a factory's list is worked out as if it had never been inspected, and an auditor's follows the audit. Both have the same days, but a day can be urgent for the auditor alone, so an auditor shouldn't pass theirs on.
 
 ## Rules that must always hold
 1. A worker's minute is never spent on two orders.
@@ -21,10 +21,12 @@
 15. No day is credited with more work than its inspected floor could hold, whatever the factory reports or leaves unreported.
 16. Sending a missing report can never lower a factory's total shortfall.
 17. Only an auditor can see or change an inspection, and nothing in a factory's replies depends on one.
+18. The list of missing reports has every unreported day of its dates, and no day that's been reported, even as closed.
+19. Asking for that list saves nothing, and changes no audit.
 
 ## Other rules
 - An unreported day that no inspection covers may hold any amount of work, so a period with such a day is never flagged. One that's covered may hold anything up to its limit.
-- A shift with more workers than the floor has workstations makes its day overstated, even if its hours are 0.
+- A shift with more workers than the floor has workstations makes its day overstated, even if its hours are 0. One that's longer than the floor's `hours` does so only if it has a worker, and isn't cut short in the day's credit.
 - An inspection that's removed leaves its days to the one before it. Removing one that isn't there gets 404, even if its date hasn't begun.
 - An auditor sets each factory's most generous allowed efficiency, and it applies to the factory's whole history.
 - The latest correction of a report counts, even if it clears a flag.
