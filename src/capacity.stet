@@ -68,5 +68,6 @@ pub fn Floor.is_overstated_by(self, shifts: [Shift]) -> Bool {
   proved require shifts.size <= max_shifts
 
   shifts.any(shift => shift.workers > @workstations)
+    or shifts.any(shift => shift.workers > 0 and shift.hours > @hours)
     or shifts.sum(shift => shift.workers * shift.hours.units) > @workstations * @hours.units
 }

@@ -80,13 +80,32 @@ test "no report is credited with more than the floor could hold" {
       (`{"workers":11,"hours":8}`, 1360, true),
 
       // NOTES.md has these two: the shift that's longer than the floor runs, and the idle one.
-      (`{"workers":4,"hours":24}`, 496, false),
+      (`{"workers":4,"hours":24}`, 496, true),
       (`{"workers":11,"hours":0}`, 5680, true),
     ] {
       report(delta, 5, "\{\"shifts\":[{shifts}]}")
       found = delta.example_audit()
       expect_flag(found, 10_000 - shortfall, shortfall)
       expect found.json_at("overstated_days") == if is_overstated { `["2027-01-05"]` } else { "[]" }
+    }
+  })
+}
+
+test "a shift that's longer than the floor runs is overstated if anyone worked it, and isn't cut" {
+  with_server(() => {
+    delta = set_up_example()
+    inspect(delta, 10, 10, 10)
+    for (shifts, available, overstated_days) in [
+      (`{"workers":4,"hours":24}`, "9504.000", `["2027-01-05"]`),
+      (`{"workers":4,"hours":10.01}`, "6482.160", `["2027-01-05"]`),
+      (`{"workers":4,"hours":10}`, "6480.000", "[]"),
+      (`{"workers":10,"hours":8},{"workers":0,"hours":12}`, "8640.000", "[]"),
+      (`{"workers":10,"hours":8},{"workers":1,"hours":12}`, "9288.000", `["2027-01-05"]`),
+    ] {
+      report(delta, 5, "\{\"shifts\":[{shifts}]}")
+      found = delta.example_audit()
+      expect found.json_at("flags.0.available_minutes") == available
+      expect found.json_at("overstated_days") == overstated_days
     }
   })
 }

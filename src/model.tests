@@ -217,6 +217,8 @@ fn is_overstated(date: Date, records: Records) -> Bool {
   for shift in (records.staffing.get(date) else return false).shifts {
     hours_left -= shift.workers * shift.hours.units
     if shift.workers > floor.workstations or hours_left < 0 { return true }
+    if shift.workers == 0 { continue }
+    if floor.hours < shift.hours { return true }
   }
 
   false

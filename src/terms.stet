@@ -111,6 +111,7 @@ pub spec fn is_overstated(records: Records, date: Date) -> Bool {
   floor = floor_on(records, date) else return false
   report = records.staffing.get(date) else return false
   (any shift in report.shifts { shift.workers > floor.workstations })
+    or (any shift in report.shifts { shift.workers >= 1 and shift.hours.units > floor.hours.units })
     or report.shifts.sum(shift => shift.workers * shift.hours.units)
       > floor.workstations * floor.hours.units
 }
