@@ -6,6 +6,7 @@ import time { Date }
 import ./audit { Audit, Flag, InvolvedOrder, MissingEvidence, Span, UnverifiedPeriod }
 import ./capacity { Floor, Hours, Inspection, Minutes, Shift }
 import ./fabric { Batch }
+import ./missing_reports { MissingDay, MissingReports }
 import ./samples { january }
 import ./workload { Entry, OrderRecords, Part, Records, Staffing }
 
@@ -245,4 +246,14 @@ pub fn expected_audit(records: Records, span: Span) -> Audit {
     overstated_days: dates.filter(date => is_overstated(date, records)),
     corrected_days: corrected.filter(date => touches(span, date, date)).sorted(),
   }
+}
+
+// Whether a day is urgent is settled over the whole history, without looking at the span.
+pub fn expected_missing_reports(records: Records, span: Span) -> MissingReports {
+  periods = unverified(records, [])
+  days = unreported(span.from, span.to, records).map(date => {
+    MissingDay { date, urgent: periods.any(period => period.from <= date <= period.to) }
+  })
+
+  MissingReports { from: span.from, to: span.to, days }
 }
