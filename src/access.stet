@@ -45,11 +45,13 @@ spec fn is_admitted(state: State, key_id: Str, factory: Str, action: Action) -> 
     and if state.party_of(key_id) is some(:factory(own)) { own == factory }
 }
 
-// Fails unless the key's role allows the action. An admin has no key, and so has no role here.
+// Whether the key's role allows the action. An admin has no key, and so has no role here.
+fn is_allowed(state: State, key_id: Str, action: Action) -> Bool {
+  state.party_of(key_id) is some(party) and may(party, action)
+}
+
 fn check_role(state: State, key_id: Str, action: Action) {
-  if not (state.party_of(key_id) is some(party) and may(party, action)) {
-    fail error.forbidden("Your role doesn't allow that.")
-  }
+  if not is_allowed(state, key_id, action) { fail error.forbidden("Your role doesn't allow that.") }
 }
 
 // Another factory is refused just as one that doesn't exist is.
@@ -78,12 +80,16 @@ pub fn permit_key_change(tx: Tx) {
   if tx.role != admin_role { fail error.forbidden() }
 }
 
-// Lets a handler read the rows of one factory.
-pub check Viewer { reader: Reader }
+// Lets a handler read the rows of one factory. Nothing that's worked out for a viewer who doesn't
+// see inspections may depend on one.
+pub check Viewer { reader: Reader, pub readonly sees_inspections: Bool }
 
 pub fn viewer_for(state: State, caller: SignedIn<Text>, factory: Str, action: Action) -> Viewer {
   claim succeeds == is_admitted(state, caller.id, factory, action)
   claim if succeeds { result.reader.owner == factory }
+  claim if succeeds {
+    result.sees_inspections == (state.party_of(caller.id) is some(:auditor))
+  }
 
   // A factory can't read another's rows, or touch what it's judged against.
   claim if succeeds and state.party_of(caller.id) is some(:factory(own)) {
@@ -91,19 +97,25 @@ pub fn viewer_for(state: State, caller: SignedIn<Text>, factory: Str, action: Ac
   }
 
   check_factory(state, caller.id, factory, action)
-  Viewer { reader: private_rows.read_as(factory) }
+  sees_inspections = is_allowed(state, caller.id, :inspect)
+  Viewer { reader: private_rows.read_as(factory), sees_inspections }
 }
 
 // The same, inside a change.
 pub fn writer_for(state: State, tx: Tx, factory: Str, action: Action) -> Viewer {
   claim succeeds == is_admitted(state, tx.user_id, factory, action)
   claim if succeeds { result.reader.owner == factory }
+  claim if succeeds {
+    result.sees_inspections == (state.party_of(tx.user_id) is some(:auditor))
+  }
+
   claim if succeeds and state.party_of(tx.user_id) is some(:factory(own)) {
     result.reader.owner == own and action is :report_staffing | :read_staffing
   }
 
   check_factory(state, tx.user_id, factory, action)
-  Viewer { reader: private_rows.read_as(factory) }
+  sees_inspections = is_allowed(state, tx.user_id, :inspect)
+  Viewer { reader: private_rows.read_as(factory), sees_inspections }
 }
 
 // What's in a row, for claims. It's none if there's no row, or it's another factory's.

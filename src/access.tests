@@ -38,6 +38,7 @@ fn routes_for(id: Str, key_id: Str) -> List<Route> {
     route("GET", "{factory}/inspections", "", [403, 200, 403, 403, 403]),
     route("GET", "{factory}/audit", "", [403, 200, 403, 403, 403]),
     route("GET", "{factory}/timetable", "", [403, 200, 403, 403, 403]),
+    route("GET", "{factory}/missing-reports", "", [403, 200, 403, 200, 404]),
     route("GET", "{factory}/history", "", [403, 200, 403, 403, 403]),
     route("DELETE", "{order}/deliveries/1", "", [403, 403, 204, 403, 403]),
     route("DELETE", "{order}/shipments/1", "", [403, 403, 204, 403, 403]),

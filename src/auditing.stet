@@ -1,4 +1,4 @@
-// The auditors' routes. Findings aren't stored, so they always reflect the latest records.
+// The routes that show findings. Those aren't stored, so they always reflect the latest records.
 import error
 import format { Flat }
 import json { Json }
@@ -9,6 +9,7 @@ import ./access
 import ./audit { Audit, Span }
 import ./corrections { Corrections }
 import ./dates { RecordDate }
+import ./missing_reports { MissingReports }
 import ./reading
 import ./state { database, Id }
 import ./timetable { Timetable }
@@ -17,6 +18,7 @@ import ./workload { Records }
 pub fn add_routes(edit router: http.Router<Text>) {
   router.read("GET /factories/:factory/audit", show_audit)
   router.read("GET /factories/:factory/timetable", show_timetable)
+  router.read("GET /factories/:factory/missing-reports", show_missing_reports)
 }
 
 data WantedDates is http.Query { from: RecordDate?, to: RecordDate? }
@@ -74,5 +76,21 @@ fn show_timetable(
   database.read(request, state => {
     records = reading.records_of(state, access.viewer_for(state, caller, factory, :audit), factory)
     timetable.draw_up(records, wanted.span(records, now))
+  })
+}
+
+// A factory's own list is worked out without its inspections, or it could find its recorded floor
+// by correcting a report and watching which days are urgent.
+fn show_missing_reports(
+  caller: SignedIn<Text>,
+  request: Request,
+  factory: Id,
+  wanted: WantedDates,
+) -> MissingReports {
+  now = Clock.now()
+  database.read(request, state => {
+    viewer = access.viewer_for(state, caller, factory, :read_staffing)
+    records = reading.records_of(state, viewer, factory)
+    missing_reports.find(records, wanted.span(records, now))
   })
 }

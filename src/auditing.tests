@@ -175,17 +175,24 @@ test "the server audits each factory's latest records as the plain model does" (
 
     // One id begins with the other, and both factories use the same ids for their orders.
     factories = [("delta", model.any_factory(edit rng)), ("delta2", model.any_factory(edit rng))]
-    auditors = factories.map(((id, records)) => post_with_mistakes(id, records, edit rng).auditor)
+    parties = factories.map(((id, records)) => post_with_mistakes(id, records, edit rng))
     for at, (id, records) in factories {
+      auditor = parties[at].auditor
       for span in [
         Span { from: january(1), to: january(model.last_day) },
         model.any_span(edit rng),
       ] {
-        reply = auditors[at].get("/factories/{id}/audit?from={span.from}&to={span.to}")
+        reply = auditor.get("/factories/{id}/audit?from={span.from}&to={span.to}")
         expect json.decode<Audit>(reply.body) == model.expected_audit(records, span)
 
-        days = auditors[at].get("/factories/{id}/timetable?from={span.from}&to={span.to}")
+        days = auditor.get("/factories/{id}/timetable?from={span.from}&to={span.to}")
         expect json.decode<Timetable>(days.body) == timetable.draw_up(as_stored(records), span)
+
+        owed = "/factories/{id}/missing-reports?from={span.from}&to={span.to}"
+        expect json.decode<MissingReports>(auditor.get(owed).body)
+          == model.expected_missing_reports(records, span)
+        expect json.decode<MissingReports>(parties[at].factory.get(owed).body)
+          == model.expected_missing_reports(Records { ..records, inspections: [] }, span)
       }
     }
   })

@@ -112,7 +112,7 @@ test "a shift that's longer than the floor runs is overstated if anyone worked i
 
 test "a covered day with no report may hold its limit, and is still missing evidence" {
   with_server(() => {
-    delta = set_up_unreported("2027-01-05")
+    delta = set_up_unreported(["2027-01-05"])
     inspect(delta, 10, 10, 10)
     found = delta.example_audit()
     expect_flag(found, 9720, 280, `["2027-01-05"]`)
@@ -136,7 +136,7 @@ test "a covered day with no report may hold its limit, and is still missing evid
 
 test "an unreported day before the first inspection may still hold any amount" {
   with_server(() => {
-    delta = set_up_unreported("2027-01-04")
+    delta = set_up_unreported(["2027-01-04"])
     inspect(delta, 10, 5, 8, day: 5)
     expect delta.example_audit().json_at("flags") == "[]"
     expect_unverified(delta.example_audit(), 2160, 0, 7840)

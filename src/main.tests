@@ -72,7 +72,9 @@ fn set_up_customer(name: Str) -> Customer {
   Customer {
     people: [factory],
     staff: [auditor, brand, admin()],
-    staff_only: ["/* except /healthz /factories/:factory/staffing/*"],
+    staff_only: [
+      "/* except /healthz /factories/:factory/staffing/* /factories/:factory/missing-reports",
+    ],
     leavers: [(holder_of(spare), admin().new_request("DELETE", "/keys/{spare.text_at("id")}", ""))],
   }
 }

@@ -23,3 +23,16 @@ test "the list matches the plain model's, and its dates never change what's urge
     }
   }
 }
+
+test "leaving out the inspections lists the same days, and makes none urgent that wasn't" (
+  seed: u64,
+) {
+  var rng = random.new(seed)
+  for _ in 0..5 {
+    factory = model.any_factory(edit rng)
+    uninspected = Records { ..factory, inspections: [] }
+    expect find(uninspected, all_days).days.map(day => day.date)
+      == find(factory, all_days).days.map(day => day.date)
+    expect urgent_days(uninspected).all(date => urgent_days(factory).has(date))
+  }
+}

@@ -7,20 +7,29 @@ import ./capacity { Inspection }
 import ./state { BatchKind, State }
 import ./workload { Entry, OrderRecords, Records, Staffing }
 
+// A viewer who doesn't see inspections gets the records of a factory that has never had one.
 pub fn records_of(state: State, viewer: Viewer, factory: Str) -> Records {
   claim succeeds == state.factories.has(factory)
   claim if succeeds {
     viewer.sees(state.factories.row(factory))?.max_efficiency == result.max_efficiency
       and are_latest_reports(result.staffing, state, viewer, factory)
       and are_all_orders(result.orders, state, viewer, factory)
-      and are_all_inspections(result.inspections, state, viewer, factory)
+      and if viewer.sees_inspections {
+        are_all_inspections(result.inspections, state, viewer, factory)
+      } else {
+        result.inspections.is_empty()
+      }
   }
 
   Records {
     max_efficiency: viewer.open(error.found(state.factories.get(factory))).max_efficiency,
     staffing: read_staffing(state, viewer, factory),
     orders: read_orders(state, viewer, factory),
-    inspections: read_inspections(state, viewer, factory),
+    inspections: if viewer.sees_inspections {
+      read_inspections(state, viewer, factory)
+    } else {
+      []
+    },
   }
 }
 

@@ -51,12 +51,12 @@ pub const shirt = `{"garment":"Shirt","sewing_minutes":20}`
 
 // README.md's example, which is flagged for 1,360 minutes. Its last report is sent with
 // `retry_key`, if there is one.
-pub fn set_up_example(retry_key: Str? = none) -> Parties { send_example(retry_key, none) }
+pub fn set_up_example(retry_key: Str? = none) -> Parties { send_example(retry_key, []) }
 
-// The same, but one day's report is never sent.
-pub fn set_up_unreported(date: Str) -> Parties { send_example(none, date) }
+// The same, but these days' reports are never sent.
+pub fn set_up_unreported(dates: [Text]) -> Parties { send_example(none, dates) }
 
-fn send_example(retry_key: Str?, unreported: Str?) -> Parties {
+fn send_example(retry_key: Str?, unreported: [Text]) -> Parties {
   (path, order) = ("/factories/delta", "/factories/delta/orders/PO-1")
   auditor = holder_of(issue_key("Ann", "auditor"))
   brand = holder_of(issue_key("Sourcing", "brand"))
@@ -65,7 +65,7 @@ fn send_example(retry_key: Str?, unreported: Str?) -> Parties {
   factory = holder_of(admin().post("/keys", payroll))
   senders = [("2027-01-04", factory), ("2027-01-05", with_retry_key(factory, retry_key))]
   for (date, sender) in senders {
-    if date == unreported { continue }
+    if unreported.has(date) { continue }
     expect sender.put("{path}/staffing/{date}", one_shift(10)).status() == 200
   }
 
