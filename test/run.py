@@ -113,6 +113,10 @@ def report_while_inspected(auditor, factory):
     assert len(audit["missing_evidence"]["unverified_periods"]) == DAYS
     assert len(audit["inspections"]) == DAYS and audit["shortfall_minutes"] == shortfall
 
+    owed = timed_get(factory, f"{FACTORY}/missing-reports")["days"]
+    assert [day["date"] for day in owed] == audit["missing_evidence"]["unreported_days"]
+    assert [day["date"] for day in owed if day["urgent"]] == dates
+
     send_all(factory, [(f"{FACTORY}/staffing/{day}", LARGEST_REPORT) for day in dates])
     audit = timed_get(auditor, f"{FACTORY}/audit")
     assert audit["overstated_days"] == dates and audit["shortfall_minutes"] == shortfall
