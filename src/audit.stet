@@ -213,6 +213,10 @@ pub fn examine(records: Records, span: Span) -> Audit {
       == (span.from.through(span.to).has(date) and not records.staffing.has(date))
   }
 
+  claim every i in 1..result.missing_evidence.unreported_days.size {
+    result.missing_evidence.unreported_days[i - 1] < result.missing_evidence.unreported_days[i]
+  }
+
   claim every period in result.missing_evidence.unverified_periods { period.is_true_of(records) }
   claim are_without_fabric(result.missing_evidence.shipped_without_fabric, records.orders, span)
   claim every date: Date {

@@ -2,7 +2,7 @@
 // it names no order, shipment, minutes or flag.
 import json { Json }
 import time { Date }
-import ./audit { Span }
+import ./audit { Span, UnverifiedPeriod }
 import ./workload { Records }
 
 pub data MissingReports is Json { from: Date, to: Date, days: List<MissingDay> }
@@ -29,7 +29,21 @@ pub fn find(records: Records, span: Span) -> MissingReports {
   }
 
   missing = audit.examine(records, span).missing_evidence
-  awaited = Set.of(missing.unverified_periods.flat_map(period => period.unreported_days))
+  awaited = days_awaited(missing.unverified_periods)
+  prove every period in missing.unverified_periods {
+    every date in missing.unreported_days {
+      period.unreported_days.has(date) == (period.from <= date <= period.to)
+    }
+  }
+
   days = missing.unreported_days.map(date => MissingDay { date, urgent: awaited.has(date) })
   MissingReports { from: span.from, to: span.to, days }
+}
+
+fn days_awaited(periods: [UnverifiedPeriod]) -> Set<Date> {
+  claim every date: Date {
+    result.has(date) == any period in periods { period.unreported_days.has(date) }
+  }
+
+  Set.of(periods.flat_map(period => period.unreported_days))
 }
