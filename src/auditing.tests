@@ -1,6 +1,7 @@
 import json
 import random
 import server/scenarios { Reply, kill, start, wait }
+import ./capacity { Shift }
 import ./model
 import ./samples { january }
 import ./scenes { admin, batch, floor_of, one_shift, set_up, with_server, Parties }
@@ -108,6 +109,11 @@ test "only an auditor sees how the work was fitted" {
   })
 }
 
+fn report_of(shifts: [Shift]) -> Text {
+  items = shifts.map(it => "\{\"workers\":{it.workers},\"hours\":{it.hours}}")
+  "\{\"shifts\":[{items.join(",")}]}"
+}
+
 // Posts the records, and mistakes in them that it then corrects or removes.
 fn post_with_mistakes(id: Str, records: Records, edit rng: random.Rng) -> Parties {
   (parties, path) = (set_up(id), "/factories/{id}")
@@ -120,9 +126,7 @@ fn post_with_mistakes(id: Str, records: Records, edit rng: random.Rng) -> Partie
       replies.push(parties.factory.put("{path}/staffing/{date}", one_shift(50 + mistake)))
     }
 
-    shifts = staffing.shifts.map(it => "\{\"workers\":{it.workers},\"hours\":{it.hours}}")
-    report = "\{\"shifts\":[{shifts.join(",")}]}"
-    replies.push(parties.factory.put("{path}/staffing/{date}", report))
+    replies.push(parties.factory.put("{path}/staffing/{date}", report_of(staffing.shifts)))
   }
 
   for order in records.orders {
@@ -194,6 +198,51 @@ test "the server audits each factory's latest records as the plain model does" (
         expect json.decode<MissingReports>(parties[at].factory.get(owed).body)
           == model.expected_missing_reports(Records { ..records, inspections: [] }, span)
       }
+    }
+  })
+}
+
+// Whether a flag or an unverified period has gone, or has lost any of its days or minutes.
+fn has_eased(before: Audit, after: Audit) -> Bool {
+  keeps_flags = before.flags.all(was => after.flags.any(now => {
+    now.from <= was.from and was.to <= now.to and was.shortfall_minutes <= now.shortfall_minutes
+  }))
+
+  periods = after.missing_evidence.unverified_periods
+  keeps_periods = before.missing_evidence.unverified_periods.all(was => periods.any(now => {
+    now.from <= was.from and was.to <= now.to and was.unexplained_minutes <= now.unexplained_minutes
+  }))
+
+  not (keeps_flags and keeps_periods)
+}
+
+test "a correction that eases what an audit shows is named in that audit" (seed: u64) {
+  set_time_limit(2m)
+  with_server(() => {
+    var rng = random.new(seed)
+    records = model.any_factory(edit rng)
+    delta = post_with_mistakes("delta", records, edit rng)
+    spans = List.filled_by(model.last_day, at => Span {
+      from: january(at + 1),
+      to: january(at + 1),
+    }) + [model.any_span(edit rng)]
+
+    paths = spans.map(span => "{factory}/audit?from={span.from}&to={span.to}")
+    var before = paths.map(path => delta.auditor.get(path))
+    for _ in 0..3 {
+      date = rng.choice(records.staffing.keys()) else return
+      report = report_of(model.any_shifts(edit rng))
+      expect delta.factory.put("{factory}/staffing/{date}", report).status() == 200
+
+      after = paths.map(path => delta.auditor.get(path))
+      for at, span in spans {
+        if has_eased(json.decode<Audit>(before[at].body), json.decode<Audit>(after[at].body)) {
+          field = if span.has(date) { "corrected_days" } else { "corrected_days_outside" }
+          expect json.decode<List<Date>>(after[at].json_at(field)).has(date)
+        }
+      }
+
+      before = after
     }
   })
 }

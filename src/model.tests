@@ -29,6 +29,13 @@ fn any_entries(edit rng: random.Rng) -> List<Entry> {
   })
 }
 
+// A corrected report. More workers or hours needn't be more credit, on an inspected floor.
+pub fn any_shifts(edit rng: random.Rng) -> List<Shift> {
+  List.filled_by(rng.below(3), _ => {
+    Shift { workers: rng.below(5), hours: Hours.units(50 * rng.below(5)) }
+  })
+}
+
 // They may come before a factory's other records, or after them.
 fn any_inspections(edit rng: random.Rng, is_round: Bool) -> List<Inspection> {
   days = Set.of(List.filled_by(rng.below(5), _ => 1 + rng.below(last_day))).keys()
