@@ -23,6 +23,7 @@
 17. Only an auditor can see or change an inspection, and nothing in a factory's replies depends on one.
 18. The list of missing reports has every unreported day of its dates, and no day that's been reported, even as closed.
 19. Asking for that list saves nothing, and changes no audit.
+20. If a factory's correction removes or shrinks a flag or an unverified period in an audit, that audit names the corrected day.
 
 ## Other rules
 - An unreported day that no inspection covers may hold any amount of work, so a period with such a day is never flagged. One that's covered may hold anything up to its limit.
@@ -30,6 +31,7 @@
 - An inspection that's removed leaves its days to the one before it. Removing one that isn't there gets 404, even if its date hasn't begun.
 - An auditor sets each factory's most generous allowed efficiency, and it applies to the factory's whole history.
 - The latest correction of a report counts, even if it clears a flag.
+- A day's lowest report is chosen by the efficiency and the inspections as they stand now, so changing those can change `corrected_days_outside`.
 - Repeating a day's latest report saves nothing, and repeating an earlier one is a correction, unless its `idempotency-key` says that it's a retry.
 - A report's `idempotency-key` belongs to the factory's day, whichever of the factory's keys sends it. An empty one counts as none, and sending the header twice gets 400.
 - The brand's and auditors' `idempotency-key` lasts a day. A later retry puts the old record back, and shows in the history as a change.

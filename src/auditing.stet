@@ -9,6 +9,7 @@ import ./access
 import ./audit { Audit, Span }
 import ./corrections { Corrections }
 import ./dates { RecordDate }
+import ./lowest_reports
 import ./missing_reports { MissingReports }
 import ./reading
 import ./state { database, Id }
@@ -46,7 +47,11 @@ fn WantedDates.span(self, records: Records, now: Moment) -> Span {
   Span { from, to }
 }
 
-data AuditView is Json { findings: Flat<Audit>, corrections: Flat<Corrections> }
+data AuditView is Json {
+  findings: Flat<Audit>,
+  corrected_days_outside: List<Date>,
+  corrections: Flat<Corrections>,
+}
 
 fn show_audit(
   caller: SignedIn<Text>,
@@ -59,8 +64,12 @@ fn show_audit(
     viewer = access.viewer_for(state, caller, factory, :audit)
     records = reading.records_of(state, viewer, factory)
     span = wanted.span(records, now)
+
+    // This comes first, so that its audit isn't in memory along with the real one.
+    outside = lowest_reports.corrected_days_outside(state, viewer, factory, records, span)
     AuditView {
       findings: Flat(audit.examine(records, span)),
+      corrected_days_outside: outside,
       corrections: Flat(corrections.find(state, viewer, factory, records.orders, span)),
     }
   })

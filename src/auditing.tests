@@ -5,6 +5,7 @@ import ./capacity { Shift }
 import ./model
 import ./samples { january }
 import ./scenes { admin, batch, floor_of, one_shift, set_up, with_server, Parties }
+import ./workload { Staffing }
 
 with scenarios
 
@@ -41,8 +42,8 @@ test "an auditor gets the flags, even after a crash, and nobody else does" {
       "missing_evidence":\{"unreported_days":["2027-02-03"],
       "unverified_periods":[],"shipped_without_fabric":[]},
       "inspections":[],"overstated_days":[],
-      "corrected_days":[],"corrected_orders":[],"efficiency_corrected":false,
-      "inspections_corrected":false}
+      "corrected_days":[],"corrected_days_outside":[],"corrected_orders":[],
+      "efficiency_corrected":false,"inspections_corrected":false}
       """
     expect delta.auditor.get("{factory}/audit?to=2027-02-03").body == expected.replace("\n", "")
     for client in [delta.factory, delta.brand, admin()] {
@@ -243,6 +244,35 @@ test "a correction that eases what an audit shows is named in that audit" (seed:
       }
 
       before = after
+    }
+  })
+}
+
+test "the corrected days outside an audit are those of the plain model" (seed: u64) {
+  set_time_limit(2m)
+  with_server(() => {
+    var rng = random.new(seed)
+    var records = model.any_factory(edit rng)
+    for _, edit report in records.staffing { report.is_corrected = false }
+
+    delta = post_with_mistakes("delta", records, edit rng)
+    var versions = Map.of(records.staffing.keys(), date => (date, [records.staffing[date]].list()))
+    for _ in 0..rng.below(16) {
+      date = rng.choice(records.staffing.keys()) else break
+      report = Staffing { shifts: model.any_shifts(edit rng), is_corrected: true }
+      if report.shifts == records.staffing[date].shifts { continue }
+      expect delta.factory.put("{factory}/staffing/{date}", report_of(report.shifts)).status()
+        == 200
+      records.staffing[date] = report
+      versions[date].push(report)
+    }
+
+    for _ in 0..4 {
+      span = model.any_span(edit rng)
+      found = delta.auditor.get("{factory}/audit?from={span.from}&to={span.to}")
+      expect json.decode<Audit>(found.body) == model.expected_audit(records, span)
+      expect found.json_at("corrected_days_outside")
+        == json.encode(model.expected_days_outside(records, versions, span))
     }
   })
 }

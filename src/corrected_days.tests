@@ -1,7 +1,10 @@
 // Corrections just outside an audit's dates, in README.md's example. It requires 10,000 minutes
 // over January 4 and 5, and a worker's day gives 432.
 import server/scenarios { Reply }
-import ./scenes { batch, one_shift, set_up_example, set_up_unreported, shirt, with_server, Parties }
+import ./scenes {
+  batch, floor_of, hours_each, one_shift, set_up_example, set_up_unreported, shirt, with_server,
+  Parties,
+}
 
 with scenarios
 
@@ -86,5 +89,21 @@ test "a correction that clears an unverified period is pointed out" {
     found = audit_on(delta, 5)
     expect found.json_at("missing_evidence.unverified_periods") == "[]"
     expect days_named(found) == ("[]", `["2027-01-04"]`)
+  })
+}
+
+test "the lowest report is the one with the least credit, and not the fewest hours" {
+  with_server(() => {
+    delta = set_up_unreported(["2027-01-04"])
+    expect delta.auditor.put("{factory}/inspections/2027-01-04", floor_of(20, 10, "16")).status()
+      == 200
+
+    // Only ten of the twenty count, so the second report is the one that makes the work fit.
+    for body in [one_shift(20), hours_each(12)] {
+      expect delta.factory.put("{factory}/staffing/2027-01-04", body).status() == 200
+    }
+
+    found = audit_on(delta, 5)
+    expect found.json_at("flags") == "[]" and days_named(found) == ("[]", `["2027-01-04"]`)
   })
 }

@@ -255,6 +255,31 @@ pub fn expected_audit(records: Records, span: Span) -> Audit {
   }
 }
 
+// `versions` has every report that was sent for each day.
+pub fn expected_days_outside(
+  records: Records,
+  versions: Map<Date, List<Staffing>>,
+  span: Span,
+) -> List<Date> {
+  var lowest = copy records
+  for date, reports in versions {
+    for report in reports {
+      var other = copy lowest
+      other.staffing[date] = report
+      if (minutes_on(date, other) else 0) < (minutes_on(date, lowest) else 0) { lowest = other }
+    }
+  }
+
+  found = expected_audit(lowest, span)
+  periods = found.flags.map(it => (it.from, it.to))
+    + found.missing_evidence.unverified_periods.map(it => (it.from, it.to))
+  january(1).through(january(last_day)).filter(date => {
+    records.staffing.get(date)?.is_corrected == true
+      and not touches(span, date, date)
+      and periods.any(((from, to)) => from <= date <= to)
+  })
+}
+
 // Whether a day is urgent is settled over the whole history, without looking at the span.
 pub fn expected_missing_reports(records: Records, span: Span) -> MissingReports {
   periods = unverified(records, [])

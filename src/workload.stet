@@ -270,17 +270,24 @@ pub fn Records.is_overstated(self, date: Date) -> Bool {
     and floor.is_overstated_by(report.shifts)
 }
 
+// What a report of these shifts would count for on that day.
+pub fn Records.credit_for(self, date: Date, shifts: [Shift]) -> Minutes {
+  proved require shifts.size <= max_shifts
+
+  match @floor_on(date) {
+    some(floor) => floor.credit(shifts, @max_efficiency)
+    none => capacity.available_minutes(shifts, @max_efficiency)
+  }
+}
+
 fn Records.allowance_on(self, date: Date) -> Allowance {
   claim never panics
   claim result.is_for(date, self)
 
-  floor = @floor_on(date)
-  credit = @staffing.get(date).map(report => match floor {
-    some(it) => it.credit(report.shifts, @max_efficiency).units
-    none => capacity.available_minutes(report.shifts, @max_efficiency).units
-  })
-
-  Allowance { credit, limit: floor.map(it => it.limit(@max_efficiency).units) }
+  Allowance {
+    credit: @staffing.get(date).map(report => @credit_for(date, report.shifts).units),
+    limit: @floor_on(date).map(floor => floor.limit(@max_efficiency).units),
+  }
 }
 
 // Splits the order's shipments into the garments that have fabric, and those that don't.

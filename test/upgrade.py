@@ -26,7 +26,12 @@ def unpack(name):
 
 def uninspected(old_audit):
     flags = [{**flag, "unreported_days": []} for flag in old_audit["flags"]]
-    new_fields = {"inspections": [], "overstated_days": [], "inspections_corrected": False}
+    new_fields = {
+        "inspections": [],
+        "overstated_days": [],
+        "corrected_days_outside": [],
+        "inspections_corrected": False,
+    }
     return {**old_audit, **new_fields, "flags": flags}
 
 
