@@ -1,5 +1,7 @@
-import server/scenarios
-import ./scenes { batch, set_up_example, shirt, with_server, Parties }
+import server/scenarios { wait }
+import ./scenes {
+  batch, floor_of, set_up, set_up_example, set_up_unreported, shirt, with_server, Parties,
+}
 
 with scenarios
 
@@ -46,6 +48,44 @@ test "a corrected order is shown through the latest date that it ever had" {
     for day in [4, 7, 8] { expect corrected_on(delta, day) == `["PO-1"]` }
 
     for day in [3, 9] { expect corrected_on(delta, day) == "[]" }
+  })
+}
+
+test "an order whose records were all removed is shown unless a given date rules it out" {
+  with_server(() => {
+    delta = set_up_unreported(["2027-01-04", "2027-01-05"])
+    expect delta.factory.put("{factory}/staffing/2027-01-06", `{"shifts":[]}`).status() == 200
+    expect delta.auditor.put("{factory}/inspections/2027-01-01", floor_of(10, 10, "8")).status()
+      == 200
+    expect delta.auditor.get("{factory}/audit").int_at("flags.size") == 1
+
+    for record in ["shipments/S-1", "deliveries/D-1"] {
+      expect delta.brand.delete("{order}/{record}").status() == 204
+    }
+
+    for query in ["", "?to=2027-01-06"] {
+      found = delta.auditor.get("{factory}/audit{query}")
+      expect found.text_at("from") == "2027-01-06" and found.json_at("flags") == "[]"
+      expect found.json_at("corrected_orders") == `["PO-1"]`
+    }
+
+    for query in ["?from=2027-01-06", "?to=2027-01-03"] {
+      expect delta.auditor.get("{factory}/audit{query}").json_at("corrected_orders") == "[]"
+    }
+  })
+}
+
+test "a removed record that was ahead of UTC is pointed out, and doesn't move the default end" {
+  with_server(() => {
+    delta = set_up("delta")
+    wait(1h)
+    expect delta.brand.put(order, shirt).status() == 200
+    expect delta.brand.put("{order}/shipments/S-1", batch("2027-03-02", 500)).status() == 200
+    expect delta.brand.delete("{order}/shipments/S-1").status() == 204
+    for query in ["", "?from=2027-03-01"] {
+      found = delta.auditor.get("{factory}/audit{query}")
+      expect found.text_at("to") == "2027-03-01" and found.json_at("corrected_orders") == `["PO-1"]`
+    }
   })
 }
 
