@@ -82,7 +82,8 @@ fn Ledger.is_corrected(self, order: Str) -> Bool {
   })
 }
 
-fn Ledger.corrected_orders(self, from: Int, to: Int) -> List<Text> {
+// A day that's left out sets no bound.
+fn Ledger.corrected_orders(self, from: Int?, to: Int?) -> List<Text> {
   in_ascii_order: List<Text> = ["PO-10", "PO-9", "b"]
   in_ascii_order.filter(order => {
     writes = @entries.map(((_, write)) => write)
@@ -90,7 +91,7 @@ fn Ledger.corrected_orders(self, from: Int, to: Int) -> List<Text> {
       .filter(it => it.order == order and it.id != "" and it.body != "null")
       .map(it => it.figure)
     (first, last) = (days.min() else return false, days.max() else return false)
-    @is_corrected(order) and any day in first..=last { from <= day <= to }
+    @is_corrected(order) and any day in first..=last { (from else day) <= day <= (to else day) }
   })
 }
 
@@ -116,6 +117,20 @@ fn expect_history(listed: Reply, ledger: Ledger) {
   }
 }
 
+// A short span from each day, and each way of leaving dates out.
+fn any_bounds(edit rng: random.Rng) -> List<(Int?, Int?)> {
+  day = 1 + rng.below(last_day)
+  var bounds: List<(Int?, Int?)> = [(none, none), (day, none), (none, day)]
+  for from in 1..=last_day { bounds.push((from, from + rng.below(2))) }
+
+  bounds
+}
+
+fn query_for(from: Int?, to: Int?) -> Text {
+  parts = [from.map(day => "from={date_of(day)}"), to.map(day => "to={date_of(day)}")]
+  parts.filter_map(part => part).join("&")
+}
+
 test "the history and an audit's corrections are those of a plain ledger" (seed: u64) {
   set_time_limit(2m)
   with_server(() => {
@@ -134,12 +149,19 @@ test "the history and an audit's corrections are those of a plain ledger" (seed:
       expect_history(auditor.get("/factories/{id}/history"), ledger)
       is_eased = ledger.entries.any(((_, write)) => write.kind == "factory" and write.figure != 100)
       is_reinspected = ledger.entries.any(((before, _)) => before?.kind == "inspection")
-      for from in 1..=last_day {
-        to = from + rng.below(2)
-        found = auditor.get("/factories/{id}/audit?from={date_of(from)}&to={date_of(to)}")
+      for (from, to) in any_bounds(edit rng) {
+        found = auditor.get("/factories/{id}/audit?{query_for(from, to)}")
         expect found.json_at("corrected_orders") == json.encode(ledger.corrected_orders(from, to))
         expect found.json_at("efficiency_corrected") == "{is_eased}"
         expect found.json_at("inspections_corrected") == "{is_reinspected}"
+      }
+
+      // The default dates shrink as the deliveries and shipments go, and must hide no order.
+      for standing in ledger.records.values().filter(it => it.id != "") {
+        removal = Write { ..standing, body: "null" }
+        expect parties[at].send(id, removal).status() == ledgers[at].apply(removal)
+        expect auditor.get("/factories/{id}/audit").json_at("corrected_orders")
+          == json.encode(ledgers[at].corrected_orders(none, none))
       }
     }
   })
