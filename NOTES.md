@@ -24,6 +24,7 @@
 18. The list of missing reports has every unreported day of its dates, and no day that's been reported, even as closed.
 19. Asking for that list saves nothing, and changes no audit.
 20. If a factory's correction removes or shrinks a flag or an unverified period in an audit, that audit names the corrected day.
+21. An audit with no dates shows every flag, every unverified period, all garments without fabric, and every corrected order that ever had a delivery or a shipment.
 
 ## Other rules
 - An unreported day that no inspection covers may hold any amount of work, so a period with such a day is never flagged. One that's covered may hold anything up to its limit.
@@ -41,7 +42,7 @@
 - Dates are the factory's own. A shift that crosses midnight should be reported as a part on each date.
 - A date before 2000, or one that hasn't begun in any time zone, is refused, in a record or a query.
 - `from` and `to` choose which findings are shown, and never trim or change one. An audit's `shortfall_minutes` adds up the flags that it shows.
-- An audit with no `from` starts at the factory's first current report, delivery or shipment. So an order whose deliveries and shipments were all removed, and were older than that, is in `corrected_orders` only with an earlier `from`.
+- Removed records move no default date, so an audit's `corrected_orders` can have an order that lies outside the `from` and `to` in its reply.
 - A timetable runs from a factory's first report, delivery or shipment through its last. It puts all the waiting work on an unreported day, up to the day's limit if it has one, and leaves out work that doesn't fit.
 - Findings aren't stored.
 - A correction made before the history was kept is in neither `corrected_orders` nor `efficiency_corrected`.

@@ -7,7 +7,7 @@ import server/http { Request, SignedIn }
 import server/verbs { Verbs }
 import ./access
 import ./audit { Audit, Span }
-import ./corrections { Corrections }
+import ./corrections { Bounds, Corrections }
 import ./dates { RecordDate }
 import ./lowest_reports
 import ./missing_reports { MissingReports }
@@ -64,13 +64,14 @@ fn show_audit(
     viewer = access.viewer_for(state, caller, factory, :audit)
     records = reading.records_of(state, viewer, factory)
     span = wanted.span(records, now)
+    bounds = Bounds { from: wanted.from, to: wanted.to }
 
     // This comes first, so that its audit isn't in memory along with the real one.
     outside = lowest_reports.corrected_days_outside(state, viewer, factory, records, span)
     AuditView {
       findings: Flat(audit.examine(records, span)),
       corrected_days_outside: outside,
-      corrections: Flat(corrections.find(state, viewer, factory, records.orders, span)),
+      corrections: Flat(corrections.find(state, viewer, factory, records.orders, bounds)),
     }
   })
 }

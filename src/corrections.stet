@@ -5,7 +5,6 @@ part proofs/corrections
 import json { Json }
 import time { Date }
 import ./access { Viewer }
-import ./audit { Span }
 import ./state { Change, State }
 import ./workload { OrderRecords }
 
@@ -15,18 +14,28 @@ pub data Corrections is Json {
   inspections_corrected: Bool,
 }
 
+// The dates that an auditor gave. An audit's default dates won't do here, since they follow the
+// current records, and so move past one that's removed.
+pub data Bounds { from: Date?, to: Date? }
+
+fn Bounds.starts_after(self, date: Date) -> Bool { @from is some(from) and from > date }
+
+fn Bounds.ends_before(self, date: Date) -> Bool { @to is some(to) and to < date }
+
+spec fn Bounds.has(self, date: Date) -> Bool { (@from else date) <= date <= (@to else date) }
+
 pub fn find(
   state: State,
   viewer: Viewer,
   factory: Str,
   orders: [OrderRecords],
-  span: Span,
+  bounds: Bounds,
 ) -> Corrections {
-  // The audit points out each revision in the history that may have eased the span's work.
+  // The audit points out each revision in the history that may have eased the work of its dates.
   claim every number: Int {
     if change_at(state, viewer, factory, number) is some(change) {
       (if raises_efficiency(change) { result.efficiency_corrected }) and every order in orders {
-        if may_ease(change, order, span) { result.corrected_orders.has(order.id) }
+        if may_ease(change, order, bounds) { result.corrected_orders.has(order.id) }
       }
     }
   }
@@ -38,22 +47,33 @@ pub fn find(
     }
   }
 
+  // With no dates, it shows every corrected order that ever had a delivery or a shipment.
+  claim every number: Int {
+    if bounds.from is none
+        and bounds.to is none
+        and change_at(state, viewer, factory, number) is some(change) {
+      every order in orders {
+        if corrects_dated_order(change, order) { result.corrected_orders.has(order.id) }
+      }
+    }
+  }
+
   corrections = read_corrections(state, viewer, factory)
   prove every number: Int {
     every order in orders {
       if change_at(state, viewer, factory, number) is some(change)
-          and may_ease(change, order, span) {
-        is_shown(order, corrections, span)
+          and must_be_shown(change, order, bounds) {
+        is_shown(order, corrections, bounds)
       }
     }
   } by {
     if change_at(state, viewer, factory, number) is some(change) {
-      easing_is_shown(change, order, corrections, span)
+      easing_is_shown(change, order, corrections, bounds)
     }
   }
 
   Corrections {
-    corrected_orders: orders_shown(orders, corrections, span),
+    corrected_orders: orders_shown(orders, corrections, bounds),
     efficiency_corrected: state.history.count_by(it => it.efficiency_changes, factory) > 0,
     inspections_corrected: state.history.count_by(it => it.inspection_changes, factory) > 0,
   }
@@ -66,10 +86,10 @@ spec fn raises_efficiency(change: Change) -> Bool {
     and was.max_efficiency < now.max_efficiency
 }
 
-// It revised a batch of the order's that was dated within the span. Or the order ships within the
-// span, and it lowered the order's minutes or revised any of its batches.
-spec fn may_ease(change: Change, order: OrderRecords, span: Span) -> Bool {
-  ships = any entry in order.shipments { span.from <= entry.batch.date <= span.to }
+// It revised a batch of the order's that was dated within the bounds. Or the order ships within
+// them, and it lowered the order's minutes or revised any of its batches.
+spec fn may_ease(change: Change, order: OrderRecords, bounds: Bounds) -> Bool {
+  ships = any entry in order.shipments { bounds.has(entry.batch.date) }
   match change {
     :factory(_) | :inspection(_) => false
     :order(it) => it.order == order.id
@@ -77,9 +97,22 @@ spec fn may_ease(change: Change, order: OrderRecords, span: Span) -> Bool {
       and it.before is some(was)
       and it.after is some(now)
       and now.sewing_minutes < was.sewing_minutes
-    :delivery(it) | :shipment(it) => it.order == order.id
+    :delivery(it) | :shipment(it) =>
+      it.order == order.id and it.before is some(was) and (ships or bounds.has(was.date))
+  }
+}
+
+// It revised one of the order's batches, or changed the minutes of an order that has any. An order
+// that only used to have some has had them removed.
+spec fn corrects_dated_order(change: Change, order: OrderRecords) -> Bool {
+  match change {
+    :factory(_) | :inspection(_) => false
+    :order(it) => it.order == order.id
+      and order.deliveries.size + order.shipments.size > 0
       and it.before is some(was)
-      and (ships or span.from <= was.date <= span.to)
+      and it.after is some(now)
+      and now.sewing_minutes != was.sewing_minutes
+    :delivery(it) | :shipment(it) => it.order == order.id and it.before is not none
   }
 }
 
@@ -126,10 +159,14 @@ fn read_corrections(state: State, viewer: Viewer, factory: Str) -> List<Correcti
   })
 }
 
-spec fn is_shown(order: OrderRecords, corrections: [Correction], span: Span) -> Bool {
+spec fn is_shown(order: OrderRecords, corrections: [Correction], bounds: Bounds) -> Bool {
   (any it in corrections { it.order == order.id })
-    and (any date: Date { has_had(order, corrections, date) and date <= span.to })
-    and any date: Date { has_had(order, corrections, date) and span.from <= date }
+    and (any date: Date {
+      has_had(order, corrections, date) and not bounds.ends_before(date)
+    })
+    and any date: Date {
+      has_had(order, corrections, date) and not bounds.starts_after(date)
+    }
 }
 
 spec fn has_had(order: OrderRecords, corrections: [Correction], date: Date) -> Bool {
@@ -138,10 +175,11 @@ spec fn has_had(order: OrderRecords, corrections: [Correction], date: Date) -> B
     or any it in corrections { it.order == order.id and it.former_date == date }
 }
 
-fn orders_shown(orders: [OrderRecords], corrections: [Correction], span: Span) -> List<Text> {
+fn orders_shown(orders: [OrderRecords], corrections: [Correction], bounds: Bounds) -> List<Text> {
   claim result.is_sorted()
   claim every id: Text {
-    result.has(id) == any order in orders { order.id == id and is_shown(order, corrections, span) }
+    result.has(id)
+      == any order in orders { order.id == id and is_shown(order, corrections, bounds) }
   }
 
   by_order = corrections.group_by(it => it.order)
@@ -149,7 +187,7 @@ fn orders_shown(orders: [OrderRecords], corrections: [Correction], span: Span) -
   for at, order in orders {
     invariant every id: Text {
       shown.has(id) == any i in 0..at {
-        orders[i].id == id and is_shown(orders[i], corrections, span)
+        orders[i].id == id and is_shown(orders[i], corrections, bounds)
       }
     }
 
@@ -157,22 +195,27 @@ fn orders_shown(orders: [OrderRecords], corrections: [Correction], span: Span) -
     its = by_order.get(order.id) else continue
     prove every it in its { it.order == order.id and corrections.has(it) }
 
-    if touches(span, order, its) { shown.push(order.id) }
+    if touches(bounds, order, its) { shown.push(order.id) }
   }
 
   shown.sorted()
 }
 
-// Whether the span has any day from the earliest through the latest date that the order has had.
-fn touches(span: Span, order: OrderRecords, corrections: [Correction]) -> Bool {
+// Whether the bounds have any day from the earliest through the latest date that the order has had.
+fn touches(bounds: Bounds, order: OrderRecords, corrections: [Correction]) -> Bool {
   proved require every it in corrections { it.order == order.id }
   claim result
-    == ((any date: Date { has_had(order, corrections, date) and date <= span.to })
-      and any date: Date { has_had(order, corrections, date) and span.from <= date })
+    == ((any date: Date {
+      has_had(order, corrections, date) and not bounds.ends_before(date)
+    })
+      and any date: Date {
+        has_had(order, corrections, date) and not bounds.starts_after(date)
+      })
 
   dates = order.deliveries.map(entry => entry.batch.date)
     + order.shipments.map(entry => entry.batch.date)
     + corrections.filter_map(it => it.former_date)
   prove every date: Date { dates.has(date) == has_had(order, corrections, date) }
-  dates.any(date => date <= span.to) and dates.any(date => span.from <= date)
+  dates.any(date => not bounds.ends_before(date))
+    and dates.any(date => not bounds.starts_after(date))
 }
