@@ -13,6 +13,7 @@ import ./lowest_reports
 import ./missing_reports { MissingReports }
 import ./reading
 import ./state { database, Id }
+import ./terms
 import ./timetable { Timetable }
 import ./workload { Records }
 
@@ -30,11 +31,19 @@ fn WantedDates.span(self, records: Records, now: Moment) -> Span {
     result.from == (@from else result.from) and result.to == (@to else result.to)
   }
 
-  // An audit that names no dates leaves out no record, and so no finding.
+  // With no `from`, it starts at the first record that isn't too early, or else on its last day.
+  claim if succeeds and @from is none {
+    (result.from == result.to or can_start_on(result.from, records)) and every date: Date {
+      if can_start_on(date, records) { result.from <= date }
+    }
+  }
+
+  // An audit that names no dates leaves out no delivery or shipment, and so no finding.
   claim if @from is none and @to is none {
-    succeeds
-      and result.to >= time.date(now)
-      and every date in records.calendar() { result.has(date) }
+    succeeds and result.to >= time.date(now) and every date: Date {
+      (if terms.has_record_on(records, date) { date <= result.to })
+        and if terms.has_batch_on(records, date) { result.has(date) }
+    }
   }
 
   if @from is some(from) { dates.check_has_begun(from, now) }
@@ -45,6 +54,10 @@ fn WantedDates.span(self, records: Records, now: Moment) -> Span {
   from = @from else min(calendar.first() else to, to)
   error.check(from <= to, "`from` can't be after `to`.")
   Span { from, to }
+}
+
+spec fn can_start_on(date: Date, records: Records) -> Bool {
+  terms.has_record_on(records, date) and not terms.is_too_early(records, date)
 }
 
 data AuditView is Json {

@@ -276,3 +276,24 @@ test "the corrected days outside an audit are those of the plain model" (seed: u
     }
   })
 }
+
+test "an audit with no dates shows every finding, however early the reports begin" (seed: u64) {
+  set_time_limit(2m)
+  with_server(() => {
+    var rng = random.new(seed)
+    var records = model.any_factory(edit rng)
+    for _ in 0..3 {
+      early = january(1).plus_days(-80 - rng.below(12)) else panic("that's in 2026")
+      records.staffing[early] = Staffing { shifts: model.any_shifts(edit rng) }
+    }
+
+    reply = post_with_mistakes("delta", records, edit rng).auditor.get("{factory}/audit")
+    found = json.decode<Audit>(reply.body)
+    whole = model.expected_audit(records, Span { from: january(1), to: january(model.last_day) })
+    expect found.flags == whole.flags
+    expect found.missing_evidence.unverified_periods == whole.missing_evidence.unverified_periods
+    expect found.missing_evidence.shipped_without_fabric
+      == whole.missing_evidence.shipped_without_fabric
+    expect found.from == model.expected_start(records)
+  })
+}

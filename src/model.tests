@@ -280,6 +280,14 @@ pub fn expected_days_outside(
   })
 }
 
+// The first day that has a record, leaving out reports from over 90 days before the first batch.
+pub fn expected_start(records: Records) -> Date? {
+  entries = records.orders.flat_map(order => order.deliveries + order.shipments)
+  first = entries.map(it => it.batch.date).min() else return records.staffing.keys().min()
+  days = (try first.plus_days(-90)).through(first)
+  days.first_where(date => date == first or records.staffing.has(date))
+}
+
 // Whether a day is urgent is settled over the whole history, without looking at the span.
 pub fn expected_missing_reports(records: Records, span: Span) -> MissingReports {
   periods = unverified(records, [])

@@ -142,6 +142,20 @@ pub spec fn has_record_on(records: Records, date: Date) -> Bool {
   }
 }
 
+pub spec fn has_batch_on(records: Records, date: Date) -> Bool {
+  any order in records.orders {
+    (any entry in order.deliveries { entry.batch.date == date })
+      or any entry in order.shipments { entry.batch.date == date }
+  }
+}
+
+// It's more than 90 days before the factory's first delivery or shipment, if there is one.
+pub spec fn is_too_early(records: Records, date: Date) -> Bool {
+  (any other: Date { has_batch_on(records, other) }) and every other: Date {
+    if has_batch_on(records, other) { time.epoch_day(other) - time.epoch_day(date) > 90 }
+  }
+}
+
 // Each of the period's days is reported or covered.
 pub spec fn can_be_judged(records: Records, from: Date, to: Date) -> Bool {
   every date: Date {
