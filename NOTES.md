@@ -43,7 +43,8 @@
 - A date before 2000, or one that hasn't begun in any time zone, is refused, in a record or a query.
 - `from` and `to` choose which findings are shown, and never trim or change one. An audit's `shortfall_minutes` adds up the flags that it shows.
 - Removed records move no default date, so an audit's `corrected_orders` can have an order that lies outside the `from` and `to` in its reply.
-- A timetable runs from a factory's first report, delivery or shipment through its last. It puts all the waiting work on an unreported day, up to the day's limit if it has one, and leaves out work that doesn't fit.
+- With no `from`, and a `to` that's before the default start, the dates are that one day.
+- Within its dates, a timetable runs from a factory's first report, delivery or shipment through its last. It puts all the waiting work on an unreported day, up to the day's limit if it has one, and leaves out work that doesn't fit.
 - Findings aren't stored.
 - A correction made before the history was kept is in neither `corrected_orders` nor `efficiency_corrected`.
 - A delivery, a shipment or an inspection that's removed and then sent again is a new record the second time.

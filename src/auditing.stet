@@ -49,11 +49,26 @@ fn WantedDates.span(self, records: Records, now: Moment) -> Span {
   if @from is some(from) { dates.check_has_begun(from, now) }
   if @to is some(to) { dates.check_has_begun(to, now) }
 
-  (calendar, today) = (records.calendar(), time.date(now))
-  to = @to else max(max(today, @from else today), calendar.last() else today)
-  from = @from else min(calendar.first() else to, to)
+  today = time.date(now)
+  to = @to else max(max(today, @from else today), records.calendar().last() else today)
+  from = @from else min(default_start(records) else to, to)
   error.check(from <= to, "`from` can't be after `to`.")
   Span { from, to }
+}
+
+// A report can't be erased, so one with a mistyped year would otherwise move the start for good.
+const most_days_early = 90
+
+fn default_start(records: Records) -> Date? {
+  claim if result is some(start) { can_start_on(start, records) }
+  claim every date: Date {
+    if can_start_on(date, records) { result is some(start) and start <= date }
+  }
+
+  reported = records.staffing.keys()
+  first_batch = records.batch_dates().min() else return reported.min()
+  timely = reported.filter(date => time.days_between(date, first_batch) <= most_days_early)
+  min(timely.min() else first_batch, first_batch)
 }
 
 spec fn can_start_on(date: Date, records: Records) -> Bool {

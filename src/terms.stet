@@ -136,12 +136,10 @@ pub spec fn room_within(records: Records, from: Date, to: Date) -> Int {
 
 // Whether the factory has a report, a delivery or a shipment with this date.
 pub spec fn has_record_on(records: Records, date: Date) -> Bool {
-  records.staffing.has(date) or any order in records.orders {
-    (any entry in order.deliveries { entry.batch.date == date })
-      or any entry in order.shipments { entry.batch.date == date }
-  }
+  records.staffing.has(date) or has_batch_on(records, date)
 }
 
+// The same, for just a delivery or a shipment.
 pub spec fn has_batch_on(records: Records, date: Date) -> Bool {
   any order in records.orders {
     (any entry in order.deliveries { entry.batch.date == date })

@@ -233,10 +233,17 @@ pub fn Records.calendar(self) -> List<Date> {
       and every entry in order.shipments { result.has(entry.batch.date) }
   }
 
-  entries = @orders.flat_map(order => order.deliveries + order.shipments)
-  dates = @staffing.keys() + entries.map(entry => entry.batch.date)
+  dates = @staffing.keys() + @batch_dates()
   (some(first), some(last)) = (dates.min(), dates.max()) else return []
   first.through(last)
+}
+
+// The date of each delivery and each shipment.
+pub fn Records.batch_dates(self) -> List<Date> {
+  claim every date: Date { result.has(date) == terms.has_batch_on(self, date) }
+
+  entries = @orders.flat_map(order => order.deliveries + order.shipments)
+  entries.map(entry => entry.batch.date)
 }
 
 // The inspections that cover any day of a period.
