@@ -44,12 +44,13 @@ class Client:
         self.headers = {"Authorization": f"Bearer {token}", "Content-Type": "application/json"}
         self.connection = http.client.HTTPConnection("127.0.0.1", int(os.environ["PORT"]), 60)
 
-    def call(self, method, path, body=None, status=200):
-        self.send(method, path, body)
+    def call(self, method, path, body=None, status=200, retry_key=None):
+        self.send(method, path, body, retry_key)
         return self.receive(path, status)
 
-    def send(self, method, path, body):
-        self.connection.request(method, path, body and json.dumps(body).encode(), self.headers)
+    def send(self, method, path, body, retry_key=None):
+        headers = {**self.headers, "Idempotency-Key": retry_key} if retry_key else self.headers
+        self.connection.request(method, path, body and json.dumps(body).encode(), headers)
 
     def receive(self, path, status=200):
         response = self.connection.getresponse()
@@ -62,13 +63,16 @@ def issue_key(**holder):
     return Client(ADMIN_TOKEN).call("POST", "/keys", {"label": "test", **holder}, 201)["token"]
 
 
-def send_all(token, records, method="PUT", status=200, connections=64):
-    """Sends them in rounds from one thread, since threads spend most of their time taking turns."""
+def send_all(token, records, method="PUT", status=200, connections=64, is_keyed=False):
+    """Sends them in rounds from one thread, since threads spend most of their time taking turns.
+
+    If `is_keyed`, each one's path is also its `idempotency-key`.
+    """
     clients = [Client(token) for _ in range(connections)]
     for start in range(0, len(records), connections):
         shares = list(zip(clients, records[start : start + connections]))
         for client, (path, body) in shares:
-            client.send(method, path, body)
+            client.send(method, path, body, path if is_keyed else None)
         for client, (path, _) in shares:
             client.receive(path, status)
 
