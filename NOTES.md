@@ -48,6 +48,7 @@
 - Findings aren't stored.
 - A correction made before the history was kept is in neither `corrected_orders` nor `efficiency_corrected`.
 - A delivery, a shipment or an inspection that's removed and then sent again is a new record the second time.
+- The rules hold within one factory id. Nothing refuses a day or an order that's also recorded under another.
 - Factories and orders can be corrected, but not removed.
 - A key works until it's revoked, even if the admin who issued it has left. An admin's token only manages keys.
 - The log has the id of each key that's revoked. It's written just after the save, so a crash can lose the line.
