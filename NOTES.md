@@ -1,7 +1,7 @@
 # Notes
 
 ## Open questions about the spec
-- **May a factory's `urgent` days depend on its inspections?** A day is meant to be urgent if it lies in one of the audit's unverified periods, but an inspection can create or widen one. A factory could then correct a report, watch `urgent` change, and work out the floor that was recorded, which rule 17 forbids. So a factory's list is worked out as if it had never been inspected, and an auditor's follows the audit. Both have the same days, but a day can be urgent for the auditor alone, so an auditor shouldn't pass theirs on.
+None.
 
 ## Rules that must always hold
 1. A worker's minute is never spent on two orders.
