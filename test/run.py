@@ -129,6 +129,16 @@ def report_while_inspected(auditor, factory):
     send_all(auditor, [(path, None) for path in paths], "DELETE", 204)
 
 
+def correct_first_day(auditor, factory):
+    """Closes the day and opens it again. An audit of the later days then has to run twice."""
+    for report in [{"shifts": []}, LARGEST_REPORT]:
+        Client(factory).call("PUT", f"{FACTORY}/staffing/{date(0)}", report)
+
+    # Each flag is one day long, so none reaches the day that's left out.
+    audit = timed_get(auditor, f"{FACTORY}/audit?from={date(1)}")
+    assert len(audit["flags"]) == DAYS - 1 and audit["corrected_days_outside"] == []
+
+
 def check_changes_are_spent(auditor, brand):
     """The brand can't change or remove a record, but can repeat one. An auditor can go on."""
     coat = {"garment": "Coat", "sewing_minutes": MOST_MINUTES}
@@ -170,7 +180,9 @@ def main():
         for path in [FACTORY, SHORT_OF_FABRIC]:
             Client(auditor).call("PUT", path, {"name": "Delta", "max_efficiency_percent": 300})
         fill_factory(brand)
-        report_while_inspected(auditor, issue_key(role="factory", factory="delta"))
+        factory = issue_key(role="factory", factory="delta")
+        report_while_inspected(auditor, factory)
+        correct_first_day(auditor, factory)
         shipments = sorted(fill_one_order(brand))
 
     # The server was killed, so whatever it knows now was really on the disk.
