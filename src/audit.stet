@@ -218,6 +218,14 @@ pub fn examine(records: Records, span: Span) -> Audit {
   }
 
   claim every period in result.missing_evidence.unverified_periods { period.is_true_of(records) }
+
+  // Dates that take in all the shipments hide nothing that was found.
+  claim if span.has_all_shipments(records.orders) {
+    result.flags == find_flags(records.workload())
+      and result.missing_evidence.unverified_periods
+        == find_unverified(records.workload(), result.flags)
+  }
+
   claim are_without_fabric(result.missing_evidence.shipped_without_fabric, records.orders, span)
   claim every date: Date {
     result.corrected_days.has(date)
@@ -239,6 +247,14 @@ pub fn examine(records: Records, span: Span) -> Audit {
   prove if span.has_all_shipments(records.orders) { flags == all_flags } by {
     prove every flag in all_flags { span.overlaps(flag.from, flag.to) } by {
       flag_has_shipment(flag, load, records, span)
+    }
+  }
+
+  prove if span.has_all_shipments(records.orders) {
+    every period in unverified { span.overlaps(period.from, period.to) }
+  } by {
+    prove every period in unverified { span.overlaps(period.from, period.to) } by {
+      period_has_shipment(period, load, records, span)
     }
   }
 

@@ -333,6 +333,20 @@ proof fn flag_has_shipment(flag: Flag, load: Workload, records: Records, span: S
   prove every part in load.parts { span.from <= part.departed <= span.to }
 }
 
+proof fn period_has_shipment(
+  period: UnverifiedPeriod,
+  load: Workload,
+  records: Records,
+  span: Span,
+) {
+  require load.is_of(records), period.is_true_of(records), span.has_all_shipments(records.orders)
+  claim period.from <= span.to and span.from <= period.to
+
+  prove every date: Date { terms.credit_on(records, date) >= 0 }
+  prove any part in load.parts { part.lies_within(period.from, period.to) }
+  prove every part in load.parts { span.from <= part.departed <= span.to }
+}
+
 proof fn order_is_total(found: [Overload]) {
   require every i in 1..found.size { found[i - 1].period.last < found[i].period.first }
   claim every later in 0..found.size {
