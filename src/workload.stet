@@ -198,8 +198,10 @@ pub fn Records.workload(self) -> Workload {
   for at, order in @orders {
     invariant parts.size <= @orders[..at].sum(it => it.deliveries.size + it.shipments.size)
 
-    // The parts so far are what's due of the orders so far, together and one by one.
+    // The parts so far are what's due of the orders so far.
     invariant are_due(parts, @orders[..at])
+
+    // That also holds of each order by itself.
     invariant account_for_each(parts, untraced, @orders[..at])
     invariant every gap in untraced { is_shipped(gap, @orders) }
     invariant every part in parts {

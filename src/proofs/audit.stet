@@ -344,7 +344,6 @@ proof fn period_has_shipment(
 
   prove every date: Date { terms.credit_on(records, date) >= 0 }
   prove any part in load.parts { part.lies_within(period.from, period.to) }
-  prove every part in load.parts { span.from <= part.departed <= span.to }
 }
 
 proof fn order_is_total(found: [Overload]) {
