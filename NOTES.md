@@ -1,7 +1,7 @@
 # Notes
 
 ## Open questions about the spec
-None.
+- **Should an audit name an order that the brand corrected just outside its dates?** Rule 20 covers only a factory's corrections. In README.md's example, report 2027-01-06 like the other days, and add a second order of 300 shirts, with fabric on 2027-01-05 and a shipment on 2027-01-06. An audit of 2027-01-06 alone is 3,040 short. If the brand removes PO-1's shipment, that audit has no flag and no `corrected_orders`, since PO-1's dates end the day before. The audit with no dates does name it.
 
 ## Rules that must always hold
 1. A worker's minute is never spent on two orders.
