@@ -25,7 +25,7 @@ pub fn corrected_days_outside(
   }
 
   outside = corrected_outside(span, records)
-  if outside.is_empty() { return [] }  // This spares most audits the second one.
+  if outside.is_empty() { return [] }  // There's no need for the second audit.
 
   in_periods = days_in_periods(audit.examine(at_lowest(state, viewer, factory, records), span))
   outside.filter(date => in_periods.has(date)).sorted()
