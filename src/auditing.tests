@@ -4,7 +4,7 @@ import server/scenarios { Reply, kill, start, wait }
 import ./capacity { Shift }
 import ./model
 import ./samples { january }
-import ./scenes { admin, batch, floor_of, one_shift, set_up, with_server, Parties }
+import ./scenes { admin, batch, dates_query, floor_of, one_shift, set_up, with_server, Parties }
 import ./workload { Staffing }
 
 with scenarios
@@ -56,7 +56,7 @@ test "a correction that clears a flag is pointed out" {
   with_server(() => {
     delta = set_up_overbooked()
     expect delta.factory.put("{factory}/staffing/2027-02-02", one_shift(11)).status() == 200
-    found = delta.auditor.get("{factory}/audit")
+    found = delta.audit()
     expect found.json_at("flags") == "[]" and found.json_at("corrected_days") == `["2027-02-02"]`
   })
 }
@@ -65,14 +65,14 @@ test "one factory's hours don't count for another" {
   with_server(() => {
     (delta, other) = (set_up_overbooked(), set_up("delta2"))
     expect other.factory.put("/factories/delta2/staffing/2027-02-02", one_shift(99)).status() == 200
-    expect delta.auditor.get("{factory}/audit").int_at("flags.size") == 1
-    expect delta.auditor.get("/factories/delta2/audit").int_at("flags.size") == 0
+    expect delta.audit().int_at("flags.size") == 1
+    expect other.audit().int_at("flags.size") == 0
   })
 }
 
 test "a factory that has stopped reporting has missing days through today" {
   with_server(() => {
-    found = set_up_overbooked().auditor.get("{factory}/audit")
+    found = set_up_overbooked().audit()
     expect found.int_at("missing_evidence.unreported_days.size") == 27
     expect found.text_at("missing_evidence.unreported_days.26") == "2027-03-01"
   })
@@ -81,11 +81,11 @@ test "a factory that has stopped reporting has missing days through today" {
 test "the default span covers a factory with no records, and one that's ahead of UTC" {
   with_server(() => {
     delta = set_up("delta")
-    expect delta.auditor.get("{factory}/audit").text_at("from") == "2027-03-01"
+    expect delta.audit().text_at("from") == "2027-03-01"
     wait(1h)
     expect delta.auditor.get("{factory}/audit?from=2027-03-02").text_at("to") == "2027-03-02"
     expect delta.factory.put("{factory}/staffing/2027-03-02", one_shift(1)).status() == 200
-    expect delta.auditor.get("{factory}/audit").text_at("to") == "2027-03-02"
+    expect delta.audit().text_at("to") == "2027-03-02"
   })
 }
 
@@ -187,13 +187,13 @@ test "the server audits each factory's latest records as the plain model does" (
         Span { from: january(1), to: january(model.last_day) },
         model.any_span(edit rng),
       ] {
-        reply = auditor.get("/factories/{id}/audit?from={span.from}&to={span.to}")
+        reply = parties[at].audit(span.from, span.to)
         expect json.decode<Audit>(reply.body) == model.expected_audit(records, span)
 
-        days = auditor.get("/factories/{id}/timetable?from={span.from}&to={span.to}")
+        days = parties[at].timetable(span.from, span.to)
         expect json.decode<Timetable>(days.body) == timetable.draw_up(as_stored(records), span)
 
-        owed = "/factories/{id}/missing-reports?from={span.from}&to={span.to}"
+        owed = "/factories/{id}/missing-reports{dates_query(span.from, span.to)}"
         expect json.decode<MissingReports>(auditor.get(owed).body)
           == model.expected_missing_reports(records, span)
         expect json.decode<MissingReports>(parties[at].factory.get(owed).body)
@@ -228,14 +228,12 @@ test "a correction that eases what an audit shows is named in that audit" (seed:
       to: january(at + 1),
     }) + [model.any_span(edit rng)]
 
-    paths = spans.map(span => "{factory}/audit?from={span.from}&to={span.to}")
-    var before = paths.map(path => delta.auditor.get(path))
+    var before = spans.map(span => delta.audit(span.from, span.to))
     for _ in 0..3 {
       date = rng.choice(records.staffing.keys()) else return
-      report = report_of(model.any_shifts(edit rng))
-      expect delta.factory.put("{factory}/staffing/{date}", report).status() == 200
+      delta.report(date, report_of(model.any_shifts(edit rng)))
 
-      after = paths.map(path => delta.auditor.get(path))
+      after = spans.map(span => delta.audit(span.from, span.to))
       for at, span in spans {
         if has_eased(json.decode<Audit>(before[at].body), json.decode<Audit>(after[at].body)) {
           field = if span.has(date) { "corrected_days" } else { "corrected_days_outside" }
@@ -261,15 +259,14 @@ test "the corrected days outside an audit are those of the plain model" (seed: u
       date = rng.choice(records.staffing.keys()) else break
       report = Staffing { shifts: model.any_shifts(edit rng), is_corrected: true }
       if report.shifts == records.staffing[date].shifts { continue }
-      expect delta.factory.put("{factory}/staffing/{date}", report_of(report.shifts)).status()
-        == 200
+      delta.report(date, report_of(report.shifts))
       records.staffing[date] = report
       versions[date].push(report)
     }
 
     for _ in 0..4 {
       span = model.any_span(edit rng)
-      found = delta.auditor.get("{factory}/audit?from={span.from}&to={span.to}")
+      found = delta.audit(span.from, span.to)
       expect json.decode<Audit>(found.body) == model.expected_audit(records, span)
       expect found.json_at("corrected_days_outside")
         == json.encode(model.expected_days_outside(records, versions, span))
@@ -287,7 +284,7 @@ test "an audit with no dates shows every finding, however early the reports begi
       records.staffing[early] = Staffing { shifts: model.any_shifts(edit rng) }
     }
 
-    reply = post_with_mistakes("delta", records, edit rng).auditor.get("{factory}/audit")
+    reply = post_with_mistakes("delta", records, edit rng).audit()
     found = json.decode<Audit>(reply.body)
     whole = model.expected_audit(records, Span { from: january(1), to: january(model.last_day) })
     expect found.flags == whole.flags

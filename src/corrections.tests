@@ -1,4 +1,5 @@
 import server/scenarios { wait }
+import ./samples { january }
 import ./scenes {
   batch, floor_of, set_up, set_up_example, set_up_unreported, shirt, with_server, Parties,
 }
@@ -7,16 +8,6 @@ with scenarios
 
 const factory = "/factories/delta"
 const order = "/factories/delta/orders/PO-1"
-
-fn entry_count(delta: Parties) -> Int {
-  delta.auditor.get("{factory}/history").int_at("items.size")
-}
-
-// The orders that an audit of this day of January alone shows as corrected.
-fn corrected_on(delta: Parties, day: Int) -> Text {
-  date = "2027-01-{day.zero_pad(2)}"
-  delta.auditor.get("{factory}/audit?from={date}&to={date}").json_at("corrected_orders")
-}
 
 test "an order is corrected by a change to its minutes, even if they're put back" {
   with_server(() => {
@@ -27,7 +18,7 @@ test "an order is corrected by a change to its minutes, even if they're put back
 
     blouse = shirt.replace("Shirt", "Blouse")
     expect delta.brand.put(order, blouse).status() == 200
-    expect entry_count(delta) == 5 and delta.example_audit().body == original.body
+    expect delta.entry_count() == 5 and delta.example_audit().body == original.body
 
     expect delta.brand.put(order, blouse.replace("20", "17")).status() == 200
     expect delta.example_audit().json_at("flags") == "[]"
@@ -36,7 +27,7 @@ test "an order is corrected by a change to its minutes, even if they're put back
     expect delta.brand.put(order, blouse).status() == 200
     expect delta.example_audit().json_at("flags") == original.json_at("flags")
     expect delta.example_audit().json_at("corrected_orders") == `["PO-1"]`
-    expect entry_count(delta) == 7
+    expect delta.entry_count() == 7
   })
 }
 
@@ -45,32 +36,34 @@ test "a corrected order is shown through the latest date that it ever had" {
     delta = set_up_example()
     expect delta.brand.put("{order}/shipments/S-1", batch("2027-01-08", 500)).status() == 200
     expect delta.brand.delete("{order}/shipments/S-1").status() == 204
-    for day in [4, 7, 8] { expect corrected_on(delta, day) == `["PO-1"]` }
+    for day in [4, 7, 8] {
+      expect delta.audit_on(january(day)).json_at("corrected_orders") == `["PO-1"]`
+    }
 
-    for day in [3, 9] { expect corrected_on(delta, day) == "[]" }
+    for day in [3, 9] {
+      expect delta.audit_on(january(day)).json_at("corrected_orders") == "[]"
+    }
   })
 }
 
 test "an order whose records were all removed is shown unless a given date rules it out" {
   with_server(() => {
-    delta = set_up_unreported(["2027-01-04", "2027-01-05"])
-    expect delta.factory.put("{factory}/staffing/2027-01-06", `{"shifts":[]}`).status() == 200
-    expect delta.auditor.put("{factory}/inspections/2027-01-01", floor_of(10, 10, "8")).status()
-      == 200
-    expect delta.auditor.get("{factory}/audit").int_at("flags.size") == 1
+    delta = set_up_unreported([january(4), january(5)])
+    delta.report(january(6), `{"shifts":[]}`)
+    delta.inspect(january(1), floor_of(10, 10, "8"))
+    expect delta.audit().int_at("flags.size") == 1
 
     for record in ["shipments/S-1", "deliveries/D-1"] {
       expect delta.brand.delete("{order}/{record}").status() == 204
     }
 
-    for query in ["", "?to=2027-01-06"] {
-      found = delta.auditor.get("{factory}/audit{query}")
+    for found in [delta.audit(), delta.audit(to: january(6))] {
       expect found.text_at("from") == "2027-01-06" and found.json_at("flags") == "[]"
       expect found.json_at("corrected_orders") == `["PO-1"]`
     }
 
-    for query in ["?from=2027-01-06", "?to=2027-01-03"] {
-      expect delta.auditor.get("{factory}/audit{query}").json_at("corrected_orders") == "[]"
+    for found in [delta.audit(from: january(6)), delta.audit(to: january(3))] {
+      expect found.json_at("corrected_orders") == "[]"
     }
   })
 }
@@ -82,8 +75,7 @@ test "a removed record that was ahead of UTC is pointed out, and doesn't move th
     expect delta.brand.put(order, shirt).status() == 200
     expect delta.brand.put("{order}/shipments/S-1", batch("2027-03-02", 500)).status() == 200
     expect delta.brand.delete("{order}/shipments/S-1").status() == 204
-    for query in ["", "?from=2027-03-01"] {
-      found = delta.auditor.get("{factory}/audit{query}")
+    for found in [delta.audit(), delta.audit(from: Date { year: 2027, month: 3, day: 1 })] {
       expect found.text_at("to") == "2027-03-01" and found.json_at("corrected_orders") == `["PO-1"]`
     }
   })
@@ -108,7 +100,7 @@ test "a new record is no correction, however far back it's dated" {
     expect found.json_at("flags") == "[]" and found.json_at("corrected_orders") == "[]"
     expect found.int_at("missing_evidence.unverified_periods.size") == 1
 
-    entries = delta.auditor.get("{factory}/history")
+    entries = delta.history()
     expect entries.text_at("items.4.id") == "D-0" and entries.json_at("items.4.before") == "null"
   })
 }
@@ -118,14 +110,14 @@ test "raising a factory's efficiency is pointed out, and renaming it isn't" {
     delta = set_up_example()
     renamed = `{"name":"Delta Ltd","max_efficiency_percent":90}`
     expect delta.auditor.put(factory, renamed).status() == 200
-    expect entry_count(delta) == 5
+    expect delta.entry_count() == 5
     expect delta.example_audit().json_at("efficiency_corrected") == "false"
 
     expect delta.auditor.put(factory, renamed.replace("90", "105")).status() == 200
     found = delta.example_audit()
     expect found.json_at("flags") == "[]" and found.json_at("efficiency_corrected") == "true"
 
-    entries = delta.auditor.get("{factory}/history")
+    entries = delta.history()
     expect entries.json_at("items.5.before") == renamed
     expect entries.int_at("items.5.after.max_efficiency_percent") == 105
   })

@@ -1,20 +1,18 @@
 // Where an audit, a timetable and a list of missing reports start, if they have no `from`.
+import time { Date }
 import server/scenarios
+import ./samples { january }
 import ./scenes { batch, one_shift, set_up, set_up_example, shirt, with_server, Parties }
 
 with scenarios
 
 const factory = "/factories/delta"
 
-fn report(delta: Parties, date: Str) {
-  expect delta.factory.put("{factory}/staffing/{date}", one_shift(10)).status() == 200
-}
-
 fn expect_start(delta: Parties, date: Str, unreported: Int) {
   found = delta.example_audit()
   expect found.text_at("from") == date and found.json_at("shortfall_minutes") == "1360.000"
   expect found.int_at("missing_evidence.unreported_days.size") == unreported
-  expect delta.auditor.get("{factory}/timetable?to=2027-01-06").text_at("days.0.date") == date
+  expect delta.timetable(to: january(6)).text_at("days.0.date") == date
   for client in [delta.auditor, delta.factory] {
     owed = client.get("{factory}/missing-reports?to=2027-01-06")
     expect owed.text_at("from") == date and owed.int_at("days.size") == unreported
@@ -24,7 +22,9 @@ fn expect_start(delta: Parties, date: Str, unreported: Int) {
 test "a report more than 90 days before the first delivery is kept, and moves no start" {
   with_server(() => {
     delta = set_up_example()
-    for date in ["2007-01-06", "2026-10-05"] { report(delta, date) }
+    for date in [Date { year: 2007, month: 1, day: 6 }, Date { year: 2026, month: 10, day: 5 }] {
+      delta.report(date, one_shift(10))
+    }
 
     expect_start(delta, "2027-01-04", unreported: 1)
     expect delta.example_audit().json_at("missing_evidence.unreported_days") == `["2027-01-06"]`
@@ -36,7 +36,7 @@ test "a report more than 90 days before the first delivery is kept, and moves no
     expect early.int_at("days.size") == 1 and early.text_at("days.0.date") == "2007-01-06"
     expect early.json_at("days.0.available_minutes") == "4320.000"
 
-    report(delta, "2026-10-06")
+    delta.report(Date { year: 2026, month: 10, day: 6 }, one_shift(10))
     expect_start(delta, "2026-10-06", unreported: 90)
   })
 }
@@ -48,14 +48,14 @@ test "an early report moves the start for as long as there's no delivery or ship
       expect other.factory.put("{path}/staffing/{date}", one_shift(10)).status() == 200
     }
 
-    expect other.auditor.get("{path}/audit").text_at("from") == "2026-01-06"
+    expect other.audit().text_at("from") == "2026-01-06"
 
     record = "{path}/orders/PO-1/{each("deliveries", "shipments")}/1"
     expect other.brand.put("{path}/orders/PO-1", shirt).status() == 200
     expect other.brand.put(record, batch("2027-01-05", 500)).status() == 200
-    expect other.auditor.get("{path}/audit").text_at("from") == "2027-01-04"
+    expect other.audit().text_at("from") == "2027-01-04"
 
     expect other.brand.delete(record).status() == 204
-    expect other.auditor.get("{path}/audit").text_at("from") == "2026-01-06"
+    expect other.audit().text_at("from") == "2026-01-06"
   })
 }

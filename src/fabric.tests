@@ -1,8 +1,8 @@
+import ./samples { january }
+
 type Few = Int where 1 <= it <= 6
 
-fn batch(day: Few, garments: Garments) -> Batch {
-  Batch { date: Date { year: 2027, month: 1, day }, garments }
-}
+fn batch(day: Few, garments: Garments) -> Batch { Batch { date: january(day), garments } }
 
 test "a shipment is split over its deliveries, and leftover fabric goes to the next" {
   traced = trace_garments([batch(1, 60), batch(2, 90)], [batch(2, 100), batch(5, 30)])

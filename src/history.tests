@@ -8,8 +8,6 @@ with scenarios
 const factory = "/factories/delta"
 const order = "/factories/delta/orders/PO-1"
 
-fn history_of(delta: Parties) -> Reply { delta.auditor.get("{factory}/history") }
-
 // An entry's JSON, without when it was received or who sent it.
 fn change_at(entries: Reply, at: Int) -> Text {
   var entry = json.parse(entries.json_at("items.{at}")).tree()
@@ -24,7 +22,7 @@ test "the history has each record as it was first sent, and who sent it" {
     kill()
     start([])
 
-    entries = history_of(delta)
+    entries = delta.history()
     expect List.filled_by(entries.int_at("items.size"), at => change_at(entries, at)) == [
       `{"kind":"factory","before":null,"after":{"name":"Delta Garments","max_efficiency_percent":90}}`,
       `{"kind":"order","order":"PO-1","before":null,"after":{"garment":"Shirt","sewing_minutes":20.000}}`,
@@ -41,7 +39,7 @@ test "the history has each record as it was first sent, and who sent it" {
     }
 
     expect admin().delete("/keys/{keys.text_at("items.1.id")}").status() == 204
-    expect history_of(delta).body == entries.body
+    expect delta.history().body == entries.body
   })
 }
 
@@ -60,7 +58,7 @@ test "a repeat, a refused write and a staffing report add no entry" {
     ]
 
     expect replies.map(reply => reply.status()) == [200, 200, 200, 200, 400, 400, 404, 403]
-    expect history_of(delta).int_at("items.size") == 4
+    expect delta.entry_count() == 4
   })
 }
 
@@ -69,7 +67,7 @@ test "a shipment that's moved and then removed leaves both of its dates" {
     delta = set_up_example()
     expect delta.brand.put("{order}/shipments/S-1", batch("2027-01-08", 500)).status() == 200
     expect delta.brand.delete("{order}/shipments/S-1").status() == 204
-    entries = history_of(delta)
+    entries = delta.history()
     expect entries.json_at("items.4.before") == batch("2027-01-05", 500)
     expect change_at(entries, 5)
       == `{"kind":"shipment","order":"PO-1","id":"S-1","before":{"date":"2027-01-08","garments":500},"after":null}`
@@ -99,7 +97,7 @@ test "changes that are sent at the same time each start where the last one ended
       delta.brand.put("{order}/shipments/S-1", batch("2027-01-05", step + 1)).status()
     }))
 
-    entries = history_of(delta)
+    entries = delta.history()
     expect statuses == [200, 200, 200] and entries.int_at("items.size") == 7
     for at in 4..7 {
       expect entries.json_at("items.{at}.before") == entries.json_at("items.{at - 1}.after")

@@ -3,13 +3,12 @@
 import json
 import random
 import server/scenarios { Reply }
+import ./samples { january }
 import ./scenes { batch, floor_of, set_up, with_server, Parties }
 
 with scenarios
 
 const last_day = 7
-
-fn date_of(day: Int) -> Text { "2027-01-{day.zero_pad(2)}" }
 
 // A write of one record. `body` is "null" for a removal, and `figure` is an efficiency, an order's
 // minutes, or a batch's or an inspection's day.
@@ -19,7 +18,7 @@ fn Write.path(self) -> Text {
   match @kind {
     "factory" => ""
     "order" => "/orders/{@order}"
-    "inspection" => "/inspections/{date_of(@figure)}"
+    "inspection" => "/inspections/{january(@figure)}"
     "delivery" => "/orders/{@order}/deliveries/{@id}"
     else => "/orders/{@order}/shipments/{@id}"
   }
@@ -50,7 +49,7 @@ fn any_write(edit rng: random.Rng) -> Write {
     else => {
       (kind, id) = (["delivery", "shipment"][rng.below(2)], "{rng.below(2)}")
       figure = 2 + rng.below(last_day - 2)
-      body: Text = if is_unusual { "null" } else { batch(date_of(figure), 1 + rng.below(2)) }
+      body: Text = if is_unusual { "null" } else { batch("{january(figure)}", 1 + rng.below(2)) }
       Write { kind, order, id, body, figure }
     }
   }
@@ -95,9 +94,8 @@ fn Ledger.corrected_orders(self, from: Int?, to: Int?) -> List<Text> {
   })
 }
 
-fn Parties.send(self, factory: Str, write: Write) -> Reply {
-  (client, path) =
-    (if write.is_by_auditor() { @auditor } else { @brand }, "/factories/{factory}{write.path()}")
+fn Parties.send(self, write: Write) -> Reply {
+  (client, path) = (if write.is_by_auditor() { @auditor } else { @brand }, "{@path}{write.path()}")
   if write.body == "null" { client.delete(path) } else { client.put(path, write.body) }
 }
 
@@ -109,7 +107,7 @@ fn expect_history(listed: Reply, ledger: Ledger) {
     expect entry.at("kind").text() == write.kind
     expect (entry.at("order").opt_text() else "") == write.order
     expect (entry.at("id").opt_text() else "") == write.id
-    if write.kind == "inspection" { expect entry.at("date").text() == date_of(write.figure) }
+    if write.kind == "inspection" { expect entry.at("date").text() == "{january(write.figure)}" }
     expect entry.at("before").json() == (before?.body else "null")
     expect entry.at("after").json() == write.body
     expect entry.at("sent_by").at("label").text()
@@ -126,11 +124,6 @@ fn any_bounds(edit rng: random.Rng) -> List<(Int?, Int?)> {
   bounds
 }
 
-fn query_for(from: Int?, to: Int?) -> Text {
-  parts = [from.map(day => "from={date_of(day)}"), to.map(day => "to={date_of(day)}")]
-  parts.filter_map(part => part).join("&")
-}
-
 test "the history and an audit's corrections are those of a plain ledger" (seed: u64) {
   set_time_limit(2m)
   with_server(() => {
@@ -141,16 +134,16 @@ test "the history and an audit's corrections are those of a plain ledger" (seed:
 
     for _ in 0..24 + rng.below(72) {
       (at, write) = (rng.below(2), any_write(edit rng))
-      expect parties[at].send(ids[at], write).status() == ledgers[at].apply(write)
+      expect parties[at].send(write).status() == ledgers[at].apply(write)
     }
 
-    for at, id in ids {
-      (auditor, ledger) = (parties[at].auditor, ledgers[at])
-      expect_history(auditor.get("/factories/{id}/history"), ledger)
+    for at in 0..ids.size {
+      ledger = ledgers[at]
+      expect_history(parties[at].history(), ledger)
       is_eased = ledger.entries.any(((_, write)) => write.kind == "factory" and write.figure != 100)
       is_reinspected = ledger.entries.any(((before, _)) => before?.kind == "inspection")
       for (from, to) in any_bounds(edit rng) {
-        found = auditor.get("/factories/{id}/audit?{query_for(from, to)}")
+        found = parties[at].audit(from.map(january), to.map(january))
         expect found.json_at("corrected_orders") == json.encode(ledger.corrected_orders(from, to))
         expect found.json_at("efficiency_corrected") == "{is_eased}"
         expect found.json_at("inspections_corrected") == "{is_reinspected}"
@@ -159,8 +152,8 @@ test "the history and an audit's corrections are those of a plain ledger" (seed:
       // The default dates shrink as the deliveries and shipments go, and must hide no order.
       for standing in ledger.records.values().filter(it => it.id != "") {
         removal = Write { ..standing, body: "null" }
-        expect parties[at].send(id, removal).status() == ledgers[at].apply(removal)
-        expect auditor.get("/factories/{id}/audit").json_at("corrected_orders")
+        expect parties[at].send(removal).status() == ledgers[at].apply(removal)
+        expect parties[at].audit().json_at("corrected_orders")
           == json.encode(ledgers[at].corrected_orders(none, none))
       }
     }

@@ -6,10 +6,6 @@ with scenarios
 
 const inspections = "/factories/delta/inspections"
 
-fn entry_count(delta: Parties) -> Int {
-  delta.auditor.get("/factories/delta/history").int_at("items.size")
-}
-
 test "inspections are listed in date order, and outlast a crash" {
   with_server(() => {
     delta = set_up_example()
@@ -60,7 +56,7 @@ test "only an auditor's inspection of a floor that could exist is taken" {
 
     expect delta.auditor.delete(path).status() == 404
     expect delta.auditor.put("/factories/lotus/inspections/2027-01-01", floor).status() == 404
-    expect entry_count(delta) == 4
+    expect delta.entry_count() == 4
 
     for body in [floor_of(1, 1, "0.01"), floor_of(100_000, 100_000, "24")] {
       expect delta.auditor.put(path, body).status() == 200
@@ -75,8 +71,8 @@ test "adding, changing or removing an inspection makes an entry, and repeating o
       expect delta.auditor.put(path, floor_of(10, 10, hours)).status() == 200
     }
 
-    expect delta.auditor.delete(path).status() == 204 and entry_count(delta) == 7
-    entries = delta.auditor.get("/factories/delta/history")
+    expect delta.auditor.delete(path).status() == 204 and delta.entry_count() == 7
+    entries = delta.history()
     floors: List<Text> = ["null", floor_of(10, 10, "8.00"), floor_of(10, 10, "6.00"), "null"]
     for at in 0..3 {
       entry = "items.{at + 4}"
@@ -96,7 +92,7 @@ test "inspections that are sent at the same time each start where the last one e
       delta.auditor.put("{inspections}/2027-01-01", floor_of(10, step + 1, "8")).status()
     }))
 
-    entries = delta.auditor.get("/factories/delta/history")
+    entries = delta.history()
     expect statuses == [200, 200, 200] and entries.int_at("items.size") == 7
     for at in 5..7 {
       expect entries.json_at("items.{at}.before") == entries.json_at("items.{at - 1}.after")

@@ -44,7 +44,7 @@ test "whatever fails, an acknowledged record is kept, and a retry doesn't count 
 
 // Each factory is a customer. Auditors and the brand work with all of them.
 fn set_up_customer(name: Str) -> Customer {
-  Parties { auditor, brand, factory } = set_up(name)
+  Parties { auditor, brand, factory, .. } = set_up(name)
   its_order = "/factories/{name}/orders/{name}-order"
   details = json.object().put("garment", "{name} shirt").put("sewing_minutes", 20)
   replies = [

@@ -1,47 +1,35 @@
 // What an auditor is told when an order's shipments outrun its recorded fabric. A day is a day of
-// January 2026.
+// January.
 import json
-import time { Date }
 import server/scenarios
 import ./audit { Audit, Flag, InvolvedOrder }
 import ./capacity { Minutes }
-import ./scenes { batch, one_shift, set_up, with_server, Parties }
+import ./samples { january }
+import ./scenes { one_shift, set_up, shirt, with_server, Parties }
 import ./timetable { Timetable }
 import ./workload { Part }
 
 with scenarios
 
-const factory = "/factories/delta"
-
-fn january(day: Int) -> Date { Date { year: 2026, month: 1, day } }
-
 // The factory has 4,320 minutes on each day from the 4th through the 30th, and a shirt takes 20.
 // Each record is a path under its orders, a day and a number of garments.
 fn set_up_with(records: [(Str, Int, Int)]) -> Parties {
   delta = set_up("delta")
-  expect delta.auditor.put(factory, `{"name":"Delta","max_efficiency_percent":90}`).status() == 200
-  for day in 4..=30 {
-    expect delta.factory.put("{factory}/staffing/{january(day)}", one_shift(10)).status() == 200
-  }
+  expect delta.auditor.put(delta.path, `{"name":"Delta","max_efficiency_percent":90}`).status()
+    == 200
+  for day in 4..=30 { delta.report(january(day), one_shift(10)) }
 
-  shirt = `{"garment":"Shirt","sewing_minutes":20}`
   for order in ["PO-1", "PO-2"] {
-    expect delta.brand.put("{factory}/orders/{order}", shirt).status() == 200
+    expect delta.brand.put("{delta.path}/orders/{order}", shirt).status() == 200
   }
 
-  for (path, day, garments) in records { record(delta, path, day, garments) }
+  for (path, day, garments) in records { delta.send_batch(path, january(day), garments) }
 
   delta
 }
 
-fn record(delta: Parties, path: Str, day: Int, garments: Int) {
-  reply = delta.brand.put("{factory}/orders/{path}", batch("{january(day)}", garments))
-  expect reply.status() == 200
-}
-
-fn audit_of(delta: Parties, from: Int = 4, to: Int = 30) -> Audit {
-  reply = delta.auditor.get("{factory}/audit?from={january(from)}&to={january(to)}")
-  json.decode<Audit>(reply.body)
+fn findings(delta: Parties, from: Int = 4, to: Int = 30) -> Audit {
+  json.decode<Audit>(delta.audit(january(from), january(to)).body)
 }
 
 fn part(shipment: Str, departed: Int, garments: Int) -> Part {
@@ -75,25 +63,25 @@ fn set_up_lost_note() -> Parties {
 test "a lost delivery note doesn't get an honest factory flagged" {
   with_server(() => {
     delta = set_up_lost_note()
-    found = audit_of(delta)
+    found = findings(delta)
     expect found.flags == [] and found.shortfall_minutes == 0
     expect found.missing_evidence.shipped_without_fabric == [part("S-1", 15, 500)]
 
-    days = json.decode<Timetable>(delta.auditor.get("{factory}/timetable").body).days
+    days = json.decode<Timetable>(delta.timetable().body).days
     expect days.flat_map(day => day.work.map(it => "{day.date} {it.shipment} {it.minutes}"))
-      == ["2026-01-14 S-2 4320.000", "2026-01-15 S-2 4320.000", "2026-01-16 S-2 1360.000"]
+      == ["2027-01-14 S-2 4320.000", "2027-01-15 S-2 4320.000", "2027-01-16 S-2 1360.000"]
   })
 }
 
 test "once the note is posted, its own date decides" {
   with_server(() => {
     delta = set_up_lost_note()
-    record(delta, "PO-1/deliveries/D-1", 4, 500)
-    early = audit_of(delta)
+    delta.send_batch("PO-1/deliveries/D-1", january(4), 500)
+    early = findings(delta)
     expect early.flags == [] and early.missing_evidence.shipped_without_fabric == []
 
-    record(delta, "PO-1/deliveries/D-1", 20, 500)
-    late = audit_of(delta)
+    delta.send_batch("PO-1/deliveries/D-1", january(20), 500)
+    late = findings(delta)
     expect late.missing_evidence.shipped_without_fabric == []
     expect late.flags == [flag("S-1", 500, required: 10_000, shortfall: 1360)]
   })
@@ -101,7 +89,7 @@ test "once the note is posted, its own date decides" {
 
 test "a small gap excuses only that many garments" {
   with_server(() => {
-    found = audit_of(set_up_with([
+    found = findings(set_up_with([
       ("PO-1/deliveries/D-2", 14, 500),
       ("PO-1/shipments/S-1", 15, 500),
       ("PO-1/shipments/S-2", 30, 30),
@@ -114,7 +102,7 @@ test "a small gap excuses only that many garments" {
 
 test "a gap that's larger than the first shipment goes on into the next" {
   with_server(() => {
-    found = audit_of(set_up_with([
+    found = findings(set_up_with([
       ("PO-1/deliveries/D-1", 14, 500),
       ("PO-1/shipments/S-1", 10, 100),
       ("PO-1/shipments/S-2", 15, 500),
@@ -129,7 +117,7 @@ test "a gap that's larger than the first shipment goes on into the next" {
 
 test "a later delivery doesn't close a gap" {
   with_server(() => {
-    found = audit_of(set_up_with([
+    found = findings(set_up_with([
       ("PO-1/deliveries/D-1", 14, 500),
       ("PO-1/deliveries/D-2", 20, 500),
       ("PO-1/shipments/S-1", 15, 600),
@@ -145,12 +133,12 @@ test "an audit of recent weeks still shows the gap" {
   with_server(() => {
     delta = set_up_lost_note()
     for (from, to) in [(20, 25), (30, 30)] {
-      expect audit_of(delta, from, to).missing_evidence.shipped_without_fabric
+      expect findings(delta, from, to).missing_evidence.shipped_without_fabric
         == [part("S-1", 15, 500)]
     }
 
     for (from, to) in [(4, 14), (31, 31)] {
-      expect audit_of(delta, from, to).missing_evidence.shipped_without_fabric == []
+      expect findings(delta, from, to).missing_evidence.shipped_without_fabric == []
     }
   })
 }
@@ -158,7 +146,7 @@ test "an audit of recent weeks still shows the gap" {
 test "of one day's shipments, the first id goes without fabric, whichever was posted first" {
   with_server(() => {
     (second, first) = each(("B", "A"), ("S-9", "S-10"), ("a", "B"), ("S-1", "S"))
-    found = audit_of(set_up_with([
+    found = findings(set_up_with([
       ("PO-1/deliveries/D-1", 14, 500),
       ("PO-1/shipments/{second}", 30, 300),
       ("PO-1/shipments/{first}", 30, 300),
@@ -171,7 +159,7 @@ test "of one day's shipments, the first id goes without fabric, whichever was po
 
 test "one order's missing fabric doesn't excuse another" {
   with_server(() => {
-    found = audit_of(set_up_with([
+    found = findings(set_up_with([
       ("PO-1/deliveries/D-1", 14, 500),
       ("PO-1/shipments/S-1", 15, 500),
       ("PO-2/shipments/S-1", 15, 500),

@@ -1,6 +1,7 @@
 // The reports that are missing from README.md's example, through the server. It requires 10,000
 // minutes over January 4 and 5, and a worker's hour gives 54.
 import server/scenarios { TestClient, anonymous, stored_rows }
+import ./samples { january }
 import ./scenes {
   admin, batch, floor_of, holder_of, issue_factory_key, one_shift, set_up_example,
   set_up_unreported, with_server, Parties,
@@ -17,17 +18,8 @@ fn list_for(client: TestClient, query: Str = "to=2027-01-06") -> Text {
 
 // A whole reply. Each number is a day of January, and each Bool says whether it's urgent.
 fn listing(from: Int, to: Int, days: [(Int, Bool)]) -> Text {
-  items = days.map(((day, urgent)) => "\{\"date\":\"2027-01-0{day}\",\"urgent\":{urgent}}")
-  "\{\"from\":\"2027-01-0{from}\",\"to\":\"2027-01-0{to}\",\"days\":[{items.join(",")}]}"
-}
-
-fn report(delta: Parties, day: Int, body: Str) {
-  expect delta.factory.put("{factory}/staffing/2027-01-0{day}", body).status() == 200
-}
-
-fn ship(delta: Parties, garments: Int) {
-  shipment = batch("2027-01-05", garments)
-  expect delta.brand.put("{factory}/orders/PO-1/shipments/S-1", shipment).status() == 200
+  items = days.map(((day, urgent)) => "\{\"date\":\"{january(day)}\",\"urgent\":{urgent}}")
+  "\{\"from\":\"{january(from)}\",\"to\":\"{january(to)}\",\"days\":[{items.join(",")}]}"
 }
 
 test "a day is listed until it's reported, even as closed" {
@@ -38,18 +30,18 @@ test "a day is listed until it's reported, even as closed" {
         == `{"from":"2027-01-04","to":"2027-01-06","days":[{"date":"2027-01-06","urgent":false}]}`
     }
 
-    report(delta, 6, `{"shifts":[]}`)
+    delta.report(january(6), `{"shifts":[]}`)
     expect list_for(delta.factory) == listing(4, 6, [])
   })
 }
 
 test "a day that shipped work is waiting on is urgent, whichever dates are asked for" {
   with_server(() => {
-    delta = set_up_unreported(["2027-01-05"])
+    delta = set_up_unreported([january(5)])
     expect list_for(delta.factory) == listing(4, 6, [(5, true), (6, false)])
     expect list_for(delta.factory, "from=2027-01-05&to=2027-01-05") == listing(5, 5, [(5, true)])
 
-    report(delta, 5, one_shift(10))
+    delta.report(january(5), one_shift(10))
     expect list_for(delta.factory) == listing(4, 6, [(6, false)])
     expect delta.example_audit().json_at("shortfall_minutes") == "1360.000"
   })
@@ -57,19 +49,19 @@ test "a day that shipped work is waiting on is urgent, whichever dates are asked
 
 test "a day isn't urgent while the work fits into the reported ones" {
   with_server(() => {
-    delta = set_up_unreported(["2027-01-05"])
-    ship(delta, 216)
+    delta = set_up_unreported([january(5)])
+    delta.send_batch("PO-1/shipments/S-1", january(5), 216)
     expect list_for(delta.factory) == listing(4, 6, [(5, false), (6, false)])
-    ship(delta, 217)
+    delta.send_batch("PO-1/shipments/S-1", january(5), 217)
     expect list_for(delta.factory) == listing(4, 6, [(5, true), (6, false)])
-    report(delta, 4, one_shift(11))
+    delta.report(january(4), one_shift(11))
     expect list_for(delta.factory) == listing(4, 6, [(5, false), (6, false)])
   })
 }
 
 test "no day is urgent before the fabric came, or for garments that have none" {
   with_server(() => {
-    delta = set_up_unreported(["2027-01-04", "2027-01-05"])
+    delta = set_up_unreported([january(4), january(5)])
     expect list_for(delta.factory) == listing(4, 6, [(4, true), (5, true), (6, false)])
     expect list_for(delta.factory, "from=2027-01-03&to=2027-01-04")
       == listing(3, 4, [(3, false), (4, true)])
@@ -116,19 +108,19 @@ test "the list's dates have the audit's defaults and refusals" {
 
 test "an inspection can make a day urgent for an auditor, but never for the factory" {
   with_server(() => {
-    delta = set_up_unreported(["2027-01-05"])
-    ship(delta, 216)
+    delta = set_up_unreported([january(5)])
+    delta.send_batch("PO-1/shipments/S-1", january(5), 216)
 
     // Each floor leaves January 4 too little room, by its seats or by its hours.
     floor = each(floor_of(10, 9, "24"), floor_of(10, 10, "7.99"))
-    expect delta.auditor.put("{factory}/inspections/2027-01-01", floor).status() == 200
+    delta.inspect(january(1), floor)
     expect delta.example_audit().int_at("missing_evidence.unverified_periods.size") == 1
     expect list_for(delta.auditor) == listing(4, 6, [(5, true), (6, false)])
     expect list_for(delta.factory) == listing(4, 6, [(5, false), (6, false)])
 
     // Nor can it find the floor by trying reports.
     for workers in [9, 10, 11, 100_000] {
-      report(delta, 4, one_shift(workers))
+      delta.report(january(4), one_shift(workers))
       expect list_for(delta.factory) == listing(4, 6, [(5, workers < 10), (6, false)])
     }
   })
@@ -136,7 +128,7 @@ test "an inspection can make a day urgent for an auditor, but never for the fact
 
 test "asking for the list saves nothing, and changes no audit" {
   with_server(() => {
-    delta = set_up_unreported(["2027-01-05"])
+    delta = set_up_unreported([january(5)])
     (rows, found) = (stored_rows(), delta.example_audit().body)
     for client in [delta.factory, delta.auditor] {
       expect client.with_header("idempotency-key", "a").get(missing).status() == 200

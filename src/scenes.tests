@@ -1,8 +1,10 @@
 // Helpers for the tests that run the real server on a simulated network, disk and clock. Each
-// scene starts on 2027-03-01, just after 09:00 UTC.
+// scene starts on 2027-03-01, just after 09:00 UTC, so all of `samples.january` has passed.
 import json
+import time { Date }
 import server/scenarios { Reply, TestClient, as_user }
 import ./main
+import ./samples { january }
 
 pub const admin_token = "a-token-for-the-tests-only"
 const second_token = "another-token-for-the-tests"
@@ -33,14 +35,16 @@ pub fn issue_factory_key(factory: Str) -> Reply {
   admin().post("/keys", wanted.finish())
 }
 
-pub data Parties { auditor: TestClient, brand: TestClient, factory: TestClient }
+// Those who work with one factory, whose routes are under `path`.
+pub data Parties { path: Text, auditor: TestClient, brand: TestClient, factory: TestClient }
 
 // Adds a factory that's allowed 100% efficiency, and gives each party a key.
 pub fn set_up(factory: Str) -> Parties {
-  auditor = holder_of(issue_key("auditor", "auditor"))
+  (path, auditor) = ("/factories/{factory}", holder_of(issue_key("auditor", "auditor")))
   details = json.object().put("name", "{factory} Garments").put("max_efficiency_percent", 100)
-  expect auditor.put("/factories/{factory}", details.finish()).status() == 200
+  expect auditor.put(path, details.finish()).status() == 200
   Parties {
+    path,
     auditor,
     brand: holder_of(issue_key("brand", "brand")),
     factory: holder_of(issue_factory_key(factory)),
@@ -54,16 +58,16 @@ pub const shirt = `{"garment":"Shirt","sewing_minutes":20}`
 pub fn set_up_example(retry_key: Str? = none) -> Parties { send_example(retry_key, []) }
 
 // The same, but these days' reports are never sent.
-pub fn set_up_unreported(dates: [Text]) -> Parties { send_example(none, dates) }
+pub fn set_up_unreported(dates: [Date]) -> Parties { send_example(none, dates) }
 
-fn send_example(retry_key: Str?, unreported: [Text]) -> Parties {
+fn send_example(retry_key: Str?, unreported: [Date]) -> Parties {
   (path, order) = ("/factories/delta", "/factories/delta/orders/PO-1")
   auditor = holder_of(issue_key("Ann", "auditor"))
   brand = holder_of(issue_key("Sourcing", "brand"))
   expect auditor.put(path, `{"name":"Delta Garments","max_efficiency_percent":90}`).status() == 200
   payroll = `{"label":"Payroll","role":"factory","factory":"delta"}`
   factory = holder_of(admin().post("/keys", payroll))
-  senders = [("2027-01-04", factory), ("2027-01-05", with_retry_key(factory, retry_key))]
+  senders = [(january(4), factory), (january(5), with_retry_key(factory, retry_key))]
   for (date, sender) in senders {
     if unreported.has(date) { continue }
     expect sender.put("{path}/staffing/{date}", one_shift(10)).status() == 200
@@ -76,10 +80,44 @@ fn send_example(retry_key: Str?, unreported: [Text]) -> Parties {
   ]
 
   expect replies.all(reply => reply.status() == 200)
-  Parties { auditor, brand, factory }
+  Parties { path, auditor, brand, factory }
 }
 
-pub fn Parties.example_audit(self) -> Reply { @auditor.get("/factories/delta/audit?to=2027-01-06") }
+// These three send a record that has to be taken.
+pub fn Parties.report(self, date: Date, body: Str) {
+  expect @factory.put("{@path}/staffing/{date}", body).status() == 200
+}
+
+pub fn Parties.inspect(self, date: Date, floor: Str) {
+  expect @auditor.put("{@path}/inspections/{date}", floor).status() == 200
+}
+
+// `record` is a delivery's or a shipment's path under the orders, such as "PO-1/shipments/S-1".
+pub fn Parties.send_batch(self, record: Str, date: Date, garments: Int) {
+  expect @brand.put("{@path}/orders/{record}", batch("{date}", garments)).status() == 200
+}
+
+// The end of a path that asks for these dates. It's empty if there are none.
+pub fn dates_query(from: Date? = none, to: Date? = none) -> Text {
+  given = [from.map(date => "from={date}"), to.map(date => "to={date}")].filter_map(it => it)
+  if given.is_empty() { "" } else { "?{given.join("&")}" }
+}
+
+pub fn Parties.audit(self, from: Date? = none, to: Date? = none) -> Reply {
+  @auditor.get("{@path}/audit{dates_query(from, to)}")
+}
+
+pub fn Parties.audit_on(self, date: Date) -> Reply { @audit(date, date) }
+
+pub fn Parties.example_audit(self) -> Reply { @audit(to: january(6)) }
+
+pub fn Parties.timetable(self, from: Date? = none, to: Date? = none) -> Reply {
+  @auditor.get("{@path}/timetable{dates_query(from, to)}")
+}
+
+pub fn Parties.history(self) -> Reply { @auditor.get("{@path}/history") }
+
+pub fn Parties.entry_count(self) -> Int { @history().int_at("items.size") }
 
 pub fn with_retry_key(client: TestClient, key: Str?) -> TestClient {
   if key is some(text) { client.with_header("idempotency-key", text) } else { client }
