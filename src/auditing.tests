@@ -1,6 +1,6 @@
 import json
 import random
-import server/scenarios { Reply, kill, start, wait }
+import server/scenarios { Reply, kill, start }
 import ./capacity { Shift }
 import ./model
 import ./samples { january }
@@ -75,26 +75,6 @@ test "a factory that has stopped reporting has missing days through today" {
     found = set_up_overbooked().audit()
     expect found.int_at("missing_evidence.unreported_days.size") == 27
     expect found.text_at("missing_evidence.unreported_days.26") == "2027-03-01"
-  })
-}
-
-test "the default span covers a factory with no records, and one that's ahead of UTC" {
-  with_server(() => {
-    delta = set_up("delta")
-    expect delta.audit().text_at("from") == "2027-03-01"
-    wait(1h)
-    expect delta.auditor.get("{factory}/audit?from=2027-03-02").text_at("to") == "2027-03-02"
-    expect delta.factory.put("{factory}/staffing/2027-03-02", one_shift(1)).status() == 200
-    expect delta.audit().text_at("to") == "2027-03-02"
-  })
-}
-
-test "a span that's backwards or in the future is refused" {
-  with_server(() => {
-    auditor = set_up("delta").auditor
-    for query in ["from=2027-02-02&to=2027-02-01", "to=9999-12-31", "from=2028-01-01", "to=soon"] {
-      expect auditor.get("{factory}/audit?{query}").status() == 400
-    }
   })
 }
 

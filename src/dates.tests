@@ -1,6 +1,5 @@
-// Where an audit, a timetable and a list of missing reports start, if they have no `from`.
-import time { Date }
-import server/scenarios
+// Which dates an audit, a timetable and a list of missing reports take, and their defaults.
+import server/scenarios { wait }
 import ./samples { january }
 import ./scenes { batch, one_shift, set_up, set_up_example, shirt, with_server, Parties }
 
@@ -57,5 +56,25 @@ test "an early report moves the start for as long as there's no delivery or ship
 
     expect other.brand.delete(record).status() == 204
     expect other.audit().text_at("from") == "2026-01-06"
+  })
+}
+
+test "the default span covers a factory with no records, and one that's ahead of UTC" {
+  with_server(() => {
+    delta = set_up("delta")
+    expect delta.audit().text_at("from") == "2027-03-01"
+    wait(1h)
+    expect delta.auditor.get("{factory}/audit?from=2027-03-02").text_at("to") == "2027-03-02"
+    expect delta.factory.put("{factory}/staffing/2027-03-02", one_shift(1)).status() == 200
+    expect delta.audit().text_at("to") == "2027-03-02"
+  })
+}
+
+test "a span that's backwards or in the future is refused" {
+  with_server(() => {
+    auditor = set_up("delta").auditor
+    for query in ["from=2027-02-02&to=2027-02-01", "to=9999-12-31", "from=2028-01-01", "to=soon"] {
+      expect auditor.get("{factory}/audit?{query}").status() == 400
+    }
   })
 }
