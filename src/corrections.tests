@@ -203,3 +203,35 @@ test "the lowest report is the one with the least credit, and not the fewest hou
     expect found.json_at("flags") == "[]" and days_named(found) == ("[]", `["2027-01-04"]`)
   })
 }
+
+test "the lowest report is chosen by the inspections as they stand now" {
+  with_server(() => {
+    delta = set_up_unreported([january(4)])
+    for body in [one_shift(20), hours_each(12)] { delta.report(january(4), body) }
+
+    uninspected = delta.audit_on(january(5))
+    delta.inspect(january(1), floor_of(20, 10, "16"))
+    inspected = delta.audit_on(january(5))
+    expect delta.auditor.delete("{factory}/inspections/2027-01-01").status() == 204
+
+    audits = [uninspected, inspected, delta.audit_on(january(5))]
+    expect audits.map(it => it.json_at("corrected_days_outside")) == ["[]", `["2027-01-04"]`, "[]"]
+    expect audits.all(it => it.json_at("flags") == "[]")
+  })
+}
+
+test "an order that was corrected wholly outside an audit's dates is named only without them" {
+  with_server(() => {
+    delta = set_up_example()
+    delta.report(january(6), one_shift(10))
+    expect delta.brand.put("{factory}/orders/PO-2", shirt).status() == 200
+    delta.send_batch("PO-2/deliveries/D-1", january(5), 300)
+    delta.send_batch("PO-2/shipments/S-1", january(6), 300)
+    expect delta.audit_on(january(6)).json_at("shortfall_minutes") == "3040.000"
+
+    expect delta.brand.delete("{order}/shipments/S-1").status() == 204
+    found = delta.audit_on(january(6))
+    expect found.json_at("flags") == "[]" and found.json_at("corrected_orders") == "[]"
+    expect delta.audit().json_at("corrected_orders") == `["PO-1"]`
+  })
+}

@@ -78,3 +78,16 @@ test "a span that's backwards or in the future is refused" {
     }
   })
 }
+
+test "with no `from`, a `to` before the default start gives just that day" {
+  with_server(() => {
+    delta = set_up_example()
+    found = delta.audit(to: january(2))
+    expect found.text_at("from") == "2027-01-02" and found.text_at("to") == "2027-01-02"
+    expect found.json_at("flags") == "[]"
+    expect found.json_at("missing_evidence.unreported_days") == `["2027-01-02"]`
+    expect delta.factory.get("{factory}/missing-reports?to=2027-01-02").json_at("days")
+      == `[{"date":"2027-01-02","urgent":false}]`
+    expect delta.timetable(to: january(2)).json_at("days") == "[]"
+  })
+}

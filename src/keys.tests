@@ -3,8 +3,8 @@ import server/scenarios {
   Reply, TestClient, anonymous, checkpoint, kill, set_disk_fault, start, wait,
 }
 import ./scenes {
-  admin, admin_token, holder_of, issue_factory_key, issue_key, one_shift, second_admin, set_up,
-  with_server,
+  admin, admin_token, holder_of, issue_factory_key, issue_key, one_shift, second_admin,
+  second_token, set_up, set_up_example, with_server,
 }
 
 with scenarios
@@ -123,5 +123,19 @@ test "sending a body slowly doesn't keep a revoked key working" {
     replies = report_and_revoke(slow, issued.text_at("id"), [0s, 5s])
     expect replies.map(reply => reply.status()) == [503, 204]
     expect delta.auditor.get("/factories/delta/staffing").int_at("items.size") == 1
+  })
+}
+
+test "a key outlasts the admin who issued it" {
+  with_server(() => {
+    delta = set_up_example()
+    found = delta.example_audit()
+    start(["ADMIN_TOKENS=sam:{second_token}"])
+
+    expect admin().get("/keys").status() == 401
+    expect found.status() == 200 and delta.example_audit().body == found.body
+    keys = second_admin().get("/keys")
+    expect List.filled_by(keys.int_at("items.size"), at => keys.text_at("items.{at}.issued_by"))
+      == ["root", "root", "root"]
   })
 }

@@ -1,6 +1,6 @@
 import tasks
 import server/scenarios
-import ./scenes { batch, set_up, with_server }
+import ./scenes { batch, set_up, set_up_example, with_server }
 
 with scenarios
 
@@ -57,6 +57,45 @@ test "a record needs its factory and its order, and values that could be true" {
     expect brand.put("{order}/returns/1", batch("2027-02-01", 1)).status() == 404
     for body in [batch("2027-02-01", 0), batch("1999-12-31", 1), batch("2027-03-02", 1)] {
       expect brand.put("{order}/shipments/1", body).status() == 400
+    }
+  })
+}
+
+test "an id has up to 64 letters, digits, hyphens or underscores, and its case matters" {
+  with_server(() => {
+    (brand, orders) = (set_up_example().brand, "/factories/delta/orders")
+    longest = "a".repeat(64)
+    for (id, status) in [("po-1", 200), (longest, 200), ("{longest}a", 404), ("PO.1", 404)] {
+      expect brand.put("{orders}/{id}", shirt).status() == status
+    }
+
+    listed = brand.get(orders)
+    expect List.filled_by(listed.int_at("items.size"), at => listed.text_at("items.{at}.id"))
+      == ["PO-1", longest, "po-1"]
+  })
+}
+
+test "neither an order nor its factory can be removed" {
+  with_server(() => {
+    delta = set_up_example()
+    expect delta.brand.delete(order).status() == 405
+    expect delta.auditor.delete(delta.path).status() == 405
+  })
+}
+
+test "an order and a shipment are taken up to their limits, and no further" {
+  with_server(() => {
+    brand = set_up_example().brand
+    for (minutes, status) in [("0.001", 200), ("10000", 200), ("0.0001", 400), ("10000.001", 400)] {
+      expect brand.put(order, shirt.replace("22.5", minutes)).status() == status
+    }
+
+    for (name, status) in [("é".repeat(200), 200), ("é".repeat(201), 400), (" ", 400)] {
+      expect brand.put(order, shirt.replace("Shirt", name)).status() == status
+    }
+
+    for (garments, status) in [(10_000_000, 200), (10_000_001, 400)] {
+      expect brand.put("{order}/shipments/S-1", batch("2027-01-05", garments)).status() == status
     }
   })
 }

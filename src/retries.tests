@@ -1,10 +1,10 @@
 // What a write does when it's sent again under the same `idempotency-key`.
 import random
 import tasks
-import server/scenarios { kill, move_clock, start, stored_rows }
+import server/scenarios { kill, move_clock, start, stored_rows, write_bytes }
 import ./scenes {
-  batch, floor_of, holder_of, hours_each, issue_factory_key, one_shift, set_up, set_up_example,
-  shirt, with_retry_key, with_server,
+  batch, floor_of, holder_of, hours_each, issue_factory_key, issue_key, one_shift, set_up,
+  set_up_example, shirt, with_retry_key, with_server,
 }
 
 with scenarios
@@ -163,6 +163,43 @@ test "tries that race a correction save one version between them" {
     }))
 
     expect versions[0] == versions[2] and versions[0] != versions[1]
+    expect delta.factory.get(reports).int_at("items.size") == 2
+  })
+}
+
+test "the brand's `idempotency-key` belongs to the API key that sent it" {
+  with_server(() => {
+    (delta, shipment) = (set_up_example(), "/factories/delta/orders/PO-1/shipments/S-1")
+    for (key, garments) in [("a", 450), ("b", 400), ("a", 450)] {
+      reply = with_retry_key(delta.brand, key).put(shipment, batch("2027-01-05", garments))
+      expect reply.status() == 200
+    }
+
+    expect delta.example_audit().json_at("shortfall_minutes") == "0.000"
+
+    other = with_retry_key(holder_of(issue_key("Other", "brand")), "a")
+    expect other.put(shipment, batch("2027-01-05", 450)).status() == 200
+    expect delta.example_audit().json_at("shortfall_minutes") == "360.000"
+    expect delta.entry_count() == 7
+  })
+}
+
+// A TestClient sends only one header of each name, so this request is written out.
+test "a report with two `idempotency-key` headers is refused" {
+  with_server(() => {
+    (delta, body) = (set_up_example(), one_shift(14))
+    head: List<Text> = [
+      "PUT {reports}/2027-01-05 HTTP/1.1",
+      "host: 127.0.0.1",
+      "authorization: Bearer {issue_factory_key("delta").text_at("token")}",
+      "content-type: application/json",
+      "content-length: {body.size}",
+      "idempotency-key: a",
+      "idempotency-key: b",
+    ]
+
+    reply = write_bytes("payroll", "{head.join("\r\n")}\r\n\r\n{body}", 5s).bytes()
+    expect reply.starts_with("HTTP/1.1 400 ") and reply.contains("it was sent more than once")
     expect delta.factory.get(reports).int_at("items.size") == 2
   })
 }

@@ -7,7 +7,7 @@ import ./main
 import ./samples { january }
 
 pub const admin_token = "a-token-for-the-tests-only"
-const second_token = "another-token-for-the-tests"
+pub const second_token = "another-token-for-the-tests"
 
 pub fn with_server(scene: fn()) {
   scenarios.run(main.main, settings: ["ADMIN_TOKENS=root:{admin_token},sam:{second_token}"], scene)

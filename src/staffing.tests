@@ -121,3 +121,18 @@ test "a day can be reported once it has begun anywhere" {
     expect delta.factory.put("{reports}/2027-03-02", one_shift(1)).status() == 200
   })
 }
+
+test "a report has up to 50 shifts, of up to 100,000 workers" {
+  with_server(() => {
+    (delta, day) = (set_up_example(), "{reports}/2027-01-05")
+    replies = [50, 51].map(count => {
+      shifts = List.filled(count, `{"workers":1,"hours":8}`)
+      delta.factory.put(day, "\{\"shifts\":[{shifts.join(",")}]}")
+    })
+
+    expect replies.map(reply => reply.status()) == [200, 400]
+    expect replies[1].contains("can't have more than 50 shifts")
+    expect delta.factory.put(day, one_shift(100_000)).status() == 200
+    expect delta.factory.put(day, one_shift(100_001)).status() == 400
+  })
+}
