@@ -1,15 +1,17 @@
 #!/usr/bin/env python3
 """Makes all the writes with an `idempotency-key` that one API key is allowed in a day.
 
-It takes a few minutes, so the gate doesn't run it. Run it as test/run.py says.
+It takes a few minutes, so the gate doesn't run it. From the project's top, run:
+
+    stet build && python3 slow/keyed_writes.py
 """
 import pathlib
 import sys
 
 sys.path.insert(0, str(pathlib.Path(__file__).resolve().parent.parent / "test"))
 
-from large_import import SHIPMENT, add_factories, garments_of_first, import_shipments
-from run import Client, issue_key, running_server
+from harness import Client, issue_key, run, running_server
+from shipments import SHIPMENT, add_factories, garments_of_first, import_shipments
 
 ALLOWED = 1_000_000
 
@@ -34,4 +36,4 @@ def main():
 
 
 if __name__ == "__main__":
-    main()
+    run(main)

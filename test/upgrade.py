@@ -10,10 +10,11 @@ import pathlib
 import shutil
 import tarfile
 
-from run import ADMIN_TOKEN, FACTORY, Client, running_server
+from harness import ADMIN_TOKEN, PROJECT, Client, run, running_server
 
+FACTORY = "/factories/delta"
 AUDIT = f"{FACTORY}/audit?to=2027-01-06"
-SAVED = pathlib.Path(__file__).resolve().parent / "saved"
+SAVED = PROJECT / "test" / "saved"
 
 
 def unpack(name):
@@ -84,7 +85,11 @@ def check_before_inspections():
         assert auditor.call("GET", AUDIT)["shortfall_minutes"] == 5680
 
 
-if __name__ == "__main__":
+def main():
     check_before_history()
     shutil.rmtree("data")
     check_before_inspections()
+
+
+if __name__ == "__main__":
+    run(main)

@@ -1,18 +1,10 @@
 #!/usr/bin/env python3
-"""Tries the built server with real sockets and files, on factories that have filled their quotas.
-
-It's run in an empty folder, with the program's path in PROGRAM and a free port in PORT.
-"""
-import contextlib
+"""Tries the built server with real sockets and files, on factories whose quotas are full."""
 import datetime
-import http.client
-import json
-import os
-import secrets
-import subprocess
 import time
 
-ADMIN_TOKEN = secrets.token_hex(16)
+from harness import Client, issue_key, run, running_server, send_all
+
 FACTORY = "/factories/delta"
 SHORT_OF_FABRIC = "/factories/short"
 QUOTA = 50_000
@@ -22,59 +14,6 @@ MOST_GARMENTS = 10_000_000
 MOST_MINUTES = 10_000
 LARGEST_REPORT = {"shifts": [{"workers": 100_000, "hours": 24}] * 50}
 LARGEST_FLOOR = {"workstations": 100_000, "brand_workstations": 100_000, "hours": 24}
-
-
-@contextlib.contextmanager
-def running_server():
-    environment = {**os.environ, "ADMIN_TOKENS": f"root:{ADMIN_TOKEN}"}
-    with open("server.log", "ab") as log:
-        server = subprocess.Popen(
-            [os.environ["PROGRAM"]], env=environment, stdout=subprocess.PIPE, stderr=log
-        )
-    try:
-        assert server.stdout.readline(), open("server.log").read()
-        yield server
-    finally:
-        server.kill()
-        server.wait()
-
-
-class Client:
-    def __init__(self, token):
-        self.headers = {"Authorization": f"Bearer {token}", "Content-Type": "application/json"}
-        self.connection = http.client.HTTPConnection("127.0.0.1", int(os.environ["PORT"]), 60)
-
-    def call(self, method, path, body=None, status=200, retry_key=None):
-        self.send(method, path, body, retry_key)
-        return self.receive(path, status)
-
-    def send(self, method, path, body, retry_key=None):
-        headers = {**self.headers, "Idempotency-Key": retry_key} if retry_key else self.headers
-        self.connection.request(method, path, body and json.dumps(body).encode(), headers)
-
-    def receive(self, path, status=200):
-        response = self.connection.getresponse()
-        text = response.read()
-        assert response.status == status, (path, response.status, text[:200])
-        return None if status == 204 else json.loads(text)
-
-
-def issue_key(**holder):
-    return Client(ADMIN_TOKEN).call("POST", "/keys", {"label": "test", **holder}, 201)["token"]
-
-
-def send_all(token, records, method="PUT", status=200, connections=64, is_keyed=False):
-    """Sends them in rounds from one thread, since threads spend most of their time taking turns.
-
-    If `is_keyed`, each one's path is also its `idempotency-key`.
-    """
-    clients = [Client(token) for _ in range(connections)]
-    for start in range(0, len(records), connections):
-        shares = list(zip(clients, records[start : start + connections]))
-        for client, (path, body) in shares:
-            client.send(method, path, body, path if is_keyed else None)
-        for client, (path, _) in shares:
-            client.receive(path, status)
 
 
 def date(day):
@@ -212,4 +151,4 @@ def main():
 
 
 if __name__ == "__main__":
-    main()
+    run(main)
