@@ -4,10 +4,13 @@ part proofs/audit
 import json { Json }
 import time { Date }
 import ./capacity { Efficiency, Inspection, Minutes }
+import ./coverage
 import ./overloads { Overload, Period }
+import ./quotas { quota }
+import ./records { OrderRecords, Records }
 import ./schedule { Capacity, Schedule }
 import ./terms
-import ./workload { Allowance, OrderRecords, Part, Piece, Records, Workload }
+import ./workload { Allowance, Part, Piece, Workload }
 
 // The dates that an auditor is asking about.
 pub data Span { from: Date, to: Date } where from <= to
@@ -221,9 +224,9 @@ pub fn examine(records: Records, span: Span) -> Audit {
 
   // Dates that take in all the shipments hide nothing that was found.
   claim if span.has_all_shipments(records.orders) {
-    result.flags == find_flags(records.workload())
+    result.flags == find_flags(Workload.of(records))
       and result.missing_evidence.unverified_periods
-        == find_unverified(records.workload(), result.flags)
+        == find_unverified(Workload.of(records), result.flags)
   }
 
   claim are_without_fabric(result.missing_evidence.shipped_without_fabric, records.orders, span)
@@ -238,7 +241,7 @@ pub fn examine(records: Records, span: Span) -> Audit {
       == (span.from <= date <= span.to and terms.is_overstated(records, date))
   }
 
-  load = records.workload()
+  load = Workload.of(records)
   dates = span.from.through(span.to)
   all_flags = find_flags(load)
   flags = all_flags.filter(flag => span.overlaps(flag.from, flag.to))
@@ -269,8 +272,8 @@ pub fn examine(records: Records, span: Span) -> Audit {
       unverified_periods: unverified.filter(period => span.overlaps(period.from, period.to)),
       shipped_without_fabric: gaps_in(span, load),
     },
-    inspections: records.inspections_of(span.from, span.to),
-    overstated_days: dates.filter(date => records.is_overstated(date)),
+    inspections: coverage.inspections_of(records, span.from, span.to),
+    overstated_days: dates.filter(date => coverage.is_overstated(records, date)),
     corrected_days: dates.filter(date => records.staffing.get(date)?.is_corrected == true),
   }
 }
@@ -417,7 +420,7 @@ fn orders_in(period: Period, load: Workload) -> List<InvolvedOrder> {
 }
 
 fn group_by_order(parts: [Piece]) -> List<InvolvedOrder> {
-  proved require parts.size <= workload.quota
+  proved require parts.size <= quota
   claim never panics
   claim are_grouped(result, parts)
 
@@ -427,7 +430,7 @@ fn group_by_order(parts: [Piece]) -> List<InvolvedOrder> {
 }
 
 fn sum_up(order: Str, parts: [Piece]) -> InvolvedOrder {
-  proved require parts.size <= workload.quota
+  proved require parts.size <= quota
   claim never panics
   claim result.order == order and sums_up(result, parts)
 

@@ -3,14 +3,14 @@ import random
 import ./capacity { Floor, Inspection, Shift }
 import ./fabric { Batch, Garments }
 import ./model
-import ./samples { january, order, records }
-import ./workload { Entry, OrderRecords, Staffing }
+import ./records { Entry, OrderRecords, Staffing }
+import ./samples { january, order, records_with }
 
 fn span(from: Int, to: Int) -> Span { Span { from: january(from), to: january(to) } }
 
 // Each day has 600 minutes. A and B each fit alone, and C can wait.
 fn overbooked(reported_days: [Int]) -> Records {
-  records(reported_days.map(day => (day, 10)), [
+  records_with(reported_days.map(day => (day, 10)), [
     order("A", 10, [(1, 40), (1, 60)], [(2, 100)]),
     order("B", 20, [(2, 50)], [(2, 10), (3, 40)]),
     order("C", 5, [(1, 100)], [(4, 100)]),
@@ -65,13 +65,13 @@ test "withholding a report turns a flag into a question about that day" {
 }
 
 test "a missing report raises no question if the reported days are enough" {
-  factory = records([(1, 1), (3, 1)], [order("A", 60, [(1, 2)], [(3, 2)])])
+  factory = records_with([(1, 1), (3, 1)], [order("A", 60, [(1, 2)], [(3, 2)])])
   expect examine(factory, span(1, 3)).missing_evidence.unverified_periods == []
 }
 
 test "a flag's shortfall isn't counted again in the unverified period around it" {
   orders = [order("A", 60, [(1, 3)], [(1, 3)]), order("B", 60, [(1, 5)], [(2, 5)])]
-  found = examine(records([(1, 1)], orders), span(1, 2))
+  found = examine(records_with([(1, 1)], orders), span(1, 2))
   period = found.missing_evidence.unverified_periods[0]
   expect found.shortfall_minutes == 120
   expect period.flagged_minutes == 120 and period.unexplained_minutes == 300
@@ -85,7 +85,7 @@ test "a span shows the whole of each flag that it touches" {
 }
 
 test "garments without fabric are missing evidence on the day that they left" {
-  factory = records([(2, 0)], [order("A", 10, [], [(2, 7)])])
+  factory = records_with([(2, 0)], [order("A", 10, [], [(2, 7)])])
   found = examine(factory, span(2, 2))
   expect found.flags == []
   expect found.missing_evidence.shipped_without_fabric
@@ -94,7 +94,7 @@ test "garments without fabric are missing evidence on the day that they left" {
 }
 
 test "a gap is shown from its departure through its own order's last shipment" {
-  factory = records(
+  factory = records_with(
     [],
     [order("A", 10, [(3, 9), (8, 1)], [(6, 1), (2, 1), (3, 10)]), order("B", 10, [], [(9, 1)])],
   )
@@ -111,7 +111,7 @@ test "a gap is shown from its departure through its own order's last shipment" {
 }
 
 test "garments without fabric count toward no unverified period" {
-  factory = records([(2, 0), (3, 5)], [order("A", 60, [(1, 5)], [(2, 5), (3, 5)])])
+  factory = records_with([(2, 0), (3, 5)], [order("A", 60, [(1, 5)], [(2, 5), (3, 5)])])
   missing = examine(factory, span(1, 3)).missing_evidence
   expect missing.unreported_days == [january(1)] and missing.unverified_periods == []
 }
@@ -144,7 +144,7 @@ fn honest_factory(edit rng: random.Rng) -> Records {
     factory_orders.push(order(id, 60, deliveries, shipments))
   }
 
-  records(List.filled_by(12, at => (at + 1, workers[at])), factory_orders)
+  records_with(List.filled_by(12, at => (at + 1, workers[at])), factory_orders)
 }
 
 test "an honest factory is never flagged, whichever of its reports are lost" (seed: u64) {
@@ -246,7 +246,7 @@ fn furthest_ahead(its: OrderRecords) -> Int {
 test "missing fabric excuses just what it would have, had it come before every report" (seed: u64) {
   var rng = random.new(seed)
   orders = ["A", "B", "C"].map(id => order(id, 60, any_batches(edit rng), any_batches(edit rng)))
-  var factory = records(List.filled_by(7, at => (at + 2, rng.below(4))), orders)
+  var factory = records_with(List.filled_by(7, at => (at + 2, rng.below(4))), orders)
   found = examine(factory, span(1, 8))
   for edit its in factory.orders {
     expect listed_for(its.id, found) == furthest_ahead(its)

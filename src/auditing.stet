@@ -7,15 +7,16 @@ import server/http { Request, SignedIn }
 import server/verbs { Verbs }
 import ./access
 import ./audit { Audit, Span }
+import ./calendar
 import ./corrections { Bounds, Corrections }
 import ./dates { RecordDate }
 import ./lowest_reports
 import ./missing_reports { MissingReports }
 import ./reading
+import ./records { Records }
 import ./state { database, Id }
 import ./terms
 import ./timetable { Timetable }
-import ./workload { Records }
 
 pub fn add_routes(edit router: http.Router<Text>) {
   router.read("GET /factories/:factory/audit", show_audit)
@@ -50,7 +51,7 @@ fn WantedDates.span(self, records: Records, now: Moment) -> Span {
   if @to is some(to) { dates.check_has_begun(to, now) }
 
   today = time.date(now)
-  to = @to else max(max(today, @from else today), records.calendar().last() else today)
+  to = @to else max(max(today, @from else today), calendar.dates_of(records).last() else today)
   from = @from else min(default_start(records) else to, to)
   error.check(from <= to, "`from` can't be after `to`.")
   Span { from, to }
@@ -66,7 +67,7 @@ fn default_start(records: Records) -> Date? {
   }
 
   reported = records.staffing.keys()
-  first_batch = records.batch_dates().min() else return reported.min()
+  first_batch = calendar.batch_dates(records).min() else return reported.min()
   timely = reported.filter(date => time.days_between(date, first_batch) <= most_days_early)
   min(timely.min() else first_batch, first_batch)
 }

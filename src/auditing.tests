@@ -3,9 +3,9 @@ import random
 import server/scenarios { Reply, kill, start }
 import ./capacity { Shift }
 import ./model
+import ./records { Staffing }
 import ./samples { january }
 import ./scenes { admin, batch, dates_query, floor_of, one_shift, set_up, with_server, Parties }
-import ./workload { Staffing }
 
 with scenarios
 

@@ -5,8 +5,8 @@ part proofs/corrections
 import json { Json }
 import time { Date }
 import ./access { Viewer }
+import ./records { OrderRecords }
 import ./state { Change, State }
-import ./workload { OrderRecords }
 
 pub data Corrections is Json {
   corrected_orders: List<Text>,

@@ -2,8 +2,8 @@
 // floor could hold. Nothing here is ever run.
 import time { Date }
 import ./audit { Span }
+import ./records { Records }
 import ./terms
-import ./workload { Records }
 
 // This reads no report.
 spec fn limit_within(records: Records, from: Date, to: Date) -> Int {

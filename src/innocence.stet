@@ -2,9 +2,9 @@
 // happened on the factory's floor, and not how an audit is worked out. Nothing here is ever run.
 import time { Date }
 import ./audit { Span }
+import ./records { OrderRecords, Records }
 import ./schedule { Work }
 import ./terms
-import ./workload { OrderRecords, Records }
 
 // Sewing that was really done, for the order with this index.
 pub data Sewn { order: Size, date: Date, work: Work }

@@ -4,8 +4,9 @@ import time { Date }
 import ./access { Viewer }
 import ./audit { Audit, Span }
 import ./capacity { max_shifts, Shift }
+import ./coverage
+import ./records { Records, Staffing }
 import ./state { State }
-import ./workload { Records, Staffing }
 
 // With less credit, a period can only grow. So whatever the span showed before any correction lies
 // inside a period that it would show with the lowest reports.
@@ -84,7 +85,8 @@ spec fn is_lowest(
     })
     and every version: Int {
       if viewer.sees(state.reports.row((factory, date, version))) is some(report) {
-        records.credit_for(date, shifts) <= records.credit_for(date, report.shifts)
+        coverage.credit_for(records, date, shifts)
+          <= coverage.credit_for(records, date, report.shifts)
       }
     }
 }
@@ -103,6 +105,6 @@ fn lowest_on(
     viewer.open(state.reports.get(key) else panic("each key that a walk gives has a row")).shifts
   })
 
-  versions.min_by(shifts => records.credit_for(date, shifts))
+  versions.min_by(shifts => coverage.credit_for(records, date, shifts))
     else panic("a reported day has a version")
 }

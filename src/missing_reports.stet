@@ -3,7 +3,7 @@
 import json { Json }
 import time { Date }
 import ./audit { Span, UnverifiedPeriod }
-import ./workload { Records }
+import ./records { Records }
 
 pub data MissingReports is Json { from: Date, to: Date, days: List<MissingDay> }
 

@@ -1,7 +1,7 @@
 import random
 import server/scenarios { TestClient, anonymous, stored_rows }
 import ./model
-import ./samples { january, order, records }
+import ./samples { january, order, records_with }
 import ./scenes {
   admin, floor_of, holder_of, issue_factory_key, one_shift, set_up_example, set_up_unreported,
   with_server,
@@ -15,8 +15,8 @@ fn urgent_days(factory: Records) -> List<Date> {
 
 test "a day is urgent only if the reported days leave shipped work waiting on it" {
   orders = [order("A", 60, [(2, 2)], [(5, 2)])]
-  expect urgent_days(records([(3, 1), (4, 0)], orders)) == [january(2), january(5)]
-  expect urgent_days(records([(3, 1), (4, 1)], orders)) == []
+  expect urgent_days(records_with([(3, 1), (4, 0)], orders)) == [january(2), january(5)]
+  expect urgent_days(records_with([(3, 1), (4, 1)], orders)) == []
 }
 
 test "the list matches the plain model's, and its dates never change what's urgent" (seed: u64) {

@@ -7,8 +7,9 @@ import ./audit { Audit, Flag, InvolvedOrder, MissingEvidence, Span, UnverifiedPe
 import ./capacity { Floor, Hours, Inspection, Minutes, Shift }
 import ./fabric { Batch }
 import ./missing_reports { MissingDay, MissingReports }
+import ./records { Entry, OrderRecords, Records, Staffing }
 import ./samples { january }
-import ./workload { Entry, OrderRecords, Part, Records, Staffing }
+import ./workload { Part }
 
 // Drawn records fall between the first and the last of these days, so a span can lie outside them.
 pub const last_day = 11

@@ -11,8 +11,8 @@ import ./dates { RecordDate }
 import ./fabric { Batch, Garments }
 import ./history
 import ./paging { Page, Wanted }
+import ./records { GarmentMinutes }
 import ./state { database, BatchChange, BatchKind, Id, Name, Order, OrderChange, State }
-import ./workload { GarmentMinutes }
 
 pub fn add_routes(edit router: http.Router<Text>) {
   router.write("PUT /factories/:factory/orders/:order", save)

@@ -4,8 +4,8 @@ import format { Flat }
 import time { Date }
 import ./access { Viewer }
 import ./capacity { Inspection }
+import ./records { Entry, OrderRecords, Records, Staffing }
 import ./state { BatchKind, State }
-import ./workload { Entry, OrderRecords, Records, Staffing }
 
 // A viewer who doesn't see inspections gets the records of a factory that has never had one.
 pub fn records_of(state: State, viewer: Viewer, factory: Str) -> Records {

@@ -2,7 +2,7 @@
 import time { Date }
 import ./capacity { Shift }
 import ./fabric { Batch }
-import ./workload { Entry, GarmentMinutes, OrderRecords, Records, Staffing }
+import ./records { Entry, GarmentMinutes, OrderRecords, Records, Staffing }
 
 pub fn january(day: Int) -> Date { Date { year: 2027, month: 1, day } }
 
@@ -29,7 +29,7 @@ fn entries(prefix: Str, batches: [(Int, Int)]) -> List<Entry> {
 }
 
 // Each pair in `reports` is a day, and how many people worked for one hour on it.
-pub fn records(reports: [(Int, Int)], take orders: List<OrderRecords>) -> Records {
+pub fn records_with(reports: [(Int, Int)], take orders: List<OrderRecords>) -> Records {
   staffing = Map.of(reports, ((day, workers)) => {
     (january(day), Staffing { shifts: [Shift { workers, hours: 1 }] })
   })

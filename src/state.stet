@@ -7,7 +7,8 @@ import server/saved_state { Tx }
 import server/store
 import ./capacity { max_shifts, Efficiency, Floor, Shift }
 import ./fabric { Batch }
-import ./workload { quota, GarmentMinutes }
+import ./quotas { max_revisions, quota }
+import ./records { GarmentMinutes }
 
 const id_characters = ascii_set("ABCDEFGHIJKLMNOPQRSTUVWXYZabcdefghijklmnopqrstuvwxyz0123456789-_")
 
@@ -112,9 +113,6 @@ fn Change.alters_efficiency(self) -> Bool {
 }
 
 fn Change.corrects_inspection(self) -> Bool { self is :inspection(it) and it.before is not none }
-
-// For each factory, for life.
-const max_revisions = 50_000
 
 // By factory, so that neither a write nor an audit has to read the whole history.
 pub data HistoryIndexes {

@@ -2,7 +2,7 @@
 // tracing, calendars or schedules, so that a mistake in one of those can't hide here too.
 import time { Date }
 import ./capacity { Floor, Inspection }
-import ./workload { Entry, OrderRecords, Records }
+import ./records { Entry, OrderRecords, Records }
 
 pub spec fn garments_through(entries: [Entry], day: Date) -> Int {
   entries.sum(entry => if entry.batch.date <= day { entry.batch.garments } else { 0 })

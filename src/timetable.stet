@@ -6,9 +6,10 @@ import json { Json }
 import time { Date }
 import ./audit { Span }
 import ./capacity { Minutes }
+import ./records { Records }
 import ./schedule { Booking }
 import ./terms
-import ./workload { Records, Workload }
+import ./workload { Workload }
 
 pub data Timetable is Json { days: List<Day> }
 
@@ -90,7 +91,7 @@ pub fn draw_up(records: Records, span: Span) -> Timetable {
       <= terms.work_supplied(terms.named(records.orders, order), date)
   }
 
-  load = records.workload()
+  load = Workload.of(records)
   fitted = schedule.fit(load.jobs, load.days)
   days = lay_out(fitted.bookings, load)
   proof days_are_right(days, fitted.bookings, load, records)

@@ -1,10 +1,11 @@
 import random
 import ./model { Garment }
-import ./samples { january, order, records }
+import ./samples { january, order, records_with }
 
 test "orders share a day's minutes, and the rest falls on an unreported day" {
   orders = [order("A", 10, [(1, 20)], [(3, 20)]), order("B", 10, [(2, 4)], [(2, 4)])]
-  timetable = draw_up(records([(1, 1), (2, 1)], orders), Span { from: january(2), to: january(3) })
+  timetable =
+    draw_up(records_with([(1, 1), (2, 1)], orders), Span { from: january(2), to: january(3) })
   expect timetable.days == [
     Day {
       date: january(2),

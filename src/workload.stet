@@ -2,40 +2,13 @@
 part proofs/workload
 
 import time { Date }
-import ./capacity { max_shifts, Efficiency, Floor, Inspection, Minutes, Shift }
-import ./fabric { Batch, Garments }
+import ./calendar
+import ./coverage
+import ./fabric { Garments }
+import ./quotas { quota }
+import ./records { Entry, OrderRecords, Records }
 import ./schedule { Capacity, Job, Work }
 import ./terms
-
-pub type GarmentMinutes = Minutes where 0 < it <= 10_000
-
-pub data Entry { id: Text, batch: Batch }
-
-pub data OrderRecords {
-  id: Text,
-  sewing_minutes: GarmentMinutes,
-  deliveries: List<Entry>,
-  shipments: List<Entry>,
-}
-
-// The latest report for a day. A day that's reported with no shifts was closed.
-pub data Staffing { shifts: List<Shift>, is_corrected: Bool = false }
-  where shifts.size <= max_shifts
-
-// The most reports, orders or batches that one factory may have, though a day's first report is
-// always taken. It also keeps an audit's totals within an Int, so the proof that `examine` never
-// panics fails if it's raised too far.
-pub const quota = 50_000
-
-// All that's on record about one factory. Only its inspections have to be in order.
-pub data Records {
-  max_efficiency: Efficiency,
-  staffing: Map<Date, Staffing>,
-  orders: List<OrderRecords>,
-  inspections: List<Inspection>,
-}
-  where orders.sum(order => i128(order.deliveries.size + order.shipments.size)) <= quota
-    and every i in 1..inspections.size { inspections[i - 1].date < inspections[i].date }
 
 // Some or all of the garments in a shipment.
 pub data Part { order: Text, shipment: Text, departed: Date, garments: Int }
@@ -184,34 +157,34 @@ pub spec fn Workload.is_of(self, records: Records) -> Bool {
     }
 }
 
-pub fn Records.workload(self) -> Workload {
-  claim result.is_of(self)
+pub fn Workload.of(records: Records) -> Workload {
+  claim result.is_of(records)
   claim result.parts.size <= quota
   claim every date: Date {
-    if terms.has_record_on(self, date) { result.dates.has(date) }
+    if terms.has_record_on(records, date) { result.dates.has(date) }
   }
 
   claim never panics
 
-  dates = @calendar()
+  dates = calendar.dates_of(records)
   var parts = List<Piece>(), untraced = List<Gap>()
-  for at, order in @orders {
-    invariant parts.size <= @orders[..at].sum(it => it.deliveries.size + it.shipments.size)
+  for at, order in records.orders {
+    invariant parts.size <= records.orders[..at].sum(it => it.deliveries.size + it.shipments.size)
 
     // The parts so far are what's due of the orders so far.
-    invariant are_due(parts, @orders[..at])
+    invariant are_due(parts, records.orders[..at])
 
     // That also holds of each order by itself.
-    invariant account_for_each(parts, untraced, @orders[..at])
-    invariant every gap in untraced { is_shipped(gap, @orders) }
+    invariant account_for_each(parts, untraced, records.orders[..at])
+    invariant every gap in untraced { is_shipped(gap, records.orders) }
     invariant every part in parts {
-      terms.was_shipped(@orders, part.order, part.shipment, part.departed)
+      terms.was_shipped(records.orders, part.order, part.shipment, part.departed)
     }
 
     invariant every part in parts { dates.has(part.arrived) and dates.has(part.departed) }
 
-    (its_parts, gaps) = order.split_up()
-    proof one_more_order(parts, untraced, @orders[..at], its_parts, gaps, order)
+    (its_parts, gaps) = split_up(order)
+    proof one_more_order(parts, untraced, records.orders[..at], its_parts, gaps, order)
     parts.append(its_parts)
     untraced.append(gaps)
   }
@@ -222,103 +195,41 @@ pub fn Records.workload(self) -> Workload {
     work: part.work,
   })
 
-  allowances = dates.map(date => @allowance_on(date))
+  allowances = dates.map(date => allowance_on(records, date))
   Workload { dates, allowances, days: allowances.map(it => it.capacity()), parts, jobs, untraced }
 }
 
-// Every date from the first report, delivery or shipment through the last.
-pub fn Records.calendar(self) -> List<Date> {
-  claim every day, date in result { time.epoch_day(date) == time.epoch_day(result[0]) + day }
-  claim every date, _ in @staffing { result.has(date) }
-  claim every order in @orders {
-    (every entry in order.deliveries { result.has(entry.batch.date) })
-      and every entry in order.shipments { result.has(entry.batch.date) }
-  }
-
-  dates = @staffing.keys() + @batch_dates()
-  (some(first), some(last)) = (dates.min(), dates.max()) else return []
-  first.through(last)
-}
-
-// The date of each delivery and each shipment.
-pub fn Records.batch_dates(self) -> List<Date> {
-  claim every date: Date { result.has(date) == terms.has_batch_on(self, date) }
-
-  entries = @orders.flat_map(order => order.deliveries + order.shipments)
-  entries.map(entry => entry.batch.date)
-}
-
-// The inspections that cover any day of a period.
-pub fn Records.inspections_of(self, from: Date, to: Date) -> [Inspection] {
-  proved require from <= to
+fn allowance_on(records: Records, date: Date) -> Allowance {
   claim never panics
-  claim terms.are_covering(result, from, to, self)
-  claim if from == to { result.first() == terms.inspection_on(self, from) }
-
-  proof dates_ascend(@inspections)
-  by_start = @inspections.partition_point(it => it.date <= from)
-  by_end = @inspections.partition_point(it => it.date <= to)
-  proof slice_is_covering(from, to, by_start, by_end, self)
-  @inspections[max(by_start - 1, 0)..by_end]
-}
-
-// The floor of the inspection that covers a day.
-fn Records.floor_on(self, date: Date) -> Floor? {
-  claim never panics
-  claim result == terms.floor_on(self, date)
-
-  (try @inspections_of(date, date).first()).floor.value
-}
-
-pub fn Records.is_overstated(self, date: Date) -> Bool {
-  claim never panics
-  claim result == terms.is_overstated(self, date)
-
-  @floor_on(date) is some(floor)
-    and @staffing.get(date) is some(report)
-    and floor.is_overstated_by(report.shifts)
-}
-
-// What a report of these shifts would count for on that day.
-pub fn Records.credit_for(self, date: Date, shifts: [Shift]) -> Minutes {
-  proved require shifts.size <= max_shifts
-
-  match @floor_on(date) {
-    some(floor) => floor.credit(shifts, @max_efficiency)
-    none => capacity.available_minutes(shifts, @max_efficiency)
-  }
-}
-
-fn Records.allowance_on(self, date: Date) -> Allowance {
-  claim never panics
-  claim result.is_for(date, self)
+  claim result.is_for(date, records)
 
   Allowance {
-    credit: @staffing.get(date).map(report => @credit_for(date, report.shifts).units),
-    limit: @floor_on(date).map(floor => floor.limit(@max_efficiency).units),
+    credit: records.staffing.get(date)
+      .map(report => coverage.credit_for(records, date, report.shifts).units),
+    limit: coverage.floor_on(records, date).map(floor => floor.limit(records.max_efficiency).units),
   }
 }
 
 // Splits the order's shipments into the garments that have fabric, and those that don't.
-fn OrderRecords.split_up(self) -> (List<Piece>, List<Gap>) {
-  proved require @deliveries.size + @shipments.size <= quota
+fn split_up(order: OrderRecords) -> (List<Piece>, List<Gap>) {
+  proved require order.deliveries.size + order.shipments.size <= quota
   claim never panics
-  claim result.0.size <= @deliveries.size + @shipments.size
-  claim account_for(result.0, result.1, [self])
-  claim every gap in result.1 { is_gap_in(gap, self) }
-  claim every part in result.0 { is_from(part, self) }
+  claim result.0.size <= order.deliveries.size + order.shipments.size
+  claim account_for(result.0, result.1, [order])
+  claim every gap in result.1 { is_gap_in(gap, order) }
+  claim every part in result.0 { is_from(part, order) }
 
-  deliveries = @deliveries.sorted_by(entry => entry.batch.date).map(entry => entry.batch)
-  shipments = @shipments.sorted_by(entry => (entry.batch.date, entry.id[..]))
+  deliveries = order.deliveries.sorted_by(entry => entry.batch.date).map(entry => entry.batch)
+  shipments = order.shipments.sorted_by(entry => (entry.batch.date, entry.id[..]))
   departures = shipments.map(entry => entry.batch)
   traced = fabric.trace_garments(deliveries, departures)
   prove every day: Date {
-    fabric.garments_through(departures, day) == terms.garments_through(@shipments, day)
-      and fabric.garments_through(deliveries, day) == terms.garments_through(@deliveries, day)
-      and fabric.garments_before(deliveries, day) == terms.garments_before(@deliveries, day)
+    fabric.garments_through(departures, day) == terms.garments_through(order.shipments, day)
+      and fabric.garments_through(deliveries, day) == terms.garments_through(order.deliveries, day)
+      and fabric.garments_before(deliveries, day) == terms.garments_before(order.deliveries, day)
   }
 
-  prove traced.untraced.sum() == terms.missing_fabric(self)
+  prove traced.untraced.sum() == terms.missing_fabric(order)
   var parts = List<Piece>()
   for at, lot in traced.lots {
     invariant every from: Date, to: Date {
@@ -326,7 +237,7 @@ fn OrderRecords.split_up(self) -> (List<Piece>, List<Gap>) {
         == fabric.sewn_within(from, to, traced.lots[..at], deliveries, departures)
     }
 
-    invariant every part in parts { is_from(part, self) }
+    invariant every part in parts { is_from(part, order) }
     invariant every day: Date {
       garments_arrived(parts, day) == fabric.cut_through(day, traced.lots[..at], deliveries)
     }
@@ -336,30 +247,30 @@ fn OrderRecords.split_up(self) -> (List<Piece>, List<Gap>) {
     }
 
     parts.push(Piece {
-      order: @id,
+      order: order.id,
       shipment: shipments[lot.shipment].id,
       arrived: deliveries[lot.delivery].date,
       departed: shipments[lot.shipment].batch.date,
       garments: lot.garments,
-      work: @sewing_minutes.units * lot.garments,
+      work: order.sewing_minutes.units * lot.garments,
     })
   }
 
   prove every from: Date, to: Date {
-    garments_within(parts, from, to) == terms.garments_due(self, from, to)
+    garments_within(parts, from, to) == terms.garments_due(order, from, to)
   }
 
   prove every day: Date {
-    garments_arrived(parts, day) <= terms.garments_through(@deliveries, day)
+    garments_arrived(parts, day) <= terms.garments_through(order.deliveries, day)
   } by {
     fabric.cut_is_delivered(day, traced.lots, deliveries, deliveries.size)
   }
 
-  proof one_order(parts, self)
+  proof one_order(parts, order)
 
   var gaps = List<Gap>()
   for at, garments in traced.untraced {
-    invariant every gap in gaps { is_gap_in(gap, self) }
+    invariant every gap in gaps { is_gap_in(gap, order) }
     invariant gaps.sum(gap => gap.part.garments) == traced.untraced[..at].sum()
     invariant every id: Text {
       counted_for(id, [], gaps) + sewn_as(id, traced.lots, shipments, at)
@@ -376,12 +287,18 @@ fn OrderRecords.split_up(self) -> (List<Piece>, List<Gap>) {
 
     if garments > 0 {
       shipment = shipments[at]
-      part = Part { order: @id, shipment: shipment.id, departed: shipment.batch.date, garments }
+      part = Part {
+        order: order.id,
+        shipment: shipment.id,
+        departed: shipment.batch.date,
+        garments,
+      }
+
       gaps.push(Gap { part, through: shipments[shipments.size - 1].batch.date })
     }
   }
 
-  prove every id: Text { garments_as(id, shipments) == terms.shipped_as(self, id) }
-  prove are_counted(parts, gaps, [self])
+  prove every id: Text { garments_as(id, shipments) == terms.shipped_as(order, id) }
+  prove are_counted(parts, gaps, [order])
   (parts, gaps)
 }

@@ -1,13 +1,13 @@
-import ./samples { january, order, records }
+import ./samples { january, order, records_with }
 
 test "the calendar spans every record, and tells closed days from unreported ones" {
-  laid_out = records([(5, 0), (3, 2)], [order("A", 1, [(2, 1)], [(6, 1)])]).workload()
+  laid_out = Workload.of(records_with([(5, 0), (3, 2)], [order("A", 1, [(2, 1)], [(6, 1)])]))
   expect laid_out.dates == january(2).through(january(6))
   expect laid_out.days == [:unbounded, :bounded(120_000), :unbounded, :bounded(0), :unbounded]
 }
 
 test "each part of a shipment runs from its own fabric's arrival, however the records are sorted" {
-  laid_out = records([], [order("A", 1.5, [(4, 10), (2, 6)], [(9, 12), (5, 8)])]).workload()
+  laid_out = Workload.of(records_with([], [order("A", 1.5, [(4, 10), (2, 6)], [(9, 12), (5, 8)])]))
   expect laid_out.jobs == [
     Job { first: 0, last: 3, work: 6000 },
     Job { first: 0, last: 7, work: 3000 },
@@ -23,13 +23,14 @@ test "each part of a shipment runs from its own fabric's arrival, however the re
 test "a day's shipments go without fabric in the order of their ids, however they're sorted" {
   var tied = order("A", 1, [(1, 4)], [(2, 3), (2, 3), (2, 3)])
   if each(false, true) { tied.shipments.reverse() }
-  gaps = records([], [tied]).workload().untraced
+  gaps = Workload.of(records_with([], [tied])).untraced
   expect gaps.map(gap => "{gap.part.garments} of {gap.part.shipment}") == ["3 of S1", "2 of S2"]
 }
 
 test "one order's fabric doesn't explain another's garments" {
-  laid_out = records([], [order("A", 1, [(1, 5)], []), order("B", 1, [], [(2, 5)])]).workload()
+  laid_out =
+    Workload.of(records_with([], [order("A", 1, [(1, 5)], []), order("B", 1, [], [(2, 5)])]))
   expect laid_out.jobs == [] and laid_out.untraced.size == 1
 }
 
-expect records([], []).workload() == Workload { dates: [], allowances: [], days: [] }
+expect Workload.of(records_with([], [])) == Workload { dates: [], allowances: [], days: [] }

@@ -451,7 +451,7 @@ spec fn is_limited(load: Workload) -> Bool {
   load.has_jobs_for_parts()
     and load.days.size == load.dates.size
     and load.allowances.size == load.dates.size
-    and load.parts.size <= workload.quota
+    and load.parts.size <= quota
 }
 
 spec fn can_be_added_up(flags: [Flag]) -> Bool {
