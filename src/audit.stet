@@ -10,7 +10,7 @@ import ./quotas { quota }
 import ./records { OrderRecords, Records }
 import ./schedule { Capacity, Schedule }
 import ./terms
-import ./workload { Allowance, Part, Piece, Workload }
+import ./workload { Allowance, Piece, ShippedWithoutFabric, Workload }
 
 // The dates that an auditor is asking about.
 pub data Span { from: Date, to: Date } where from <= to
@@ -53,7 +53,7 @@ pub data InvolvedOrder {
 pub data MissingEvidence {
   unreported_days: List<Date>,
   unverified_periods: List<UnverifiedPeriod>,
-  shipped_without_fabric: List<Part>,
+  shipped_without_fabric: List<ShippedWithoutFabric>,
 }
 
 // A period that can't be settled until its missing reports come in. Of the minutes that it
@@ -127,8 +127,8 @@ spec fn UnverifiedPeriod.is_true_of(self, records: Records) -> Bool {
     and are_involved(@orders, records.orders, @from, @to)
 }
 
-spec fn listed_for(order: Str, parts: [Part]) -> Int {
-  parts.sum(part => if part.order == order { part.garments } else { 0 })
+spec fn listed_for(order: Str, listed: [ShippedWithoutFabric]) -> Int {
+  listed.sum(it => if it.order == order { it.garments } else { 0 })
 }
 
 pub spec fn Span.has_all_shipments(self, orders: [OrderRecords]) -> Bool {
@@ -139,9 +139,13 @@ pub spec fn Span.has_all_shipments(self, orders: [OrderRecords]) -> Bool {
 
 // An order has no more garments listed than its own missing fabric, and all of those are shown if
 // the span has its shipments.
-spec fn are_without_fabric(listed: [Part], orders: [OrderRecords], span: Span) -> Bool {
-  (every part in listed {
-    terms.was_shipped(orders, part.order, part.shipment, part.departed)
+spec fn are_without_fabric(
+  listed: [ShippedWithoutFabric],
+  orders: [OrderRecords],
+  span: Span,
+) -> Bool {
+  (every it in listed {
+    terms.was_shipped(orders, it.order, it.shipment, it.departed)
   })
     and every id: Text {
       missing = terms.named(orders, id).sum(order => terms.missing_fabric(order))
@@ -321,10 +325,10 @@ fn total_shortfall(flags: [Flag]) -> Minutes {
   flags.sum(flag => flag.shortfall_minutes)
 }
 
-fn gaps_in(span: Span, load: Workload) -> List<Part> {
+fn gaps_in(span: Span, load: Workload) -> List<ShippedWithoutFabric> {
   claim result == gaps_shown(span, load)
 
-  load.untraced.filter(gap => span.overlaps(gap.part.departed, gap.through)).map(gap => gap.part)
+  load.gaps.filter(gap => span.overlaps(gap.shipped.departed, gap.through)).map(gap => gap.shipped)
 }
 
 fn flag_for(overload: Overload, load: Workload) -> Flag {
@@ -413,31 +417,31 @@ fn orders_in(period: Period, load: Workload) -> List<InvolvedOrder> {
   for at, job in load.jobs {
     invariant held == held_by(period, load, at) and held.size <= at
 
-    if period.holds(job) { held.push(load.parts[at]) }
+    if period.holds(job) { held.push(load.pieces[at]) }
   }
 
   group_by_order(held)
 }
 
-fn group_by_order(parts: [Piece]) -> List<InvolvedOrder> {
-  proved require parts.size <= quota
+fn group_by_order(pieces: [Piece]) -> List<InvolvedOrder> {
+  proved require pieces.size <= quota
   claim never panics
-  claim are_grouped(result, parts)
+  claim are_grouped(result, pieces)
 
-  groups = parts.group_by(part => part.order)
-  prove every order, its in groups { its == workload.parts_of(parts, order) and its.size > 0 }
+  groups = pieces.group_by(piece => piece.order)
+  prove every order, its in groups { its == workload.pieces_of(pieces, order) and its.size > 0 }
   groups.map((order, its) => sum_up(order, its))
 }
 
-fn sum_up(order: Str, parts: [Piece]) -> InvolvedOrder {
-  proved require parts.size <= quota
+fn sum_up(order: Str, pieces: [Piece]) -> InvolvedOrder {
+  proved require pieces.size <= quota
   claim never panics
-  claim result.order == order and sums_up(result, parts)
+  claim result.order == order and sums_up(result, pieces)
 
   InvolvedOrder {
     order,
-    shipments: Set.of(parts.map(part => part.shipment)).keys(),
-    garments: parts.sum(part => Int(part.garments)),
-    required_minutes: Minutes.units(parts.sum(part => Int(part.work))),
+    shipments: Set.of(pieces.map(piece => piece.shipment)).keys(),
+    garments: pieces.sum(piece => Int(piece.garments)),
+    required_minutes: Minutes.units(pieces.sum(piece => Int(piece.work))),
   }
 }

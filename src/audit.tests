@@ -89,7 +89,7 @@ test "garments without fabric are missing evidence on the day that they left" {
   found = examine(factory, span(2, 2))
   expect found.flags == []
   expect found.missing_evidence.shipped_without_fabric
-    == [Part { order: "A", shipment: "S1", departed: january(2), garments: 7 }]
+    == [ShippedWithoutFabric { order: "A", shipment: "S1", departed: january(2), garments: 7 }]
   expect examine(factory, span(3, 4)).missing_evidence.shipped_without_fabric == []
 }
 
@@ -107,7 +107,7 @@ test "a gap is shown from its departure through its own order's last shipment" {
   if from <= 6 and to >= 3 { expected.push("A S3") }
   if from <= 9 and to >= 9 { expected.push("B S1") }
   shown = examine(factory, span(from, to)).missing_evidence.shipped_without_fabric
-  expect shown.map(part => "{part.order} {part.shipment}") == expected
+  expect shown.map(it => "{it.order} {it.shipment}") == expected
 }
 
 test "garments without fabric count toward no unverified period" {

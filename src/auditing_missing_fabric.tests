@@ -7,7 +7,7 @@ import ./capacity { Minutes }
 import ./samples { january }
 import ./scenes { one_shift, set_up, shirt, with_server, Parties }
 import ./timetable { Timetable }
-import ./workload { Part }
+import ./workload { ShippedWithoutFabric }
 
 with scenarios
 
@@ -32,8 +32,8 @@ fn findings(delta: Parties, from: Int = 4, to: Int = 30) -> Audit {
   json.decode<Audit>(delta.audit(january(from), january(to)).body)
 }
 
-fn part(shipment: Str, departed: Int, garments: Int) -> Part {
-  Part { order: "PO-1", shipment, departed: january(departed), garments }
+fn without_fabric(shipment: Str, departed: Int, garments: Int) -> ShippedWithoutFabric {
+  ShippedWithoutFabric { order: "PO-1", shipment, departed: january(departed), garments }
 }
 
 // A flag for the 14th and 15th that names this many of one shipment of PO-1.
@@ -65,7 +65,7 @@ test "a lost delivery note doesn't get an honest factory flagged" {
     delta = set_up_lost_note()
     found = findings(delta)
     expect found.flags == [] and found.shortfall_minutes == 0
-    expect found.missing_evidence.shipped_without_fabric == [part("S-1", 15, 500)]
+    expect found.missing_evidence.shipped_without_fabric == [without_fabric("S-1", 15, 500)]
 
     days = json.decode<Timetable>(delta.timetable().body).days
     expect days.flat_map(day => day.work.map(it => "{day.date} {it.shipment} {it.minutes}"))
@@ -95,7 +95,7 @@ test "a small gap excuses only that many garments" {
       ("PO-1/shipments/S-2", 30, 30),
     ]))
 
-    expect found.missing_evidence.shipped_without_fabric == [part("S-1", 15, 30)]
+    expect found.missing_evidence.shipped_without_fabric == [without_fabric("S-1", 15, 30)]
     expect found.flags == [flag("S-1", 470, required: 9400, shortfall: 760)]
   })
 }
@@ -110,7 +110,7 @@ test "a gap that's larger than the first shipment goes on into the next" {
     ]))
 
     expect found.missing_evidence.shipped_without_fabric
-      == [part("S-1", 10, 100), part("S-2", 15, 50)]
+      == [without_fabric("S-1", 10, 100), without_fabric("S-2", 15, 50)]
     expect found.flags == [flag("S-2", 450, required: 9000, shortfall: 360)]
   })
 }
@@ -124,7 +124,7 @@ test "a later delivery doesn't close a gap" {
       ("PO-1/shipments/S-2", 30, 400),
     ]))
 
-    expect found.missing_evidence.shipped_without_fabric == [part("S-1", 15, 100)]
+    expect found.missing_evidence.shipped_without_fabric == [without_fabric("S-1", 15, 100)]
     expect found.flags == [flag("S-1", 500, required: 10_000, shortfall: 1360)]
   })
 }
@@ -134,7 +134,7 @@ test "an audit of recent weeks still shows the gap" {
     delta = set_up_lost_note()
     for (from, to) in [(20, 25), (30, 30)] {
       expect findings(delta, from, to).missing_evidence.shipped_without_fabric
-        == [part("S-1", 15, 500)]
+        == [without_fabric("S-1", 15, 500)]
     }
 
     for (from, to) in [(4, 14), (31, 31)] {
@@ -153,7 +153,7 @@ test "of one day's shipments, the first id goes without fabric, whichever was po
     ]))
 
     expect found.flags == []
-    expect found.missing_evidence.shipped_without_fabric == [part(first, 30, 100)]
+    expect found.missing_evidence.shipped_without_fabric == [without_fabric(first, 30, 100)]
   })
 }
 
@@ -166,7 +166,7 @@ test "one order's missing fabric doesn't excuse another" {
     ]))
 
     expect found.missing_evidence.shipped_without_fabric
-      == [Part { ..part("S-1", 15, 500), order: "PO-2" }]
+      == [ShippedWithoutFabric { ..without_fabric("S-1", 15, 500), order: "PO-2" }]
     expect found.flags == [flag("S-1", 500, required: 10_000, shortfall: 1360)]
   })
 }

@@ -9,7 +9,7 @@ import ./fabric { Batch }
 import ./missing_reports { MissingDay, MissingReports }
 import ./records { Entry, OrderRecords, Records, Staffing }
 import ./samples { january }
-import ./workload { Part }
+import ./workload { ShippedWithoutFabric }
 
 // Drawn records fall between the first and the last of these days, so a span can lie outside them.
 pub const last_day = 11
@@ -211,12 +211,17 @@ fn touches(span: Span, from: Date, to: Date) -> Bool {
   from.through(to).any(date => span.from <= date <= span.to)
 }
 
-fn without_fabric(order: OrderRecords, span: Span) -> List<Part> {
+fn without_fabric(order: OrderRecords, span: Span) -> List<ShippedWithoutFabric> {
   garments = garments_of(order)
   last = garments.last() else return []
   shown = garments.filter(it => it.arrived is none and touches(span, it.departed, last.departed))
   shown.group_by(it => it.shipment).map((shipment, its) => {
-    Part { order: order.id, shipment, departed: its[0].departed, garments: its.size }
+    ShippedWithoutFabric {
+      order: order.id,
+      shipment,
+      departed: its[0].departed,
+      garments: its.size,
+    }
   })
 }
 

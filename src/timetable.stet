@@ -115,7 +115,7 @@ pub fn draw_up(records: Records, span: Span) -> Timetable {
 
 fn lay_out(bookings: [Booking], load: Workload) -> List<Day> {
   proved require load.allowances.size == load.dates.size
-  proved require every it in bookings { it.job < load.parts.size and it.day < load.dates.size }
+  proved require every it in bookings { it.job < load.pieces.size and it.day < load.dates.size }
   claim never panics
   claim shows(result, bookings, load)
 
@@ -128,9 +128,9 @@ fn lay_out(bookings: [Booking], load: Workload) -> List<Day> {
   for at, booking in bookings {
     invariant shows(days, bookings[..at], load)
 
-    part = load.parts[booking.job]
+    piece = load.pieces[booking.job]
     minutes = Minutes.units(booking.work)
-    days[booking.day].work.push(Sewing { order: part.order, shipment: part.shipment, minutes })
+    days[booking.day].work.push(Sewing { order: piece.order, shipment: piece.shipment, minutes })
   }
 
   days

@@ -10,12 +10,13 @@ import ./records { Entry, OrderRecords, Records }
 import ./schedule { Capacity, Job, Work }
 import ./terms
 
-// Some or all of the garments in a shipment.
-pub data Part { order: Text, shipment: Text, departed: Date, garments: Int }
+// Those of a shipment's garments that have no fabric on record, so that nobody can say when their
+// work began.
+pub data ShippedWithoutFabric { order: Text, shipment: Text, departed: Date, garments: Int }
 
-// Garments with no fabric on record, so nobody can say when their work began. Any of the order's
-// later shipments may be the one that showed the gap, so it lasts through the order's last.
-pub data Gap { part: Part, through: Date }
+// Any of the order's later shipments may be the one that showed a gap in its fabric, so the gap
+// lasts through the order's last.
+pub data Gap { shipped: ShippedWithoutFabric, through: Date }
 
 // The largest shipment, of the slowest garment.
 pub const max_work = 10_000_000 * 10_000_000
@@ -49,14 +50,14 @@ pub spec fn Allowance.is_for(self, date: Date, records: Records) -> Bool {
 }
 
 // Each of `dates` has an allowance, whose capacity is in `days`. `jobs` has the work of each of
-// `parts`.
+// `pieces`.
 pub data Workload {
   dates: List<Date>,
   allowances: List<Allowance>,
   days: List<Capacity>,
-  parts: List<Piece> = [],
+  pieces: List<Piece> = [],
   jobs: List<Job> = [],
-  untraced: List<Gap> = [],
+  gaps: List<Gap> = [],
 }
 
 // The calendar has every report and no holes, and each day has just the capacity that its report
@@ -72,94 +73,96 @@ pub spec fn Workload.has_days_of(self, records: Records) -> Bool {
     }
 }
 
-// Each job is its part's work, from the day that its fabric arrived through the day that it left.
-pub spec fn Workload.has_jobs_for_parts(self) -> Bool {
-  @jobs.size == @parts.size and every at, job in @jobs {
+// Each job is its piece's work, from the day that its fabric arrived through the day that it left.
+pub spec fn Workload.has_jobs_for_pieces(self) -> Bool {
+  @jobs.size == @pieces.size and every at, job in @jobs {
     job.last < @dates.size
-      and @dates[job.first] == @parts[at].arrived
-      and @dates[job.last] == @parts[at].departed
-      and job.work == @parts[at].work
+      and @dates[job.first] == @pieces[at].arrived
+      and @dates[job.last] == @pieces[at].departed
+      and job.work == @pieces[at].work
   }
 }
 
-pub spec fn work_within(parts: [Piece], from: Date, to: Date) -> Int {
-  parts.sum(part => if part.lies_within(from, to) { part.work } else { 0 })
+pub spec fn work_within(pieces: [Piece], from: Date, to: Date) -> Int {
+  pieces.sum(piece => if piece.lies_within(from, to) { piece.work } else { 0 })
 }
 
-pub spec fn garments_within(parts: [Piece], from: Date, to: Date) -> Int {
-  parts.sum(part => if part.lies_within(from, to) { part.garments } else { 0 })
+pub spec fn garments_within(pieces: [Piece], from: Date, to: Date) -> Int {
+  pieces.sum(piece => if piece.lies_within(from, to) { piece.garments } else { 0 })
 }
 
 // Each period is asked for just what's due in it.
-pub spec fn are_due(parts: [Piece], orders: [OrderRecords]) -> Bool {
+pub spec fn are_due(pieces: [Piece], orders: [OrderRecords]) -> Bool {
   every from: Date, to: Date {
-    work_within(parts, from, to) == terms.work_due(orders, from, to)
-      and garments_within(parts, from, to)
+    work_within(pieces, from, to) == terms.work_due(orders, from, to)
+      and garments_within(pieces, from, to)
         == orders.sum(order => terms.garments_due(order, from, to))
   }
 }
 
-pub spec fn work_arrived(parts: [Piece], day: Date) -> Int {
-  parts.sum(part => if part.arrived <= day { part.work } else { 0 })
+pub spec fn work_arrived(pieces: [Piece], day: Date) -> Int {
+  pieces.sum(piece => if piece.arrived <= day { piece.work } else { 0 })
 }
 
 // No work can begin before there's fabric for it.
-pub spec fn have_fabric(parts: [Piece], orders: [OrderRecords]) -> Bool {
-  every day: Date { work_arrived(parts, day) <= terms.work_supplied(orders, day) }
+pub spec fn have_fabric(pieces: [Piece], orders: [OrderRecords]) -> Bool {
+  every day: Date {
+    work_arrived(pieces, day) <= terms.work_supplied(orders, day)
+  }
 }
 
-spec fn counted_for(shipment: Str, parts: [Piece], gaps: [Gap]) -> Int {
-  parts.sum(part => if part.shipment == shipment { part.garments } else { 0 })
-    + gaps.sum(gap => if gap.part.shipment == shipment { gap.part.garments } else { 0 })
+spec fn counted_for(shipment: Str, pieces: [Piece], gaps: [Gap]) -> Int {
+  pieces.sum(piece => if piece.shipment == shipment { piece.garments } else { 0 })
+    + gaps.sum(gap => if gap.shipped.shipment == shipment { gap.shipped.garments } else { 0 })
 }
 
 // Each shipped garment is counted once, and just the missing fabric's are counted without any.
-pub spec fn are_counted(parts: [Piece], gaps: [Gap], orders: [OrderRecords]) -> Bool {
-  gaps.sum(gap => gap.part.garments) == orders.sum(order => terms.missing_fabric(order))
+pub spec fn are_counted(pieces: [Piece], gaps: [Gap], orders: [OrderRecords]) -> Bool {
+  gaps.sum(gap => gap.shipped.garments) == orders.sum(order => terms.missing_fabric(order))
     and every shipment: Text {
-      counted_for(shipment, parts, gaps) == orders.sum(order => terms.shipped_as(order, shipment))
+      counted_for(shipment, pieces, gaps) == orders.sum(order => terms.shipped_as(order, shipment))
     }
 }
 
-pub spec fn account_for(parts: [Piece], gaps: [Gap], orders: [OrderRecords]) -> Bool {
-  are_due(parts, orders) and have_fabric(parts, orders) and are_counted(parts, gaps, orders)
+pub spec fn account_for(pieces: [Piece], gaps: [Gap], orders: [OrderRecords]) -> Bool {
+  are_due(pieces, orders) and have_fabric(pieces, orders) and are_counted(pieces, gaps, orders)
 }
 
-// Each order's parts and gaps account for that order, and so for no other.
-pub spec fn account_for_each(parts: [Piece], gaps: [Gap], orders: [OrderRecords]) -> Bool {
+// Each order's pieces and gaps account for that order, and so for no other.
+pub spec fn account_for_each(pieces: [Piece], gaps: [Gap], orders: [OrderRecords]) -> Bool {
   every id: Text {
-    account_for(parts_of(parts, id), gaps_of(gaps, id), terms.named(orders, id))
+    account_for(pieces_of(pieces, id), gaps_of(gaps, id), terms.named(orders, id))
   }
 }
 
 pub spec fn gaps_of(gaps: [Gap], order: Str) -> [Gap] {
-  gaps.filter(gap => gap.part.order == order)
+  gaps.filter(gap => gap.shipped.order == order)
 }
 
 pub spec fn is_shipped(gap: Gap, orders: [OrderRecords]) -> Bool {
-  terms.was_shipped(orders, gap.part.order, gap.part.shipment, gap.part.departed)
-    and gap.part.departed <= gap.through
-    and gap.part.garments > 0
+  terms.was_shipped(orders, gap.shipped.order, gap.shipped.shipment, gap.shipped.departed)
+    and gap.shipped.departed <= gap.through
+    and gap.shipped.garments > 0
 }
 
-pub spec fn parts_of(parts: [Piece], order: Str) -> [Piece] {
-  parts.filter(part => part.order == order)
+pub spec fn pieces_of(pieces: [Piece], order: Str) -> [Piece] {
+  pieces.filter(piece => piece.order == order)
 }
 
 pub spec fn Workload.is_of(self, records: Records) -> Bool {
   @has_days_of(records)
-    and @has_jobs_for_parts()
-    and are_due(@parts, records.orders)
-    and account_for_each(@parts, @untraced, records.orders)
-    and (every gap in @untraced { is_shipped(gap, records.orders) })
-    and every part in @parts {
-      terms.was_shipped(records.orders, part.order, part.shipment, part.departed)
+    and @has_jobs_for_pieces()
+    and are_due(@pieces, records.orders)
+    and account_for_each(@pieces, @gaps, records.orders)
+    and (every gap in @gaps { is_shipped(gap, records.orders) })
+    and every piece in @pieces {
+      terms.was_shipped(records.orders, piece.order, piece.shipment, piece.departed)
     }
 }
 
 pub fn Workload.of(records: Records) -> Workload {
   claim result.is_of(records)
-  claim result.parts.size <= quota
+  claim result.pieces.size <= quota
   claim every date: Date {
     if terms.has_record_on(records, date) { result.dates.has(date) }
   }
@@ -167,36 +170,36 @@ pub fn Workload.of(records: Records) -> Workload {
   claim never panics
 
   dates = calendar.dates_of(records)
-  var parts = List<Piece>(), untraced = List<Gap>()
+  var pieces = List<Piece>(), gaps = List<Gap>()
   for at, order in records.orders {
-    invariant parts.size <= records.orders[..at].sum(it => it.deliveries.size + it.shipments.size)
+    invariant pieces.size <= records.orders[..at].sum(it => it.deliveries.size + it.shipments.size)
 
-    // The parts so far are what's due of the orders so far.
-    invariant are_due(parts, records.orders[..at])
+    // The pieces so far are what's due of the orders so far.
+    invariant are_due(pieces, records.orders[..at])
 
     // That also holds of each order by itself.
-    invariant account_for_each(parts, untraced, records.orders[..at])
-    invariant every gap in untraced { is_shipped(gap, records.orders) }
-    invariant every part in parts {
-      terms.was_shipped(records.orders, part.order, part.shipment, part.departed)
+    invariant account_for_each(pieces, gaps, records.orders[..at])
+    invariant every gap in gaps { is_shipped(gap, records.orders) }
+    invariant every piece in pieces {
+      terms.was_shipped(records.orders, piece.order, piece.shipment, piece.departed)
     }
 
-    invariant every part in parts { dates.has(part.arrived) and dates.has(part.departed) }
+    invariant every piece in pieces { dates.has(piece.arrived) and dates.has(piece.departed) }
 
-    (its_parts, gaps) = split_up(order)
-    proof one_more_order(parts, untraced, records.orders[..at], its_parts, gaps, order)
-    parts.append(its_parts)
-    untraced.append(gaps)
+    (its_pieces, its_gaps) = split_up(order)
+    proof one_more_order(pieces, gaps, records.orders[..at], its_pieces, its_gaps, order)
+    pieces.append(its_pieces)
+    gaps.append(its_gaps)
   }
 
-  jobs = parts.map(part => Job {
-    first: time.days_between(dates[0], part.arrived),
-    last: time.days_between(dates[0], part.departed),
-    work: part.work,
+  jobs = pieces.map(piece => Job {
+    first: time.days_between(dates[0], piece.arrived),
+    last: time.days_between(dates[0], piece.departed),
+    work: piece.work,
   })
 
   allowances = dates.map(date => allowance_on(records, date))
-  Workload { dates, allowances, days: allowances.map(it => it.capacity()), parts, jobs, untraced }
+  Workload { dates, allowances, days: allowances.map(it => it.capacity()), pieces, jobs, gaps }
 }
 
 fn allowance_on(records: Records, date: Date) -> Allowance {
@@ -217,7 +220,7 @@ fn split_up(order: OrderRecords) -> (List<Piece>, List<Gap>) {
   claim result.0.size <= order.deliveries.size + order.shipments.size
   claim account_for(result.0, result.1, [order])
   claim every gap in result.1 { is_gap_in(gap, order) }
-  claim every part in result.0 { is_from(part, order) }
+  claim every piece in result.0 { is_from(piece, order) }
 
   deliveries = order.deliveries.sorted_by(entry => entry.batch.date).map(entry => entry.batch)
   shipments = order.shipments.sorted_by(entry => (entry.batch.date, entry.id[..]))
@@ -230,23 +233,23 @@ fn split_up(order: OrderRecords) -> (List<Piece>, List<Gap>) {
   }
 
   prove traced.untraced.sum() == terms.missing_fabric(order)
-  var parts = List<Piece>()
+  var pieces = List<Piece>()
   for at, lot in traced.lots {
     invariant every from: Date, to: Date {
-      garments_within(parts, from, to)
+      garments_within(pieces, from, to)
         == fabric.sewn_within(from, to, traced.lots[..at], deliveries, departures)
     }
 
-    invariant every part in parts { is_from(part, order) }
+    invariant every piece in pieces { is_from(piece, order) }
     invariant every day: Date {
-      garments_arrived(parts, day) == fabric.cut_through(day, traced.lots[..at], deliveries)
+      garments_arrived(pieces, day) == fabric.cut_through(day, traced.lots[..at], deliveries)
     }
 
     invariant every id: Text {
-      counted_for(id, parts, []) == sewn_as(id, traced.lots[..at], shipments, shipments.size)
+      counted_for(id, pieces, []) == sewn_as(id, traced.lots[..at], shipments, shipments.size)
     }
 
-    parts.push(Piece {
+    pieces.push(Piece {
       order: order.id,
       shipment: shipments[lot.shipment].id,
       arrived: deliveries[lot.delivery].date,
@@ -257,21 +260,21 @@ fn split_up(order: OrderRecords) -> (List<Piece>, List<Gap>) {
   }
 
   prove every from: Date, to: Date {
-    garments_within(parts, from, to) == terms.garments_due(order, from, to)
+    garments_within(pieces, from, to) == terms.garments_due(order, from, to)
   }
 
   prove every day: Date {
-    garments_arrived(parts, day) <= terms.garments_through(order.deliveries, day)
+    garments_arrived(pieces, day) <= terms.garments_through(order.deliveries, day)
   } by {
     fabric.cut_is_delivered(day, traced.lots, deliveries, deliveries.size)
   }
 
-  proof one_order(parts, order)
+  proof one_order(pieces, order)
 
   var gaps = List<Gap>()
   for at, garments in traced.untraced {
     invariant every gap in gaps { is_gap_in(gap, order) }
-    invariant gaps.sum(gap => gap.part.garments) == traced.untraced[..at].sum()
+    invariant gaps.sum(gap => gap.shipped.garments) == traced.untraced[..at].sum()
     invariant every id: Text {
       counted_for(id, [], gaps) + sewn_as(id, traced.lots, shipments, at)
         == garments_as(id, shipments[..at])
@@ -287,18 +290,18 @@ fn split_up(order: OrderRecords) -> (List<Piece>, List<Gap>) {
 
     if garments > 0 {
       shipment = shipments[at]
-      part = Part {
+      shipped = ShippedWithoutFabric {
         order: order.id,
         shipment: shipment.id,
         departed: shipment.batch.date,
         garments,
       }
 
-      gaps.push(Gap { part, through: shipments[shipments.size - 1].batch.date })
+      gaps.push(Gap { shipped, through: shipments[shipments.size - 1].batch.date })
     }
   }
 
   prove every id: Text { garments_as(id, shipments) == terms.shipped_as(order, id) }
-  prove are_counted(parts, gaps, [order])
-  (parts, gaps)
+  prove are_counted(pieces, gaps, [order])
+  (pieces, gaps)
 }

@@ -10,10 +10,10 @@ proof fn dates_rise(load: Workload, records: Records) {
 }
 
 proof fn required_is_within(period: Period, load: Workload, records: Records, count: Int) {
-  require load.has_days_of(records), load.has_jobs_for_parts()
+  require load.has_days_of(records), load.has_jobs_for_pieces()
   require period.last < load.dates.size, 0 <= count <= load.jobs.size
   claim overloads.required_in(period, load.jobs[..count])
-    == workload.work_within(load.parts[..count], load.dates[period.first], load.dates[period.last])
+    == workload.work_within(load.pieces[..count], load.dates[period.first], load.dates[period.last])
 
   if count > 0 { required_is_within(period, load, records, count - 1) }
 }
@@ -48,8 +48,8 @@ proof fn days_are_allowed(
 // A period's figures are the same by days as by dates.
 proof fn period_agrees(period: Period, load: Workload, records: Records) {
   require load.has_days_of(records),
-    load.has_jobs_for_parts(),
-    workload.are_due(load.parts, records.orders)
+    load.has_jobs_for_pieces(),
+    workload.are_due(load.pieces, records.orders)
   require period.last < load.dates.size
 
   spec from = load.dates[period.first]
@@ -70,46 +70,46 @@ proof fn period_agrees(period: Period, load: Workload, records: Records) {
   prove every date: Date { dates.has(date) == (from <= date <= to) }
 }
 
-// The parts that a period holds, among the first `count`.
+// The pieces that a period holds, among the first `count`.
 spec fn held_by(period: Period, load: Workload, count: Int) -> [Piece] {
   if count <= 0 { return [] }
   before = held_by(period, load, count - 1)
   if load.jobs.get(count - 1) is some(job)
       and period.holds(job)
-      and load.parts.get(count - 1) is some(part) {
-    before + [part]
+      and load.pieces.get(count - 1) is some(piece) {
+    before + [piece]
   } else {
     before
   }
 }
 
-spec fn sums_up(it: InvolvedOrder, parts: [Piece]) -> Bool {
-  it.garments == parts.sum(part => part.garments)
-    and it.required_minutes.units == parts.sum(part => part.work)
+spec fn sums_up(it: InvolvedOrder, pieces: [Piece]) -> Bool {
+  it.garments == pieces.sum(piece => piece.garments)
+    and it.required_minutes.units == pieces.sum(piece => piece.work)
     and every shipment in it.shipments {
-      any part in parts { part.shipment == shipment }
+      any piece in pieces { piece.shipment == shipment }
     }
 }
 
-spec fn are_grouped(listed: [InvolvedOrder], parts: [Piece]) -> Bool {
+spec fn are_grouped(listed: [InvolvedOrder], pieces: [Piece]) -> Bool {
   (every it in listed {
-    it.garments > 0 and sums_up(it, workload.parts_of(parts, it.order))
+    it.garments > 0 and sums_up(it, workload.pieces_of(pieces, it.order))
   })
     and listed.all_distinct(it => it.order)
-    and every part in parts {
-      any it in listed { it.order == part.order }
+    and every piece in pieces {
+      any it in listed { it.order == piece.order }
     }
 }
 
-spec fn within(parts: [Piece], from: Date, to: Date) -> [Piece] {
-  parts.filter(part => part.lies_within(from, to))
+spec fn within(pieces: [Piece], from: Date, to: Date) -> [Piece] {
+  pieces.filter(piece => piece.lies_within(from, to))
 }
 
 proof fn held_is_within(period: Period, load: Workload, records: Records, count: Int) {
-  require load.has_days_of(records), load.has_jobs_for_parts()
+  require load.has_days_of(records), load.has_jobs_for_pieces()
   require period.last < load.dates.size, 0 <= count <= load.jobs.size
   claim held_by(period, load, count)
-    == within(load.parts[..count], load.dates[period.first], load.dates[period.last])
+    == within(load.pieces[..count], load.dates[period.first], load.dates[period.last])
 
   if count > 0 {
     held_is_within(period, load, records, count - 1)
@@ -117,20 +117,20 @@ proof fn held_is_within(period: Period, load: Workload, records: Records, count:
   }
 }
 
-// An order's parts in a period add up to what's due of it.
+// An order's pieces in a period add up to what's due of it.
 proof fn order_is_due(id: Text, from: Date, to: Date, load: Workload, records: Records) {
-  require workload.account_for_each(load.parts, load.untraced, records.orders)
+  require workload.account_for_each(load.pieces, load.gaps, records.orders)
 
-  spec parts = workload.parts_of(within(load.parts, from, to), id)
+  spec pieces = workload.pieces_of(within(load.pieces, from, to), id)
   spec its = terms.named(records.orders, id)
-  claim parts.sum(part => part.garments) == its.sum(order => terms.garments_due(order, from, to))
-  claim parts.sum(part => part.work) == terms.work_due(its, from, to)
+  claim pieces.sum(piece => piece.garments) == its.sum(order => terms.garments_due(order, from, to))
+  claim pieces.sum(piece => piece.work) == terms.work_due(its, from, to)
 
-  prove workload.are_due(workload.parts_of(load.parts, id), its)
-  prove parts.sum(part => part.garments)
-    == workload.garments_within(workload.parts_of(load.parts, id), from, to)
-  prove parts.sum(part => part.work)
-    == workload.work_within(workload.parts_of(load.parts, id), from, to)
+  prove workload.are_due(workload.pieces_of(load.pieces, id), its)
+  prove pieces.sum(piece => piece.garments)
+    == workload.garments_within(workload.pieces_of(load.pieces, id), from, to)
+  prove pieces.sum(piece => piece.work)
+    == workload.work_within(workload.pieces_of(load.pieces, id), from, to)
 }
 
 proof fn orders_are_right(
@@ -145,15 +145,15 @@ proof fn orders_are_right(
 
   (from, to) = (load.dates[period.first], load.dates[period.last])
   held_is_within(period, load, records, load.jobs.size)
-  held = within(load.parts, from, to)
+  held = within(load.pieces, from, to)
   prove are_grouped(listed, held)
-  prove every part in held {
-    from <= part.departed <= to
-      and terms.was_shipped(records.orders, part.order, part.shipment, part.departed)
+  prove every piece in held {
+    from <= piece.departed <= to
+      and terms.was_shipped(records.orders, piece.order, piece.shipment, piece.departed)
   }
 
   prove every it in listed { it.is_true_of(records.orders, from, to) } by {
-    prove sums_up(it, workload.parts_of(held, it.order))
+    prove sums_up(it, workload.pieces_of(held, it.order))
     order_is_due(it.order, from, to, load, records)
   }
 
@@ -164,8 +164,8 @@ proof fn orders_are_right(
   } by {
     order_is_due(order.id, from, to, load, records)
     prove terms.named(records.orders, order.id).has(order)
-    prove workload.parts_of(held, order.id).size > 0
-    prove any part in held { part.order == order.id }
+    prove workload.pieces_of(held, order.id).size > 0
+    prove any piece in held { piece.order == order.id }
   }
 }
 
@@ -228,21 +228,21 @@ spec fn is_core_of(period: Period, from: Date, to: Date, load: Workload, records
 
 proof fn has_core(from: Date, to: Date, load: Workload, records: Records) {
   require load.has_days_of(records),
-    load.has_jobs_for_parts(),
-    workload.are_due(load.parts, records.orders)
+    load.has_jobs_for_pieces(),
+    workload.are_due(load.pieces, records.orders)
   require from <= to,
     terms.work_due(records.orders, from, to) > terms.room_within(records, from, to)
   claim any period: Period { is_core_of(period, from, to, load, records) }
 
-  prove any part in load.parts { part.lies_within(from, to) }
+  prove any piece in load.pieces { piece.lies_within(from, to) }
 
   (earliest, latest) = (load.dates[0], load.dates[load.dates.size - 1])
-  prove every part in load.parts { earliest <= part.arrived and part.departed <= latest }
+  prove every piece in load.pieces { earliest <= piece.arrived and piece.departed <= latest }
   first = max(time.epoch_day(from) - time.epoch_day(earliest), 0)
   last = min(time.epoch_day(to) - time.epoch_day(earliest), load.dates.size - 1)
   (start, end) = (load.dates[first], load.dates[last])
-  prove every part in load.parts { part.lies_within(from, to) == part.lies_within(start, end) }
-  prove workload.work_within(load.parts, from, to) == workload.work_within(load.parts, start, end)
+  prove every piece in load.pieces { piece.lies_within(from, to) == piece.lies_within(start, end) }
+  prove workload.work_within(load.pieces, from, to) == workload.work_within(load.pieces, start, end)
   room_shrinks(from, start, end, to, records)
   prove is_core_of(Period { first, last }, from, to, load, records)
 }
@@ -256,8 +256,8 @@ proof fn period_is_made_up(
   records: Records,
 ) {
   require load.has_days_of(records),
-    load.has_jobs_for_parts(),
-    workload.are_due(load.parts, records.orders)
+    load.has_jobs_for_pieces(),
+    workload.are_due(load.pieces, records.orders)
   require tell_of(flags, found, load), every flag in flags { flag.shortfall_minutes > 0 }
   require every period: Period {
     overloads.is_accounted_for(period, found, load.jobs, load.days)
@@ -293,8 +293,8 @@ proof fn shortfalls_are_left(
   records: Records,
 ) {
   require load.has_days_of(records),
-    load.has_jobs_for_parts(),
-    workload.are_due(load.parts, records.orders)
+    load.has_jobs_for_pieces(),
+    workload.are_due(load.pieces, records.orders)
   require schedule.is_within_capacity(fitted.bookings, load.days),
     schedule.is_on_time(fitted.bookings, load.jobs)
   require schedule.adds_up(fitted.bookings, fitted.unplaced, load.jobs)
@@ -329,8 +329,8 @@ proof fn flag_has_shipment(flag: Flag, load: Workload, records: Records, span: S
   claim flag.from <= span.to and span.from <= flag.to
 
   room_shrinks(flag.from, flag.from, flag.to, flag.to, records)
-  prove any part in load.parts { part.lies_within(flag.from, flag.to) }
-  prove every part in load.parts { span.from <= part.departed <= span.to }
+  prove any piece in load.pieces { piece.lies_within(flag.from, flag.to) }
+  prove every piece in load.pieces { span.from <= piece.departed <= span.to }
 }
 
 proof fn period_has_shipment(
@@ -343,7 +343,7 @@ proof fn period_has_shipment(
   claim period.from <= span.to and span.from <= period.to
 
   prove every date: Date { terms.credit_on(records, date) >= 0 }
-  prove any part in load.parts { part.lies_within(period.from, period.to) }
+  prove any piece in load.pieces { piece.lies_within(period.from, period.to) }
 }
 
 proof fn order_is_total(found: [Overload]) {
@@ -417,20 +417,20 @@ proof fn unreported_agrees(period: Period, dates: [Date], load: Workload, record
   }
 }
 
-spec fn gaps_shown(span: Span, load: Workload) -> [Part] {
-  load.untraced.filter(gap => span.overlaps(gap.part.departed, gap.through)).map(gap => gap.part)
+spec fn gaps_shown(span: Span, load: Workload) -> [ShippedWithoutFabric] {
+  load.gaps.filter(gap => span.overlaps(gap.shipped.departed, gap.through)).map(gap => gap.shipped)
 }
 
 proof fn gaps_are_right(load: Workload, records: Records, span: Span) {
   require load.is_of(records)
   claim are_without_fabric(gaps_shown(span, load), records.orders, span)
 
-  prove every part in gaps_shown(span, load) {
-    terms.was_shipped(records.orders, part.order, part.shipment, part.departed)
+  prove every it in gaps_shown(span, load) {
+    terms.was_shipped(records.orders, it.order, it.shipment, it.departed)
   }
 
   prove if span.has_all_shipments(records.orders) {
-    every gap in load.untraced { span.overlaps(gap.part.departed, gap.through) }
+    every gap in load.gaps { span.overlaps(gap.shipped.departed, gap.through) }
   }
 
   prove every id: Text {
@@ -438,9 +438,9 @@ proof fn gaps_are_right(load: Workload, records: Records, span: Span) {
     shown = listed_for(id, gaps_shown(span, load))
     shown <= missing and if span.has_all_shipments(records.orders) { shown == missing }
   } by {
-    its_gaps = workload.gaps_of(load.untraced, id)
+    its_gaps = workload.gaps_of(load.gaps, id)
     prove workload.are_counted(
-      workload.parts_of(load.parts, id),
+      workload.pieces_of(load.pieces, id),
       its_gaps,
       terms.named(records.orders, id),
     )
@@ -448,10 +448,10 @@ proof fn gaps_are_right(load: Workload, records: Records, span: Span) {
 }
 
 spec fn is_limited(load: Workload) -> Bool {
-  load.has_jobs_for_parts()
+  load.has_jobs_for_pieces()
     and load.days.size == load.dates.size
     and load.allowances.size == load.dates.size
-    and load.parts.size <= quota
+    and load.pieces.size <= quota
 }
 
 spec fn can_be_added_up(flags: [Flag]) -> Bool {

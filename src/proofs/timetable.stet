@@ -10,9 +10,9 @@ spec fn shows_day(day: Day, at: Int, bookings: [Booking], load: Workload) -> Boo
     and every it in day.work {
       it.minutes.units >= 0 and any booking in bookings {
         booking.day == at
-          and load.parts.get(booking.job) is some(part)
-          and part.order == it.order
-          and part.shipment == it.shipment
+          and load.pieces.get(booking.job) is some(piece)
+          and piece.order == it.order
+          and piece.shipment == it.shipment
       }
     }
 }
@@ -28,8 +28,8 @@ spec fn booked_through(
 ) -> Int {
   bookings.sum(booking => {
     counts = booking.job < count
-      and load.parts.get(booking.job) is some(part)
-      and part.order == order
+      and load.pieces.get(booking.job) is some(piece)
+      and piece.order == order
       and load.dates.get(booking.day) is some(day)
       and day <= date
     if counts { booking.work } else { 0 }
@@ -41,7 +41,7 @@ spec fn shows(days: [Day], bookings: [Booking], load: Workload) -> Bool {
     and (every at, day in days { shows_day(day, at, bookings, load) })
     and every order: Text, date: Date {
       sewn_through(date, order, days)
-        == booked_through(date, order, bookings, load, load.parts.size)
+        == booked_through(date, order, bookings, load, load.pieces.size)
     }
 }
 
@@ -91,12 +91,12 @@ proof fn booked_has_arrived(
   records: Records,
   count: Int,
 ) {
-  require load.has_days_of(records), load.has_jobs_for_parts(), 0 <= count <= load.parts.size
+  require load.has_days_of(records), load.has_jobs_for_pieces(), 0 <= count <= load.pieces.size
   require schedule.is_on_time(fitted.bookings, load.jobs),
     schedule.adds_up(fitted.bookings, fitted.unplaced, load.jobs)
   claim booked_through(date, order, fitted.bookings, load, count)
-    <= load.parts[..count].sum(part => if part.order == order and part.arrived <= date {
-      part.work
+    <= load.pieces[..count].sum(piece => if piece.order == order and piece.arrived <= date {
+      piece.work
     } else {
       0
     })
@@ -121,12 +121,12 @@ proof fn has_fabric(
     <= terms.work_supplied(terms.named(records.orders, order), date)
   claim every day in days { sewn_for(order, day.work) >= 0 }
 
-  booked_has_arrived(order, date, fitted, load, records, load.parts.size)
-  its_parts = workload.parts_of(load.parts, order)
-  prove workload.have_fabric(its_parts, terms.named(records.orders, order))
-  prove workload.work_arrived(its_parts, date)
-    == load.parts.sum(part => if part.order == order and part.arrived <= date {
-      part.work
+  booked_has_arrived(order, date, fitted, load, records, load.pieces.size)
+  its_pieces = workload.pieces_of(load.pieces, order)
+  prove workload.have_fabric(its_pieces, terms.named(records.orders, order))
+  prove workload.work_arrived(its_pieces, date)
+    == load.pieces.sum(piece => if piece.order == order and piece.arrived <= date {
+      piece.work
     } else {
       0
     })
