@@ -296,7 +296,7 @@ fn find_flags(load: Workload) -> List<Flag> {
     }
   }
 
-  found = overloads.find(load.jobs, load.days)
+  found = overloads.find(load.jobs, load.capacities())
   flags = found.map(overload => flag_for(overload, load))
   proof shortfalls_are_limited(flags, found, load)
   prove every records: Records {
@@ -305,7 +305,7 @@ fn find_flags(load: Workload) -> List<Flag> {
     flags_are_right(flags, found, load, records)
   }
 
-  spec fitted = schedule.fit(load.jobs, load.days)
+  spec fitted = schedule.fit(load.jobs, load.capacities())
   prove every records: Records, others: List<Flag> {
     if load.is_of(records) and are_short_in(others, records) {
       others.sum(it => it.shortfall_minutes.units) <= fitted.unplaced.sum()
@@ -332,7 +332,7 @@ fn gaps_in(span: Span, load: Workload) -> List<ShippedWithoutFabric> {
 }
 
 fn flag_for(overload: Overload, load: Workload) -> Flag {
-  proved require is_limited(load), overloads.is_true(overload, load.jobs, load.days)
+  proved require is_limited(load), overloads.is_true(overload, load.jobs, load.capacities())
   claim never panics
   claim tells_of(result, overload, load)
 

@@ -92,7 +92,7 @@ pub fn draw_up(records: Records, span: Span) -> Timetable {
   }
 
   load = Workload.of(records)
-  fitted = schedule.fit(load.jobs, load.days)
+  fitted = schedule.fit(load.jobs, load.capacities())
   days = lay_out(fitted.bookings, load)
   proof days_are_right(days, fitted.bookings, load, records)
   prove every order: Text, date: Date {

@@ -49,27 +49,25 @@ pub spec fn Allowance.is_for(self, date: Date, records: Records) -> Bool {
     and (@limit else 0) == terms.limit_on(records, date)
 }
 
-// Each of `dates` has an allowance, whose capacity is in `days`. `jobs` has the work of each of
-// `pieces`.
+// Each of `dates` has an allowance, and each of `pieces` has a job.
 pub data Workload {
   dates: List<Date>,
   allowances: List<Allowance>,
-  days: List<Capacity>,
   pieces: List<Piece> = [],
   jobs: List<Job> = [],
   gaps: List<Gap> = [],
 }
 
-// The calendar has every report and no holes, and each day has just the capacity that its report
-// and its inspection allow.
+pub fn Workload.capacities(self) -> List<Capacity> { @allowances.map(it => it.capacity()) }
+
+// The calendar has every report and no holes, and each day has just what its report and its
+// inspection allow.
 pub spec fn Workload.has_days_of(self, records: Records) -> Bool {
-  @days.size == @dates.size
-    and @allowances.size == @dates.size
+  @allowances.size == @dates.size
     and (every date, _ in records.staffing { @dates.has(date) })
     and every day, date in @dates {
       time.epoch_day(date) == time.epoch_day(@dates[0]) + day
         and @allowances[day].is_for(date, records)
-        and @days[day] == @allowances[day].capacity()
     }
 }
 
@@ -199,7 +197,7 @@ pub fn Workload.of(records: Records) -> Workload {
   })
 
   allowances = dates.map(date => allowance_on(records, date))
-  Workload { dates, allowances, days: allowances.map(it => it.capacity()), pieces, jobs, gaps }
+  Workload { dates, allowances, pieces, jobs, gaps }
 }
 
 fn allowance_on(records: Records, date: Date) -> Allowance {

@@ -3,7 +3,8 @@ import ./samples { january, order, records_with }
 test "the calendar spans every record, and tells closed days from unreported ones" {
   laid_out = Workload.of(records_with([(5, 0), (3, 2)], [order("A", 1, [(2, 1)], [(6, 1)])]))
   expect laid_out.dates == january(2).through(january(6))
-  expect laid_out.days == [:unbounded, :bounded(120_000), :unbounded, :bounded(0), :unbounded]
+  expect laid_out.capacities()
+    == [:unbounded, :bounded(120_000), :unbounded, :bounded(0), :unbounded]
 }
 
 test "each piece of a shipment runs from its own fabric's arrival, however the records are sorted" {
@@ -34,4 +35,4 @@ test "one order's fabric doesn't explain another's garments" {
   expect laid_out.jobs == [] and laid_out.gaps.size == 1
 }
 
-expect Workload.of(records_with([], [])) == Workload { dates: [], allowances: [], days: [] }
+expect Workload.of(records_with([], [])) == Workload { dates: [], allowances: [] }

@@ -56,9 +56,9 @@ proof fn period_agrees(period: Period, load: Workload, records: Records) {
   spec to = load.dates[period.last]
   claim from <= to
   claim overloads.required_in(period, load.jobs) == terms.work_due(records.orders, from, to)
-  claim overloads.available_in(period, load.days) == terms.room_within(records, from, to)
+  claim overloads.available_in(period, load.capacities()) == terms.room_within(records, from, to)
   claim credit_in(period, load.allowances) == terms.credit_within(records, from, to)
-  claim load.days[period.first..period.last + 1].has(:unbounded)
+  claim load.capacities()[period.first..period.last + 1].has(:unbounded)
     != terms.can_be_judged(records, from, to)
 
   dates_rise(load, records)
@@ -66,7 +66,7 @@ proof fn period_agrees(period: Period, load: Workload, records: Records) {
   dates = load.dates[period.first..period.last + 1]
   prove from.through(to) == dates
   allowances = load.allowances[period.first..period.last + 1]
-  days_are_allowed(load.days[period.first..period.last + 1], allowances, dates, records)
+  days_are_allowed(load.capacities()[period.first..period.last + 1], allowances, dates, records)
   prove every date: Date { dates.has(date) == (from <= date <= to) }
 }
 
@@ -260,7 +260,7 @@ proof fn period_is_made_up(
     workload.are_due(load.pieces, records.orders)
   require tell_of(flags, found, load), every flag in flags { flag.shortfall_minutes > 0 }
   require every period: Period {
-    overloads.is_accounted_for(period, found, load.jobs, load.days)
+    overloads.is_accounted_for(period, found, load.jobs, load.capacities())
   }
 
   claim make_up_for(flags, from, to, records)
@@ -295,7 +295,7 @@ proof fn shortfalls_are_left(
   require load.has_days_of(records),
     load.has_jobs_for_pieces(),
     workload.are_due(load.pieces, records.orders)
-  require schedule.is_within_capacity(fitted.bookings, load.days),
+  require schedule.is_within_capacity(fitted.bookings, load.capacities()),
     schedule.is_on_time(fitted.bookings, load.jobs)
   require schedule.adds_up(fitted.bookings, fitted.unplaced, load.jobs)
   require are_short_in(flags, records), 0 <= end <= load.dates.size
@@ -318,7 +318,7 @@ proof fn shortfalls_are_left(
       if is_core_of(period, flag.from, flag.to, load, records) {
         period_agrees(period, load, records)
         shortfalls_are_left(rest, period.first, fitted, load, records)
-        overloads.excess_adds_to_left(period, end, fitted, load.jobs, load.days)
+        overloads.excess_adds_to_left(period, end, fitted, load.jobs, load.capacities())
       }
     }
   }
@@ -364,10 +364,10 @@ spec fn are_right(flags: [Flag], records: Records) -> Bool {
 proof fn flags_are_right(flags: [Flag], found: [Overload], load: Workload, records: Records) {
   require load.is_of(records)
   require tell_of(flags, found, load)
-  require every overload in found { overloads.is_true(overload, load.jobs, load.days) }
+  require every overload in found { overloads.is_true(overload, load.jobs, load.capacities()) }
   require every i in 1..found.size { found[i - 1].period.last < found[i].period.first }
   require every period: Period {
-    overloads.is_accounted_for(period, found, load.jobs, load.days)
+    overloads.is_accounted_for(period, found, load.jobs, load.capacities())
   }
 
   claim every at in 0..flags.size { flags[at].is_true_of(records) } by {
@@ -449,7 +449,6 @@ proof fn gaps_are_right(load: Workload, records: Records, span: Span) {
 
 spec fn is_limited(load: Workload) -> Bool {
   load.has_jobs_for_pieces()
-    and load.days.size == load.dates.size
     and load.allowances.size == load.dates.size
     and load.pieces.size <= quota
 }

@@ -47,7 +47,8 @@ spec fn shows(days: [Day], bookings: [Booking], load: Workload) -> Bool {
 
 proof fn days_are_right(days: [Day], bookings: [Booking], load: Workload, records: Records) {
   require load.is_of(records), shows(days, bookings, load)
-  require schedule.is_within_capacity(bookings, load.days), schedule.is_on_time(bookings, load.jobs)
+  require schedule.is_within_capacity(bookings, load.capacities()),
+    schedule.is_on_time(bookings, load.jobs)
   claim every at in 0..days.size {
     days[at].keeps_to_report(records)
       and days[at].keeps_to_floor(records)
