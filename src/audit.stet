@@ -5,19 +5,13 @@ import json { Json }
 import time { Date }
 import ./capacity { Efficiency, Inspection, Minutes }
 import ./coverage
+import ./dates { Span }
 import ./overloads { Overload, Period }
 import ./quotas { quota }
 import ./records { OrderRecords, Records }
 import ./schedule { Capacity, Schedule }
 import ./terms
 import ./workload { Allowance, Piece, ShippedWithoutFabric, Workload }
-
-// The dates that an auditor is asking about.
-pub data Span { from: Date, to: Date } where from <= to
-
-pub fn Span.has(self, date: Date) -> Bool { @from <= date <= @to }
-
-pub fn Span.overlaps(self, from: Date, to: Date) -> Bool { @from <= to and from <= @to }
 
 pub data Audit is Json {
   from: Date,
@@ -129,12 +123,6 @@ spec fn UnverifiedPeriod.is_true_of(self, records: Records) -> Bool {
 
 spec fn listed_for(order: Str, listed: [ShippedWithoutFabric]) -> Int {
   listed.sum(it => if it.order == order { it.garments } else { 0 })
-}
-
-pub spec fn Span.has_all_shipments(self, orders: [OrderRecords]) -> Bool {
-  every order in orders {
-    every entry in order.shipments { @from <= entry.batch.date <= @to }
-  }
 }
 
 // An order has no more garments listed than its own missing fabric, and all of those are shown if

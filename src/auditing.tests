@@ -2,8 +2,9 @@ import json
 import random
 import server/scenarios { Reply, kill, start }
 import ./capacity { Shift }
+import ./dates { Span }
 import ./model
-import ./records { Staffing }
+import ./records { Records, Staffing }
 import ./samples { january }
 import ./scenes { admin, batch, dates_query, floor_of, one_shift, set_up, with_server, Parties }
 

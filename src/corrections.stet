@@ -5,6 +5,7 @@ part proofs/corrections
 import json { Json }
 import time { Date }
 import ./access { Viewer }
+import ./dates { WantedDates }
 import ./records { OrderRecords }
 import ./state { Change, State }
 
@@ -14,28 +15,20 @@ pub data Corrections is Json {
   inspections_corrected: Bool,
 }
 
-// The dates that an auditor gave. An audit's default dates won't do here, since they follow the
-// current records, and so move past one that's removed.
-pub data Bounds { from: Date?, to: Date? }
-
-fn Bounds.starts_after(self, date: Date) -> Bool { @from is some(from) and from > date }
-
-fn Bounds.ends_before(self, date: Date) -> Bool { @to is some(to) and to < date }
-
-spec fn Bounds.has(self, date: Date) -> Bool { (@from else date) <= date <= (@to else date) }
-
+// Orders are picked by the dates that the auditor gave. The default dates won't do, since they
+// follow the current records, and so move past one that's removed.
 pub fn find(
   state: State,
   viewer: Viewer,
   factory: Str,
   orders: [OrderRecords],
-  bounds: Bounds,
+  wanted: WantedDates,
 ) -> Corrections {
   // The audit points out each revision in the history that may have eased the work of its dates.
   claim every number: Int {
     if change_at(state, viewer, factory, number) is some(change) {
       (if raises_efficiency(change) { result.efficiency_corrected }) and every order in orders {
-        if may_ease(change, order, bounds) { result.corrected_orders.has(order.id) }
+        if may_ease(change, order, wanted) { result.corrected_orders.has(order.id) }
       }
     }
   }
@@ -49,8 +42,8 @@ pub fn find(
 
   // With no dates, it shows every corrected order that ever had a delivery or a shipment.
   claim every number: Int {
-    if bounds.from is none
-        and bounds.to is none
+    if wanted.from is none
+        and wanted.to is none
         and change_at(state, viewer, factory, number) is some(change) {
       every order in orders {
         if corrects_dated_order(change, order) { result.corrected_orders.has(order.id) }
@@ -62,18 +55,18 @@ pub fn find(
   prove every number: Int {
     every order in orders {
       if change_at(state, viewer, factory, number) is some(change)
-          and must_be_shown(change, order, bounds) {
-        is_shown(order, corrections, bounds)
+          and must_be_shown(change, order, wanted) {
+        is_shown(order, corrections, wanted)
       }
     }
   } by {
     if change_at(state, viewer, factory, number) is some(change) {
-      easing_is_shown(change, order, corrections, bounds)
+      easing_is_shown(change, order, corrections, wanted)
     }
   }
 
   Corrections {
-    corrected_orders: orders_shown(orders, corrections, bounds),
+    corrected_orders: orders_shown(orders, corrections, wanted),
     efficiency_corrected: state.history.count_by(it => it.efficiency_changes, factory) > 0,
     inspections_corrected: state.history.count_by(it => it.inspection_changes, factory) > 0,
   }
@@ -86,10 +79,10 @@ spec fn raises_efficiency(change: Change) -> Bool {
     and was.max_efficiency < now.max_efficiency
 }
 
-// It revised a batch of the order's that was dated within the bounds. Or the order ships within
-// them, and it lowered the order's minutes or revised any of its batches.
-spec fn may_ease(change: Change, order: OrderRecords, bounds: Bounds) -> Bool {
-  ships = any entry in order.shipments { bounds.has(entry.batch.date) }
+// It revised a batch of the order's that was dated within the wanted dates. Or the order ships
+// within them, and it lowered the order's minutes or revised any of its batches.
+spec fn may_ease(change: Change, order: OrderRecords, wanted: WantedDates) -> Bool {
+  ships = any entry in order.shipments { wanted.has(entry.batch.date) }
   match change {
     :factory(_) | :inspection(_) => false
     :order(it) => it.order == order.id
@@ -98,7 +91,7 @@ spec fn may_ease(change: Change, order: OrderRecords, bounds: Bounds) -> Bool {
       and it.after is some(now)
       and now.sewing_minutes < was.sewing_minutes
     :delivery(it) | :shipment(it) =>
-      it.order == order.id and it.before is some(was) and (ships or bounds.has(was.date))
+      it.order == order.id and it.before is some(was) and (ships or wanted.has(was.date))
   }
 }
 
@@ -159,13 +152,13 @@ fn read_corrections(state: State, viewer: Viewer, factory: Str) -> List<Correcti
   })
 }
 
-spec fn is_shown(order: OrderRecords, corrections: [Correction], bounds: Bounds) -> Bool {
+spec fn is_shown(order: OrderRecords, corrections: [Correction], wanted: WantedDates) -> Bool {
   (any it in corrections { it.order == order.id })
     and (any date: Date {
-      has_had(order, corrections, date) and not bounds.ends_before(date)
+      has_had(order, corrections, date) and not wanted.ends_before(date)
     })
     and any date: Date {
-      has_had(order, corrections, date) and not bounds.starts_after(date)
+      has_had(order, corrections, date) and not wanted.starts_after(date)
     }
 }
 
@@ -175,11 +168,15 @@ spec fn has_had(order: OrderRecords, corrections: [Correction], date: Date) -> B
     or any it in corrections { it.order == order.id and it.former_date == date }
 }
 
-fn orders_shown(orders: [OrderRecords], corrections: [Correction], bounds: Bounds) -> List<Text> {
+fn orders_shown(
+  orders: [OrderRecords],
+  corrections: [Correction],
+  wanted: WantedDates,
+) -> List<Text> {
   claim result.is_sorted()
   claim every id: Text {
     result.has(id)
-      == any order in orders { order.id == id and is_shown(order, corrections, bounds) }
+      == any order in orders { order.id == id and is_shown(order, corrections, wanted) }
   }
 
   by_order = corrections.group_by(it => it.order)
@@ -187,7 +184,7 @@ fn orders_shown(orders: [OrderRecords], corrections: [Correction], bounds: Bound
   for at, order in orders {
     invariant every id: Text {
       shown.has(id) == any i in 0..at {
-        orders[i].id == id and is_shown(orders[i], corrections, bounds)
+        orders[i].id == id and is_shown(orders[i], corrections, wanted)
       }
     }
 
@@ -195,27 +192,27 @@ fn orders_shown(orders: [OrderRecords], corrections: [Correction], bounds: Bound
     its = by_order.get(order.id) else continue
     prove every it in its { it.order == order.id and corrections.has(it) }
 
-    if touches(bounds, order, its) { shown.push(order.id) }
+    if touches(wanted, order, its) { shown.push(order.id) }
   }
 
   shown.sorted()
 }
 
-// Whether the bounds have any day from the earliest through the latest date that the order has had.
-fn touches(bounds: Bounds, order: OrderRecords, corrections: [Correction]) -> Bool {
+// Whether any day is wanted from the earliest through the latest date that the order has had.
+fn touches(wanted: WantedDates, order: OrderRecords, corrections: [Correction]) -> Bool {
   proved require every it in corrections { it.order == order.id }
   claim result
     == ((any date: Date {
-      has_had(order, corrections, date) and not bounds.ends_before(date)
+      has_had(order, corrections, date) and not wanted.ends_before(date)
     })
       and any date: Date {
-        has_had(order, corrections, date) and not bounds.starts_after(date)
+        has_had(order, corrections, date) and not wanted.starts_after(date)
       })
 
   dates = order.deliveries.map(entry => entry.batch.date)
     + order.shipments.map(entry => entry.batch.date)
     + corrections.filter_map(it => it.former_date)
   prove every date: Date { dates.has(date) == has_had(order, corrections, date) }
-  dates.any(date => not bounds.ends_before(date))
-    and dates.any(date => not bounds.starts_after(date))
+  dates.any(date => not wanted.ends_before(date))
+    and dates.any(date => not wanted.starts_after(date))
 }

@@ -1,7 +1,8 @@
 // Proves that a factory gains nothing by what it reports or leaves unreported, beyond what its
 // floor could hold. Nothing here is ever run.
 import time { Date }
-import ./audit { Span }
+import ./audit
+import ./dates { Span }
 import ./records { Records }
 import ./terms
 

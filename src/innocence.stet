@@ -1,7 +1,8 @@
 // Proves that a factory which could have done the work is never flagged. This says what could have
 // happened on the factory's floor, and not how an audit is worked out. Nothing here is ever run.
 import time { Date }
-import ./audit { Span }
+import ./audit
+import ./dates { Span }
 import ./records { OrderRecords, Records }
 import ./schedule { Work }
 import ./terms

@@ -2,9 +2,10 @@
 // factory again as if each day had kept its lowest report.
 import time { Date }
 import ./access { Viewer }
-import ./audit { Audit, Span }
+import ./audit { Audit }
 import ./capacity { max_shifts, Shift }
 import ./coverage
+import ./dates { Span }
 import ./records { Records, Staffing }
 import ./state { State }
 

@@ -2,7 +2,8 @@
 // it names no order, shipment, minutes or flag.
 import json { Json }
 import time { Date }
-import ./audit { Span, UnverifiedPeriod }
+import ./audit { UnverifiedPeriod }
+import ./dates { Span }
 import ./records { Records }
 
 pub data MissingReports is Json { from: Date, to: Date, days: List<MissingDay> }

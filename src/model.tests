@@ -3,8 +3,9 @@
 import format { Flat }
 import random
 import time { Date }
-import ./audit { Audit, Flag, InvolvedOrder, MissingEvidence, Span, UnverifiedPeriod }
+import ./audit { Audit, Flag, InvolvedOrder, MissingEvidence, UnverifiedPeriod }
 import ./capacity { Floor, Hours, Inspection, Minutes, Shift }
+import ./dates { Span }
 import ./fabric { Batch }
 import ./missing_reports { MissingDay, MissingReports }
 import ./records { Entry, OrderRecords, Records, Staffing }

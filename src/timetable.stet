@@ -4,8 +4,8 @@ part proofs/timetable
 
 import json { Json }
 import time { Date }
-import ./audit { Span }
 import ./capacity { Minutes }
+import ./dates { Span }
 import ./records { Records }
 import ./schedule { Booking }
 import ./terms
