@@ -1,14 +1,12 @@
 // The routes that show findings. Those aren't stored, so they always reflect the latest records.
 import format { Flat }
 import json { Json }
-import time { Date }
 import server/http { Request, SignedIn }
 import server/verbs { Verbs }
 import ./access
 import ./audit { Audit }
-import ./corrections { Corrections }
+import ./corrections { CorrectionSummary }
 import ./dates { WantedDates }
-import ./lowest_reports
 import ./missing_reports { MissingReports }
 import ./reading
 import ./state { database, Id }
@@ -20,11 +18,7 @@ pub fn add_routes(edit router: http.Router<Text>) {
   router.read("GET /factories/:factory/missing-reports", show_missing_reports)
 }
 
-data AuditView is Json {
-  findings: Flat<Audit>,
-  corrected_days_outside: List<Date>,
-  corrections: Flat<Corrections>,
-}
+data AuditView is Json { findings: Flat<Audit>, corrections: Flat<CorrectionSummary> }
 
 fn show_audit(
   caller: SignedIn<Text>,
@@ -38,13 +32,9 @@ fn show_audit(
     records = reading.records_of(state, viewer, factory)
     span = wanted.span(records, now)
 
-    // This comes first, so that its audit isn't in memory along with the real one.
-    outside = lowest_reports.corrected_days_outside(state, viewer, factory, records, span)
-    AuditView {
-      findings: Flat(audit.examine(records, span)),
-      corrected_days_outside: outside,
-      corrections: Flat(corrections.find(state, viewer, factory, records.orders, wanted)),
-    }
+    // This may run an audit of its own. It comes first, so that two aren't in memory at once.
+    summary = corrections.summarize(state, viewer, factory, records, span, wanted)
+    AuditView { findings: Flat(audit.examine(records, span)), corrections: Flat(summary) }
   })
 }
 

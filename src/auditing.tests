@@ -1,5 +1,6 @@
 import json
 import random
+import time { Date }
 import server/scenarios { Reply, kill, start }
 import ./capacity { Shift }
 import ./dates { Span }

@@ -1,35 +1,50 @@
 // What an audit says of a factory's history. Its findings never see any of this, so they can't
 // depend on it.
+//
+// Three words are used for a write to a record:
+// - A *change* is any write that's in the history, even one that adds a record.
+// - A *revision* is a change by the brand to an order, a delivery or a shipment that was already
+//   there, or its removal. Revisions are what the brand's quota counts.
+// - A *correction* is what an audit points out, since it may have cleared a flag. Every revision is
+//   one, unless it only renames a garment. So is an auditor's change to an efficiency, or to an
+//   inspection that was already there, and each later version of a day's report.
 part proofs/corrections
 
 import json { Json }
 import time { Date }
 import ./access { Viewer }
-import ./dates { WantedDates }
-import ./records { OrderRecords }
+import ./dates { Span, WantedDates }
+import ./lowest_reports
+import ./records { OrderRecords, Records }
 import ./state { Change, State }
 
-pub data Corrections is Json {
+pub data CorrectionSummary is Json {
+  corrected_days_outside: List<Date>,
   corrected_orders: List<Text>,
   efficiency_corrected: Bool,
   inspections_corrected: Bool,
 }
 
-// Orders are picked by the dates that the auditor gave. The default dates won't do, since they
-// follow the current records, and so move past one that's removed.
-pub fn find(
+// `span` is the audit's dates, and `wanted` is those that the auditor gave. Orders are picked by
+// the latter, since default dates follow the current records, and so move past one that's removed.
+pub fn summarize(
   state: State,
   viewer: Viewer,
   factory: Str,
-  orders: [OrderRecords],
+  records: Records,
+  span: Span,
   wanted: WantedDates,
-) -> Corrections {
+) -> CorrectionSummary {
+  claim result.corrected_days_outside
+    == lowest_reports.corrected_days_outside(state, viewer, factory, records, span)
+
   // The audit points out each revision in the history that may have eased the work of its dates.
   claim every number: Int {
     if change_at(state, viewer, factory, number) is some(change) {
-      (if raises_efficiency(change) { result.efficiency_corrected }) and every order in orders {
-        if may_ease(change, order, wanted) { result.corrected_orders.has(order.id) }
-      }
+      (if raises_efficiency(change) { result.efficiency_corrected })
+        and every order in records.orders {
+          if may_ease(change, order, wanted) { result.corrected_orders.has(order.id) }
+        }
     }
   }
 
@@ -45,15 +60,16 @@ pub fn find(
     if wanted.from is none
         and wanted.to is none
         and change_at(state, viewer, factory, number) is some(change) {
-      every order in orders {
+      every order in records.orders {
         if corrects_dated_order(change, order) { result.corrected_orders.has(order.id) }
       }
     }
   }
 
+  outside = lowest_reports.corrected_days_outside(state, viewer, factory, records, span)
   corrections = read_corrections(state, viewer, factory)
   prove every number: Int {
-    every order in orders {
+    every order in records.orders {
       if change_at(state, viewer, factory, number) is some(change)
           and must_be_shown(change, order, wanted) {
         is_shown(order, corrections, wanted)
@@ -65,8 +81,9 @@ pub fn find(
     }
   }
 
-  Corrections {
-    corrected_orders: orders_shown(orders, corrections, wanted),
+  CorrectionSummary {
+    corrected_days_outside: outside,
+    corrected_orders: orders_shown(records.orders, corrections, wanted),
     efficiency_corrected: state.history.count_by(it => it.efficiency_changes, factory) > 0,
     inspections_corrected: state.history.count_by(it => it.inspection_changes, factory) > 0,
   }
@@ -110,16 +127,16 @@ spec fn corrects_dated_order(change: Change, order: OrderRecords) -> Bool {
 }
 
 // If it was to a delivery or a shipment, `former_date` is the date that that had until then.
-data Correction { order: Text, former_date: Date? }
+data OrderCorrection { order: Text, former_date: Date? }
 
-fn correction_in(change: Change) -> Correction? {
+fn correction_in(change: Change) -> OrderCorrection? {
   match change {
     :factory(_) | :inspection(_) => none
     :order(it) => {
       is_corrected = (try it.before).sewing_minutes != it.after?.sewing_minutes
-      if is_corrected { Correction { order: it.order, former_date: none } } else { none }
+      if is_corrected { OrderCorrection { order: it.order, former_date: none } } else { none }
     }
-    :delivery(it) | :shipment(it) => Correction {
+    :delivery(it) | :shipment(it) => OrderCorrection {
       order: it.order,
       former_date: (try it.before).date,
     }
@@ -130,8 +147,8 @@ spec fn change_at(state: State, viewer: Viewer, factory: Str, number: Int) -> Ch
   viewer.sees(state.history.row((factory, number)))?.change
 }
 
-fn read_corrections(state: State, viewer: Viewer, factory: Str) -> List<Correction> {
-  claim every it: Correction {
+fn read_corrections(state: State, viewer: Viewer, factory: Str) -> List<OrderCorrection> {
+  claim every it: OrderCorrection {
     result.has(it) == any number: Int {
       change_at(state, viewer, factory, number) is some(change) and correction_in(change) == it
     }
@@ -152,7 +169,7 @@ fn read_corrections(state: State, viewer: Viewer, factory: Str) -> List<Correcti
   })
 }
 
-spec fn is_shown(order: OrderRecords, corrections: [Correction], wanted: WantedDates) -> Bool {
+spec fn is_shown(order: OrderRecords, corrections: [OrderCorrection], wanted: WantedDates) -> Bool {
   (any it in corrections { it.order == order.id })
     and (any date: Date {
       has_had(order, corrections, date) and not wanted.ends_before(date)
@@ -162,7 +179,7 @@ spec fn is_shown(order: OrderRecords, corrections: [Correction], wanted: WantedD
     }
 }
 
-spec fn has_had(order: OrderRecords, corrections: [Correction], date: Date) -> Bool {
+spec fn has_had(order: OrderRecords, corrections: [OrderCorrection], date: Date) -> Bool {
   (any entry in order.deliveries { entry.batch.date == date })
     or (any entry in order.shipments { entry.batch.date == date })
     or any it in corrections { it.order == order.id and it.former_date == date }
@@ -170,7 +187,7 @@ spec fn has_had(order: OrderRecords, corrections: [Correction], date: Date) -> B
 
 fn orders_shown(
   orders: [OrderRecords],
-  corrections: [Correction],
+  corrections: [OrderCorrection],
   wanted: WantedDates,
 ) -> List<Text> {
   claim result.is_sorted()
@@ -199,7 +216,7 @@ fn orders_shown(
 }
 
 // Whether any day is wanted from the earliest through the latest date that the order has had.
-fn touches(wanted: WantedDates, order: OrderRecords, corrections: [Correction]) -> Bool {
+fn touches(wanted: WantedDates, order: OrderRecords, corrections: [OrderCorrection]) -> Bool {
   proved require every it in corrections { it.order == order.id }
   claim result
     == ((any date: Date {

@@ -16,7 +16,9 @@ pub data OrderRecords {
   shipments: List<Entry>,
 }
 
-// The latest report for a day. A day that's reported with no shifts was closed.
+// The version of a day's report that's being audited. That's the latest, except in the second audit
+// that src/lowest_reports.stet runs. A day with no shifts was closed, and one that `is_corrected`
+// has other versions.
 pub data Staffing { shifts: List<Shift>, is_corrected: Bool = false }
   where shifts.size <= max_shifts
 

@@ -9,7 +9,7 @@ spec fn must_be_shown(change: Change, order: OrderRecords, wanted: WantedDates) 
 proof fn easing_is_shown(
   change: Change,
   order: OrderRecords,
-  corrections: [Correction],
+  corrections: [OrderCorrection],
   wanted: WantedDates,
 ) {
   require if correction_in(change) is some(it) { corrections.has(it) }
