@@ -1,5 +1,5 @@
 // The stored data, and the rules that every change to it has to pass.
-part state/changes
+part state/changes, state/rules
 
 import error
 import json { Json }
@@ -114,52 +114,6 @@ pub fn State.version_saved_by(self, factory: Str, date: Date, retry_key: Str?) -
   key.2
 }
 
-// `row` is none if it has been removed.
-fn is_owned_by<T>(row: Private<T>?, factory: Str) -> Bool {
-  if row is some(stored) { stored.owner == factory } else { true }
-}
-
-// What's in a row, whoever owns it. main.stet lets only the rules call this.
-fn contents<T: Copy>(row: Private<T>?) -> T? {
-  stored = try row
-  stored.read(private_rows.read_as(stored.owner))
-}
-
-// What a write has added to a factory's history. It may add one entry, and so change one record.
-fn newly_recorded(before: State, after: State, factory: Str) -> Change? {
-  key = (factory, before.history.count_under(factory) + 1)
-  if before.history.has(key) { none } else { contents(after.history.get(key))?.change }
-}
-
-// Whether the record that it names went from its `before` to its `after`, and those differ.
-fn Change.took_place(self, before: State, after: State, factory: Str) -> Bool {
-  match self {
-    :factory(it) => it.before != it.after
-      and it.before == contents(before.factories.get(factory))
-      and it.after == contents(after.factories.get(factory))
-    :order(it) => it.before != it.after
-      and it.before == contents(before.orders.get((factory, it.order)))
-      and it.after == contents(after.orders.get((factory, it.order)))
-    :delivery(it) => it.took_place(before, after, factory, :deliveries)
-    :shipment(it) => it.took_place(before, after, factory, :shipments)
-    :inspection(it) => it.before != it.after
-      and it.before == contents(before.inspections.get((factory, it.date)))
-      and it.after == contents(after.inspections.get((factory, it.date)))
-  }
-}
-
-fn BatchChange.took_place(
-  self,
-  before: State,
-  after: State,
-  factory: Str,
-  kind: BatchKind,
-) -> Bool {
-  @before != @after
-    and @before == contents(before.batches.get((factory, @order, kind.name, @id)))
-    and @after == contents(after.batches.get((factory, @order, kind.name, @id)))
-}
-
 pub State is saved_state.Stored {
   // A key may be revoked while a request that used it is still running.
   fn check_caller(self, user: saved_state.AppUser, _now: Moment) {
@@ -168,135 +122,93 @@ pub State is saved_state.Stored {
     }
   }
 
+  // Each rule is checked on every write, and `proved require` shows that no route can break it.
+  // That line has to be in this function, and not in a helper.
   fn rules(before: State, after: State, edit tx: Tx) {
-    // A new table won't compile until it's listed here.
-    State { keys, factories, reports, orders, batches, inspections, history } = after
+    // Access
     author = before.party_of(tx.user_id)
+    var kept =
+      tx.keeps_rule("only an admin issues or revokes a key", keys_are_by_admin(before, after, tx))
+    proved require kept
 
-    by_admin = keys.all_changes(before.keys, (_, _, _) => tx.role == admin_role)
-    kept_by_admin = tx.keeps_rule("only an admin issues or revokes a key", by_admin)
-    proved require kept_by_admin
-
-    names_issuer = keys.all_changes(before.keys, (_, was, now) => {
-      if now is some(key) { was is none and key.issued_by == tx.user_id } else { true }
-    })
-
-    kept_names_issuer =
-      tx.keeps_rule("a key names the admin who issued it, and is never changed", names_issuer)
-    proved require kept_names_issuer
-
-    by_auditor = factories.all_changes(before.factories, (_, _, _) => author is some(:auditor))
-    kept_by_auditor = tx.keeps_rule("only an auditor sets a factory's efficiency", by_auditor)
-    proved require kept_by_auditor
-
-    by_factory = reports.all_changes(before.reports, ((factory, _, _), _, _) => {
-      author is some(:factory(own)) and own == factory
-    })
-
-    kept_by_factory = tx.keeps_rule("only a factory declares its hours", by_factory)
-    proved require kept_by_factory
-
-    signed = reports.all_changes(before.reports, (_, _, row) => {
-      if contents(row) is some(report) { report.sent_by == before.sender(tx.user_id) } else { true }
-    })
-
-    kept_signed = tx.keeps_rule("a staffing report names the key that sent it", signed)
-    proved require kept_signed
-
-    only_added = reports.all_old_rows(before.reports, _ => false)
-    kept_only_added = tx.keeps_rule("a staffing report is never changed or removed", only_added)
-    proved require kept_only_added
-
-    by_brand = orders.all_changes(before.orders, (_, _, _) => author is some(:brand))
-      and batches.all_changes(before.batches, (_, _, _) => author is some(:brand))
-    kept_by_brand =
-      tx.keeps_rule("only the brand records orders, deliveries and shipments", by_brand)
-    proved require kept_by_brand
-
-    inspected = inspections.all_changes(before.inspections, (_, _, _) => author is some(:auditor))
-    kept_inspected = tx.keeps_rule("only an auditor records an inspection", inspected)
-    proved require kept_inspected
-
-    factories_recorded = factories.all_changes(before.factories, (factory, _, _) => {
-      newly_recorded(before, after, factory) is some(:factory(_))
-    })
-
-    orders_recorded = orders.all_changes(before.orders, ((factory, order), _, _) => {
-      newly_recorded(before, after, factory) is some(:order(it)) and it.order == order
-    })
-
-    batches_recorded = batches.all_changes(before.batches, ((factory, order, kind, id), _, _) => {
-      match newly_recorded(before, after, factory) {
-        some(:delivery(it)) => kind == "deliveries" and it.order == order and it.id == id
-        some(:shipment(it)) => kind == "shipments" and it.order == order and it.id == id
-        else => false
-      }
-    })
-
-    inspections_recorded = inspections.all_changes(before.inspections, ((factory, date), _, _) => {
-      newly_recorded(before, after, factory) is some(:inspection(it)) and it.date == date
-    })
-
-    recorded = factories_recorded and orders_recorded and batches_recorded and inspections_recorded
-    kept_recorded = tx.keeps_rule("each change to a record is in the history", recorded)
-    proved require kept_recorded
-
-    truthful = history.all_changes(before.history, ((factory, number), _, row) => {
-      entry = contents(row) else return true
-      number == before.history.count_under(factory) + 1
-        and entry.change.took_place(before, after, factory)
-        and entry.received_at == tx.now
-        and entry.sent_by == before.sender(tx.user_id)
-    })
-
-    kept_truthful = tx.keeps_rule("an entry says just what was done, when and by whom", truthful)
-    proved require kept_truthful
-
-    history_fixed = history.all_old_rows(before.history, _ => false)
-    kept_history_fixed = tx.keeps_rule("an entry is never changed or removed", history_fixed)
-    proved require kept_history_fixed
-
-    // An audit finds batches through their orders, so it would miss an orphan.
-    no_orphans = batches.all_changes(before.batches, (key, _, _) => orders.has((key.0, key.1)))
-      and orders.all_changes(
-        before.orders,
-        (key, _, _) => orders.has(key) or batches.count_under(key) == 0,
-      )
-    kept_no_orphans = tx.keeps_rule("every delivery and shipment has an order", no_orphans)
-    proved require kept_no_orphans
-
-    // Otherwise one factory could read another's row, and the row's own audit would fail.
-    rightly_owned = factories.all_changes(before.factories, (id, _, row) => is_owned_by(row, id))
-      and reports.all_changes(before.reports, (key, _, row) => is_owned_by(row, key.0))
-      and orders.all_changes(before.orders, (key, _, row) => is_owned_by(row, key.0))
-      and batches.all_changes(before.batches, (key, _, row) => is_owned_by(row, key.0))
-      and inspections.all_changes(before.inspections, (key, _, row) => is_owned_by(row, key.0))
-      and history.all_changes(before.history, (key, _, row) => is_owned_by(row, key.0))
-    kept_rightly_owned =
-      tx.keeps_rule("a row belongs to the factory that it's under", rightly_owned)
-    proved require kept_rightly_owned
-
-    // Reports can't be removed to make room, so only the calendar limits a day's first version.
-    within_quota = reports.all_changes(
-      before.reports,
-      ((factory, _, version), _, _) => version == 1 or reports.count_under(factory) <= quota,
+    kept = tx.keeps_rule(
+      "a key names the admin who issued it, and is never changed",
+      keys_name_issuer(before, after, tx),
     )
-      and orders.all_changes(before.orders, (key, _, _) => orders.count_under(key.0) <= quota)
-      and batches.all_changes(before.batches, (key, _, _) => batches.count_under(key.0) <= quota)
+    proved require kept
+
+    kept = tx.keeps_rule(
+      "only an auditor sets a factory's efficiency",
+      factories_are_by_auditor(before, after, author),
+    )
+    proved require kept
+
+    kept = tx.keeps_rule(
+      "only a factory declares its hours",
+      reports_are_by_factory(before, after, author),
+    )
+    proved require kept
+
+    kept = tx.keeps_rule(
+      "only the brand records orders, deliveries and shipments",
+      orders_are_by_brand(before, after, author),
+    )
+    proved require kept
+
+    kept = tx.keeps_rule(
+      "only an auditor records an inspection",
+      inspections_are_by_auditor(before, after, author),
+    )
+    proved require kept
+
+    // Reports and the history
+    kept = tx.keeps_rule(
+      "a staffing report names the key that sent it",
+      reports_name_sender(before, after, tx),
+    )
+    proved require kept
+
+    kept = tx.keeps_rule(
+      "a staffing report is never changed or removed",
+      reports_are_permanent(before, after),
+    )
+    proved require kept
+
+    kept =
+      tx.keeps_rule("each change to a record is in the history", history_is_complete(before, after))
+    proved require kept
+
+    kept = tx.keeps_rule(
+      "an entry says just what was done, when and by whom",
+      history_is_true(before, after, tx),
+    )
+    proved require kept
+
+    kept =
+      tx.keeps_rule("an entry is never changed or removed", history_is_permanent(before, after))
+    proved require kept
+
+    // Where rows are stored
+    kept =
+      tx.keeps_rule("every delivery and shipment has an order", batches_have_orders(before, after))
+    proved require kept
+
+    kept = tx.keeps_rule(
+      "a row belongs to the factory that it's under",
+      rows_are_rightly_owned(before, after),
+    )
+    proved require kept
+
+    // Quotas. An honest request can reach one, so these aren't proved, and refuse it with 409.
     tx.guard_rule(
       "a factory's records are within its quota",
-      within_quota,
+      records_are_within_quota(before, after),
       message: "This factory has too many records of that kind.",
     )
 
-    few_revisions = history.all_changes(before.history, ((factory, _), _, row) => {
-      contents(row)?.change.is_revision() != true
-        or history.count_by(it => it.revisions, factory) <= max_revisions
-    })
-
     tx.guard_rule(
       "the brand's changes to a factory's records are within their quota",
-      few_revisions,
+      revisions_are_within_quota(before, after),
       message: "This factory's records have been changed or removed too many times.",
     )
   }
