@@ -77,7 +77,7 @@ pub fn summarize(
     }
   } by {
     if change_at(state, viewer, factory, number) is some(change) {
-      easing_is_shown(change, order, corrections, wanted)
+      required_order_is_shown(change, order, corrections, wanted)
     }
   }
 

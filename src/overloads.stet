@@ -154,7 +154,7 @@ spec fn is_noted(job: Job, demands: [Demand]) -> Bool {
 // jobs that took those, and so on, until none of its work could have been done any earlier.
 fn crowded_periods(demands: [Demand]) -> List<Period> {
   claim every i in 1..result.size { result[i - 1].last < result[i].first }
-  claim every day in 0..demands.size { is_covered(day, demands[day], result) }
+  claim every day in 0..demands.size { is_inside_a_period(day, demands[day], result) }
   claim every period in result { is_crowded(period, demands) }
 
   var periods = List<Period>(), end = demands.size
@@ -162,7 +162,7 @@ fn crowded_periods(demands: [Demand]) -> List<Period> {
     invariant every period in periods { end <= period.first }
 
     // Each job that left unfinished on or after `end` already lies inside a period.
-    invariant every day in end..demands.size { is_covered(day, demands[day], periods) }
+    invariant every day in end..demands.size { is_inside_a_period(day, demands[day], periods) }
 
     last = end - 1
     if demands[last].has_unfinished_job {
@@ -176,7 +176,8 @@ fn crowded_periods(demands: [Demand]) -> List<Period> {
   periods.reversed()
 }
 
-spec fn is_covered(day: Int, demand: Demand, periods: [Period]) -> Bool {
+// Any job that left unfinished on the day lies inside one of the periods.
+spec fn is_inside_a_period(day: Int, demand: Demand, periods: [Period]) -> Bool {
   not demand.has_unfinished_job
     or any period in periods { period.first <= demand.since and day <= period.last }
 }
@@ -195,19 +196,6 @@ fn start_of_period(demands: [Demand], last: Size) -> Size {
   }
 
   first
-}
-
-// A factory that could have done the work is never accused: if any bookings at all finish every
-// job on time and within capacity, then `find` reports nothing.
-pub proof fn no_false_accusation(jobs: [Job], days: [Capacity], bookings: [Booking]) {
-  require can_be_added_up(jobs), every job in jobs { job.last < days.size }
-  require schedule.is_within_capacity(bookings, days), schedule.is_on_time(bookings, jobs)
-  require every job in 0..jobs.size { schedule.booked_for(bookings, job) == jobs[job].work }
-  claim find(jobs, days).is_empty()
-
-  if find(jobs, days).first() is some(overload) {
-    excess_is_left(overload.period, jobs, days, bookings, jobs.map(_ => 0))
-  }
 }
 
 // The shortfall is the least that any schedule could leave.

@@ -79,8 +79,8 @@ pub fn draw_up(records: Records, span: Span) -> Timetable {
   // It has no day outside the span, and skips none between two records, even an unreported one.
   claim every day in result.days { span.from <= day.date <= span.to }
   claim every first: Date, date: Date, last: Date {
-    is_covered = terms.has_record_on(records, first) and terms.has_record_on(records, last)
-    if is_covered and first <= date <= last and span.from <= date <= span.to {
+    has_both_ends = terms.has_record_on(records, first) and terms.has_record_on(records, last)
+    if has_both_ends and first <= date <= last and span.from <= date <= span.to {
       any day in result.days { day.date == date }
     }
   }

@@ -346,13 +346,13 @@ proof fn period_has_shipment(
   prove any piece in load.pieces { piece.lies_within(period.from, period.to) }
 }
 
-proof fn order_is_total(found: [Overload]) {
+proof fn periods_ascend(found: [Overload]) {
   require every i in 1..found.size { found[i - 1].period.last < found[i].period.first }
   claim every later in 0..found.size {
     every earlier in 0..later { found[earlier].period.last < found[later].period.first }
   }
 
-  if found.size > 1 { order_is_total(found[..found.size - 1]) }
+  if found.size > 1 { periods_ascend(found[..found.size - 1]) }
 }
 
 spec fn are_right(flags: [Flag], records: Records) -> Bool {
@@ -377,7 +377,7 @@ proof fn flags_are_right(flags: [Flag], found: [Overload], load: Workload, recor
   }
 
   claim share_no_day(flags) by {
-    order_is_total(found)
+    periods_ascend(found)
     dates_rise(load, records)
   }
 

@@ -1,4 +1,5 @@
-// A revision that could clear a flag is among the corrections that an audit shows.
+// An audit shows an order if a revision of it could clear a flag, and with no dates, if it was
+// corrected at all and ever had a delivery or a shipment.
 part of corrections
 
 spec fn must_be_shown(change: Change, order: OrderRecords, wanted: WantedDates) -> Bool {
@@ -6,7 +7,7 @@ spec fn must_be_shown(change: Change, order: OrderRecords, wanted: WantedDates) 
     or (wanted.from is none and wanted.to is none and corrects_dated_order(change, order))
 }
 
-proof fn easing_is_shown(
+proof fn required_order_is_shown(
   change: Change,
   order: OrderRecords,
   corrections: [OrderCorrection],
