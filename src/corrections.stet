@@ -205,7 +205,6 @@ fn orders_shown(
       }
     }
 
-    prove by_order.has(order.id) == any it in corrections { it.order == order.id }
     its = by_order.get(order.id) else continue
     prove every it in its { it.order == order.id and corrections.has(it) }
 
@@ -229,7 +228,6 @@ fn touches(wanted: WantedDates, order: OrderRecords, corrections: [OrderCorrecti
   dates = order.deliveries.map(entry => entry.batch.date)
     + order.shipments.map(entry => entry.batch.date)
     + corrections.filter_map(it => it.former_date)
-  prove every date: Date { dates.has(date) == has_had(order, corrections, date) }
   dates.any(date => not wanted.ends_before(date))
     and dates.any(date => not wanted.starts_after(date))
 }

@@ -9,6 +9,7 @@ proof fn dates_rise(load: Workload, records: Records) {
   }
 }
 
+// A period holds a job just when its dates hold that job's piece, so both require the same work.
 proof fn required_is_within(period: Period, load: Workload, records: Records, count: Int) {
   require load.has_days_of(records), load.has_jobs_for_pieces()
   require period.last < load.dates.size, 0 <= count <= load.jobs.size

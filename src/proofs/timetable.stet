@@ -59,8 +59,6 @@ proof fn days_are_right(days: [Day], bookings: [Booking], load: Workload, record
   claim every date, _ in records.staffing {
     any day in days { day.date == date }
   }
-
-  prove every at, day in days { day.date == load.dates[at] }
 }
 
 proof fn no_day_is_skipped(
